@@ -1,0 +1,19 @@
+# Notes
+
+## Open questions about the spec
+- **Can a flight's chute or manual inspection fill up?** The spec gives them no size, so they take
+  every bag, and only the lanes and the loop run out of room. If inspection can fill up, each
+  release has to reserve a place there too, since any bag may be diverted.
+- **Is a bag "missed" if its flight is departing and it ends up at inspection?** It's reported as
+  diverted, since that says where to find it. "Missed" means that it's still in a lane.
+- **Can a lane hold a bag that isn't on record at all?** Not here. The record may have bags in each
+  other's places, but it has every bag, and the right number in each lane.
+
+## Rules that must always hold
+1. A bag is released only when it has a reserved place to go and the loop has room.
+2. The loop never jams: it's never over capacity, and no bag finds its lane full.
+3. Every bag is in exactly one place in the account.
+4. A bag whose scan contradicts the expected order goes to manual inspection, as does one whose tag
+   can't be read.
+5. No bag is sent to another bag's flight, to one that isn't departing or to one that has closed.
+6. Every run ends with an empty loop, and reports each bag once.
