@@ -1,0 +1,176 @@
+// The account of where every bag is, and of which places are reserved. The planner only proposes
+// moves. This module decides whether they're safe, in whatever order the lanes and the loop act.
+
+// Bags, flights and lanes are numbered from 0, in the order of the input.
+pub type BagId = Size
+pub type FlightId = Size
+pub type LaneId = Size
+
+pub data Bag { id: BagId, flight: FlightId }
+
+// The front of the lane is the first of its bags.
+pub data Lane { capacity: Size, bags: List<Bag> }
+
+pub type Scan = read_as(Bag) | unreadable
+pub type Diversion = unreadable | out_of_order
+pub type Destination = flight(FlightId) | lane(LaneId) | inspection(Diversion)
+
+// A place on the loop and a place at `to`, which are held for the bag at the front of lane `from`.
+pub data Reservation { bag: Bag, from: LaneId, to: Destination }
+
+pub data Ride { bag: Bag, to: Destination }
+
+pub type Account {
+  pub readonly bags: List<Bag>,  // Every bag that was in a lane at the start.
+  pub readonly loop_capacity: Size,
+  pub readonly lanes: List<Lane>,
+  pub readonly reservations: List<Reservation> = [],
+  pub readonly on_loop: List<Ride> = [],   // The first of these is the next to arrive.
+  pub readonly unloaded: List<Ride> = [],  // The bags at a flight or at inspection.
+}
+  // **One place.** No bag is lost, duplicated or made up.
+  claim every bag: Bag {
+    copies_in(@lanes, bag) + rides_of(@on_loop, bag) + rides_of(@unloaded, bag)
+      == if @bags.has(bag) { 1 } else { 0 }
+  }
+
+  // **No jam.** The loop and each lane have room for all that they hold or have been promised.
+  claim @on_loop.size + @reservations.size <= @loop_capacity
+  claim every id in 0..@lanes.size {
+    @lanes[id].bags.size + promised(@reservations, @on_loop, id) <= @lanes[id].capacity
+  }
+
+  // **Own flight.** No bag is sent to another bag's flight.
+  claim every held in @reservations { suits(held.bag, held.to) }
+  claim every ride in @on_loop { suits(ride.bag, ride.to) }
+  claim every ride in @unloaded { suits(ride.bag, ride.to) }
+
+spec fn copies_in(lanes: [Lane], bag: Bag) -> Int {
+  lanes.sum(lane => lane.bags.count(each => each == bag))
+}
+
+spec fn rides_of(rides: [Ride], bag: Bag) -> Int { rides.count(ride => ride.bag == bag) }
+
+// A bag that's going back into its own lane needs no more room there until it has left.
+spec fn promised(reservations: [Reservation], on_loop: [Ride], id: Int) -> Int {
+  reservations.count(held => held.to is :lane(to) and to == id and held.from != id)
+    + on_loop.count(ride => ride.to is :lane(to) and to == id)
+}
+
+spec fn suits(bag: Bag, to: Destination) -> Bool {
+  if to is :flight(flight) { flight == bag.flight } else { true }
+}
+
+// Returns none if a lane is over its capacity or a bag is listed twice.
+pub fn Account.open(take lanes: List<Lane>, loop_capacity: Size) -> Account? {
+  claim if result is some(account) { account.lanes == old lanes }
+
+  var bags = List<Bag>(), seen = Set<Bag>()
+  for at, lane in lanes {
+    invariant every bag: Bag {
+      copies_in(lanes[..at], bag) == if seen.has(bag) { 1 } else { 0 }
+    }
+
+    invariant every bag: Bag { seen.has(bag) == bags.has(bag) }
+
+    if lane.bags.size > lane.capacity { return none }
+    for position, next in lane.bags {
+      invariant every bag: Bag {
+        copies_in(lanes[..at], bag) + lane.bags[..position].count(each => each == bag)
+          == if seen.has(bag) { 1 } else { 0 }
+      }
+
+      invariant every bag: Bag { seen.has(bag) == bags.has(bag) }
+
+      if not seen.add(next) { return none }
+      bags.push(next)
+    }
+  }
+
+  Account { bags, loop_capacity, lanes }
+}
+
+pub fn Account.loop_has_room(self) -> Bool { @on_loop.size + @reservations.size < @loop_capacity }
+
+pub fn Account.reservation(self, from: LaneId) -> Reservation? {
+  copy @reservations.first_where(held => held.from == from)
+}
+
+fn Account.lane_has_room(self, id: LaneId) -> Bool {
+  claim result
+    == (@lanes[id].bags.size + promised(@reservations, @on_loop, id) < @lanes[id].capacity)
+
+  reserved = @reservations.count(held => held.to is :lane(to) and to == id and held.from != id)
+  riding = @on_loop.count(ride => ride.to is :lane(to) and to == id)
+  @lanes[id].bags.size + reserved + riding < @lanes[id].capacity
+}
+
+// Reserves the loop and `to` for the bag at the front of a lane. Returns false if that isn't safe.
+pub fn Account.reserve(edit self, from: LaneId, to: Destination) -> Bool {
+  require from < @lanes.size
+
+  // A bag can always go back into its own lane, so full lanes can't bring the store to a halt.
+  claim if to == :lane(from) {
+    result == old (@lanes[from].bags.size > 0 and @loop_has_room() and @reservation(from) is none)
+  }
+
+  claim if result {
+    @reservations == old @reservations + [Reservation { bag: @lanes[from].bags[0], from, to }]
+  } else {
+    @reservations == old @reservations
+  }
+
+  claim self == Account { ..old self, reservations: @reservations }
+
+  bag = @lanes[from].bags.first() else return false
+  has_place = match to {
+    :flight(flight) => flight == bag.flight
+    :lane(id) => id == from or (id < @lanes.size and @lane_has_room(id))
+    :inspection(_) => true
+  }
+
+  if not has_place or not @loop_has_room() or @reservation(from) is not none { return false }
+  @reservations.push(Reservation { bag, from, to })
+  true
+}
+
+// Moves the front bag of a lane onto the loop, and returns where its scan sends it.
+pub fn Account.release(edit self, from: LaneId, scan: Scan) -> Ride {
+  // **Reserved first.** A release uses up a reservation, and moves only the front bag.
+  claim old @reservation(from) is not none and @reservations.size == old @reservations.size - 1
+  claim old @lanes[from].bags == [result.bag] + @lanes[from].bags
+  claim @on_loop == old @on_loop + [result]
+
+  // **Inspection.** A bag goes on to its reserved place only if it's read as the expected one.
+  claim if scan != :read_as(old @lanes[from].bags[0]) { result.to is :inspection(_) }
+  claim if old @reservation(from) is some(held) and held.bag == result.bag {
+    if scan == :read_as(held.bag) { result.to == held.to }
+  }
+
+  at = @reservations.find_where(held => held.from == from) else panic("nothing is reserved")
+  held = @reservations.remove(at)
+  bag = @lanes[from].bags.remove(0)
+  to: Destination = match scan {
+    :read_as(scanned) if scanned == held.bag and scanned == bag => held.to
+    :read_as(_) => :inspection(:out_of_order)
+    :unreadable => :inspection(:unreadable)
+  }
+
+  @on_loop.push(Ride { bag, to })
+  Ride { bag, to }
+}
+
+// Takes the next bag off the loop, and puts it where it was going.
+pub fn Account.arrive(edit self) -> Ride {
+  require not @on_loop.is_empty()
+  claim old @on_loop == [result] + @on_loop
+  claim if result.to is :lane(id) {
+    @lanes[id].bags == old @lanes[id].bags + [result.bag]
+  } else {
+    @unloaded == old @unloaded + [result]
+  }
+
+  ride = @on_loop.remove(0)
+  if ride.to is :lane(id) { @lanes[id].bags.push(ride.bag) } else { @unloaded.push(ride) }
+  ride
+}
