@@ -1,0 +1,114 @@
+// Reads the description of a store, checks it, and turns its names into numbers.
+import json { Json }
+import ./account { Account, Bag, FlightId, Lane }
+
+// A time is a number of seconds from the start of the run.
+pub type Time = Int
+
+const max_seconds = 4_000_000_000  // This is over a century, and keeps sums of times in range.
+
+type Deadline = Time where 0 <= it <= max_seconds
+pub type Seconds = Int where 1 <= it <= max_seconds
+type LoopCapacity = Size where it >= 1, "must be at least 1"
+
+type Name = Text where is_word(it), "must be one word"
+
+data StoreInput is Json {
+  loop_capacity: LoopCapacity,
+  release_seconds: Seconds,
+  ride_seconds: Seconds,
+  flights: List<FlightInput>,
+  lanes: List<LaneInput>,
+}
+
+data FlightInput { name: Name, closes: Deadline }
+
+data LaneInput { name: Name, capacity: Size, bags: List<BagInput> }
+  where bags.size <= capacity, "has more bags than its capacity"
+
+data BagInput { tag: Name, flight: Name }
+
+// A bag may reach the flight up to and including the second when it `closes`.
+pub data Flight { name: Text, closes: Time, is_in_wave: Bool }
+
+// What the controller knows that doesn't change during a run. Each list is indexed by id.
+pub data Site {
+  release_seconds: Seconds,  // How long a gate takes to move one bag onto the loop.
+  ride_seconds: Seconds,     // How long a bag is on the loop after that.
+  flights: List<Flight>,
+  lane_names: List<Text>,
+  tags: List<Text>,
+}
+
+pub data Scenario { site: Site, account: Account }
+
+pub table Kind | noun: LogLine {
+  flight       | "flight"
+  lane         | "lane"
+  bag          | "bag"
+}
+
+pub type Invalid = malformed(json.Error) | repeated(Kind, Text) | unknown(Kind, Text)
+
+pub Invalid is Shown {
+  fn text(self) -> LogLine {
+    match self {
+      :malformed(error) => "{error}"
+      :repeated(kind, name) => "{kind.noun} {name} is listed twice"
+      :unknown(kind, name) => "there's no {kind.noun} named {name}"
+    }
+  }
+}
+
+// Names go in the columns of the report, so they can't be blank or have spaces.
+fn is_word(name: Str) -> Bool {
+  not name.is_empty() and name.char_list().all(c => not c.is_space() and not c.is_unsafe_to_print())
+}
+
+// Gives each name of one kind its position as an id.
+type Directory { kind: Kind, ids: Map<Text, Size> }
+
+fn Directory.new(kind: Kind, names: [Text]) -> Directory {
+  var ids = Map<Text, Size>()
+  for id, name in names {
+    if ids.has(name) { fail Invalid.repeated(kind, name) }
+    ids[name] = id
+  }
+
+  Directory { kind, ids }
+}
+
+fn Directory.id(self, name: Str) -> Size { @ids.get(name) else fail Invalid.unknown(@kind, name) }
+
+// `wave` has the names of the departing flights.
+pub fn parse(source: [u8], wave: [Text]) -> Scenario {
+  input = json.decode_strict<StoreInput>(source) catch e { fail Invalid.malformed(e) }
+  lane_names: List<Text> = input.lanes.map(lane => lane.name)
+  tags: List<Text> = input.lanes.flat_map(lane => lane.bags.map(bag => bag.tag))
+  flight_ids = Directory(:flight, input.flights.map(flight => flight.name))
+  _ = Directory(:lane, lane_names)
+  bag_ids = Directory(:bag, tags)
+
+  departing = Set.of(wave.map(name => flight_ids.id(name)))
+  flights = List.filled_by(input.flights.size, id => Flight {
+    name: input.flights[id].name,
+    closes: input.flights[id].closes,
+    is_in_wave: departing.has(id),
+  })
+
+  lanes = input.lanes.map(lane => Lane {
+    capacity: lane.capacity,
+    bags: lane.bags.map(bag => Bag { id: bag_ids.id(bag.tag), flight: flight_ids.id(bag.flight) }),
+  })
+
+  Scenario {
+    site: Site {
+      release_seconds: input.release_seconds,
+      ride_seconds: input.ride_seconds,
+      flights,
+      lane_names,
+      tags,
+    },
+    account: Account.open(lanes, input.loop_capacity) else panic("the lanes were checked"),
+  }
+}

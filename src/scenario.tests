@@ -1,0 +1,42 @@
+const valid = """
+  \{"loop_capacity": 2, "release_seconds": 5, "ride_seconds": 30,
+   "flights": [\{"name": "AM", "closes": 600}, \{"name": "PM", "closes": 9000}],
+   "lanes": [
+    \{"name": "L1", "capacity": 2,
+     "bags": [\{"tag": "a", "flight": "PM"}, \{"tag": "b", "flight": "AM"}]},
+    \{"name": "L2", "capacity": 1, "bags": []}]}
+  """
+
+// Returns why the valid store is refused once `from` is changed to `to`.
+fn refusal(from: Str, to: Str) -> Text {
+  _ = parse(valid.replace(from, to), ["AM"]) catch e { return "{e}" }
+  "accepted"
+}
+
+test "a store is read with its lanes from front to back" {
+  scenario = parse(valid, ["AM", "AM"])
+  expect scenario.site.flights == [
+    Flight { name: "AM", closes: 600, is_in_wave: true },
+    Flight { name: "PM", closes: 9000, is_in_wave: false },
+  ]
+  expect scenario.site.tags == ["a", "b"] and scenario.site.lane_names == ["L1", "L2"]
+  expect scenario.account.lanes[0].bags == [Bag { id: 0, flight: 1 }, Bag { id: 1, flight: 0 }]
+}
+
+test "a flight in the wave has to be listed" {
+  expect parse(valid, ["XX"]) fails :unknown(:flight, "XX")
+}
+
+test refusal {
+  `"tag": "b"`, `"tag": "a"`                 => "bag a is listed twice"
+  `"L2"`, `"L1"`                             => "lane L1 is listed twice"
+  `"name": "PM"`, `"name": "AM"`             => "flight AM is listed twice"
+  `"flight": "PM"`, `"flight": "XX"`         => "there's no flight named XX"
+  `"tag": "b"`, `"tag": "b c"`               => `"lanes[0].bags[1].tag": must be one word`
+  `"tag": "b"`, `"tag": ""`                  => `"lanes[0].bags[1].tag": must be one word`
+  `"capacity": 2`, `"capacity": 1`           => `"lanes[0]": has more bags than its capacity`
+  `"loop_capacity": 2`, `"loop_capacity": 0` => `"loop_capacity": must be at least 1`
+  `"ride_seconds": 30`, `"ride_seconds": 0`  => `"ride_seconds": must be 1 to 4000000000`
+  `600`, `-1`                                => `"flights[0].closes": must be 0 to 4000000000`
+  `"closes": 600`, `"close": 600`            => `"flights[0]": line 2: close isn't allowed here. Did you mean closes?`
+}
