@@ -1,0 +1,118 @@
+// Runs a wave. Each lane's gate is a task, as are the loop and the dispatcher. They share the
+// account through `Control`, whose methods each run without interruption.
+import ./account { Account, Destination, LaneId, Ride, Scan }
+import ./planner
+import ./plant { Conveyors, Plant }
+import ./scenario { Scenario, Site, Time }
+import ./timeline { Schedule, TaskId, Turns }
+
+pub type Change = released(LaneId, Scan, Ride) | arrived(Ride)
+
+pub data Event { time: Time, change: Change }
+
+// The account, and all that has happened to it.
+pub data Progress { account: Account, events: List<Event> = [] }
+
+shared port Control = Progress {
+  reserve_next,
+  is_reserved,
+  record_release,
+  next_stop,
+  record_arrival,
+  snapshot,
+}
+
+// Reserves the planner's next move, if it has one, and returns the lane that may release.
+fn Progress.reserve_next(edit self, site: Site, now: Time) -> LaneId? {
+  move = try planner.next_move(site, @account, now)
+  if not @account.reserve(move.from, move.to) { panic("the planner proposed an unsafe move") }
+  move.from
+}
+
+fn Progress.is_reserved(self, lane: LaneId) -> Bool {
+  claim result == @account.reservations.any(held => held.from == lane)
+
+  @account.reservation(lane) is not none
+}
+
+fn Progress.record_release(edit self, lane: LaneId, scan: Scan, now: Time) {
+  ride = @account.release(lane, scan)
+  @events.push(Event { time: now, change: :released(lane, scan, ride) })
+}
+
+fn Progress.next_stop(self) -> Destination { @account.on_loop[0].to }
+
+fn Progress.record_arrival(edit self, now: Time) {
+  ride = @account.arrive()
+  @events.push(Event { time: now, change: :arrived(ride) })
+}
+
+fn Progress.snapshot(self) -> Progress { self }
+
+const dispatcher_task = 0
+const loop_task = 1
+const first_gate_task = 2
+
+// Starts as many releases as there's room for, and does so again whenever it's woken.
+fn run_dispatcher(site: Site) {
+  loop {
+    while Control.reserve_next(site, timeline.now()) is some(lane) {
+      timeline.wake(first_gate_task + lane)
+    }
+
+    if not timeline.idle() { return }
+  }
+}
+
+fn run_gate(site: Site, lane: LaneId) {
+  // **Reserved first.** A gate opens only while its own lane holds a reservation.
+  claim before Plant.release(opened, _) {
+    opened == lane and last Control.is_reserved(lane) returned true
+  }
+
+  loop {
+    if Control.is_reserved(lane) {
+      release_front_bag(site, lane)
+    } else if not timeline.idle() {
+      return
+    }
+  }
+}
+
+fn release_front_bag(site: Site, lane: LaneId) {
+  now = timeline.now() + site.release_seconds
+  timeline.sleep_until(now)
+  Control.record_release(lane, Plant.release(lane, now), now)
+  timeline.wake(loop_task)
+  timeline.wake(dispatcher_task)
+}
+
+// Unloads each bag as it reaches its destination.
+fn run_loop() {
+  while timeline.idle() {
+    while Plant.next_arrival() is some(time) {
+      if time > timeline.now() { timeline.sleep_until(time) }
+      Plant.unload(Control.next_stop())
+      Control.record_arrival(time)
+      timeline.wake(dispatcher_task)
+    }
+  }
+}
+
+fn run_task(site: Site, task: TaskId) {
+  match task {
+    retrieval.dispatcher_task => run_dispatcher(site)
+    retrieval.loop_task => run_loop()
+    else => run_gate(site, task - first_gate_task)
+  }
+}
+
+// Retrieves the wave's bags, and returns once the loop is empty and no more of them can be reached.
+pub fn run(start: Scenario) -> Progress {
+  with Turns = Schedule(first_gate_task + start.account.lanes.size),
+      Plant = Conveyors(start),
+      Control = Progress { account: start.account } {
+    timeline.run(task => run_task(start.site, task))
+    Control.snapshot()
+  }
+}

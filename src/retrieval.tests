@@ -1,0 +1,48 @@
+import ./samples { sample }
+
+// Each arrival as "SECOND TAG PLACE".
+fn arrivals(start: Scenario) -> List<Text> {
+  run(start).events.filter_map(event => {
+    :arrived(ride) = event.change else return none
+    place = match ride.to {
+      :flight(_) => "flight"
+      :lane(id) => "L{id}"
+      :inspection(diversion) => diversion.name
+    }
+
+    "{event.time} {start.site.tags[ride.bag.id]} {place}"
+  })
+}
+
+test "several lanes release at once" {
+  expect arrivals(sample(["A1 A4", "A2", "A3"]))
+    == ["35 A1 flight", "35 A2 flight", "35 A3 flight", "40 A4 flight"]
+}
+
+test "lanes wait for room on the loop, and the flight that closes first goes first" {
+  expect arrivals(sample(["B1", "A1", "A2"], loop_capacity: 1))
+    == ["35 A1 flight", "70 A2 flight", "105 B1 flight"]
+}
+
+test "bags in the way are stored again, and those behind the last wanted bag stay put" {
+  expect arrivals(sample(["d1 c1 A1 e1", "c2 .", "."])) == ["35 d1 L1", "40 c1 L2", "45 A1 flight"]
+}
+
+test "two lanes that want the last free place don't both get it" {
+  expect simulate(only: [], () => arrivals(sample(["d1 A1 e1", "d2 A2 e2", "c1 ."])))
+    == ["35 d1 L2", "35 d2 L1", "40 A1 flight", "40 A2 flight"]
+}
+
+test "a full store with room for one bag on the loop is still dug out" {
+  expect arrivals(sample(["c1 d1 A1", "e1"], loop_capacity: 1))
+    == ["35 c1 L0", "70 d1 L0", "105 A1 flight"]
+}
+
+test "a bag stays in its lane if its flight closes while it waits for the loop" {
+  expect arrivals(sample(["A1", "A2", "A3"], loop_capacity: 1, a_closes: 104))
+    == ["35 A1 flight", "70 A2 flight"]
+}
+
+test "a store with no lanes or no wanted bags has nothing to do" {
+  expect arrivals(sample([])).is_empty() and arrivals(sample(["", "c1 ."])).is_empty()
+}
