@@ -45,11 +45,11 @@ pub type Account {
   claim every ride in @on_loop { suits(ride.bag, ride.to) }
   claim every ride in @unloaded { suits(ride.bag, ride.to) }
 
-spec fn copies_in(lanes: [Lane], bag: Bag) -> Int {
+pub spec fn copies_in(lanes: [Lane], bag: Bag) -> Int {
   lanes.sum(lane => lane.bags.count(each => each == bag))
 }
 
-spec fn rides_of(rides: [Ride], bag: Bag) -> Int { rides.count(ride => ride.bag == bag) }
+pub spec fn rides_of(rides: [Ride], bag: Bag) -> Int { rides.count(ride => ride.bag == bag) }
 
 // A bag that's going back into its own lane needs no more room there until it has left.
 spec fn promised(reservations: [Reservation], on_loop: [Ride], id: Int) -> Int {

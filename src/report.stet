@@ -1,0 +1,85 @@
+// Says what became of each bag.
+import unicode
+import ./account { Account, Bag, Destination, Diversion, LaneId, copies_in, rides_of }
+import ./scenario { Site }
+
+pub type Status = delivered | stored | diverted | missed
+
+// A depth of 0 is the front of the lane.
+pub type Place = flight | inspection(Diversion) | lane(id: LaneId, depth: Size)
+
+pub data Entry { bag: Bag, place: Place }
+
+table status_at(place: Place, is_in_wave: Bool) -> Status {
+  :flight        | _     => :delivered
+  :inspection(_) | _     => :diverted
+  :lane(_, _)    | true  => :missed
+  :lane(_, _)    | false => :stored
+}
+
+fn Entry.status(self, site: Site) -> Status {
+  status_at(@place, site.flights[@bag.flight].is_in_wave)
+}
+
+fn final_place(to: Destination) -> Place {
+  match to {
+    :flight(_) => :flight
+    :inspection(diversion) => :inspection(diversion)
+    :lane(_) => panic("a bag that reaches a lane is stored there")
+  }
+}
+
+spec fn entries_for(found: [Entry], bag: Bag) -> Int { found.count(entry => entry.bag == bag) }
+
+// Lists the bags in the order of the input.
+pub fn entries(account: Account) -> List<Entry> {
+  require account.on_loop.is_empty()
+
+  // **Reported once.** The report has every bag exactly once, and no others.
+  claim every bag: Bag {
+    entries_for(result, bag) == if account.bags.has(bag) { 1 } else { 0 }
+  }
+
+  var found = account.unloaded.map(ride => Entry { bag: ride.bag, place: final_place(ride.to) })
+  for id, lane in account.lanes {
+    invariant every bag: Bag {
+      entries_for(found, bag)
+        == rides_of(account.unloaded, bag) + copies_in(account.lanes[..id], bag)
+    }
+
+    found.append(List.filled_by(lane.bags.size, depth => Entry {
+      bag: lane.bags[depth],
+      place: :lane(id, depth),
+    }))
+  }
+
+  found.sort_by(entry => entry.bag.id)
+  found
+}
+
+pub fn is_wave_delivered(site: Site, found: [Entry]) -> Bool {
+  found.all(entry => entry.place is :flight or not site.flights[entry.bag.flight].is_in_wave)
+}
+
+fn describe(site: Site, place: Place) -> Text {
+  match place {
+    :flight => "at its flight"
+    :inspection(:unreadable) => "at inspection: unreadable tag"
+    :inspection(:out_of_order) => "at inspection: out of order"
+    :lane(id, depth) => "in lane {site.lane_names[id]}, position {depth + 1}"
+  }
+}
+
+// Returns a line for each bag, and then the totals.
+pub fn format(site: Site, found: [Entry]) -> Text {
+  rows: List<List<Text>> = found.map(entry => [
+    site.tags[entry.bag.id],
+    site.flights[entry.bag.flight].name,
+    entry.status(site).name,
+    describe(site, entry.place),
+  ])
+
+  totals =
+    Status.all.map(status => "{found.count(entry => entry.status(site) == status)} {status.name}")
+  "{unicode.format_table(rows, [])}{totals.join(", ")}\n"
+}
