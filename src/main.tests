@@ -37,6 +37,19 @@ test "a bag that can't make its flight is missed" with scenarios {
   })
 }
 
+test "an unreadable tag is found only if its bag is released" with scenarios {
+  stdout = """
+    A1  A  diverted  at inspection: unreadable tag
+    c1  c  stored    in lane L0, position 1
+    0 delivered, 1 stored, 1 diverted, 0 missed
+
+    """
+
+  with_store(store_json(["A1 c1"], faults: `"unreadable":["A1","c1"]`), () => {
+    expect run_command("store.json A") == CommandResult { exit_code: 1, stdout }
+  })
+}
+
 test "an empty store has only totals" with scenarios {
   with_store(store_json([]), () => {
     expect run_command("store.json A")

@@ -1,6 +1,6 @@
 // The simulated conveyors. They hold the real bags and never look at the account, so they panic if
 // the controller ever overfills the loop or a lane.
-import ./account { Bag, Destination, Lane, LaneId, Scan }
+import ./account { Bag, BagId, Destination, Lane, LaneId, Scan }
 import ./scenario { Scenario, Seconds, Time }
 
 pub shared port Plant = Conveyors { release, next_arrival, unload }
@@ -11,6 +11,7 @@ pub type Conveyors {
   lanes: List<Lane>,
   loop_capacity: Size,
   ride_seconds: Seconds,
+  unreadable: Set<BagId>,
   riders: Deque<Rider> = Deque(),
 }
 
@@ -19,6 +20,7 @@ pub fn Conveyors.new(start: Scenario) -> Conveyors {
     lanes: start.account.lanes,
     loop_capacity: start.account.loop_capacity,
     ride_seconds: start.site.ride_seconds,
+    unreadable: start.faults.unreadable,
   }
 }
 
@@ -28,7 +30,7 @@ fn Conveyors.release(edit self, lane: LaneId, now: Time) -> Scan {
 
   bag = @lanes[lane].bags.remove(0)
   @riders.push_back(Rider { bag, arrives: now + @ride_seconds })
-  :read_as(bag)
+  if @unreadable.has(bag.id) { :unreadable } else { :read_as(bag) }
 }
 
 fn Conveyors.next_arrival(self) -> Time? { @riders.first()?.arrives }

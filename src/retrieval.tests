@@ -46,3 +46,13 @@ test "a bag stays in its lane if its flight closes while it waits for the loop" 
 test "a store with no lanes or no wanted bags has nothing to do" {
   expect arrivals(sample([])).is_empty() and arrivals(sample(["", "c1 ."])).is_empty()
 }
+
+test "a bag with an unreadable tag goes to inspection, whether or not it's wanted" {
+  expect arrivals(sample(["c1 A1 A2"], faults: `"unreadable":["c1","A1"]`))
+    == ["35 c1 unreadable", "40 A1 unreadable", "45 A2 flight"]
+}
+
+test "the place that a diverted bag had reserved goes to the next one" {
+  expect arrivals(sample(["d1 d2 A1 e1", "c1 ."], faults: `"unreadable":["d1"]`))
+    == ["35 d1 unreadable", "40 d2 L1", "45 A1 flight"]
+}

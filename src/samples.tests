@@ -3,13 +3,18 @@
 import ./scenario { Scenario }
 
 // The flights with capital letters are the wave. A bag's trip takes 5 + 30 seconds.
-pub fn store_json(lanes: [Str], loop_capacity: Int = 4, a_closes: Int = 600) -> Text {
+pub fn store_json(
+  lanes: [Str],
+  loop_capacity: Int = 4,
+  a_closes: Int = 600,
+  faults: Str = "",
+) -> Text {
   closings: [(Str, Int)] = [("A", a_closes), ("B", 900), ("c", 3000), ("d", 4000), ("e", 5000)]
   flights = closings.map(((name, closes)) => "\{\"name\":\"{name}\",\"closes\":{closes}}")
   entries = List.filled_by(lanes.size, id => lane_json("L{id}", lanes[id]))
   """
     \{"loop_capacity":{loop_capacity},"release_seconds":5,"ride_seconds":30,
-    "flights":[{flights.join(",")}],"lanes":[{entries.join(",")}]}
+    "flights":[{flights.join(",")}],"lanes":[{entries.join(",")}],"faults":\{{faults}}}
     """
 }
 
@@ -20,6 +25,11 @@ fn lane_json(name: Str, lane: Str) -> Text {
   "\{\"name\":\"{name}\",\"capacity\":{places.size},\"bags\":[{bags.join(",")}]}"
 }
 
-pub fn sample(lanes: [Str], loop_capacity: Int = 4, a_closes: Int = 600) -> Scenario {
-  scenario.parse(store_json(lanes, loop_capacity, a_closes), ["A", "B"])
+pub fn sample(
+  lanes: [Str],
+  loop_capacity: Int = 4,
+  a_closes: Int = 600,
+  faults: Str = "",
+) -> Scenario {
+  scenario.parse(store_json(lanes, loop_capacity, a_closes, faults), ["A", "B"])
 }

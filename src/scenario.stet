@@ -1,6 +1,6 @@
 // Reads the description of a store, checks it, and turns its names into numbers.
 import json { Json }
-import ./account { Account, Bag, FlightId, Lane }
+import ./account { Account, Bag, BagId, FlightId, Lane }
 
 // A time is a number of seconds from the start of the run.
 pub type Time = Int
@@ -19,6 +19,7 @@ data StoreInput is Json {
   ride_seconds: Seconds,
   flights: List<FlightInput>,
   lanes: List<LaneInput>,
+  faults: FaultsInput = FaultsInput {},
 }
 
 data FlightInput { name: Name, closes: Deadline }
@@ -27,6 +28,7 @@ data LaneInput { name: Name, capacity: Size, bags: List<BagInput> }
   where bags.size <= capacity, "has more bags than its capacity"
 
 data BagInput { tag: Name, flight: Name }
+data FaultsInput { unreadable: List<Name> = [] }
 
 // A bag may reach the flight up to and including the second when it `closes`.
 pub data Flight { name: Text, closes: Time, is_in_wave: Bool }
@@ -40,7 +42,10 @@ pub data Site {
   tags: List<Text>,
 }
 
-pub data Scenario { site: Site, account: Account }
+// What will go wrong. Only the simulated conveyors are told, so the controller has to find out.
+pub data Faults { unreadable: Set<BagId> }
+
+pub data Scenario { site: Site, account: Account, faults: Faults }
 
 pub table Kind | noun: LogLine {
   flight       | "flight"
@@ -110,5 +115,6 @@ pub fn parse(source: [u8], wave: [Text]) -> Scenario {
       tags,
     },
     account: Account.open(lanes, input.loop_capacity) else panic("the lanes were checked"),
+    faults: Faults { unreadable: Set.of(input.faults.unreadable.map(tag => bag_ids.id(tag))) },
   }
 }

@@ -40,3 +40,11 @@ test refusal {
   `600`, `-1`                                => `"flights[0].closes": must be 0 to 4000000000`
   `"closes": 600`, `"close": 600`            => `"flights[0]": line 2: close isn't allowed here. Did you mean closes?`
 }
+
+// Returns why the valid store is refused with these faults.
+fn fault_refusal(faults: Str) -> Text { refusal(`"lanes":`, "\"faults\": \{{faults}}, \"lanes\":") }
+
+test fault_refusal {
+  `"unreadable": ["a", "a"]` => "accepted"
+  `"unreadable": ["x"]`      => "there's no bag named x"
+}
