@@ -17,3 +17,10 @@
    can't be read.
 5. No bag is sent to another bag's flight, to one that isn't departing or to one that has closed.
 6. Every run ends with an empty loop, and reports each bag once.
+
+## Other rules
+- The record is corrected when a diverted bag reaches inspection and is identified, and not by a
+  scan. The bag that was expected is then taken to be where the identified one was recorded. If a
+  later scan agrees with that corrected order, the bag goes on as usual.
+- A release is checked against the order as it stood when the release was reserved.
+- A misplaced bag that's never released is reported where the record has it.

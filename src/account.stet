@@ -160,6 +160,27 @@ pub fn Account.release(edit self, from: LaneId, scan: Scan) -> Ride {
   Ride { bag, to }
 }
 
+// Records that the next bag to reach inspection is really `found`. The bag that it was taken for
+// moves to where `found` was thought to be. If that's wrong too, a later scan will show it.
+pub fn Account.identify(edit self, found: Bag) {
+  require @on_loop.first() is some(next) and next.to is :inspection(_)
+
+  claim @on_loop[0].bag == found
+  claim @on_loop.map(ride => ride.to) == old @on_loop.map(ride => ride.to)
+
+  assumed = @on_loop[0].bag
+  if @on_loop.find_where(ride => ride.bag == found and ride.to is :inspection(_)) is some(at) {
+    @on_loop[at].bag = assumed
+  } else {
+    id = @lanes.find_where(lane => lane.bags.has(found))
+      else panic("a bag that has been recognized isn't found again elsewhere")
+    depth = @lanes[id].bags.find(found) else panic("the lane has that bag")
+    @lanes[id].bags[depth] = assumed
+  }
+
+  @on_loop[0].bag = found
+}
+
 // Takes the next bag off the loop, and puts it where it was going.
 pub fn Account.arrive(edit self) -> Ride {
   require not @on_loop.is_empty()

@@ -15,9 +15,28 @@ pub type Conveyors {
   riders: Deque<Rider> = Deque(),
 }
 
+// Returns the lanes as they really are, which is as recorded but for the swaps.
+fn actual_lanes(start: Scenario) -> List<Lane> {
+  var lanes = start.account.lanes, places = Map<BagId, (LaneId, Size)>()
+  for id, lane in lanes {
+    for depth, bag in lane.bags { places[bag.id] = (id, depth) }
+  }
+
+  for (first, second) in start.faults.swapped {
+    (first_lane, first_depth) = places[first]
+    (second_lane, second_depth) = places[second]
+    moved = lanes[first_lane].bags[first_depth]
+    lanes[first_lane].bags[first_depth] = replace(edit lanes[second_lane].bags[second_depth], moved)
+    places[first] = (second_lane, second_depth)
+    places[second] = (first_lane, first_depth)
+  }
+
+  lanes
+}
+
 pub fn Conveyors.new(start: Scenario) -> Conveyors {
   Conveyors {
-    lanes: start.account.lanes,
+    lanes: actual_lanes(start),
     loop_capacity: start.account.loop_capacity,
     ride_seconds: start.site.ride_seconds,
     unreadable: start.faults.unreadable,
@@ -35,8 +54,8 @@ fn Conveyors.release(edit self, lane: LaneId, now: Time) -> Scan {
 
 fn Conveyors.next_arrival(self) -> Time? { @riders.first()?.arrives }
 
-// Takes the first bag off the loop.
-fn Conveyors.unload(edit self, to: Destination) {
+// Takes the first bag off the loop. At inspection someone identifies it by hand, and it's returned.
+fn Conveyors.unload(edit self, to: Destination) -> Bag? {
   bag = (@riders.pop_front() else panic("the loop is empty")).bag
   match to {
     :lane(id) => {
@@ -45,6 +64,8 @@ fn Conveyors.unload(edit self, to: Destination) {
       lane.bags.push(bag)
     }
     :flight(flight) => if flight != bag.flight { panic("a bag has reached the wrong flight") }
-    :inspection(_) => {}
+    :inspection(_) => return bag
   }
+
+  none
 }

@@ -1,6 +1,6 @@
 // Runs a wave. Each lane's gate is a task, as are the loop and the dispatcher. They share the
 // account through `Control`, whose methods each run without interruption.
-import ./account { Account, Destination, LaneId, Ride, Scan }
+import ./account { Account, Bag, Destination, LaneId, Ride, Scan }
 import ./planner
 import ./plant { Conveyors, Plant }
 import ./scenario { Scenario, Site, Time }
@@ -42,7 +42,8 @@ fn Progress.record_release(edit self, lane: LaneId, scan: Scan, now: Time) {
 
 fn Progress.next_stop(self) -> Destination { @account.on_loop[0].to }
 
-fn Progress.record_arrival(edit self, now: Time) {
+fn Progress.record_arrival(edit self, identified: Bag?, now: Time) {
+  if identified is some(bag) { @account.identify(bag) }
   ride = @account.arrive()
   @events.push(Event { time: now, change: :arrived(ride) })
 }
@@ -92,8 +93,8 @@ fn run_loop() {
   while timeline.idle() {
     while Plant.next_arrival() is some(time) {
       if time > timeline.now() { timeline.sleep_until(time) }
-      Plant.unload(Control.next_stop())
-      Control.record_arrival(time)
+      identified = Plant.unload(Control.next_stop())
+      Control.record_arrival(identified, time)
       timeline.wake(dispatcher_task)
     }
   }

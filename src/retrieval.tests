@@ -56,3 +56,31 @@ test "the place that a diverted bag had reserved goes to the next one" {
   expect arrivals(sample(["d1 d2 A1 e1", "c1 ."], faults: `"unreadable":["d1"]`))
     == ["35 d1 unreadable", "40 d2 L1", "45 A1 flight"]
 }
+
+test "two neighbors in each other's places both go to inspection" {
+  expect arrivals(sample(["c1 A1 A2"], faults: `"swapped":[["c1","A1"]]`))
+    == ["35 A1 out_of_order", "40 c1 out_of_order", "45 A2 flight"]
+}
+
+test "a wanted bag is fetched from another lane once inspection shows that it's there" {
+  expect arrivals(sample(["A1", "c1 c2"], faults: `"swapped":[["A1","c2"]]`))
+    == ["35 c2 out_of_order", "70 c1 L0", "75 A1 flight"]
+}
+
+test "a misplaced bag is followed through a chain of wrong records" {
+  expect arrivals(sample(["A1", "c1", "c2"], faults: `"swapped":[["A1","c1"],["A1","c2"]]`))
+    == ["35 c1 out_of_order", "70 c2 out_of_order", "105 A1 flight"]
+}
+
+test "a misplaced bag with an unreadable tag isn't mistaken for the expected one" {
+  expect arrivals(sample(["A1", "c1"], faults: `"swapped":[["A1","c1"]],"unreadable":["c1"]`))
+    == ["35 c1 unreadable", "70 A1 flight"]
+}
+
+// B1 is identified at 35 s, when a place on flight B is reserved for what's really A1.
+test "a correction doesn't hand a reservation to another bag" {
+  start =
+    sample(["A1", "c1 c2 c3 c4 c5 c6 B1"], loop_capacity: 9, faults: `"swapped":[["A1","B1"]]`)
+  expect arrivals(start).filter(line => not line.contains(" c"))
+    == ["35 B1 out_of_order", "65 A1 out_of_order"]
+}

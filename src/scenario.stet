@@ -28,7 +28,7 @@ data LaneInput { name: Name, capacity: Size, bags: List<BagInput> }
   where bags.size <= capacity, "has more bags than its capacity"
 
 data BagInput { tag: Name, flight: Name }
-data FaultsInput { unreadable: List<Name> = [] }
+data FaultsInput { unreadable: List<Name> = [], swapped: List<(Name, Name)> = [] }
 
 // A bag may reach the flight up to and including the second when it `closes`.
 pub data Flight { name: Text, closes: Time, is_in_wave: Bool }
@@ -43,7 +43,10 @@ pub data Site {
 }
 
 // What will go wrong. Only the simulated conveyors are told, so the controller has to find out.
-pub data Faults { unreadable: Set<BagId> }
+pub data Faults {
+  unreadable: Set<BagId>,
+  swapped: List<(BagId, BagId)>,  // Each pair changed places before the run, in this order.
+}
 
 pub data Scenario { site: Site, account: Account, faults: Faults }
 
@@ -85,6 +88,13 @@ fn Directory.new(kind: Kind, names: [Text]) -> Directory {
 
 fn Directory.id(self, name: Str) -> Size { @ids.get(name) else fail Invalid.unknown(@kind, name) }
 
+fn FaultsInput.resolve(self, bags: Directory) -> Faults {
+  Faults {
+    unreadable: Set.of(@unreadable.map(tag => bags.id(tag))),
+    swapped: @swapped.map(((first, second)) => (bags.id(first), bags.id(second))),
+  }
+}
+
 // `wave` has the names of the departing flights.
 pub fn parse(source: [u8], wave: [Text]) -> Scenario {
   input = json.decode_strict<StoreInput>(source) catch e { fail Invalid.malformed(e) }
@@ -115,6 +125,6 @@ pub fn parse(source: [u8], wave: [Text]) -> Scenario {
       tags,
     },
     account: Account.open(lanes, input.loop_capacity) else panic("the lanes were checked"),
-    faults: Faults { unreadable: Set.of(input.faults.unreadable.map(tag => bag_ids.id(tag))) },
+    faults: input.faults.resolve(bag_ids),
   }
 }

@@ -47,4 +47,6 @@ fn fault_refusal(faults: Str) -> Text { refusal(`"lanes":`, "\"faults\": \{{faul
 test fault_refusal {
   `"unreadable": ["a", "a"]` => "accepted"
   `"unreadable": ["x"]`      => "there's no bag named x"
+  `"swapped": [["a", "a"]]`  => "accepted"
+  `"swapped": [["a", "x"]]`  => "there's no bag named x"
 }
