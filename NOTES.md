@@ -24,3 +24,6 @@
   later scan agrees with that corrected order, the bag goes on as usual.
 - A release is checked against the order as it stood when the release was reserved.
 - A misplaced bag that's never released is reported where the record has it.
+- A lane is known to be stuck only once a release from it fails. From then until it's cleared, no
+  place is reserved in it, but bags that were already on their way are stored there.
+- A run waits, in simulated time, for every stuck lane that will be cleared.

@@ -134,6 +134,15 @@ pub fn Account.reserve(edit self, from: LaneId, to: Destination) -> Bool {
   true
 }
 
+// Gives back the places that were reserved for a bag that didn't come out of its lane.
+pub fn Account.cancel(edit self, from: LaneId) {
+  claim @reservation(from) is none
+  claim self
+    == Account { ..old self, reservations: old @reservations.filter(held => held.from != from) }
+
+  @reservations.retain(held => held.from != from)
+}
+
 // Moves the front bag of a lane onto the loop, and returns where its scan sends it.
 pub fn Account.release(edit self, from: LaneId, scan: Scan) -> Ride {
   // **Reserved first.** A release uses up a reservation, and moves only the front bag.

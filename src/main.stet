@@ -32,7 +32,10 @@ fn main() -> u8 {
 
   end = retrieval.run(start)
   entries = report.entries(end.account)
-  io.with_stdout(add => add(report.format(start.site, entries))) catch e {
+  io.with_stdout(add => {
+    add(report.format_bags(start.site, entries))
+    add(report.format_stuck_lanes(start.site, end))
+  }) catch e {
     return io.report(exit_output_lost, "early-bags: the report is incomplete: {e}")
   }
 

@@ -50,6 +50,22 @@ test "an unreadable tag is found only if its bag is released" with scenarios {
   })
 }
 
+test "the bags in a lane that stays stuck are missed, and the lane is named" with scenarios {
+  stdout = """
+    A1  A  missed     in lane L0, position 1
+    A2  A  delivered  at its flight
+    1 delivered, 0 stored, 0 diverted, 1 missed
+    lane L0 is still stuck
+    lane L1 was stuck, and has been cleared
+
+    """
+
+  faults = `"stuck":[{"lane":"L0"},{"lane":"L1","until":60}]`
+  with_store(store_json(["A1", "A2"], faults: faults), () => {
+    expect run_command("store.json A") == CommandResult { exit_code: 1, stdout }
+  })
+}
+
 test "an empty store has only totals" with scenarios {
   with_store(store_json([]), () => {
     expect run_command("store.json A")

@@ -5,7 +5,7 @@ import ./scenario { Site, Time }
 pub data Move { from: LaneId, to: Destination }
 
 // Returns the next bag to release, or none if there's nothing to start at this moment.
-pub fn next_move(site: Site, account: Account, now: Time) -> Move? {
+pub fn next_move(site: Site, account: Account, stuck: Set<LaneId>, now: Time) -> Move? {
   // **In time.** A bag is only sent to a departing flight that will be open when it gets there.
   claim if result is some(Move { to: :flight(id), .. }) {
     site.flights[id].is_in_wave
@@ -14,11 +14,11 @@ pub fn next_move(site: Site, account: Account, now: Time) -> Move? {
 
   if not account.loop_has_room() { return none }
 
-  from = try most_urgent_lane(site, account, now)
+  from = try most_urgent_lane(site, account, stuck, now)
   bag = account.lanes[from].bags[0]
   if is_wanted(site, account, bag, 0, now) { return Move { from, to: :flight(bag.flight) } }
 
-  Move { from, to: :lane(best_lane(site, account, from, now)) }
+  Move { from, to: :lane(best_lane(site, account, stuck, from, now)) }
 }
 
 // Returns how long the bag at `depth` would take to reach its flight if its lane had the loop to
@@ -38,9 +38,10 @@ fn is_wanted(site: Site, account: Account, bag: Bag, depth: Size, now: Time) -> 
 }
 
 // Among the lanes whose gates are free, returns the one with the wanted bag that closes first.
-fn most_urgent_lane(site: Site, account: Account, now: Time) -> LaneId? {
+fn most_urgent_lane(site: Site, account: Account, stuck: Set<LaneId>, now: Time) -> LaneId? {
   var is_free = List.filled(account.lanes.size, true)
   for held in account.reservations { is_free[held.from] = false }
+  for id in stuck { is_free[id] = false }
 
   var best: (Time, Size, LaneId)? = none
   for id, lane in account.lanes {
@@ -69,9 +70,11 @@ fn Prospect.queue_behind(edit self, ahead: Time, own: Time) {
 
 // Chooses where to store the front bag of lane `from`. The best lane has the fewest bags that leave
 // later. In a tie it's the closest fit, which saves empty lanes for bags that can follow no other.
-fn best_lane(site: Site, account: Account, from: LaneId, now: Time) -> LaneId {
-  prospects_for(site, account, from, now)
-      .find_min_by(lane => (lane.free_places == 0, lane.blockers, -lane.latest))
+fn best_lane(site: Site, account: Account, stuck: Set<LaneId>, from: LaneId, now: Time) -> LaneId {
+  var prospects = prospects_for(site, account, from, now)
+  for id in stuck { prospects[id].free_places = 0 }  // A bag that went there might never come out.
+
+  prospects.find_min_by(lane => (lane.free_places == 0, lane.blockers, -lane.latest))
     else panic("there's at least the bag's own lane")
 }
 

@@ -1,7 +1,7 @@
 import ./samples { sample }
 import ./scenario { Scenario }
 
-fn first_move(start: Scenario) -> Move? { next_move(start.site, start.account, 0) }
+fn first_move(start: Scenario) -> Move? { next_move(start.site, start.account, Set(), 0) }
 
 // Plans and reserves as many moves as can start at once.
 fn opening_moves(take start: Scenario) -> List<Move> {
@@ -61,4 +61,9 @@ test "a lane is dug out only while its bag can still make the flight" {
 
 test "a bag that's too late for its flight is stored again if it's in another's way" {
   expect first_move(sample(["A1 B1"], a_closes: 0)) == Move { from: 0, to: :lane(0) }
+}
+
+test "a stuck lane is neither dug out nor given bags" {
+  start = sample(["A1", "d1 B1 e1", "c1 ."])
+  expect next_move(start.site, start.account, Set.of([0, 2]), 0) == Move { from: 1, to: :lane(1) }
 }

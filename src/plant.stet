@@ -1,9 +1,12 @@
 // The simulated conveyors. They hold the real bags and never look at the account, so they panic if
 // the controller ever overfills the loop or a lane.
 import ./account { Bag, BagId, Destination, Lane, LaneId, Scan }
-import ./scenario { Scenario, Seconds, Time }
+import ./scenario { Jam, Scenario, Seconds, Time }
 
 pub shared port Plant = Conveyors { release, next_arrival, unload }
+
+// A stuck gate signals when it has been cleared, which may be never.
+pub type GateResult = released(Scan) | stuck(cleared_at: Time?)
 
 type Rider { bag: Bag, arrives: Time }
 
@@ -12,6 +15,7 @@ pub type Conveyors {
   loop_capacity: Size,
   ride_seconds: Seconds,
   unreadable: Set<BagId>,
+  jams: List<Jam>,
   riders: Deque<Rider> = Deque(),
 }
 
@@ -40,16 +44,25 @@ pub fn Conveyors.new(start: Scenario) -> Conveyors {
     loop_capacity: start.account.loop_capacity,
     ride_seconds: start.site.ride_seconds,
     unreadable: start.faults.unreadable,
+    jams: start.faults.jams,
   }
 }
 
+fn covers(jam: Jam, now: Time) -> Bool {
+  jam.from <= now and not (jam.until is some(end) and end <= now)
+}
+
 // Moves a lane's front bag past the scanner and onto the loop.
-fn Conveyors.release(edit self, lane: LaneId, now: Time) -> Scan {
+fn Conveyors.release(edit self, lane: LaneId, now: Time) -> GateResult {
+  if @jams.first_where(jam => jam.lane == lane and covers(jam, now)) is some(jam) {
+    return :stuck(jam.until)
+  }
+
   if @riders.size == @loop_capacity { panic("the loop has jammed: it has no room for this bag") }
 
   bag = @lanes[lane].bags.remove(0)
   @riders.push_back(Rider { bag, arrives: now + @ride_seconds })
-  if @unreadable.has(bag.id) { :unreadable } else { :read_as(bag) }
+  :released(if @unreadable.has(bag.id) { :unreadable } else { :read_as(bag) })
 }
 
 fn Conveyors.next_arrival(self) -> Time? { @riders.first()?.arrives }

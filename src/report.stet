@@ -1,6 +1,7 @@
 // Says what became of each bag.
 import unicode
 import ./account { Account, Bag, Destination, Diversion, LaneId, copies_in, rides_of }
+import ./retrieval { Progress }
 import ./scenario { Site }
 
 pub type Status = delivered | stored | diverted | missed
@@ -70,8 +71,19 @@ fn describe(site: Site, place: Place) -> Text {
   }
 }
 
+// Returns a line for each lane that was found to be stuck.
+pub fn format_stuck_lanes(site: Site, end: Progress) -> Text {
+  lanes = Set.of(end.events.filter_map(event => if event.change is :stuck(id) { id } else { none }))
+  lanes
+    .map(id => {
+      state = if end.stuck.has(id) { "is still stuck" } else { "was stuck, and has been cleared" }
+      "lane {site.lane_names[id]} {state}\n"
+    })
+    .join("")
+}
+
 // Returns a line for each bag, and then the totals.
-pub fn format(site: Site, found: [Entry]) -> Text {
+pub fn format_bags(site: Site, found: [Entry]) -> Text {
   rows: List<List<Text>> = found.map(entry => [
     site.tags[entry.bag.id],
     site.flights[entry.bag.flight].name,

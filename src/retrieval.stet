@@ -6,17 +6,19 @@ import ./plant { Conveyors, Plant }
 import ./scenario { Scenario, Site, Time }
 import ./timeline { Schedule, TaskId, Turns }
 
-pub type Change = released(LaneId, Scan, Ride) | arrived(Ride)
+pub type Change = released(LaneId, Scan, Ride) | arrived(Ride) | stuck(LaneId) | cleared(LaneId)
 
 pub data Event { time: Time, change: Change }
 
-// The account, and all that has happened to it.
-pub data Progress { account: Account, events: List<Event> = [] }
+// The account, the lanes that are known to be stuck, and all that has happened so far.
+pub data Progress { account: Account, stuck: Set<LaneId> = Set(), events: List<Event> = [] }
 
 shared port Control = Progress {
   reserve_next,
   is_reserved,
   record_release,
+  record_stuck,
+  record_cleared,
   next_stop,
   record_arrival,
   snapshot,
@@ -24,7 +26,7 @@ shared port Control = Progress {
 
 // Reserves the planner's next move, if it has one, and returns the lane that may release.
 fn Progress.reserve_next(edit self, site: Site, now: Time) -> LaneId? {
-  move = try planner.next_move(site, @account, now)
+  move = try planner.next_move(site, @account, @stuck, now)
   if not @account.reserve(move.from, move.to) { panic("the planner proposed an unsafe move") }
   move.from
 }
@@ -38,6 +40,17 @@ fn Progress.is_reserved(self, lane: LaneId) -> Bool {
 fn Progress.record_release(edit self, lane: LaneId, scan: Scan, now: Time) {
   ride = @account.release(lane, scan)
   @events.push(Event { time: now, change: :released(lane, scan, ride) })
+}
+
+fn Progress.record_stuck(edit self, lane: LaneId, now: Time) {
+  @account.cancel(lane)
+  @stuck.add(lane)
+  @events.push(Event { time: now, change: :stuck(lane) })
+}
+
+fn Progress.record_cleared(edit self, lane: LaneId, now: Time) {
+  @stuck.swap_remove(lane)
+  @events.push(Event { time: now, change: :cleared(lane) })
 }
 
 fn Progress.next_stop(self) -> Destination { @account.on_loop[0].to }
@@ -83,8 +96,23 @@ fn run_gate(site: Site, lane: LaneId) {
 fn release_front_bag(site: Site, lane: LaneId) {
   now = timeline.now() + site.release_seconds
   timeline.sleep_until(now)
-  Control.record_release(lane, Plant.release(lane, now), now)
-  timeline.wake(loop_task)
+  match Plant.release(lane, now) {
+    :released(scan) => {
+      Control.record_release(lane, scan, now)
+      timeline.wake(loop_task)
+      timeline.wake(dispatcher_task)
+    }
+    :stuck(cleared_at) => sit_out_jam(lane, cleared_at)
+  }
+}
+
+// The reservation is given back at once, so that a stuck lane doesn't hold up the others.
+fn sit_out_jam(lane: LaneId, cleared_at: Time?) {
+  Control.record_stuck(lane, timeline.now())
+  timeline.wake(dispatcher_task)
+
+  timeline.sleep_until(cleared_at else return)
+  Control.record_cleared(lane, timeline.now())
   timeline.wake(dispatcher_task)
 }
 

@@ -84,3 +84,23 @@ test "a correction doesn't hand a reservation to another bag" {
   expect arrivals(start).filter(line => not line.contains(" c"))
     == ["35 B1 out_of_order", "65 A1 out_of_order"]
 }
+
+test "a stuck lane gives its place on the loop to another" {
+  expect arrivals(sample(["A1", "B1"], loop_capacity: 1, faults: `"stuck":[{"lane":"L0"}]`))
+    == ["40 B1 flight"]
+}
+
+test "a lane carries on once it's cleared, even if it sticks again" {
+  faults = `"stuck":[{"lane":"L0","from":10,"until":100},{"lane":"L0","from":50,"until":200}]`
+  expect arrivals(sample(["A1 A2"], faults: faults)) == ["35 A1 flight", "235 A2 flight"]
+}
+
+test "a lane that's cleared too late for one flight still serves the next" {
+  expect arrivals(sample(["A1 B1"], faults: `"stuck":[{"lane":"L0","until":566}]`))
+    == ["601 A1 L0", "606 B1 flight"]
+}
+
+test "a bag that's already on its way to a lane is stored there, though the gate has stuck" {
+  expect arrivals(sample(["d1 A1 e1", "A2 c1 ."], faults: `"stuck":[{"lane":"L1"}]`))
+    == ["35 d1 L1", "40 A1 flight"]
+}

@@ -1,13 +1,13 @@
 // Reads the description of a store, checks it, and turns its names into numbers.
 import json { Json }
-import ./account { Account, Bag, BagId, FlightId, Lane }
+import ./account { Account, Bag, BagId, FlightId, Lane, LaneId }
 
 // A time is a number of seconds from the start of the run.
 pub type Time = Int
 
 const max_seconds = 4_000_000_000  // This is over a century, and keeps sums of times in range.
 
-type Deadline = Time where 0 <= it <= max_seconds
+type InputTime = Time where 0 <= it <= max_seconds
 pub type Seconds = Int where 1 <= it <= max_seconds
 type LoopCapacity = Size where it >= 1, "must be at least 1"
 
@@ -22,13 +22,21 @@ data StoreInput is Json {
   faults: FaultsInput = FaultsInput {},
 }
 
-data FlightInput { name: Name, closes: Deadline }
+data FlightInput { name: Name, closes: InputTime }
 
 data LaneInput { name: Name, capacity: Size, bags: List<BagInput> }
   where bags.size <= capacity, "has more bags than its capacity"
 
 data BagInput { tag: Name, flight: Name }
-data FaultsInput { unreadable: List<Name> = [], swapped: List<(Name, Name)> = [] }
+
+data FaultsInput {
+  unreadable: List<Name> = [],
+  swapped: List<(Name, Name)> = [],
+  stuck: List<JamInput> = [],
+}
+
+data JamInput { lane: Name, from: InputTime = 0, until: InputTime? }
+  where until is none or (until is some(end) and from < end), "must end after it begins"
 
 // A bag may reach the flight up to and including the second when it `closes`.
 pub data Flight { name: Text, closes: Time, is_in_wave: Bool }
@@ -42,10 +50,14 @@ pub data Site {
   tags: List<Text>,
 }
 
+// A lane's gate is stuck from one second up to another, or for good if `until` is none.
+pub data Jam { lane: LaneId, from: Time, until: Time? }
+
 // What will go wrong. Only the simulated conveyors are told, so the controller has to find out.
 pub data Faults {
   unreadable: Set<BagId>,
   swapped: List<(BagId, BagId)>,  // Each pair changed places before the run, in this order.
+  jams: List<Jam>,
 }
 
 pub data Scenario { site: Site, account: Account, faults: Faults }
@@ -88,10 +100,11 @@ fn Directory.new(kind: Kind, names: [Text]) -> Directory {
 
 fn Directory.id(self, name: Str) -> Size { @ids.get(name) else fail Invalid.unknown(@kind, name) }
 
-fn FaultsInput.resolve(self, bags: Directory) -> Faults {
+fn FaultsInput.resolve(self, bags: Directory, lanes: Directory) -> Faults {
   Faults {
     unreadable: Set.of(@unreadable.map(tag => bags.id(tag))),
     swapped: @swapped.map(((first, second)) => (bags.id(first), bags.id(second))),
+    jams: @stuck.map(jam => Jam { lane: lanes.id(jam.lane), from: jam.from, until: jam.until }),
   }
 }
 
@@ -101,7 +114,7 @@ pub fn parse(source: [u8], wave: [Text]) -> Scenario {
   lane_names: List<Text> = input.lanes.map(lane => lane.name)
   tags: List<Text> = input.lanes.flat_map(lane => lane.bags.map(bag => bag.tag))
   flight_ids = Directory(:flight, input.flights.map(flight => flight.name))
-  _ = Directory(:lane, lane_names)
+  lane_ids = Directory(:lane, lane_names)
   bag_ids = Directory(:bag, tags)
 
   departing = Set.of(wave.map(name => flight_ids.id(name)))
@@ -125,6 +138,6 @@ pub fn parse(source: [u8], wave: [Text]) -> Scenario {
       tags,
     },
     account: Account.open(lanes, input.loop_capacity) else panic("the lanes were checked"),
-    faults: input.faults.resolve(bag_ids),
+    faults: input.faults.resolve(bag_ids, lane_ids),
   }
 }

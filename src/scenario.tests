@@ -45,8 +45,10 @@ test refusal {
 fn fault_refusal(faults: Str) -> Text { refusal(`"lanes":`, "\"faults\": \{{faults}}, \"lanes\":") }
 
 test fault_refusal {
-  `"unreadable": ["a", "a"]` => "accepted"
-  `"unreadable": ["x"]`      => "there's no bag named x"
-  `"swapped": [["a", "a"]]`  => "accepted"
-  `"swapped": [["a", "x"]]`  => "there's no bag named x"
+  `"unreadable": ["a", "a"]`                         => "accepted"
+  `"unreadable": ["x"]`                              => "there's no bag named x"
+  `"stuck": [{"lane": "x"}]`                         => "there's no lane named x"
+  `"stuck": [{"lane": "L1", "from": 5, "until": 5}]` => `"faults.stuck[0]": must end after it begins`
+  `"swapped": [["a", "a"]]`                          => "accepted"
+  `"swapped": [["a", "x"]]`                          => "there's no bag named x"
 }
