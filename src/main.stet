@@ -1,8 +1,9 @@
-// early-bags STORE FLIGHT...
+// early-bags [--log] STORE FLIGHT...
 //
 // Retrieves the flights' bags from the store's simulated lanes, and reports on every bag.
 import cli
 import io
+import ./event_log
 import ./report
 import ./retrieval
 import ./scenario
@@ -11,6 +12,7 @@ import ./scenario
 data Options {
   store: cli.FileOrDash,  // a JSON file of the lanes and flights, or - for standard input
   wave: Wave,             // the departing flights
+  log: Bool,              // list every movement before the report
 }
 
 type Wave = List<Text> where it.size > 0
@@ -33,6 +35,10 @@ fn main() -> u8 {
   end = retrieval.run(start)
   entries = report.entries(end.account)
   io.with_stdout(add => {
+    if options.log {
+      for event in end.events { add(event_log.format_line(start.site, event)) }
+    }
+
     add(report.format_bags(start.site, entries))
     add(report.format_stuck_lanes(start.site, end))
   }) catch e {

@@ -66,6 +66,33 @@ test "the bags in a lane that stays stuck are missed, and the lane is named" wit
   })
 }
 
+test "--log lists every movement before the report" with scenarios {
+  stdout = """
+        5s  lane L0 releases c1, for lane L2
+        5s  lane L1 is stuck
+       10s  lane L0 releases a bag with an unreadable tag, for inspection
+       20s  lane L1 is cleared
+       25s  lane L1 releases d1 out of order, for inspection
+       35s  c1 reaches lane L2
+       40s  A1 reaches inspection
+       55s  d1 reaches inspection
+       60s  lane L0 releases B1, for flight B
+       90s  B1 reaches flight B
+    c1  c  stored     in lane L2, position 1
+    A1  A  diverted   at inspection: unreadable tag
+    d1  d  diverted   at inspection: out of order
+    B1  B  delivered  at its flight
+    1 delivered, 1 stored, 2 diverted, 0 missed
+    lane L1 was stuck, and has been cleared
+
+    """
+
+  faults = `"unreadable":["A1"],"swapped":[["d1","B1"]],"stuck":[{"lane":"L1","until":20}]`
+  with_store(store_json(["c1 A1 d1", "B1", "."], faults: faults), () => {
+    expect run_command("--log store.json A B") == CommandResult { exit_code: 1, stdout }
+  })
+}
+
 test "an empty store has only totals" with scenarios {
   with_store(store_json([]), () => {
     expect run_command("store.json A")

@@ -1,0 +1,38 @@
+// Tells the story of a run, one line for each event.
+import ./account { Destination, Ride, Scan }
+import ./retrieval { Change, Event }
+import ./scenario { Site }
+
+fn destination_name(site: Site, to: Destination) -> Text {
+  match to {
+    :flight(id) => "flight {site.flights[id].name}"
+    :lane(id) => "lane {site.lane_names[id]}"
+    :inspection(_) => "inspection"
+  }
+}
+
+// This goes by the scan, since the account may not yet know which bag it really is.
+fn scanned_bag(site: Site, scan: Scan, ride: Ride) -> Text {
+  match scan {
+    :unreadable => "a bag with an unreadable tag"
+    :read_as(bag) if ride.to is :inspection(_) => "{site.tags[bag.id]} out of order"
+    :read_as(bag) => site.tags[bag.id]
+  }
+}
+
+fn describe(site: Site, change: Change) -> Text {
+  match change {
+    :released(lane, scan, ride) => {
+      bag = scanned_bag(site, scan, ride)
+      "lane {site.lane_names[lane]} releases {bag}, for {destination_name(site, ride.to)}"
+    }
+    :arrived(ride) => "{site.tags[ride.bag.id]} reaches {destination_name(site, ride.to)}"
+    :stuck(lane) => "lane {site.lane_names[lane]} is stuck"
+    :cleared(lane) => "lane {site.lane_names[lane]} is cleared"
+  }
+}
+
+pub fn format_line(site: Site, event: Event) -> Text {
+  time = "{event.time}s"
+  "{time.pad_start(6)}  {describe(site, event.change)}\n"
+}
