@@ -104,3 +104,9 @@ test "a bag that's already on its way to a lane is stored there, though the gate
   expect arrivals(sample(["d1 A1 e1", "A2 c1 ."], faults: `"stuck":[{"lane":"L1"}]`))
     == ["35 d1 L1", "40 A1 flight"]
 }
+
+test "a huge loop, and a lane that's cleared a century later, take no longer to simulate" {
+  faults = `"stuck":[{"lane":"L0","until":3999999960}]`
+  start = sample(["c1 A1"], loop_capacity: 1 << 55, a_closes: 4_000_000_000, faults: faults)
+  expect arrivals(start) == ["3999999995 c1 L0", "4000000000 A1 flight"]
+}

@@ -34,5 +34,10 @@ expect_text out '1 delivered, 0 stored, 0 diverted, 1 missed'
 expect_exit 2 "$PROGRAM" missing AM
 expect_text err 'no such file or folder'
 
+if [ -w /dev/full ]; then
+  expect_exit 3 sh -c '"$PROGRAM" store.json AM > /dev/full'
+  expect_text err 'the report is incomplete'
+fi
+
 expect_exit 0 "$PROGRAM" --help
 expect_text out usage

@@ -1,0 +1,39 @@
+#!/bin/sh
+# Runs a large airport's store, with 20,000 bags in 400 lanes and every kind of fault.
+set -eu
+
+awk 'BEGIN {
+  printf "{\"loop_capacity\":100,\"release_seconds\":4,\"ride_seconds\":40,\"flights\":["
+  for (f = 0; f < 41; f++) {
+    printf "%s{\"name\":\"F%d\",\"closes\":%d}", f ? "," : "", f, 20000 + 600 * f
+  }
+  printf "],\"lanes\":["
+  for (lane = 0; lane < 400; lane++) {
+    printf "%s{\"name\":\"L%d\",\"capacity\":%d,\"bags\":[", lane ? "," : "", lane, 50 + lane % 4
+    for (i = 0; i < 50; i++) {
+      bag = lane * 50 + i
+      printf "%s{\"tag\":\"T%d\",\"flight\":\"F%d\"}", i ? "," : "", bag, bag * 17 % 41
+    }
+    printf "]}"
+  }
+  printf "],\"faults\":{\"unreadable\":[\"T0\",\"T4100\"],\"swapped\":[[\"T41\",\"T19999\"]],"
+  printf "\"stuck\":[{\"lane\":\"L7\"},{\"lane\":\"L8\",\"from\":0,\"until\":9000}]}}"
+}' > store.json
+
+code=0
+"$PROGRAM" store.json F0 F1 F2 F3 > out || code=$?
+test "$code" = 1
+
+# Each bag has one line.
+test "$(grep -c '^T' out)" = 20000
+test "$(awk '/^T/ { print $1 }' out | sort -u | wc -l)" -eq 20000
+
+# Bags are missed only in the lane that stays stuck, and only the wave's are delivered.
+grep -qx 'lane L7 is still stuck' out
+awk '$3 == "missed" && $6 != "L7," { print; bad = 1 }
+  $3 == "delivered" && $2 !~ /^F[0-3]$/ { print; bad = 1 }
+  $3 == "stored" && $2 ~ /^F[0-3]$/ { print; bad = 1 }
+  END { exit bad }' out
+
+# The same input gives the same report.
+"$PROGRAM" store.json F0 F1 F2 F3 | cmp - out
