@@ -37,7 +37,8 @@ fn is_wanted(site: Site, account: Account, bag: Bag, depth: Size, now: Time) -> 
   flight.is_in_wave and now + fastest_retrieval(site, account.loop_capacity, depth) <= flight.closes
 }
 
-// Among the lanes whose gates are free, returns the one with the wanted bag that closes first.
+// Among the lanes whose gates are free, returns the one with the wanted bag that closes first. In a
+// tie it's the bag nearest the front, which saves the most bags when the loop can't carry them all.
 fn most_urgent_lane(site: Site, account: Account, stuck: Set<LaneId>, now: Time) -> LaneId? {
   var is_free = List.filled(account.lanes.size, true)
   for held in account.reservations { is_free[held.from] = false }

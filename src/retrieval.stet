@@ -138,6 +138,9 @@ fn run_task(site: Site, task: TaskId) {
 
 // Retrieves the wave's bags, and returns once the loop is empty and no more of them can be reached.
 pub fn run(start: Scenario) -> Progress {
+  // `run_gate` claims that it has a reservation, and nothing else opens a gate.
+  claim never uses Plant.release except [run_gate]
+
   with Turns = Schedule(first_gate_task + start.account.lanes.size),
       Plant = Conveyors(start),
       Control = Progress { account: start.account } {
