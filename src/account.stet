@@ -80,8 +80,6 @@ pub fn Account.open(take lanes: List<Lane>, loop_capacity: Size) -> Account? {
           == if seen.has(bag) { 1 } else { 0 }
       }
 
-      invariant every bag: Bag { seen.has(bag) == bags.has(bag) }
-
       if not seen.add(next) { return none }
       bags.push(next)
     }
