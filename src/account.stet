@@ -143,8 +143,9 @@ pub fn Account.cancel(edit self, from: LaneId) {
 
 // Moves the front bag of a lane onto the loop, and returns where its scan sends it.
 pub fn Account.release(edit self, from: LaneId, scan: Scan) -> Ride {
-  // **Reserved first.** A release uses up a reservation, and moves only the front bag.
-  claim old @reservation(from) is not none and @reservations.size == old @reservations.size - 1
+  // **Reserved first.** A release uses up its own lane's reservation, and moves only the front bag.
+  claim old @reservation(from) is some(used)
+    and is_permutation(old @reservations, @reservations + [used])
   claim old @lanes[from].bags == [result.bag] + @lanes[from].bags
   claim @on_loop == old @on_loop + [result]
 
