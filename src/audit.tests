@@ -12,13 +12,29 @@ const stores_per_seed = 10
 fn random_lanes(edit rng: Rng) -> List<Lane> {
   var lanes = List<Lane>(), next_id = 0
   for _ in 0..rng.between(1, 6) {
-    size = rng.between(1, 7)
+    size = if rng.chance(0.2) { 0 } else { rng.between(1, 7) }
     bags = List.filled_by(size, i => Bag { id: next_id + i, flight: rng.below(flight_count) })
     lanes.push(Lane { capacity: size + rng.below(3), bags })
     next_id += size
   }
 
   lanes
+}
+
+fn random_faults(edit rng: Rng, lane_count: Size, bag_count: Size, has_time: Bool) -> Faults {
+  jams = List.filled_by(rng.below(3), _ => {
+    from = rng.below(40)
+    until: Time? = if has_time or rng.chance(0.5) { from + rng.between(1, 60) } else { none }
+    Jam { lane: rng.below(lane_count), from, until }
+  })
+
+  if bag_count == 0 { return Faults { unreadable: Set(), swapped: [], jams } }
+
+  Faults {
+    unreadable: Set.of(List.filled_by(rng.below(3), _ => Size(rng.below(bag_count)))),
+    swapped: List.filled_by(rng.below(6), _ => (rng.below(bag_count), rng.below(bag_count))),
+    jams,
+  }
 }
 
 // With `has_time`, flights close long after the work is done, and every stuck lane is cleared.
@@ -37,28 +53,23 @@ fn random_store(edit rng: Rng, has_time: Bool) -> Scenario {
     tags: List.filled_by(bag_count, id => "T{id}"),
   }
 
-  faults = Faults {
-    unreadable: Set.of(List.filled_by(rng.below(3), _ => Size(rng.below(bag_count)))),
-    swapped: List.filled_by(rng.below(6), _ => (rng.below(bag_count), rng.below(bag_count))),
-    jams: List.filled_by(rng.below(3), _ => {
-      from = rng.below(40)
-      until: Time? = if has_time or rng.chance(0.5) { from + rng.between(1, 60) } else { none }
-      Jam { lane: rng.below(lanes.size), from, until }
-    }),
-  }
-
   Scenario {
     site,
     account: Account.open(lanes, rng.between(1, 6)) else panic("it's valid"),
-    faults,
+    faults: random_faults(edit rng, lanes.size, bag_count, has_time),
   }
 }
+
+// The places that are held for the front bag of a lane, until its gate `opens`.
+data Hold { to: Destination, opens: Time }
 
 data Trip { bag: Bag, to: Destination, arrives: Time }
 
 type Auditor {
   start: Scenario,
   lanes: List<List<Bag>>,
+  holds: Map<LaneId, Hold> = Map(),
+  stuck: Set<LaneId> = Set(),  // The lanes that have been found stuck, and not cleared since.
   trips: List<Trip> = [],
   places: Map<Bag, Place> = Map(),  // Where the bags that have left storage are.
   released: Set<Bag> = Set(),
@@ -85,15 +96,56 @@ fn Auditor.new(start: Scenario) -> Auditor {
   }
 }
 
+// How many more bags a lane could take after those that are reserved or on their way.
+fn Auditor.room_in(self, id: LaneId) -> Int {
+  @start.account.lanes[id].capacity
+    - @lanes[id].size
+    - @trips.count(trip => trip.to == :lane(id))
+    - @holds.count((from, hold) => hold.to == :lane(id) and from != id)
+}
+
+fn Auditor.jams_at(self, lane: LaneId, now: Time) -> List<Jam> {
+  @start.faults.jams.filter(jam => jam.lane == lane and jam.from <= now < (jam.until else now + 1))
+}
+
+fn Auditor.reserve(edit self, from: LaneId, to: Destination, now: Time) {
+  expect not @holds.has(from) and not @stuck.has(from)
+  expect @holds.size + @trips.size < @start.account.loop_capacity
+  if to is :lane(id) {
+    expect not @stuck.has(id) and (id == from or @room_in(id) > 0)
+  }
+
+  @holds[from] = Hold { to, opens: now + @start.site.release_seconds }
+}
+
+// Each try at opening a gate uses up a reservation, whether or not a bag comes out.
+fn Auditor.use_hold(edit self, lane: LaneId, now: Time) -> Hold {
+  hold = @holds.swap_remove(lane) else panic("lane {lane} opened with no reservation")
+  expect hold.opens == now
+  hold
+}
+
+fn Auditor.find_stuck(edit self, lane: LaneId, now: Time) {
+  _ = @use_hold(lane, now)
+  expect not @jams_at(lane, now).is_empty()
+  @stuck.add(lane)
+}
+
+fn Auditor.clear(edit self, lane: LaneId, now: Time) {
+  expect @stuck.has(lane) and @start.faults.jams.any(jam => jam.lane == lane and jam.until == now)
+  @stuck.swap_remove(lane)
+}
+
 fn Auditor.release(edit self, from: LaneId, to: Destination, now: Time) {
+  hold = @use_hold(from, now)
+  expect to == hold.to or to is :inspection(_)
+
   bag = @lanes[from].remove(0)
   arrives = now + @start.site.ride_seconds
   @trips.push(Trip { bag, to, arrives })
   expect @released.add(bag)  // No bag goes round twice.
   expect @trips.size <= @start.account.loop_capacity
-  expect not @start.faults.jams.any(
-    jam => jam.lane == from and jam.from <= now < (jam.until else now + 1)
-  )
+  expect @jams_at(from, now).is_empty()
 
   // A misplaced bag is expected where it is only if inspection has already corrected the record.
   was_corrected = @places.any((other, place) => place is :inspection(_) and @misplaced.has(other))
@@ -109,11 +161,7 @@ fn Auditor.release(edit self, from: LaneId, to: Destination, now: Time) {
   can_fly = flight.is_in_wave and arrives <= flight.closes
   match to {
     :flight(id) => expect id == bag.flight and can_fly
-    :lane(id) => {
-      expect not can_fly
-      expect @lanes[id].size + @trips.count(trip => trip.to == to)
-        <= @start.account.lanes[id].capacity
-    }
+    :lane(id) => expect not can_fly and @room_in(id) >= 0
     :inspection(_) => {}
   }
 }
@@ -133,13 +181,16 @@ fn audit(start: Scenario) -> List<Entry> {
   var auditor = Auditor(start)
   for event in end.events {
     match event.change {
+      :reserved(lane, to) => auditor.reserve(lane, to, event.time)
       :released(lane, _, ride) => auditor.release(lane, ride.to, event.time)
       :arrived(ride) => auditor.arrive(ride, event.time)
-      :stuck(_) | :cleared(_) => {}
+      :stuck(lane) => auditor.find_stuck(lane, event.time)
+      :cleared(lane) => auditor.clear(lane, event.time)
     }
   }
 
-  expect auditor.trips.is_empty() and end.account.reservations.is_empty()
+  expect auditor.trips.is_empty() and auditor.holds.is_empty()
+  expect end.account.reservations.is_empty() and end.stuck == auditor.stuck
 
   entries = report.entries(end.account)
   expect entries.map(entry => entry.bag) == start.account.bags

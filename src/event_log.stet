@@ -1,4 +1,4 @@
-// Tells the story of a run, one line for each event.
+// Tells the story of a run, one line for each movement and each stuck or cleared lane.
 import ./account { Destination, Ride, Scan }
 import ./retrieval { Change, Event }
 import ./scenario { Site }
@@ -20,8 +20,9 @@ fn scanned_bag(site: Site, scan: Scan, ride: Ride) -> Text {
   }
 }
 
-fn describe(site: Site, change: Change) -> Text {
+fn describe(site: Site, change: Change) -> Text? {
   match change {
+    :reserved(_, _) => none
     :released(lane, scan, ride) => {
       bag = scanned_bag(site, scan, ride)
       "lane {site.lane_names[lane]} releases {bag}, for {destination_name(site, ride.to)}"
@@ -32,7 +33,8 @@ fn describe(site: Site, change: Change) -> Text {
   }
 }
 
-pub fn format_line(site: Site, event: Event) -> Text {
+// Returns none for a reservation, since nothing has moved yet.
+pub fn format_line(site: Site, event: Event) -> Text? {
   time = "{event.time}s"
-  "{time.pad_start(6)}  {describe(site, event.change)}\n"
+  "{time.pad_start(6)}  {try describe(site, event.change)}\n"
 }

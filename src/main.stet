@@ -36,7 +36,9 @@ fn main() -> u8 {
   entries = report.entries(end.account)
   io.with_stdout(add => {
     if options.log {
-      for event in end.events { add(event_log.format_line(start.site, event)) }
+      for event in end.events {
+        if event_log.format_line(start.site, event) is some(line) { add(line) }
+      }
     }
 
     add(report.format_bags(start.site, entries))

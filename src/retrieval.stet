@@ -6,7 +6,12 @@ import ./plant { Conveyors, Plant }
 import ./scenario { Scenario, Site, Time }
 import ./timeline { Schedule, TaskId, Turns }
 
-pub type Change = released(LaneId, Scan, Ride) | arrived(Ride) | stuck(LaneId) | cleared(LaneId)
+pub type Change =
+  | reserved(LaneId, Destination)
+  | released(LaneId, Scan, Ride)
+  | arrived(Ride)
+  | stuck(LaneId)
+  | cleared(LaneId)
 
 pub data Event { time: Time, change: Change }
 
@@ -28,6 +33,7 @@ shared port Control = Progress {
 fn Progress.reserve_next(edit self, site: Site, now: Time) -> LaneId? {
   move = try planner.next_move(site, @account, @stuck, now)
   if not @account.reserve(move.from, move.to) { panic("the planner proposed an unsafe move") }
+  @events.push(Event { time: now, change: :reserved(move.from, move.to) })
   move.from
 }
 
