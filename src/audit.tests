@@ -61,7 +61,7 @@ fn random_store(edit rng: Rng, has_time: Bool) -> Scenario {
 }
 
 // The places that are held for the front bag of a lane, until its gate `opens`.
-data Hold { to: Destination, opens: Time }
+data Hold { expected: Bag, to: Destination, opens: Time }
 
 data Trip { bag: Bag, to: Destination, arrives: Time }
 
@@ -74,6 +74,7 @@ type Auditor {
   places: Map<Bag, Place> = Map(),  // Where the bags that have left storage are.
   released: Set<Bag> = Set(),
   misplaced: Set<Bag>,
+  taken_for: Map<Bag, Bag>,  // For each real bag, the one that the record should have in its place.
 }
 
 fn Auditor.new(start: Scenario) -> Auditor {
@@ -93,8 +94,11 @@ fn Auditor.new(start: Scenario) -> Auditor {
     start,
     lanes: start.account.lanes.map(lane => lane.bags.map(bag => real[bag.id])),
     misplaced: Set.of(recorded.filter(bag => real[bag.id] != bag)),
+    taken_for: Map.of(recorded, bag => (real[bag.id], bag)),
   }
 }
+
+fn Auditor.recorded_lane(self, id: LaneId) -> List<Bag> { @lanes[id].map(bag => @taken_for[bag]) }
 
 // How many more bags a lane could take after those that are reserved or on their way.
 fn Auditor.room_in(self, id: LaneId) -> Int {
@@ -115,7 +119,8 @@ fn Auditor.reserve(edit self, from: LaneId, to: Destination, now: Time) {
     expect not @stuck.has(id) and (id == from or @room_in(id) > 0)
   }
 
-  @holds[from] = Hold { to, opens: now + @start.site.release_seconds }
+  expected = @recorded_lane(from)[0]
+  @holds[from] = Hold { expected, to, opens: now + @start.site.release_seconds }
 }
 
 // Each try at opening a gate uses up a reservation, whether or not a bag comes out.
@@ -138,8 +143,6 @@ fn Auditor.clear(edit self, lane: LaneId, now: Time) {
 
 fn Auditor.release(edit self, from: LaneId, to: Destination, now: Time) {
   hold = @use_hold(from, now)
-  expect to == hold.to or to is :inspection(_)
-
   bag = @lanes[from].remove(0)
   arrives = now + @start.site.ride_seconds
   @trips.push(Trip { bag, to, arrives })
@@ -147,14 +150,12 @@ fn Auditor.release(edit self, from: LaneId, to: Destination, now: Time) {
   expect @trips.size <= @start.account.loop_capacity
   expect @jams_at(from, now).is_empty()
 
-  // A misplaced bag is expected where it is only if inspection has already corrected the record.
-  was_corrected = @places.any((other, place) => place is :inspection(_) and @misplaced.has(other))
   if @start.faults.unreadable.has(bag.id) {
     expect to == :inspection(:unreadable)
-  } else if not @misplaced.has(bag) {
-    expect to is not :inspection(_)
-  } else if not was_corrected {
-    expect to == :inspection(:out_of_order)
+  } else if bag != hold.expected {
+    expect to == :inspection(:out_of_order) and @misplaced.has(bag)
+  } else {
+    expect to == hold.to and to is not :inspection(_)
   }
 
   flight = @start.site.flights[bag.flight]
@@ -171,8 +172,29 @@ fn Auditor.arrive(edit self, ride: Ride, now: Time) {
   match ride.to {
     :flight(_) => @places[ride.bag] = :flight
     :lane(id) => @lanes[id].push(ride.bag)
-    :inspection(diversion) => @places[ride.bag] = :inspection(diversion)
+    :inspection(diversion) => {
+      @places[ride.bag] = :inspection(diversion)
+      @correct_record(ride.bag)
+    }
   }
+}
+
+// The bag that `found` was taken for is now thought to be wherever `found` was.
+fn Auditor.correct_record(edit self, found: Bag) {
+  mistaken = @start.account.bags.first_where(bag => @taken_for[bag] == found)
+    else panic("the record has every bag")
+  @taken_for[mistaken] = @taken_for[found]
+  @taken_for[found] = found
+}
+
+// A bag that's in a lane is reported where the record has it.
+fn Auditor.entries(self) -> List<Entry> {
+  var places = copy @places
+  for id in 0..@lanes.size {
+    for depth, bag in @recorded_lane(id) { places[bag] = :lane(id, depth) }
+  }
+
+  @start.account.bags.map(bag => Entry { bag, place: places[bag] })
 }
 
 // Audits a run, and returns its report's entries.
@@ -193,14 +215,13 @@ fn audit(start: Scenario) -> List<Entry> {
   expect end.account.reservations.is_empty() and end.stuck == auditor.stuck
 
   entries = report.entries(end.account)
-  expect entries.map(entry => entry.bag) == start.account.bags
+  expect entries == auditor.entries()
+
+  // Only a misplaced bag that was never released can be anywhere but where it's reported.
   for entry in entries {
-    if entry.place is :lane(id, depth) {
-      is_unseen = auditor.misplaced.has(entry.bag) and not auditor.released.has(entry.bag)
-      expect is_unseen or auditor.lanes[id][depth] == entry.bag
-    } else {
-      expect auditor.places.get(entry.bag) == entry.place
-    }
+    :lane(id, depth) = entry.place else continue
+    is_unseen = auditor.misplaced.has(entry.bag) and not auditor.released.has(entry.bag)
+    expect is_unseen or auditor.lanes[id][depth] == entry.bag
   }
 
   entries

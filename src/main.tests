@@ -50,6 +50,23 @@ test "an unreadable tag is found only if its bag is released" with scenarios {
   })
 }
 
+// c1 is really in L1 and d1 in L2. Finding c2 in c1's place only shows that c1 isn't there.
+test "a misplaced bag that's never released is reported where the record has it" with scenarios {
+  stdout = """
+    c1  c  stored     in lane L2, position 1
+    A1  A  delivered  at its flight
+    d1  d  stored     in lane L1, position 1
+    c2  c  diverted   at inspection: out of order
+    1 delivered, 2 stored, 1 diverted, 0 missed
+
+    """
+
+  faults = `"swapped":[["c1","c2"],["c1","d1"]]`
+  with_store(store_json(["c1 A1", "d1", "c2"], faults: faults), () => {
+    expect run_command("store.json A") == CommandResult { stdout }
+  })
+}
+
 test "the bags in a lane that stays stuck are missed, and the lane is named" with scenarios {
   stdout = """
     A1  A  missed     in lane L0, position 1
