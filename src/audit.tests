@@ -38,15 +38,17 @@ fn random_faults(edit rng: Rng, lane_count: Size, bag_count: Size, has_time: Boo
 }
 
 // With `has_time`, flights close long after the work is done, and every stuck lane is cleared.
+// Flights often close in the same second, so that ties have to be broken.
 fn random_store(edit rng: Rng, has_time: Bool) -> Scenario {
   lanes = random_lanes(edit rng)
   bag_count = lanes.sum(lane => lane.bags.size)
+  step = if rng.chance(0.25) { 30 } else { 1 }
   site = Site {
     release_seconds: rng.between(1, 4),
     ride_seconds: rng.between(1, 12),
     flights: List.filled_by(flight_count, id => Flight {
       name: "F{id}",
-      closes: rng.below(120) + if has_time { 10_000 } else { 0 },
+      closes: rng.below(120) / step * step + if has_time { 10_000 } else { 0 },
       is_in_wave: rng.chance(0.5),
     }),
     lane_names: List.filled_by(lanes.size, id => "L{id}"),
@@ -112,6 +114,66 @@ fn Auditor.jams_at(self, lane: LaneId, now: Time) -> List<Jam> {
   @start.faults.jams.filter(jam => jam.lane == lane and jam.from <= now < (jam.until else now + 1))
 }
 
+fn Auditor.closes(self, bag: Bag) -> Time { @start.site.flights[bag.flight].closes }
+
+// Plays out a lane that has the loop to itself, to see if the bag at `depth` would make its flight.
+fn Auditor.can_make_flight(self, bag: Bag, depth: Size, now: Time) -> Bool {
+  var gate_free = now, arrivals = List<Time>()
+  for position in 0..=depth {
+    loop_free = arrivals.get(position - @start.account.loop_capacity) else now
+    gate_free = max(gate_free, loop_free) + @start.site.release_seconds
+    arrivals.push(gate_free + @start.site.ride_seconds)
+  }
+
+  @start.site.flights[bag.flight].is_in_wave and arrivals[depth] <= @closes(bag)
+}
+
+// The lane that should get the next place on the loop, if any should.
+fn Auditor.next_lane(self, now: Time) -> LaneId? {
+  if @holds.size + @trips.size == @start.account.loop_capacity { return none }
+
+  var wanted = List<(Time, Size, LaneId)>()
+  for id in 0..@lanes.size {
+    if @holds.has(id) or @stuck.has(id) { continue }
+    for depth, bag in @recorded_lane(id) {
+      if @can_make_flight(bag, depth, now) { wanted.push((@closes(bag), depth, id)) }
+    }
+  }
+
+  wanted.min()?.2
+}
+
+// When each bag leaves that would still be in front of one that's sent to this lane now.
+fn Auditor.queue_in(self, id: LaneId, now: Time) -> List<Time> {
+  var queue = List<Bag>()
+  for depth, bag in @recorded_lane(id) {
+    queue.push(bag)
+    if @can_make_flight(bag, depth, now) or (depth == 0 and @holds.has(id)) { queue.clear() }
+  }
+
+  for trip in @trips {
+    if trip.to == :lane(id) { queue.push(trip.bag) }
+  }
+
+  for _, hold in @holds {
+    if hold.to == :lane(id) { queue.push(hold.expected) }
+  }
+
+  queue.map(bag => @closes(bag))
+}
+
+// No working lane with room has fewer bags that leave later, or as few and a closer fit.
+fn Auditor.check_storage(self, bag: Bag, from: LaneId, chosen: LaneId, now: Time) {
+  var ranks = Map<LaneId, (Int, Time)>()
+  for id in 0..@lanes.size {
+    if @stuck.has(id) or (id != from and @room_in(id) == 0) { continue }
+    queue = @queue_in(id, now)
+    ranks[id] = (queue.count(closes => closes > @closes(bag)), -(queue.max() else -1))
+  }
+
+  expect ranks.get(chosen) == ranks.values().min()
+}
+
 fn Auditor.reserve(edit self, from: LaneId, to: Destination, now: Time) {
   expect not @holds.has(from) and not @stuck.has(from)
   expect @holds.size + @trips.size < @start.account.loop_capacity
@@ -120,6 +182,9 @@ fn Auditor.reserve(edit self, from: LaneId, to: Destination, now: Time) {
   }
 
   expected = @recorded_lane(from)[0]
+  expect @next_lane(now) == from
+  expect (to == :flight(expected.flight)) == @can_make_flight(expected, 0, now)
+  if to is :lane(id) { @check_storage(expected, from, id, now) }
   @holds[from] = Hold { expected, to, opens: now + @start.site.release_seconds }
 }
 
@@ -200,8 +265,11 @@ fn Auditor.entries(self) -> List<Entry> {
 // Audits a run, and returns its report's entries.
 fn audit(start: Scenario) -> List<Entry> {
   end = retrieval.run(start)
-  var auditor = Auditor(start)
+  var auditor = Auditor(start), now: Time = 0
   for event in end.events {
+    // The clock never moves on while there's a release that could start.
+    expect event.time == now or (event.time > now and auditor.next_lane(now) is none)
+    now = event.time
     match event.change {
       :reserved(lane, to) => auditor.reserve(lane, to, event.time)
       :released(lane, _, ride) => auditor.release(lane, ride.to, event.time)
@@ -211,7 +279,7 @@ fn audit(start: Scenario) -> List<Entry> {
     }
   }
 
-  expect auditor.trips.is_empty() and auditor.holds.is_empty()
+  expect auditor.trips.is_empty() and auditor.holds.is_empty() and auditor.next_lane(now) is none
   expect end.account.reservations.is_empty() and end.stuck == auditor.stuck
 
   entries = report.entries(end.account)
