@@ -45,6 +45,14 @@ pub type Account {
   claim every ride in @on_loop { suits(ride.bag, ride.to) }
   claim every ride in @unloaded { suits(ride.bag, ride.to) }
 
+  // The rules above can't be met by forgetting a bag, or by making the loop or a lane larger.
+  claim every method {
+    @bags == old @bags
+      and @loop_capacity == old @loop_capacity
+      and @lanes.size == old @lanes.size
+      and every id in 0..@lanes.size { @lanes[id].capacity == (old @lanes)[id].capacity }
+  }
+
 pub spec fn copies_in(lanes: [Lane], bag: Bag) -> Int {
   lanes.sum(lane => lane.bags.count(each => each == bag))
 }
@@ -61,9 +69,25 @@ spec fn suits(bag: Bag, to: Destination) -> Bool {
   if to is :flight(flight) { flight == bag.flight } else { true }
 }
 
+spec fn same_apart_from(lanes: [Lane], earlier: [Lane], changed: Int) -> Bool {
+  lanes.size == earlier.size
+    and every id in 0..lanes.size { id == changed or lanes[id] == earlier[id] }
+}
+
+// What's in `bag`'s place once `first` and `second` have changed places.
+spec fn after_swap(bag: Bag, first: Bag, second: Bag) -> Bag {
+  if bag == first { second } else if bag == second { first } else { bag }
+}
+
 // Returns none if a lane is over its capacity or a bag is listed twice.
 pub fn Account.open(take lanes: List<Lane>, loop_capacity: Size) -> Account? {
-  claim if result is some(account) { account.lanes == old lanes }
+  claim if result is some(account) {
+    account.lanes == old lanes
+      and account.loop_capacity == loop_capacity
+      and account.reservations.is_empty()
+      and account.on_loop.is_empty()
+      and account.unloaded.is_empty()
+  }
 
   var bags = List<Bag>(), seen = Set<Bag>()
   for at, lane in lanes {
@@ -148,11 +172,16 @@ pub fn Account.release(edit self, from: LaneId, scan: Scan) -> Ride {
     and is_permutation(old @reservations, @reservations + [used])
   claim old @lanes[from].bags == [result.bag] + @lanes[from].bags
   claim @on_loop == old @on_loop + [result]
+  claim same_apart_from(@lanes, old @lanes, from) and @unloaded == old @unloaded
 
   // **Inspection.** A bag goes on to its reserved place only if it's read as the expected one.
   claim if scan != :read_as(old @lanes[from].bags[0]) { result.to is :inspection(_) }
-  claim if old @reservation(from) is some(held) and held.bag == result.bag {
-    if scan == :read_as(held.bag) { result.to == held.to }
+  claim if old @reservation(from) is some(held) {
+    result.to == match scan {
+      :unreadable => :inspection(:unreadable)
+      :read_as(bag) if bag == held.bag and bag == result.bag => held.to
+      :read_as(_) => :inspection(:out_of_order)
+    }
   }
 
   at = @reservations.find_where(held => held.from == from) else panic("nothing is reserved")
@@ -176,6 +205,21 @@ pub fn Account.identify(edit self, found: Bag) {
   claim @on_loop[0].bag == found
   claim @on_loop.map(ride => ride.to) == old @on_loop.map(ride => ride.to)
 
+  // **Corrected.** The two bags change places in the account, and every other bag stays put.
+  spec expected = old @on_loop[0].bag
+  claim every at, ride in old @on_loop {
+    @on_loop[at] == Ride { ..ride, bag: after_swap(ride.bag, expected, found) }
+  }
+
+  claim every id, lane in old @lanes {
+    @lanes[id].bags == lane.bags.map(bag => after_swap(bag, expected, found))
+  }
+
+  claim @reservations == old @reservations and @unloaded == old @unloaded
+
+  // A bag that's on its way to a flight or a lane is still the one that was scanned.
+  claim every at, ride in old @on_loop { ride.to is :inspection(_) or @on_loop[at] == ride }
+
   assumed = @on_loop[0].bag
   if @on_loop.find_where(ride => ride.bag == found and ride.to is :inspection(_)) is some(at) {
     @on_loop[at].bag = assumed
@@ -187,16 +231,34 @@ pub fn Account.identify(edit self, found: Bag) {
   }
 
   @on_loop[0].bag = found
+
+  // Each of the two bags was in just one place, so no other place has to change.
+  prove rides_of(old @on_loop[1..], expected) == 0 and rides_of(@on_loop[1..], found) == 0
+  prove every at in 1..@on_loop.size {
+    (old @on_loop)[at].bag != expected and @on_loop[at].bag != found
+  }
+
+  prove copies_in(old @lanes, expected) == 0
+  prove copies_in(@lanes, found) == 0
+  prove every lane in old @lanes { not lane.bags.has(expected) }
+  prove every lane in @lanes { not lane.bags.has(found) }
+  prove every id, lane in old @lanes {
+    every depth, bag in lane.bags { @lanes[id].bags[depth] == after_swap(bag, expected, found) }
+  }
 }
 
 // Takes the next bag off the loop, and puts it where it was going.
 pub fn Account.arrive(edit self) -> Ride {
   require not @on_loop.is_empty()
-  claim old @on_loop == [result] + @on_loop
+
+  // **In order.** The bag joins the back of its lane or leaves the store, and no other bag moves.
+  claim old @on_loop == [result] + @on_loop and @reservations == old @reservations
   claim if result.to is :lane(id) {
     @lanes[id].bags == old @lanes[id].bags + [result.bag]
+      and same_apart_from(@lanes, old @lanes, id)
+      and @unloaded == old @unloaded
   } else {
-    @unloaded == old @unloaded + [result]
+    @unloaded == old @unloaded + [result] and @lanes == old @lanes
   }
 
   ride = @on_loop.remove(0)

@@ -74,3 +74,12 @@ test "a bad scan diverts the bag, and frees the place that it had reserved" {
   expect account.release(0, bad.scan).to == :inspection(bad.diversion)
   expect account.reserve(1, :lane(2))
 }
+
+test "an identified bag changes places with the one that it was taken for" {
+  var account = small_account(2)
+  expect account.reserve(1, :flight(1))
+  _ = account.release(1, :read_as(blue))
+  account.identify(blue)
+  expect account.arrive().bag == blue
+  expect account.lanes.map(lane => lane.bags) == [[red, green], [], []]
+}
