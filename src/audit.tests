@@ -262,6 +262,33 @@ fn Auditor.entries(self) -> List<Entry> {
   @start.account.bags.map(bag => Entry { bag, place: places[bag] })
 }
 
+// The words of a bag's line in the report.
+fn expected_line(site: Site, entry: Entry) -> Text {
+  flight = site.flights[entry.bag.flight]
+  outcome = match entry.place {
+    :flight => "delivered at its flight"
+    :inspection(:unreadable) => "diverted at inspection: unreadable tag"
+    :inspection(:out_of_order) => "diverted at inspection: out of order"
+    :lane(id, depth) if flight.is_in_wave => "missed in lane L{id}, position {depth + 1}"
+    :lane(id, depth) => "stored in lane L{id}, position {depth + 1}"
+  }
+
+  "T{entry.bag.id} {flight.name} {outcome}"
+}
+
+fn check_wording(site: Site, entries: [Entry]) {
+  lines = entries.map(entry => expected_line(site, entry))
+  totals = ["delivered", "stored", "diverted", "missed"].map(
+    status => "{lines.count(line => line.contains(status))} {status}"
+  )
+  printed = report.format_bags(site, entries)
+  expect printed.lines().map(line => line.words().list().join(" ")) == lines + [totals.join(", ")]
+
+  left_behind = entries.count(entry => site.flights[entry.bag.flight].is_in_wave)
+    - lines.count(line => line.contains("delivered"))
+  expect report.is_wave_delivered(site, entries) == (left_behind == 0)
+}
+
 // Audits a run, and returns its report's entries.
 fn audit(start: Scenario) -> List<Entry> {
   end = retrieval.run(start)
@@ -284,6 +311,7 @@ fn audit(start: Scenario) -> List<Entry> {
 
   entries = report.entries(end.account)
   expect entries == auditor.entries()
+  check_wording(start.site, entries)
 
   // Only a misplaced bag that was never released can be anywhere but where it's reported.
   for entry in entries {

@@ -32,6 +32,15 @@ fn final_place(to: Destination) -> Place {
 
 spec fn entries_for(found: [Entry], bag: Bag) -> Int { found.count(entry => entry.bag == bag) }
 
+spec fn is_at(account: Account, bag: Bag, place: Place) -> Bool {
+  match place {
+    :flight => account.unloaded.any(ride => ride.bag == bag and ride.to == :flight(bag.flight))
+    :inspection(why) =>
+      account.unloaded.any(ride => ride.bag == bag and ride.to == :inspection(why))
+    :lane(id, depth) => id < account.lanes.size and account.lanes[id].bags.get(depth) == bag
+  }
+}
+
 // Lists the bags in the order of the input.
 pub fn entries(account: Account) -> List<Entry> {
   require account.on_loop.is_empty()
@@ -41,12 +50,17 @@ pub fn entries(account: Account) -> List<Entry> {
     entries_for(result, bag) == if account.bags.has(bag) { 1 } else { 0 }
   }
 
+  // **Right place.** Each bag is reported where the account has it.
+  claim every entry in result { is_at(account, entry.bag, entry.place) }
+
   var found = account.unloaded.map(ride => Entry { bag: ride.bag, place: final_place(ride.to) })
   for id, lane in account.lanes {
     invariant every bag: Bag {
       entries_for(found, bag)
         == rides_of(account.unloaded, bag) + copies_in(account.lanes[..id], bag)
     }
+
+    invariant every entry in found { is_at(account, entry.bag, entry.place) }
 
     found.append(List.filled_by(lane.bags.size, depth => Entry {
       bag: lane.bags[depth],
