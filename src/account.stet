@@ -40,6 +40,9 @@ pub type Account {
     @lanes[id].bags.size + promised(@reservations, @on_loop, id) <= @lanes[id].capacity
   }
 
+  // **One at a time.** A lane holds at most one reservation.
+  claim every id: LaneId { @reservations.count(held => held.from == id) <= 1 }
+
   // **Own flight.** No bag is sent to another bag's flight.
   claim every held in @reservations { suits(held.bag, held.to) }
   claim every ride in @on_loop { suits(ride.bag, ride.to) }
@@ -170,6 +173,7 @@ pub fn Account.release(edit self, from: LaneId, scan: Scan) -> Ride {
   // **Reserved first.** A release uses up its own lane's reservation, and moves only the front bag.
   claim old @reservation(from) is some(used)
     and is_permutation(old @reservations, @reservations + [used])
+  claim @reservation(from) is none
   claim old @lanes[from].bags == [result.bag] + @lanes[from].bags
   claim @on_loop == old @on_loop + [result]
   claim same_apart_from(@lanes, old @lanes, from) and @unloaded == old @unloaded
@@ -186,6 +190,8 @@ pub fn Account.release(edit self, from: LaneId, scan: Scan) -> Ride {
 
   at = @reservations.find_where(held => held.from == from) else panic("nothing is reserved")
   held = @reservations.remove(at)
+  prove @reservations.count(other => other.from == from) == 0
+  prove every other in @reservations { other.from != from }
   bag = @lanes[from].bags.remove(0)
   to: Destination = match scan {
     :read_as(scanned) if scanned == held.bag and scanned == bag => held.to

@@ -44,11 +44,15 @@ fn Progress.is_reserved(self, lane: LaneId) -> Bool {
 }
 
 fn Progress.record_release(edit self, lane: LaneId, scan: Scan, now: Time) {
+  claim old @is_reserved(lane) and not @is_reserved(lane)
+
   ride = @account.release(lane, scan)
   @events.push(Event { time: now, change: :released(lane, scan, ride) })
 }
 
 fn Progress.record_stuck(edit self, lane: LaneId, now: Time) {
+  claim not @is_reserved(lane) and @stuck.has(lane)
+
   @account.cancel(lane)
   @stuck.add(lane)
   @events.push(Event { time: now, change: :stuck(lane) })
@@ -88,6 +92,30 @@ fn run_gate(site: Site, lane: LaneId) {
   // **Reserved first.** A gate opens only while its own lane holds a reservation.
   claim before Plant.release(opened, _) {
     opened == lane and last Control.is_reserved(lane) returned true
+  }
+
+  // **Once each.** Every try at the gate is recorded, which uses its reservation up, before the
+  // gate asks again. It takes a new yes to try again.
+  claim before Control.is_reserved(_) {
+    after Plant.release(_, _) returned outcome {
+      match outcome {
+        :released(scan) => Control.record_release(lane, scan) called
+        :stuck(_) => Control.record_stuck(lane) called
+      }
+    }
+  }
+
+  claim before Plant.release(_, _) {
+    after Plant.release(_, _) returned _ { Control.is_reserved(lane) returned true }
+  }
+
+  // A gate tells the account only what its own lane has just done.
+  claim before Control.record_release(from, scan, _) {
+    from == lane and last Plant.release returned :released(read) and read == scan
+  }
+
+  claim before Control.record_stuck(from, _) {
+    from == lane and last Plant.release returned :stuck(_)
   }
 
   loop {
@@ -146,6 +174,10 @@ fn run_task(site: Site, task: TaskId) {
 pub fn run(start: Scenario) -> Progress {
   // `run_gate` claims that it has a reservation, and nothing else opens a gate.
   claim never uses Plant.release except [run_gate]
+
+  // Nor does anything else take a reservation away between the gate's question and its opening.
+  claim never uses Account.release except [run_gate]
+  claim never uses Account.cancel except [run_gate]
 
   with Turns = Schedule(first_gate_task + start.account.lanes.size),
       Plant = Conveyors(start),
