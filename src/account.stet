@@ -130,9 +130,26 @@ fn Account.lane_has_room(self, id: LaneId) -> Bool {
   @lanes[id].bags.size + reserved + riding < @lanes[id].capacity
 }
 
+// How many of a lane's places are neither filled nor promised.
+pub spec fn Account.room_in(self, id: LaneId) -> Int {
+  lane = @lanes.get(id) else return 0
+  lane.capacity - lane.bags.size - promised(@reservations, @on_loop, id)
+}
+
+// Whether the front bag of lane `from` may be given a place on the loop and a place at `to`.
+pub spec fn Account.allows(self, from: LaneId, to: Destination) -> Bool {
+  bag = @lanes.get(from)?.bags.first() else return false
+  @on_loop.size + @reservations.size < @loop_capacity
+    and not @reservations.any(held => held.from == from)
+    and suits(bag, to)
+    and if to is :lane(id) { id == from or @room_in(id) > 0 } else { true }
+}
+
 // Reserves the loop and `to` for the bag at the front of a lane. Returns false if that isn't safe.
 pub fn Account.reserve(edit self, from: LaneId, to: Destination) -> Bool {
   require from < @lanes.size
+
+  claim result == old @allows(from, to)
 
   // A bag can always go back into its own lane, so full lanes can't bring the store to a halt.
   claim if to == :lane(from) {

@@ -12,6 +12,13 @@ pub fn next_move(site: Site, account: Account, stuck: Set<LaneId>, now: Time) ->
       and now + site.release_seconds + site.ride_seconds <= site.flights[id].closes
   }
 
+  // **Accepted.** The account allows every move that's proposed.
+  claim if result is some(move) { account.allows(move.from, move.to) }
+
+  // **Not stuck.** A lane that's known to be stuck is neither dug out nor given a bag.
+  claim if result is some(move) { not stuck.has(move.from) }
+  claim if result is some(Move { to: :lane(id), .. }) { not stuck.has(id) }
+
   if not account.loop_has_room() { return none }
 
   from = try most_urgent_lane(site, account, stuck, now)
@@ -37,17 +44,45 @@ fn is_wanted(site: Site, account: Account, bag: Bag, depth: Size, now: Time) -> 
   flight.is_in_wave and now + fastest_retrieval(site, account.loop_capacity, depth) <= flight.closes
 }
 
+spec fn has_free_gate(account: Account, stuck: Set<LaneId>, id: Int) -> Bool {
+  0 <= id < account.lanes.size
+    and not stuck.has(id)
+    and not account.reservations.any(held => held.from == id)
+}
+
 // Among the lanes whose gates are free, returns the one with the wanted bag that closes first. In a
 // tie it's the bag nearest the front, which saves the most bags when the loop can't carry them all.
 fn most_urgent_lane(site: Site, account: Account, stuck: Set<LaneId>, now: Time) -> LaneId? {
+  claim if result is some(id) {
+    has_free_gate(account, stuck, id) and account.lanes[id].bags.size > 0
+  }
+
   var is_free = List.filled(account.lanes.size, true)
-  for held in account.reservations { is_free[held.from] = false }
+  for at, held in account.reservations {
+    invariant every id in 0..is_free.size {
+      is_free[id] == not account.reservations[..at].any(done => done.from == id)
+    }
+
+    is_free[held.from] = false
+  }
+
   for id in stuck { is_free[id] = false }
+
+  prove is_free.size == account.lanes.size
+  prove every id in 0..is_free.size { is_free[id] == has_free_gate(account, stuck, id) }
 
   var best: (Time, Size, LaneId)? = none
   for id, lane in account.lanes {
+    invariant if best is some((_, depth, at)) {
+      at < is_free.size and is_free[at] and depth < account.lanes[at].bags.size
+    }
+
     if not is_free[id] { continue }
     for depth, bag in lane.bags {
+      invariant if best is some((_, found, at)) {
+        at < is_free.size and is_free[at] and found < account.lanes[at].bags.size
+      }
+
       if not is_wanted(site, account, bag, depth, now) { continue }
       rank = (site.flights[bag.flight].closes, depth, id)
       best = min(best else rank, rank)
@@ -72,14 +107,38 @@ fn Prospect.queue_behind(edit self, ahead: Time, own: Time) {
 // Chooses where to store the front bag of lane `from`. The best lane has the fewest bags that leave
 // later. In a tie it's the closest fit, which saves empty lanes for bags that can follow no other.
 fn best_lane(site: Site, account: Account, stuck: Set<LaneId>, from: LaneId, now: Time) -> LaneId {
+  proved require has_free_gate(account, stuck, from)
+  claim not stuck.has(result) and (result == from or account.room_in(result) > 0)
+
   var prospects = prospects_for(site, account, from, now)
-  for id in stuck { prospects[id].free_places = 0 }  // A bag that went there might never come out.
+  spec unblocked = prospects
+  for id in stuck {
+    invariant prospects.size == unblocked.size
+    invariant every at in 0..prospects.size {
+      prospects[at]
+        == if stuck.has(at) and not _rest.has(at) {
+          Prospect { ..unblocked[at], free_places: 0 }
+        } else {
+          unblocked[at]
+        }
+    }
+
+    prospects[id].free_places = 0  // A bag that went there might never come out.
+  }
+
+  prove account.room_in(from) >= 0
+  prove prospects[from].free_places > 0
 
   prospects.find_min_by(lane => (lane.free_places == 0, lane.blockers, -lane.latest))
     else panic("there's at least the bag's own lane")
 }
 
 fn prospects_for(site: Site, account: Account, from: LaneId, now: Time) -> List<Prospect> {
+  claim result.size == account.lanes.size
+  claim every id, prospect in result {
+    prospect.free_places == account.room_in(id) + if id == from { 1 } else { 0 }
+  }
+
   closes = site.flights[account.lanes[from].bags[0].flight].closes
   var prospects =
     account.lanes.map(lane => Prospect { free_places: lane.capacity - lane.bags.size })

@@ -31,6 +31,9 @@ shared port Control = Progress {
 
 // Reserves the planner's next move, if it has one, and returns the lane that may release.
 fn Progress.reserve_next(edit self, site: Site, now: Time) -> LaneId? {
+  // **Never refused.** The planner can't stop a run by proposing a move that isn't safe.
+  claim Account.reserve never returned false
+
   move = try planner.next_move(site, @account, @stuck, now)
   if not @account.reserve(move.from, move.to) { panic("the planner proposed an unsafe move") }
   @events.push(Event { time: now, change: :reserved(move.from, move.to) })
