@@ -1,11 +1,14 @@
 // Chooses which lane releases next, and where its bag goes.
 import ./account { Account, Bag, Destination, LaneId }
+import ./policy { Situation, can_make_flight, closing_time }
 import ./scenario { Site, Time }
 
 pub data Move { from: LaneId, to: Destination }
 
 // Returns the next bag to release, or none if there's nothing to start at this moment.
 pub fn next_move(site: Site, account: Account, stuck: Set<LaneId>, now: Time) -> Move? {
+  spec situation = Situation { site, account, stuck, now }
+
   // **In time.** A bag is only sent to a departing flight that will be open when it gets there.
   claim if result is some(Move { to: :flight(id), .. }) {
     site.flights[id].is_in_wave
@@ -19,6 +22,21 @@ pub fn next_move(site: Site, account: Account, stuck: Set<LaneId>, now: Time) ->
   claim if result is some(move) { not stuck.has(move.from) }
   claim if result is some(Move { to: :lane(id), .. }) { not stuck.has(id) }
 
+  // **None left waiting.** While the loop has room, a lane with a free gate starts if it has a bag
+  // that can still make its flight. It's the lane with the one that closes first.
+  claim (result is not none) == (account.loop_has_room() and situation.has_work())
+  claim if result is some(move) { situation.is_most_urgent(move.from) }
+
+  // A bag is stored again only if it can't make its flight, and none is sent to inspection.
+  claim if result is some(move) {
+    bag = account.lanes[move.from].bags[0]
+    if can_make_flight(site, account, bag, 0, now) {
+      move.to == :flight(bag.flight)
+    } else {
+      move.to is :lane(_)
+    }
+  }
+
   if not account.loop_has_room() { return none }
 
   from = try most_urgent_lane(site, account, stuck, now)
@@ -31,6 +49,17 @@ pub fn next_move(site: Site, account: Account, stuck: Set<LaneId>, now: Time) ->
 // Returns how long the bag at `depth` would take to reach its flight if its lane had the loop to
 // itself. Each time that the lane fills the loop, its gate has to wait for a bag to get off.
 fn fastest_retrieval(site: Site, loop_capacity: Size, depth: Size) -> Int {
+  claim result == policy.time_to_release(site, loop_capacity, depth + 1) + site.ride_seconds
+
+  if loop_capacity > 0 {
+    proof policy.releases_go_in_laps(
+      site,
+      loop_capacity,
+      depth / loop_capacity,
+      depth % loop_capacity,
+    )
+  }
+
   trip = site.release_seconds + site.ride_seconds
   if depth < loop_capacity { return depth * site.release_seconds + trip }
 
@@ -40,22 +69,18 @@ fn fastest_retrieval(site: Site, loop_capacity: Size, depth: Size) -> Int {
 
 // A bag is wanted if it can still make a departing flight, with `depth` bags in front of it.
 fn is_wanted(site: Site, account: Account, bag: Bag, depth: Size, now: Time) -> Bool {
+  claim result == can_make_flight(site, account, bag, depth, now)
+
   flight = site.flights[bag.flight]
   flight.is_in_wave and now + fastest_retrieval(site, account.loop_capacity, depth) <= flight.closes
-}
-
-spec fn has_free_gate(account: Account, stuck: Set<LaneId>, id: Int) -> Bool {
-  0 <= id < account.lanes.size
-    and not stuck.has(id)
-    and not account.reservations.any(held => held.from == id)
 }
 
 // Among the lanes whose gates are free, returns the one with the wanted bag that closes first. In a
 // tie it's the bag nearest the front, which saves the most bags when the loop can't carry them all.
 fn most_urgent_lane(site: Site, account: Account, stuck: Set<LaneId>, now: Time) -> LaneId? {
-  claim if result is some(id) {
-    has_free_gate(account, stuck, id) and account.lanes[id].bags.size > 0
-  }
+  spec situation = Situation { site, account, stuck, now }
+  claim (result is not none) == situation.has_work()
+  claim if result is some(id) { situation.is_most_urgent(id) }
 
   var is_free = List.filled(account.lanes.size, true)
   for at, held in account.reservations {
@@ -69,18 +94,36 @@ fn most_urgent_lane(site: Site, account: Account, stuck: Set<LaneId>, now: Time)
   for id in stuck { is_free[id] = false }
 
   prove is_free.size == account.lanes.size
-  prove every id in 0..is_free.size { is_free[id] == has_free_gate(account, stuck, id) }
+  prove every id in 0..is_free.size { is_free[id] == situation.has_free_gate(id) }
 
   var best: (Time, Size, LaneId)? = none
   for id, lane in account.lanes {
-    invariant if best is some((_, depth, at)) {
-      at < is_free.size and is_free[at] and depth < account.lanes[at].bags.size
+    invariant if best is some((closes, depth, at)) {
+      situation.is_callable(at, depth)
+        and closes == closing_time(site, account.lanes[at].bags[depth])
+    }
+
+    invariant every at in 0..id {
+      every depth, bag in account.lanes[at].bags {
+        if situation.is_callable(at, depth) {
+          best is some((closes, _, _)) and closes <= closing_time(site, bag)
+        }
+      }
     }
 
     if not is_free[id] { continue }
+    spec earlier = best
     for depth, bag in lane.bags {
-      invariant if best is some((_, found, at)) {
-        at < is_free.size and is_free[at] and found < account.lanes[at].bags.size
+      invariant if best is some((closes, found, at)) {
+        situation.is_callable(at, found)
+          and closes == closing_time(site, account.lanes[at].bags[found])
+      }
+
+      invariant if earlier is some((was, _, _)) { best is some((closes, _, _)) and closes <= was }
+      invariant every done in 0..depth {
+        if situation.is_callable(id, done) {
+          best is some((closes, _, _)) and closes <= closing_time(site, lane.bags[done])
+        }
       }
 
       if not is_wanted(site, account, bag, depth, now) { continue }
@@ -107,7 +150,8 @@ fn Prospect.queue_behind(edit self, ahead: Time, own: Time) {
 // Chooses where to store the front bag of lane `from`. The best lane has the fewest bags that leave
 // later. In a tie it's the closest fit, which saves empty lanes for bags that can follow no other.
 fn best_lane(site: Site, account: Account, stuck: Set<LaneId>, from: LaneId, now: Time) -> LaneId {
-  proved require has_free_gate(account, stuck, from)
+  spec situation = Situation { site, account, stuck, now }
+  proved require situation.has_free_gate(from)
   claim not stuck.has(result) and (result == from or account.room_in(result) > 0)
 
   var prospects = prospects_for(site, account, from, now)
