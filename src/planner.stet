@@ -1,6 +1,6 @@
 // Chooses which lane releases next, and where its bag goes.
 import ./account { Account, Bag, Destination, LaneId }
-import ./policy { Situation, can_make_flight, closing_time }
+import ./policy { Situation, can_make_flight, closing_time, stored_blockers, will_block }
 import ./scenario { Site, Time }
 
 pub data Move { from: LaneId, to: Destination }
@@ -36,6 +36,9 @@ pub fn next_move(site: Site, account: Account, stuck: Set<LaneId>, now: Time) ->
       move.to is :lane(_)
     }
   }
+
+  // **Behind sooner bags.** A bag in the way goes where the fewest in front of it leave later.
+  claim if result is some(Move { from, to: :lane(id) }) { situation.is_best_lane(from, id) }
 
   if not account.loop_has_room() { return none }
 
@@ -147,12 +150,46 @@ fn Prospect.queue_behind(edit self, ahead: Time, own: Time) {
   @latest = max(@latest, ahead)
 }
 
+// A lane's last wanted bag and all those in front of it are leaving, so they block nothing. Nor
+// does the front bag of a lane that holds a reservation.
+fn Prospect.queue_behind_stored(
+  edit self,
+  site: Site,
+  account: Account,
+  id: LaneId,
+  is_reserved: Bool,
+  own: Time,
+  now: Time,
+) {
+  proved require is_reserved == account.reservations.any(held => held.from == id)
+  claim @blockers == old @blockers + stored_blockers(site, account, id, 0, own, now)
+  claim @free_places == old @free_places
+
+  bags = account.lanes[id].bags
+  leaving = if is_reserved { 1 } else { 0 }
+  for depth in reverse leaving..bags.size {
+    invariant @blockers == old @blockers + stored_blockers(site, account, id, depth, own, now)
+    invariant every at in depth..bags.size { not can_make_flight(site, account, bags[at], at, now) }
+
+    if is_wanted(site, account, bags[depth], depth, now) {
+      proof policy.leaving_bags_block_nothing(site, account, id, depth + 1, own, now)
+      return
+    }
+
+    prove policy.stays(site, account, id, depth, now)
+    @queue_behind(site.flights[bags[depth].flight].closes, own)
+  }
+
+  proof policy.leaving_bags_block_nothing(site, account, id, min(leaving, bags.size), own, now)
+}
+
 // Chooses where to store the front bag of lane `from`. The best lane has the fewest bags that leave
 // later. In a tie it's the closest fit, which saves empty lanes for bags that can follow no other.
 fn best_lane(site: Site, account: Account, stuck: Set<LaneId>, from: LaneId, now: Time) -> LaneId {
   spec situation = Situation { site, account, stuck, now }
   proved require situation.has_free_gate(from)
   claim not stuck.has(result) and (result == from or account.room_in(result) > 0)
+  claim situation.is_best_lane(from, result)
 
   var prospects = prospects_for(site, account, from, now)
   spec unblocked = prospects
@@ -183,29 +220,55 @@ fn prospects_for(site: Site, account: Account, from: LaneId, now: Time) -> List<
     prospect.free_places == account.room_in(id) + if id == from { 1 } else { 0 }
   }
 
+  claim every id, prospect in result {
+    prospect.blockers
+      == policy.blockers(site, account, id, closing_time(site, account.lanes[from].bags[0]), now)
+  }
+
   closes = site.flights[account.lanes[from].bags[0].flight].closes
   var prospects =
     account.lanes.map(lane => Prospect { free_places: lane.capacity - lane.bags.size })
   prospects[from].free_places += 1  // This is the place that the bag leaves.
 
-  // A lane's last wanted bag and all those in front of it are leaving, so they block nothing.
-  var leaving = List.filled(account.lanes.size, 0)
-  for held in account.reservations { leaving[held.from] = 1 }
-  for id, lane in account.lanes {
-    for depth in reverse leaving[id]..lane.bags.size {
-      bag = lane.bags[depth]
-      if is_wanted(site, account, bag, depth, now) { break }
-      prospects[id].queue_behind(site.flights[bag.flight].closes, closes)
+  var is_reserved = List.filled(account.lanes.size, false)
+  for at, held in account.reservations {
+    invariant every id in 0..is_reserved.size {
+      is_reserved[id] == account.reservations[..at].any(done => done.from == id)
     }
+
+    is_reserved[held.from] = true
   }
 
-  for held in account.reservations {
+  for id in 0..account.lanes.size {
+    invariant every at, prospect in prospects {
+      prospect.blockers
+        == if at < id { stored_blockers(site, account, at, 0, closes, now) } else { 0 }
+    }
+
+    prospects[id].queue_behind_stored(site, account, id, is_reserved[id], closes, now)
+  }
+
+  for at, held in account.reservations {
+    invariant every id, prospect in prospects {
+      prospect.blockers
+        == stored_blockers(site, account, id, 0, closes, now) + account.reservations[..at].count(
+          done => will_block(site, done.bag, done.to, id, closes)
+        )
+    }
+
     :lane(id) = held.to else continue
     if id != held.from { prospects[id].free_places -= 1 }
     prospects[id].queue_behind(site.flights[held.bag.flight].closes, closes)
   }
 
-  for ride in account.on_loop {
+  for at, ride in account.on_loop {
+    invariant every id, prospect in prospects {
+      prospect.blockers
+        == stored_blockers(site, account, id, 0, closes, now)
+          + account.reservations.count(held => will_block(site, held.bag, held.to, id, closes))
+          + account.on_loop[..at].count(done => will_block(site, done.bag, done.to, id, closes))
+    }
+
     :lane(id) = ride.to else continue
     prospects[id].free_places -= 1
     prospects[id].queue_behind(site.flights[ride.bag.flight].closes, closes)

@@ -1,6 +1,6 @@
 // The terms in which the planner's claims say what it should choose. None of this is ever run, and
 // it calls nothing of the planner.
-import ./account { Account, Bag, LaneId }
+import ./account { Account, Bag, Destination, LaneId }
 import ./scenario { Site, Time }
 
 // How long a lane that has the loop to itself takes to release its first `count` bags. Each one
@@ -44,6 +44,61 @@ pub spec fn can_make_flight(site: Site, account: Account, bag: Bag, depth: Int, 
   flight.is_in_wave and arrives <= flight.closes
 }
 
+// A bag stays in its lane unless it's reserved, can make its flight or is in front of one that can.
+pub spec fn stays(site: Site, account: Account, id: LaneId, depth: Int, now: Time) -> Bool {
+  lane = account.lanes.get(id) else return false
+  not (depth == 0 and account.reservations.any(held => held.from == id))
+    and every at, bag in lane.bags {
+      at < depth or not can_make_flight(site, account, bag, at, now)
+    }
+}
+
+// How many of the bags that stay in a lane, from `depth` to its back, leave after `closes`.
+pub spec fn stored_blockers(
+  site: Site,
+  account: Account,
+  id: LaneId,
+  depth: Int,
+  closes: Int,
+  now: Time,
+) -> Int {
+  decreases (account.lanes.get(id)?.bags.size else 0) - depth
+
+  bag = account.lanes.get(id)?.bags.get(depth) else return 0
+  Int(stays(site, account, id, depth, now) and closing_time(site, bag) > closes)
+    + stored_blockers(site, account, id, depth + 1, closes, now)
+}
+
+pub spec fn will_block(site: Site, bag: Bag, to: Destination, id: LaneId, closes: Int) -> Bool {
+  to == :lane(id) and closing_time(site, bag) > closes
+}
+
+// How many bags would be in front of one that's sent to this lane now, and leave after `closes`.
+pub spec fn blockers(site: Site, account: Account, id: LaneId, closes: Int, now: Time) -> Int {
+  stored_blockers(site, account, id, 0, closes, now)
+    + account.reservations.count(held => will_block(site, held.bag, held.to, id, closes))
+    + account.on_loop.count(ride => will_block(site, ride.bag, ride.to, id, closes))
+}
+
+pub proof fn leaving_bags_block_nothing(
+  site: Site,
+  account: Account,
+  id: LaneId,
+  depth: Int,
+  closes: Int,
+  now: Time,
+) {
+  require id < account.lanes.size, 0 <= depth <= account.lanes[id].bags.size
+  require depth == 0 or not stays(site, account, id, depth - 1, now)
+  decreases depth
+  claim stored_blockers(site, account, id, 0, closes, now)
+    == stored_blockers(site, account, id, depth, closes, now)
+
+  if depth > 0 {
+    leaving_bags_block_nothing(site, account, id, depth - 1, closes, now)
+  }
+}
+
 // All that the planner knows when it chooses.
 pub spec data Situation { site: Site, account: Account, stuck: Set<LaneId>, now: Time }
 
@@ -72,6 +127,18 @@ pub spec fn Situation.is_most_urgent(self, from: LaneId) -> Bool {
       every depth, bag in lane.bags {
         if @is_callable(id, depth) { closing_time(@site, first) <= closing_time(@site, bag) }
       }
+    }
+  }
+}
+
+// Whether no working lane with room would put the front bag of `from` behind fewer that leave
+// later.
+pub spec fn Situation.is_best_lane(self, from: LaneId, chosen: LaneId) -> Bool {
+  bag = @account.lanes.get(from)?.bags.first() else return false
+  closes = closing_time(@site, bag)
+  every id in 0..@account.lanes.size {
+    if not @stuck.has(id) and (id == from or @account.room_in(id) > 0) {
+      blockers(@site, @account, chosen, closes, @now) <= blockers(@site, @account, id, closes, @now)
     }
   }
 }
