@@ -1,5 +1,6 @@
 // The account of where every bag is, and of which places are reserved. The planner only proposes
 // moves. This module decides whether they're safe, in whatever order the lanes and the loop act.
+import ./scenario { Time }
 
 // Bags, flights and lanes are numbered from 0, in the order of the input.
 pub type BagId = Size
@@ -16,9 +17,10 @@ pub type Diversion = unreadable | out_of_order
 pub type Destination = flight(FlightId) | lane(LaneId) | inspection(Diversion)
 
 // A place on the loop and a place at `to`, which are held for the bag at the front of lane `from`.
-pub data Reservation { bag: Bag, from: LaneId, to: Destination }
+// It's `due` off the loop at that second, wherever its scan sends it.
+pub data Reservation { bag: Bag, from: LaneId, to: Destination, due: Time }
 
-pub data Ride { bag: Bag, to: Destination }
+pub data Ride { bag: Bag, to: Destination, due: Time }
 
 pub type Account {
   pub readonly bags: List<Bag>,  // Every bag that was in a lane at the start.
@@ -146,7 +148,7 @@ pub spec fn Account.allows(self, from: LaneId, to: Destination) -> Bool {
 }
 
 // Reserves the loop and `to` for the bag at the front of a lane. Returns false if that isn't safe.
-pub fn Account.reserve(edit self, from: LaneId, to: Destination) -> Bool {
+pub fn Account.reserve(edit self, from: LaneId, to: Destination, due: Time) -> Bool {
   require from < @lanes.size
 
   claim result == old @allows(from, to)
@@ -157,7 +159,7 @@ pub fn Account.reserve(edit self, from: LaneId, to: Destination) -> Bool {
   }
 
   claim if result {
-    @reservations == old @reservations + [Reservation { bag: @lanes[from].bags[0], from, to }]
+    @reservations == old @reservations + [Reservation { bag: @lanes[from].bags[0], from, to, due }]
   } else {
     @reservations == old @reservations
   }
@@ -172,7 +174,7 @@ pub fn Account.reserve(edit self, from: LaneId, to: Destination) -> Bool {
   }
 
   if not has_place or not @loop_has_room() or @reservation(from) is not none { return false }
-  @reservations.push(Reservation { bag, from, to })
+  @reservations.push(Reservation { bag, from, to, due })
   true
 }
 
@@ -198,11 +200,12 @@ pub fn Account.release(edit self, from: LaneId, scan: Scan) -> Ride {
   // **Inspection.** A bag goes on to its reserved place only if it's read as the expected one.
   claim if scan != :read_as(old @lanes[from].bags[0]) { result.to is :inspection(_) }
   claim if old @reservation(from) is some(held) {
-    result.to == match scan {
-      :unreadable => :inspection(:unreadable)
-      :read_as(bag) if bag == held.bag and bag == result.bag => held.to
-      :read_as(_) => :inspection(:out_of_order)
-    }
+    result.due == held.due
+      and result.to == match scan {
+        :unreadable => :inspection(:unreadable)
+        :read_as(bag) if bag == held.bag and bag == result.bag => held.to
+        :read_as(_) => :inspection(:out_of_order)
+      }
   }
 
   at = @reservations.find_where(held => held.from == from) else panic("nothing is reserved")
@@ -216,8 +219,9 @@ pub fn Account.release(edit self, from: LaneId, scan: Scan) -> Ride {
     :unreadable => :inspection(:unreadable)
   }
 
-  @on_loop.push(Ride { bag, to })
-  Ride { bag, to }
+  ride = Ride { bag, to, due: held.due }
+  @on_loop.push(ride)
+  ride
 }
 
 // Records that the next bag to reach inspection is really `found`. The bag that it was taken for

@@ -234,6 +234,7 @@ fn Auditor.release(edit self, from: LaneId, to: Destination, now: Time) {
 
 fn Auditor.arrive(edit self, ride: Ride, now: Time) {
   expect @trips.remove(0) == Trip { bag: ride.bag, to: ride.to, arrives: now }
+  expect ride.due == now
   match ride.to {
     :flight(_) => @places[ride.bag] = :flight
     :lane(id) => @lanes[id].push(ride.bag)

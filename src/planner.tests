@@ -7,7 +7,7 @@ fn first_move(start: Scenario) -> Move? { next_move(start.site, start.account, S
 fn opening_moves(take start: Scenario) -> List<Move> {
   var moves = List<Move>()
   while first_move(start) is some(move) {
-    expect start.account.reserve(move.from, move.to)
+    expect start.account.reserve(move.from, move.to, 35)
     moves.push(move)
   }
 

@@ -16,7 +16,38 @@ pub type Change =
 pub data Event { time: Time, change: Change }
 
 // The account, the lanes that are known to be stuck, and all that has happened so far.
-pub data Progress { account: Account, stuck: Set<LaneId> = Set(), events: List<Event> = [] }
+pub type Progress {
+  pub readonly site: Site,
+  pub readonly account: Account,
+  pub readonly stuck: Set<LaneId> = Set(),
+  pub readonly events: List<Event> = [],
+}
+  // **In time.** A bag is bound for a flight only if it's departing, and open when the bag is due.
+  claim every held in @account.reservations { takes_bags(@site, held.to, held.due) }
+  claim every ride in @account.on_loop { takes_bags(@site, ride.to, ride.due) }
+  claim every ride in @account.unloaded { takes_bags(@site, ride.to, ride.due) }
+
+  // No bag has ever arrived at another's flight, or one that wasn't departing or had closed.
+  claim every event in @events {
+    if event.change is :arrived(Ride { bag, to: :flight(id), .. }) {
+      id == bag.flight and takes_bags(@site, :flight(id), event.time)
+    }
+  }
+
+  claim every method { @site == old @site }
+
+spec fn takes_bags(site: Site, to: Destination, time: Time) -> Bool {
+  :flight(id) = to else return true
+  site.flights.get(id) is some(flight) and flight.is_in_wave and time <= flight.closes
+}
+
+fn Progress.new(start: Scenario) -> Progress {
+  require start.account.reservations.is_empty()
+  require start.account.on_loop.is_empty() and start.account.unloaded.is_empty()
+  claim result.site == start.site and result.account == start.account
+
+  Progress { site: start.site, account: start.account }
+}
 
 shared port Control = Progress {
   reserve_next,
@@ -30,12 +61,13 @@ shared port Control = Progress {
 }
 
 // Reserves the planner's next move, if it has one, and returns the lane that may release.
-fn Progress.reserve_next(edit self, site: Site, now: Time) -> LaneId? {
+fn Progress.reserve_next(edit self, now: Time) -> LaneId? {
   // **Never refused.** The planner can't stop a run by proposing a move that isn't safe.
   claim Account.reserve never returned false
 
-  move = try planner.next_move(site, @account, @stuck, now)
-  if not @account.reserve(move.from, move.to) { panic("the planner proposed an unsafe move") }
+  move = try planner.next_move(@site, @account, @stuck, now)
+  due = now + @site.release_seconds + @site.ride_seconds
+  if not @account.reserve(move.from, move.to, due) { panic("the planner proposed an unsafe move") }
   @events.push(Event { time: now, change: :reserved(move.from, move.to) })
   move.from
 }
@@ -69,6 +101,8 @@ fn Progress.record_cleared(edit self, lane: LaneId, now: Time) {
 fn Progress.next_stop(self) -> Destination { @account.on_loop[0].to }
 
 fn Progress.record_arrival(edit self, identified: Bag?, now: Time) {
+  require @account.on_loop.first()?.due == now  // This is all that the proofs need of the clock.
+
   if identified is some(bag) { @account.identify(bag) }
   ride = @account.arrive()
   @events.push(Event { time: now, change: :arrived(ride) })
@@ -81,9 +115,9 @@ const loop_task = 1
 const first_gate_task = 2
 
 // Starts as many releases as there's room for, and does so again whenever it's woken.
-fn run_dispatcher(site: Site) {
+fn run_dispatcher() {
   loop {
-    while Control.reserve_next(site, timeline.now()) is some(lane) {
+    while Control.reserve_next(timeline.now()) is some(lane) {
       timeline.wake(first_gate_task + lane)
     }
 
@@ -159,7 +193,7 @@ fn run_loop() {
     while Plant.next_arrival() is some(time) {
       if time > timeline.now() { timeline.sleep_until(time) }
       identified = Plant.unload(Control.next_stop())
-      Control.record_arrival(identified, time)
+      Control.record_arrival(identified, timeline.now())
       timeline.wake(dispatcher_task)
     }
   }
@@ -167,7 +201,7 @@ fn run_loop() {
 
 fn run_task(site: Site, task: TaskId) {
   match task {
-    retrieval.dispatcher_task => run_dispatcher(site)
+    retrieval.dispatcher_task => run_dispatcher()
     retrieval.loop_task => run_loop()
     else => run_gate(site, task - first_gate_task)
   }
@@ -184,7 +218,7 @@ pub fn run(start: Scenario) -> Progress {
 
   with Turns = Schedule(first_gate_task + start.account.lanes.size),
       Plant = Conveyors(start),
-      Control = Progress { account: start.account } {
+      Control = Progress(start) {
     timeline.run(task => run_task(start.site, task))
     Control.snapshot()
   }

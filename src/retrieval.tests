@@ -43,6 +43,10 @@ test "a bag stays in its lane if its flight closes while it waits for the loop" 
     == ["35 A1 flight", "70 A2 flight"]
 }
 
+test "a bag is delivered in the second that its flight closes, but no later" {
+  expect arrivals(sample(["c1 A1 A2"], a_closes: 40)) == ["35 c1 L0", "40 A1 flight"]
+}
+
 test "a store with no lanes or no wanted bags has nothing to do" {
   expect arrivals(sample([])).is_empty() and arrivals(sample(["", "c1 ."])).is_empty()
 }
