@@ -1,7 +1,7 @@
 // The simulated conveyors. They hold the real bags and never look at the account, so they panic if
-// the controller ever overfills the loop or a lane.
+// the controller ever overfills the loop or a lane, or sends a bag to a flight that can't take it.
 import ./account { Bag, BagId, Destination, Lane, LaneId, Scan }
-import ./scenario { Jam, Scenario, Seconds, Time }
+import ./scenario { Flight, Jam, Scenario, Seconds, Time }
 
 pub shared port Plant = Conveyors { release, next_arrival, unload }
 
@@ -14,6 +14,7 @@ pub type Conveyors {
   lanes: List<Lane>,
   loop_capacity: Size,
   ride_seconds: Seconds,
+  flights: List<Flight>,
   unreadable: Set<BagId>,
   jams: List<Jam>,
   riders: Deque<Rider> = Deque(),
@@ -43,6 +44,7 @@ pub fn Conveyors.new(start: Scenario) -> Conveyors {
     lanes: actual_lanes(start),
     loop_capacity: start.account.loop_capacity,
     ride_seconds: start.site.ride_seconds,
+    flights: start.site.flights,
     unreadable: start.faults.unreadable,
     jams: start.faults.jams,
   }
@@ -68,7 +70,7 @@ fn Conveyors.release(edit self, lane: LaneId, now: Time) -> GateResult {
 fn Conveyors.next_arrival(self) -> Time? { @riders.first()?.arrives }
 
 // Takes the first bag off the loop. At inspection someone identifies it by hand, and it's returned.
-fn Conveyors.unload(edit self, to: Destination) -> Bag? {
+fn Conveyors.unload(edit self, to: Destination, now: Time) -> Bag? {
   bag = (@riders.pop_front() else panic("the loop is empty")).bag
   match to {
     :lane(id) => {
@@ -76,7 +78,11 @@ fn Conveyors.unload(edit self, to: Destination) -> Bag? {
       if lane.bags.size == lane.capacity { panic("the loop has jammed: a bag's lane is full") }
       lane.bags.push(bag)
     }
-    :flight(flight) => if flight != bag.flight { panic("a bag has reached the wrong flight") }
+    :flight(id) => {
+      if id != bag.flight { panic("a bag has reached the wrong flight") }
+      if not @flights[id].is_in_wave { panic("a bag has reached a flight that isn't departing") }
+      if now > @flights[id].closes { panic("a bag has reached a flight that has closed") }
+    }
     :inspection(_) => return bag
   }
 

@@ -189,11 +189,24 @@ fn sit_out_jam(lane: LaneId, cleared_at: Time?) {
 
 // Unloads each bag as it reaches its destination.
 fn run_loop() {
+  // **As booked.** Each bag is unloaded where the account is sending it, and that's recorded, with
+  // what inspection found, before the next one is looked at.
+  claim before Plant.unload(to, _) {
+    last Control.next_stop returned stop
+      and stop == to
+      and after Plant.unload(_, _) returned _ { Control.next_stop called }
+  }
+
+  claim before Control.next_stop() {
+    after Plant.unload(_, time) returned found { Control.record_arrival(found, time) called }
+  }
+
   while timeline.idle() {
     while Plant.next_arrival() is some(time) {
       if time > timeline.now() { timeline.sleep_until(time) }
-      identified = Plant.unload(Control.next_stop())
-      Control.record_arrival(identified, timeline.now())
+      now = timeline.now()
+      identified = Plant.unload(Control.next_stop(), now)
+      Control.record_arrival(identified, now)
       timeline.wake(dispatcher_task)
     }
   }
@@ -215,6 +228,9 @@ pub fn run(start: Scenario) -> Progress {
   // Nor does anything else take a reservation away between the gate's question and its opening.
   claim never uses Account.release except [run_gate]
   claim never uses Account.cancel except [run_gate]
+
+  // Only the loop's task takes a bag off the loop.
+  claim never uses Plant.unload except [run_loop]
 
   with Turns = Schedule(first_gate_task + start.account.lanes.size),
       Plant = Conveyors(start),

@@ -1,3 +1,4 @@
+import ./panics { outcome_of }
 import ./samples { sample }
 
 // Each arrival as "SECOND TAG PLACE".
@@ -113,4 +114,16 @@ test "a huge loop, and a lane that's cleared a century later, take no longer to 
   faults = `"stuck":[{"lane":"L0","until":3999999960}]`
   start = sample(["c1 A1"], loop_capacity: 1 << 55, a_closes: 4_000_000_000, faults: faults)
   expect arrivals(start) == ["3999999995 c1 L0", "4000000000 A1 flight"]
+}
+
+test "a bag that doesn't arrive when it's due stops the run" {
+  now = each(34, 35, 36)
+  outcome = outcome_of(() => {
+    var progress = Progress(sample(["A1"]))
+    _ = progress.reserve_next(0)
+    progress.record_release(0, :read_as(progress.account.bags[0]), 5)
+    progress.record_arrival(none, now)
+  })
+
+  expect (outcome == "ok") == (now == 35)
 }
