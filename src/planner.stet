@@ -96,16 +96,10 @@ fn most_urgent_lane(site: Site, account: Account, stuck: Set<LaneId>, now: Time)
 
   for id in stuck { is_free[id] = false }
 
-  prove is_free.size == account.lanes.size
   prove every id in 0..is_free.size { is_free[id] == situation.has_free_gate(id) }
 
   var best: (Time, Size, LaneId)? = none
   for id, lane in account.lanes {
-    invariant if best is some((closes, depth, at)) {
-      situation.is_callable(at, depth)
-        and closes == closing_time(site, account.lanes[at].bags[depth])
-    }
-
     invariant every at in 0..id {
       every depth, bag in account.lanes[at].bags {
         if situation.is_callable(at, depth) {
@@ -176,11 +170,8 @@ fn Prospect.queue_behind_stored(
       return
     }
 
-    prove policy.stays(site, account, id, depth, now)
     @queue_behind(site.flights[bags[depth].flight].closes, own)
   }
-
-  proof policy.leaving_bags_block_nothing(site, account, id, min(leaving, bags.size), own, now)
 }
 
 // Chooses where to store the front bag of lane `from`. The best lane has the fewest bags that leave

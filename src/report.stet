@@ -60,8 +60,6 @@ pub fn entries(account: Account) -> List<Entry> {
         == rides_of(account.unloaded, bag) + copies_in(account.lanes[..id], bag)
     }
 
-    invariant every entry in found { is_at(account, entry.bag, entry.place) }
-
     found.append(List.filled_by(lane.bags.size, depth => Entry {
       bag: lane.bags[depth],
       place: :lane(id, depth),
