@@ -117,9 +117,16 @@ pub fn Account.open(take lanes: List<Lane>, loop_capacity: Size) -> Account? {
   Account { bags, loop_capacity, lanes }
 }
 
-pub fn Account.loop_has_room(self) -> Bool { @on_loop.size + @reservations.size < @loop_capacity }
+pub fn Account.loop_has_room(self) -> Bool {
+  claim result == (@loop_capacity - @on_loop.size - @reservations.size >= 1)
+
+  @on_loop.size + @reservations.size < @loop_capacity
+}
 
 pub fn Account.reservation(self, from: LaneId) -> Reservation? {
+  claim (result is not none) == @reservations.any(held => held.from == from)
+  claim if result is some(held) { held.from == from and @reservations.has(held) }
+
   copy @reservations.first_where(held => held.from == from)
 }
 

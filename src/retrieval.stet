@@ -34,7 +34,8 @@ pub type Progress {
     }
   }
 
-  claim every method { @site == old @site }
+  claim every method { @site == old @site and @account.bags == old @account.bags }
+  claim every method except [record_stuck, record_cleared] { @stuck == old @stuck }
 
 spec fn takes_bags(site: Site, to: Destination, time: Time) -> Bool {
   :flight(id) = to else return true
@@ -65,6 +66,17 @@ fn Progress.reserve_next(edit self, now: Time) -> LaneId? {
   // **Never refused.** The planner can't stop a run by proposing a move that isn't safe.
   claim Account.reserve never returned false
 
+  // **Not stuck.** No reservation is made for a lane that's known to be stuck, or for a place in
+  // one.
+  claim if result is some(lane) {
+    @account.reservations.last() is some(held)
+      and @account.reservations == old @account.reservations + [held]
+      and held.from == lane
+      and every id in @stuck { held.from != id and held.to != :lane(id) }
+  } else {
+    @account == old @account
+  }
+
   move = try planner.next_move(@site, @account, @stuck, now)
   due = now + @site.release_seconds + @site.ride_seconds
   if not @account.reserve(move.from, move.to, due) { panic("the planner proposed an unsafe move") }
@@ -80,13 +92,15 @@ fn Progress.is_reserved(self, lane: LaneId) -> Bool {
 
 fn Progress.record_release(edit self, lane: LaneId, scan: Scan, now: Time) {
   claim old @is_reserved(lane) and not @is_reserved(lane)
+  claim before Account.release(_, from, read) { from == lane and read == scan }
 
   ride = @account.release(lane, scan)
   @events.push(Event { time: now, change: :released(lane, scan, ride) })
 }
 
 fn Progress.record_stuck(edit self, lane: LaneId, now: Time) {
-  claim not @is_reserved(lane) and @stuck.has(lane)
+  claim not @is_reserved(lane)
+  claim every id: LaneId { @stuck.has(id) == (id == lane or (old @stuck).has(id)) }
 
   @account.cancel(lane)
   @stuck.add(lane)
@@ -94,14 +108,24 @@ fn Progress.record_stuck(edit self, lane: LaneId, now: Time) {
 }
 
 fn Progress.record_cleared(edit self, lane: LaneId, now: Time) {
+  claim every id: LaneId { @stuck.has(id) == (id != lane and (old @stuck).has(id)) }
+
   @stuck.swap_remove(lane)
   @events.push(Event { time: now, change: :cleared(lane) })
 }
 
-fn Progress.next_stop(self) -> Destination { @account.on_loop[0].to }
+fn Progress.next_stop(self) -> Destination {
+  claim @account.on_loop.first()?.to == result
+
+  @account.on_loop[0].to
+}
 
 fn Progress.record_arrival(edit self, identified: Bag?, now: Time) {
   require @account.on_loop.first()?.due == now  // This is all that the proofs need of the clock.
+  claim @events.last() is some(Event { change: :arrived(ride), time })
+    and time == now
+    and ride.to == old @account.on_loop[0].to
+    and ride.bag == (identified else old @account.on_loop[0].bag)
 
   if identified is some(bag) { @account.identify(bag) }
   ride = @account.arrive()
@@ -154,6 +178,8 @@ fn run_gate(site: Site, lane: LaneId) {
   claim before Control.record_stuck(from, _) {
     from == lane and last Plant.release returned :stuck(_)
   }
+
+  claim before Control.record_cleared(cleared, _) { cleared == lane }
 
   loop {
     if Control.is_reserved(lane) {
