@@ -54,24 +54,52 @@ proposes each move, and src/account.stet decides whether it's safe. [NOTES.md](N
 rules, and what was decided where the spec is silent.
 
 ## What's proved, and what's tested
-**Proved,** in whatever order the lanes and the loop act:
+The proofs are about the account and the simulated controller, in whatever order the lanes and the
+loop act. They don't say that the account matches the real bags, or that a run ends.
+
+**Proved of every move:**
 - A gate opens only after the account has said that its lane holds a reservation, which is a place
-  on the loop and a place to go. A release in the account uses that reservation up.
+  on the loop and a place to go. Each try at the gate uses that reservation up, so the next one
+  needs another.
 - In the account, neither the loop nor a lane ever holds or is promised more bags than it has room
   for.
-- Every bag is in exactly one place in the account, and once in the list that the report prints.
-- The account sends a bag to inspection if its scan is unreadable or isn't of the bag that it has at
-  the front of the lane. It never sends a bag to another bag's flight.
-- The planner only proposes a flight that's in the wave and will still be open after a release and
-  a ride.
+- Every bag is in exactly one place in the account. A release takes one lane's front bag, and an
+  arrival adds one at the back of a lane or takes it out of the store. No other bag moves.
+- The account sends a bag to inspection if its scan is unreadable, or isn't of the bag that was
+  reserved and is at the front of the lane. Any other bag goes to its reserved place, and each is
+  unloaded where the account sends it.
+- A bag that's identified at inspection changes places in the account with the one that it was
+  taken for, and every other bag stays put.
+- A bag that arrives at a flight is, by the account, that flight's own, and the flight is in the
+  wave. The bag was due there by closing time. That it arrives when it's due is checked as it runs.
+- The list that the report prints has every bag once, at the place where the account has it.
 
-**Checked on every move:** the simulated conveyors keep the real bags apart from the account. They
-stop the program if the loop or a lane overflows, or if a bag reaches the wrong flight.
+**Proved of the planner,** each time that it's asked (src/policy.stet has the terms):
+- The account accepts every move that it proposes.
+- It reserves nothing for a lane that's known to be stuck, and no place in one.
+- It starts a release whenever the loop has room and a lane with a free, working gate has a bag that
+  could still make its flight if that lane had the loop to itself. Of those lanes, it takes one with
+  the bag whose flight closes first.
+- A front bag that can make its flight is sent there. Any other goes to a working lane with room,
+  and no such lane would put it behind fewer bags that leave later. That counts the bags on their
+  way there, and not those that are reserved, wanted or in front of a wanted one.
 
-**Only tested:** reading the store, the choice of lanes, the simulated timing, that the account
-matches the real bags, that every run ends with an empty loop, that no wanted bag is left behind
-when there's time, and each bag's status and wording in the report. src/audit.tests replays random
-stores with every kind of fault, and test/large.sh runs 20,000 bags.
+**Checked on every move,** by stopping the program with no report:
+- Each bag comes off the loop in the very second that it's due.
+- The simulated conveyors keep the real bags apart from the account. They check that the loop and
+  the lanes don't overflow, and that a bag reaches only its own flight, departing and still open.
+- A bag that's identified at inspection is one that the account has in a lane, or on its way to
+  inspection.
+
+**Only tested:** that no run is stopped by those checks, that the account matches the real bags,
+reading the store, how the planner breaks ties, the simulated clock, that each lane has one task and
+that the tasks wake each other, that every run ends with an empty loop, that no wanted bag is left
+behind when there's time, the log, the exit code, and each bag's status and wording in the report.
+
+src/audit.tests replays random stores with every kind of fault, some with empty lanes. It keeps its
+own copy of the real bags and of the record, and a slow model of the planner. It checks every
+reservation, release and arrival against those, and each bag's line in the report. test/large.sh
+runs 20,000 bags.
 
 Each move looks at every stored bag, so the time grows with the square of the store's size. 18,000
-bags take about 0.3 s, 90,000 take 12 s, and 180,000 take 70 s and 100 MB.
+bags take about 0.3 s, 90,000 take 12 s, and 180,000 take 70 s and 140 MB.
