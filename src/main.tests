@@ -83,6 +83,25 @@ test "the bags in a lane that stays stuck are missed, and the lane is named" wit
   })
 }
 
+test "a lane isn't called cleared while a second fault keeps it stuck" with scenarios {
+  stdout = """
+        5s  lane L0 is stuck
+    A1  A  missed  in lane L0, position 1
+    0 delivered, 0 stored, 0 diverted, 1 missed
+    lane L0 is still stuck
+
+    """
+
+  faults = each(
+    `"stuck":[{"lane":"L0","until":580},{"lane":"L0"}]`,
+    `"stuck":[{"lane":"L0"},{"lane":"L0","until":580}]`,
+    `"stuck":[{"lane":"L0","from":580},{"lane":"L0","until":580}]`,
+  )
+  with_store(store_json(["A1"], faults: faults), () => {
+    expect run_command("--log store.json A") == CommandResult { exit_code: 1, stdout }
+  })
+}
+
 test "--log lists every movement before the report" with scenarios {
   stdout = """
         5s  lane L0 releases c1, for lane L2

@@ -100,6 +100,13 @@ test "a lane carries on once it's cleared, even if it sticks again" {
   expect arrivals(sample(["A1 A2"], faults: faults)) == ["35 A1 flight", "235 A2 flight"]
 }
 
+// L0 has the closest fit for d1, but its gate is stuck from the start and for good.
+test "no bag is sent to a stuck lane when one of its two faults ends" {
+  faults = `"stuck":[{"lane":"L0","until":20},{"lane":"L0","from":10}]`
+  start = sample(["A1 c1 .", "e1 e2 e3 e4 d1 B1 e5", "."], 9, a_closes: 50, faults: faults)
+  expect arrivals(start).last_items(2) == ["55 d1 L2", "60 B1 flight"]
+}
+
 test "a lane that's cleared too late for one flight still serves the next" {
   expect arrivals(sample(["A1 B1"], faults: `"stuck":[{"lane":"L0","until":566}]`))
     == ["601 A1 L0", "606 B1 flight"]
