@@ -22,7 +22,7 @@ fn random_lanes(edit rng: Rng) -> List<Lane> {
 }
 
 fn random_faults(edit rng: Rng, lane_count: Size, bag_count: Size, has_time: Bool) -> Faults {
-  jams = List.filled_by(rng.below(3), _ => {
+  jams = List.filled_by(rng.below(5), _ => {
     from = rng.below(40)
     until: Time? = if has_time or rng.chance(0.5) { from + rng.between(1, 60) } else { none }
     Jam { lane: rng.below(lane_count), from, until }
@@ -72,6 +72,7 @@ type Auditor {
   lanes: List<List<Bag>>,
   holds: Map<LaneId, Hold> = Map(),
   stuck: Set<LaneId> = Set(),  // The lanes that have been found stuck, and not cleared since.
+  found_stuck: Map<LaneId, Time> = Map(),  // When each lane was last found stuck.
   trips: List<Trip> = [],
   places: Map<Bag, Place> = Map(),  // Where the bags that have left storage are.
   released: Set<Bag> = Set(),
@@ -112,6 +113,16 @@ fn Auditor.room_in(self, id: LaneId) -> Int {
 
 fn Auditor.jams_at(self, lane: LaneId, now: Time) -> List<Jam> {
   @start.faults.jams.filter(jam => jam.lane == lane and jam.from <= now < (jam.until else now + 1))
+}
+
+// Tries the gate every second until it works, or until no fault is left that will end.
+fn Auditor.works_again(self, lane: LaneId, since: Time) -> Time? {
+  last_end = @start.faults.jams.filter_map(jam => jam.until).max() else return none
+  for now in since..=last_end {
+    if @jams_at(lane, now).is_empty() { return now }
+  }
+
+  none
 }
 
 fn Auditor.closes(self, bag: Bag) -> Time { @start.site.flights[bag.flight].closes }
@@ -199,10 +210,11 @@ fn Auditor.find_stuck(edit self, lane: LaneId, now: Time) {
   _ = @use_hold(lane, now)
   expect not @jams_at(lane, now).is_empty()
   @stuck.add(lane)
+  @found_stuck[lane] = now
 }
 
 fn Auditor.clear(edit self, lane: LaneId, now: Time) {
-  expect @stuck.has(lane) and @start.faults.jams.any(jam => jam.lane == lane and jam.until == now)
+  expect @stuck.has(lane) and @works_again(lane, @found_stuck[lane]) == now
   @stuck.swap_remove(lane)
 }
 
@@ -263,6 +275,14 @@ fn Auditor.entries(self) -> List<Entry> {
   @start.account.bags.map(bag => Entry { bag, place: places[bag] })
 }
 
+fn Auditor.stuck_lane_lines(self) -> List<Text> {
+  @found_stuck.map((lane, since) => if @works_again(lane, since) is none {
+    "lane L{lane} is still stuck\n"
+  } else {
+    "lane L{lane} was stuck, and has been cleared\n"
+  })
+}
+
 // The words of a bag's line in the report.
 fn expected_line(site: Site, entry: Entry) -> Text {
   flight = site.flights[entry.bag.flight]
@@ -313,6 +333,7 @@ fn audit(start: Scenario) -> List<Entry> {
   entries = report.entries(end.account)
   expect entries == auditor.entries()
   check_wording(start.site, entries)
+  expect report.format_stuck_lanes(start.site, end) == auditor.stuck_lane_lines().join("")
 
   // Only a misplaced bag that was never released can be anywhere but where it's reported.
   for entry in entries {

@@ -54,8 +54,22 @@ fn covers(jam: Jam, now: Time) -> Bool {
   jam.from <= now and not (jam.until is some(end) and end <= now)
 }
 
+spec fn is_stuck(jams: [Jam], lane: LaneId, time: Time) -> Bool {
+  jams.any(jam => jam.lane == lane and jam.from <= time < (jam.until else time + 1))
+}
+
 // Moves a lane's front bag past the scanner and onto the loop.
 fn Conveyors.release(edit self, lane: LaneId, now: Time) -> GateResult {
+  claim (result is :stuck(_)) == is_stuck(@jams, lane, now)
+
+  // **Really cleared.** A stuck gate signals the first second at which it works again, if any.
+  claim if result is :stuck(some(cleared)) { now < cleared and not is_stuck(@jams, lane, cleared) }
+  claim if result is :stuck(cleared) {
+    every time: Time {
+      if now <= time < (cleared else time + 1) { is_stuck(@jams, lane, time) }
+    }
+  }
+
   if @jams.first_where(jam => jam.lane == lane and covers(jam, now)) is some(jam) {
     return :stuck(jam.until)
   }
