@@ -19,6 +19,9 @@ pub type Conveyors {
   jams: List<Jam>,
   riders: Deque<Rider> = Deque(),
 }
+  claim every later in 0..@jams.size {
+    every earlier in 0..later { @jams[earlier].from <= @jams[later].from }
+  }
 
 // Returns the lanes as they really are, which is as recorded but for the swaps.
 fn actual_lanes(start: Scenario) -> List<Lane> {
@@ -46,7 +49,7 @@ pub fn Conveyors.new(start: Scenario) -> Conveyors {
     ride_seconds: start.site.ride_seconds,
     flights: start.site.flights,
     unreadable: start.faults.unreadable,
-    jams: start.faults.jams,
+    jams: start.faults.jams.sorted_by(jam => jam.from),
   }
 }
 
@@ -70,10 +73,13 @@ fn Conveyors.release(edit self, lane: LaneId, now: Time) -> GateResult {
     }
   }
 
-  if @jams.first_where(jam => jam.lane == lane and covers(jam, now)) is some(jam) {
-    return :stuck(jam.until)
+  // One jam may begin before another has ended. They're in order, so one pass follows them all.
+  var works_at = now
+  for jam in @jams {
+    if jam.lane == lane and covers(jam, works_at) { works_at = jam.until else return :stuck(none) }
   }
 
+  if works_at > now { return :stuck(works_at) }
   if @riders.size == @loop_capacity { panic("the loop has jammed: it has no room for this bag") }
 
   bag = @lanes[lane].bags.remove(0)

@@ -96,7 +96,10 @@ test "a stuck lane gives its place on the loop to another" {
 }
 
 test "a lane carries on once it's cleared, even if it sticks again" {
-  faults = `"stuck":[{"lane":"L0","from":10,"until":100},{"lane":"L0","from":50,"until":200}]`
+  faults = each(
+    `"stuck":[{"lane":"L0","from":10,"until":100},{"lane":"L0","from":50,"until":200}]`,
+    `"stuck":[{"lane":"L0","from":10,"until":100},{"lane":"L0","from":103,"until":200}]`,
+  )
   expect arrivals(sample(["A1 A2"], faults: faults)) == ["35 A1 flight", "235 A2 flight"]
 }
 
