@@ -37,9 +37,18 @@ pub type Progress {
   claim every method { @site == old @site and @account.bags == old @account.bags }
   claim every method except [record_stuck, record_cleared] { @stuck == old @stuck }
 
+  // **Still reserved.** A reservation lasts until its own lane's gate has tried to use it.
+  claim every method except [record_release, record_stuck] {
+    every held in old @account.reservations { @account.reservations.has(held) }
+  }
+
 spec fn takes_bags(site: Site, to: Destination, time: Time) -> Bool {
   :flight(id) = to else return true
   site.flights.get(id) is some(flight) and flight.is_in_wave and time <= flight.closes
+}
+
+spec fn keeps_other_reservations(account: Account, earlier: Account, lane: LaneId) -> Bool {
+  every held in earlier.reservations { held.from == lane or account.reservations.has(held) }
 }
 
 fn Progress.new(start: Scenario) -> Progress {
@@ -92,6 +101,7 @@ fn Progress.is_reserved(self, lane: LaneId) -> Bool {
 
 fn Progress.record_release(edit self, lane: LaneId, scan: Scan, now: Time) {
   claim old @is_reserved(lane) and not @is_reserved(lane)
+  claim keeps_other_reservations(@account, old @account, lane)
   claim before Account.release(_, from, read) { from == lane and read == scan }
 
   ride = @account.release(lane, scan)
@@ -100,6 +110,7 @@ fn Progress.record_release(edit self, lane: LaneId, scan: Scan, now: Time) {
 
 fn Progress.record_stuck(edit self, lane: LaneId, now: Time) {
   claim not @is_reserved(lane)
+  claim keeps_other_reservations(@account, old @account, lane)
   claim every id: LaneId { @stuck.has(id) == (id == lane or (old @stuck).has(id)) }
 
   @account.cancel(lane)
