@@ -75,6 +75,11 @@ fn Progress.reserve_next(edit self, now: Time) -> LaneId? {
   // **Never refused.** The planner can't stop a run by proposing a move that isn't safe.
   claim Account.reserve never returned false
 
+  // **As planned.** What's reserved is the planner's move for the store as it is now.
+  spec planned = old planner.next_move(@site, @account, @stuck, now)
+  claim result == planned?.from
+  claim if planned is some(move) { @account.reservations.last()?.to == move.to }
+
   // **Not stuck.** No reservation is made for a lane that's known to be stuck, or for a place in
   // one.
   claim if result is some(lane) {
@@ -238,6 +243,13 @@ fn run_loop() {
     after Plant.unload(_, time) returned found { Control.record_arrival(found, time) called }
   }
 
+  // **Once each.** The account records an arrival only for a bag that has just been unloaded.
+  claim before Control.record_arrival(found, time) {
+    last Plant.unload(_, time) returned unloaded
+      and unloaded == found
+      and after Control.record_arrival(_, _) returned _ { Plant.unload called }
+  }
+
   while timeline.idle() {
     while Plant.next_arrival() is some(time) {
       if time > timeline.now() { timeline.sleep_until(time) }
@@ -268,6 +280,7 @@ pub fn run(start: Scenario) -> Progress {
 
   // Only the loop's task takes a bag off the loop.
   claim never uses Plant.unload except [run_loop]
+  claim never uses Account.arrive except [run_loop]
 
   with Turns = Schedule(first_gate_task + start.account.lanes.size),
       Plant = Conveyors(start),
