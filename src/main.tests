@@ -24,6 +24,28 @@ test "a wave is delivered, and the other bags are stored" with scenarios {
   })
 }
 
+const example_store: [u8] = embed "../examples/store.json"
+
+test "the example store gives the report that README.md shows" with scenarios {
+  stdout = """
+    1001  EK002   stored     in lane L4, position 1
+    1002  BA117   delivered  at its flight
+    1003  LH903   delivered  at its flight
+    1004  LH903   diverted   at inspection: unreadable tag
+    1005  BA117   delivered  at its flight
+    1006  AF1681  stored     in lane L2, position 1
+    1007  BA117   missed     in lane L3, position 1
+    1008  EK002   diverted   at inspection: out of order
+    3 delivered, 2 stored, 2 diverted, 1 missed
+    lane L3 is still stuck
+
+    """
+
+  with_store(example_store.utf8_lossy(), () => {
+    expect run_command("store.json BA117 LH903") == CommandResult { exit_code: 1, stdout }
+  })
+}
+
 test "a bag that can't make its flight is missed" with scenarios {
   stdout = """
     A1  A  delivered  at its flight
