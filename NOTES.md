@@ -1,6 +1,21 @@
 # Notes
 
 ## Open questions about the spec
+- **Should places on the loop be held for an urgent lane?** Today none is, so later flights can cost
+  an earlier one its bags. With a loop of 10 and a trip of 5 + 30 s, a bag that's 20th in its lane
+  reaches its flight at 130 s. Call 20 lanes of bags for a flight two hours off as well, and it
+  misses a flight that closes at 600 s. Holding places would save it, but would leave the loop
+  partly idle and delay the later flights. The planner's claim "None left waiting" would have to
+  change.
+- **Should the report mark a place that's only a guess?** A misplaced bag that's never released is
+  reported where the record has it, in the same words as any other. That can be the wrong lane, even
+  for a missed bag whose own place was found to hold another. It could say "probably in lane L1".
+- **When does a bag leave if it has missed its flight?** It's taken to leave when that flight
+  closes, so other bags are stored behind it in preference to an empty lane. If it stays until it's
+  rebooked, it should count as being in their way.
+- **Should a gate have to work for the whole of a release?** Only the second in which the bag comes
+  out is tested. A gate that's stuck from 0 until 5 s still finishes a 5 s release at 5 s, and isn't
+  reported.
 - **Can a flight's chute or manual inspection fill up?** The spec gives them no size, so they take
   every bag, and only the lanes and the loop run out of room. If inspection can fill up, each
   release has to reserve a place there too, since any bag may be diverted.
@@ -26,4 +41,8 @@
 - A misplaced bag that's never released is reported where the record has it.
 - A lane is known to be stuck only once a release from it fails. From then until it's cleared, no
   place is reserved in it, but bags that were already on their way are stored there.
+- A lane's faults that overlap or touch are one stoppage, in whatever order they're listed. The lane
+  is cleared in the first second that none of them covers.
+- The report names only lanes that were found to be stuck. One that sticks again after its last
+  release is still reported as cleared.
 - A run waits, in simulated time, for every stuck lane that will be cleared.

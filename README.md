@@ -23,7 +23,7 @@ Build it with `stet build`, which writes tmp/main. Give it a store and the depar
 simulated, so nothing waits, and the same input always gives the same report.
 
 It exits with 0 if all of the wave's bags were delivered, 1 if any was missed or diverted, 2 for bad
-input, and 3 if the report couldn't be written.
+input, and 3 if the report couldn't be written, or 141 if that was because its pipe had closed.
 
 ## The store
 [examples/store.json](examples/store.json) has every field. Times are whole seconds from the start
@@ -43,8 +43,12 @@ of the run, up to 4,000,000,000. Names and tags are single words, and none is li
 Faults are optional. The controller isn't told of them, and finds out as it releases bags.
 
 ## How it decides
-- The loop goes first to the lane with the bag whose flight closes soonest. A lane isn't dug out for
-  a bag that can no longer make its flight. If time is short, this may not save the most bags.
+- Each free place on the loop goes to the lane with the bag whose flight closes soonest, among those
+  whose gates are free. No place is held for a lane whose gate is busy. So on a busy loop an urgent
+  lane may release just one bag a trip, and **calling later flights too can make an earlier one's
+  bags miss it**.
+- A lane is dug out only for a bag that could make its flight if the loop were empty and left to
+  that lane. It may still be missed.
 - A bag in the way goes to the lane where the fewest bags in front of it leave later. In a tie it
   takes the closest fit. It can always go to the back of its own lane, so a full store keeps moving.
 - A stuck lane gives back its reservation, and the others carry on until it's cleared.
@@ -59,23 +63,25 @@ loop act. They don't say that the account matches the real bags, or that a run e
 
 **Proved of every move:**
 - A gate opens only after the account has said that its lane holds a reservation, which is a place
-  on the loop and a place to go. Each try at the gate uses that reservation up, so the next one
-  needs another.
+  on the loop and a place to go. That reservation lasts until the gate tries to use it, and the next
+  try needs another.
 - In the account, neither the loop nor a lane ever holds or is promised more bags than it has room
   for.
 - Every bag is in exactly one place in the account. A release takes one lane's front bag, and an
   arrival adds one at the back of a lane or takes it out of the store. No other bag moves.
 - The account sends a bag to inspection if its scan is unreadable, or isn't of the bag that was
   reserved and is at the front of the lane. Any other bag goes to its reserved place, and each is
-  unloaded where the account sends it.
+  unloaded where the account sends it. An arrival is recorded only for a bag that was just unloaded.
 - A bag that's identified at inspection changes places in the account with the one that it was
   taken for, and every other bag stays put.
 - A bag that arrives at a flight is, by the account, that flight's own, and the flight is in the
   wave. The bag was due there by closing time. That it arrives when it's due is checked as it runs.
+- A simulated gate that's stuck signals the first second at which it works again, if there is one,
+  however its faults overlap.
 - The list that the report prints has every bag once, at the place where the account has it.
 
 **Proved of the planner,** each time that it's asked (src/policy.stet has the terms):
-- The account accepts every move that it proposes.
+- Every move that it proposes is reserved, and the account accepts it.
 - It reserves nothing for a lane that's known to be stuck, and no place in one.
 - It starts a release whenever the loop has room and a lane with a free, working gate has a bag that
   could still make its flight if that lane had the loop to itself. Of those lanes, it takes one with
@@ -93,13 +99,14 @@ loop act. They don't say that the account matches the real bags, or that a run e
 
 **Only tested:** that no run is stopped by those checks, that the account matches the real bags,
 reading the store, how the planner breaks ties, the simulated clock, that each lane has one task and
-that the tasks wake each other, that every run ends with an empty loop, that no wanted bag is left
-behind when there's time, the log, the exit code, and each bag's status and wording in the report.
+that the tasks wake each other, that a stuck lane waits for its gate's signal, that every run ends
+with an empty loop, that no wanted bag is left behind when there's time, the log, the exit code, and
+each bag's status and wording in the report.
 
 src/audit.tests replays random stores with every kind of fault, some with empty lanes. It keeps its
 own copy of the real bags and of the record, and a slow model of the planner. It checks every
-reservation, release and arrival against those, and each bag's line in the report. test/large.sh
-runs 20,000 bags.
+reservation, release, arrival and cleared lane against those, and each line of the report.
+test/large.sh runs 20,000 bags.
 
-Each move looks at every stored bag, so the time grows with the square of the store's size. 18,000
-bags take about 0.3 s, 90,000 take 12 s, and 180,000 take 70 s and 140 MB.
+Each move looks at every stored bag, so the time grows with the square of the store's size. With a
+tenth of the bags called from random places, 20,000 take about 1 s and 90,000 take 30 to 40 s.
