@@ -10,19 +10,6 @@
 - **Should the report mark a place that's only a guess?** A misplaced bag that's never released is
   reported where the record has it, in the same words as any other. That can be the wrong lane, even
   for a missed bag whose own place was found to hold another. It could say "probably in lane L1".
-- **When does a bag leave if it has missed its flight?** It's taken to leave when that flight
-  closes, so other bags are stored behind it in preference to an empty lane. If it stays until it's
-  rebooked, it should count as being in their way.
-- **Should a gate have to work for the whole of a release?** Only the second in which the bag comes
-  out is tested. A gate that's stuck from 0 until 5 s still finishes a 5 s release at 5 s, and isn't
-  reported.
-- **Can a flight's chute or manual inspection fill up?** The spec gives them no size, so they take
-  every bag, and only the lanes and the loop run out of room. If inspection can fill up, each
-  release has to reserve a place there too, since any bag may be diverted.
-- **Is a bag "missed" if its flight is departing and it ends up at inspection?** It's reported as
-  diverted, since that says where to find it. "Missed" means that it's still in a lane.
-- **Can a lane hold a bag that isn't on record at all?** Not here. The record may have bags in each
-  other's places, but it has every bag, and the right number in each lane.
 
 ## Rules that must always hold
 1. A bag is released only when it has a reserved place to go and the loop has room.
@@ -34,6 +21,14 @@
 6. Every run ends with an empty loop, and reports each bag once.
 
 ## Other rules
+- Every bag is on record. The record may have bags in each other's places, but it has the right
+  number in each lane.
+- Chutes and inspection never fill up. Only the lanes and the loop run out of room.
+- A wave's bag that ends at inspection is diverted, not missed. A missed bag is still in a lane.
+- A bag that has missed its flight still counts as leaving when that flight closes, since it's then
+  taken out by hand. So others may be stored behind it in preference to an empty lane.
+- A gate is tested only in the second in which the bag comes out. A fault that ends before then
+  delays nothing, and isn't reported.
 - The record is corrected when a diverted bag reaches inspection and is identified, and not by a
   scan. The bag that was expected is then taken to be where the identified one was recorded. If a
   later scan agrees with that corrected order, the bag goes on as usual.
