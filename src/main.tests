@@ -1,6 +1,6 @@
 // These tests run the real main on a simulated machine.
 import server/scenarios { CommandResult, run_command, start_command }
-import ./samples { store_json }
+import ./samples { Store, store_json }
 
 fn with_store(store: Str, scene: fn()) {
   scenarios.run(main, autostart: false, files: [("store.json", store)], scene)
@@ -56,6 +56,106 @@ test "a bag that can't make its flight is missed" with scenarios {
 
   with_store(store_json(["A1 A2"], a_closes: 39), () => {
     expect run_command("store.json A") == CommandResult { exit_code: 1, stdout }
+  })
+}
+
+fn expect_all_delivered(store: Store, wave: Str) {
+  tags = store.lanes.join(" ").words().map(tag => "{tag}")
+  lines = tags.map(tag => "{tag}  {tag[..1]}  delivered  at its flight\n")
+  stdout = "{lines.join("")}{tags.size} delivered, 0 stored, 0 diverted, 0 missed\n"
+  with_store(store.json(), () => {
+    expect run_command("store.json {wave}") == CommandResult { stdout }
+  })
+}
+
+test "calling a later flight doesn't make a sooner one's bag miss it" with scenarios {
+  store = Store {
+    loop_capacity: 3,
+    closings: [("A", 60), ("B", 7200)],
+    lanes: ["B1 B2 A1", "B3 B4", "B5 B6"],
+  }
+
+  expect_all_delivered(store, "A B")
+}
+
+test "places are held for each of the flights that close sooner" with scenarios {
+  store = Store {
+    loop_capacity: 4,
+    closings: [("A", 45), ("B", 80), ("C", 7200)],
+    lanes: ["C1 C2", "C3 C4 C5 B1", "C6 C7 A1", "C8 C9"],
+  }
+
+  expect_all_delivered(store, "C B A")
+}
+
+test "a later flight has the places that a sooner one doesn't need" with scenarios {
+  store = Store {
+    loop_capacity: 6,
+    closings: [("A", 45), ("B", 46)],
+    lanes: ["B1 B2 A1", "B3 B4 B5"],
+  }
+
+  expect_all_delivered(store, "A B")
+}
+
+test "a lane is held no more places than its gate can start in one trip" with scenarios {
+  store = Store {
+    loop_capacity: 6,
+    release_seconds: 10,
+    ride_seconds: 10,
+    closings: [("A", 90), ("B", 91)],
+    lanes: ["A1 A2 A3 A4 A5 A6 A7 A8", "B1 B2 B3 B4 B5 B6 B7 B8"],
+  }
+
+  expect_all_delivered(store, "A B")
+}
+
+test "no place is held for a lane that's known to be stuck" with scenarios {
+  store = Store {
+    loop_capacity: 2,
+    closings: [("A", 100), ("B", 101)],
+    lanes: ["A1 A2 A3", "B1 B2 B3 B4"],
+    faults: `"stuck":[{"lane":"L1"}]`,
+  }
+
+  stdout = """
+    A1  A  missed     in lane L1, position 1
+    A2  A  missed     in lane L1, position 2
+    A3  A  missed     in lane L1, position 3
+    B1  B  delivered  at its flight
+    B2  B  delivered  at its flight
+    B3  B  delivered  at its flight
+    B4  B  delivered  at its flight
+    4 delivered, 0 stored, 0 diverted, 3 missed
+    lane L1 is still stuck
+
+    """
+
+  with_store(store.json(), () => {
+    expect run_command("store.json A B") == CommandResult { exit_code: 1, stdout }
+  })
+}
+
+test "no place is held for a bag that can't make its flight" with scenarios {
+  store = Store {
+    loop_capacity: 3,
+    closings: [("A", 40), ("B", 45), ("X", 7200)],
+    lanes: ["A1 X1 X2 A2", "B1 B2"],
+  }
+
+  stdout = """
+    A1  A  delivered  at its flight
+    X1  X  stored     in lane L1, position 1
+    X2  X  stored     in lane L1, position 2
+    A2  A  missed     in lane L1, position 3
+    B1  B  delivered  at its flight
+    B2  B  delivered  at its flight
+    3 delivered, 2 stored, 0 diverted, 1 missed
+
+    """
+
+  with_store(store.json(), () => {
+    expect run_command("store.json A B") == CommandResult { exit_code: 1, stdout }
   })
 }
 

@@ -2,6 +2,26 @@
 // each free place, as in "c1 A1 .". A tag's first letter is its flight.
 import ./scenario { Scenario }
 
+pub data Store {
+  loop_capacity: Int,
+  release_seconds: Int = 5,
+  ride_seconds: Int = 30,
+  closings: List<(Text, Int)>,  // Each flight, and when it closes.
+  lanes: List<Text>,
+  first_lane: Int = 1,  // The number in the first lane's name.
+  faults: Text = "",
+}
+
+pub fn Store.json(self) -> Text {
+  flights = @closings.map(((name, closes)) => "\{\"name\":\"{name}\",\"closes\":{closes}}")
+  entries = List.filled_by(@lanes.size, id => lane_json("L{@first_lane + id}", @lanes[id]))
+  """
+    \{"loop_capacity":{@loop_capacity},
+    "release_seconds":{@release_seconds},"ride_seconds":{@ride_seconds},
+    "flights":[{flights.join(",")}],"lanes":[{entries.join(",")}],"faults":\{{@faults}}}
+    """
+}
+
 // The flights with capital letters are the wave. A bag's trip takes 5 + 30 seconds.
 pub fn store_json(
   lanes: [Str],
@@ -9,13 +29,13 @@ pub fn store_json(
   a_closes: Int = 600,
   faults: Str = "",
 ) -> Text {
-  closings: [(Str, Int)] = [("A", a_closes), ("B", 900), ("c", 3000), ("d", 4000), ("e", 5000)]
-  flights = closings.map(((name, closes)) => "\{\"name\":\"{name}\",\"closes\":{closes}}")
-  entries = List.filled_by(lanes.size, id => lane_json("L{id}", lanes[id]))
-  """
-    \{"loop_capacity":{loop_capacity},"release_seconds":5,"ride_seconds":30,
-    "flights":[{flights.join(",")}],"lanes":[{entries.join(",")}],"faults":\{{faults}}}
-    """
+  Store {
+    loop_capacity,
+    closings: [("A", a_closes), ("B", 900), ("c", 3000), ("d", 4000), ("e", 5000)],
+    lanes: lanes.map(lane => "{lane}"),
+    first_lane: 0,
+    faults,
+  }.json()
 }
 
 fn lane_json(name: Str, lane: Str) -> Text {
