@@ -57,7 +57,8 @@ fn random_store(edit rng: Rng, has_time: Bool) -> Scenario {
 
   Scenario {
     site,
-    account: Account.open(lanes, rng.between(1, 6)) else panic("it's valid"),
+    account: Account.open(lanes, rng.between(1, if rng.chance(0.25) { 16 } else { 6 }))
+      else panic("it's valid"),
     faults: random_faults(edit rng, lanes.size, bag_count, has_time),
   }
 }
@@ -139,19 +140,53 @@ fn Auditor.can_make_flight(self, bag: Bag, depth: Size, now: Time) -> Bool {
   @start.site.flights[bag.flight].is_in_wave and arrivals[depth] <= @closes(bag)
 }
 
-// The lane that should get the next place on the loop, if any should.
-fn Auditor.next_lane(self, now: Time) -> LaneId? {
-  if @holds.size + @trips.size == @start.account.loop_capacity { return none }
+// A bag that can still make its flight, and how many releases that aren't yet reserved it takes.
+data Wanted { closes: Time, releases: Size }
 
-  var wanted = List<(Time, Size, LaneId)>()
-  for id in 0..@lanes.size {
-    if @holds.has(id) or @stuck.has(id) { continue }
-    for depth, bag in @recorded_lane(id) {
-      if @can_make_flight(bag, depth, now) { wanted.push((@closes(bag), depth, id)) }
+fn Auditor.wanted_in(self, id: LaneId, now: Time) -> List<Wanted> {
+  var bags = @recorded_lane(id), gate_free = now, wanted = List<Wanted>()
+  if @holds.get(id) is some(hold) {
+    _ = bags.remove(0)
+    gate_free = hold.opens
+  }
+
+  for depth, bag in bags {
+    if @can_make_flight(bag, depth, gate_free) {
+      wanted.push(Wanted { closes: @closes(bag), releases: depth + 1 })
     }
   }
 
-  wanted.min()?.2
+  wanted
+}
+
+// How many places a lane needs for those of its `wanted` bags that close before `deadline`.
+fn places_needed(site: Site, wanted: [Wanted], deadline: Time) -> Int {
+  last = wanted.last_where(bag => bag.closes < deadline) else return 0
+  starts = List.filled_by(last.releases, earlier => earlier * site.release_seconds)
+  starts.count(second => second < site.release_seconds + site.ride_seconds)
+}
+
+// The lane that should get the next place on the loop, if any should. Every lane is tried.
+fn Auditor.next_lane(self, now: Time) -> LaneId? {
+  free_places = @start.account.loop_capacity - @holds.size - @trips.size
+  var wanted = Map<LaneId, List<Wanted>>(), allowed = List<(Time, Size, LaneId)>()
+  for id in 0..@lanes.size {
+    if not @stuck.has(id) { wanted[id] = @wanted_in(id, now) }
+  }
+
+  for id, own in wanted {
+    if @holds.has(id) { continue }
+    first = own.min_by(bag => bag.closes) else continue
+    others = wanted.filter_map((other, bags) => if other != id {
+      places_needed(@start.site, bags, first.closes)
+    } else {
+      none
+    })
+
+    if free_places - 1 >= others.sum() { allowed.push((first.closes, first.releases, id)) }
+  }
+
+  allowed.min()?.2
 }
 
 // When each bag leaves that would still be in front of one that's sent to this lane now.
@@ -316,7 +351,8 @@ fn audit(start: Scenario) -> List<Entry> {
   var auditor = Auditor(start), now: Time = 0
   for event in end.events {
     // The clock never moves on while there's a release that could start.
-    expect event.time == now or (event.time > now and auditor.next_lane(now) is none)
+    expect event.time >= now
+    for second in now..event.time { expect auditor.next_lane(second) is none }
     now = event.time
     match event.change {
       :reserved(lane, to) => auditor.reserve(lane, to, event.time)
@@ -356,6 +392,36 @@ test "given time, no bag of the wave is left in a lane" (seed: u64) {
     start = random_store(edit rng, has_time: true)
     for entry in audit(start) {
       expect not (entry.place is :lane(_, _) and start.site.flights[entry.bag.flight].is_in_wave)
+    }
+  }
+}
+
+// When each bag reaches its flight, for the flights that close at `closes`.
+fn delivery_times(start: Scenario, closes: Time) -> Map<Bag, Time> {
+  rides = retrieval.run(start).account.unloaded
+    .filter(ride => ride.to is :flight(id) and start.site.flights[id].closes == closes)
+  Map.of(rides, ride => (ride.bag, ride.due))
+}
+
+// This goes by the harm, and knows nothing of how places are held.
+test "with no faults, later flights don't delay a first flight that loses no bag alone" (
+  seed: u64,
+) {
+  var rng = random.new(seed)
+  for _ in 0..stores_per_seed {
+    var wave = random_store(edit rng, has_time: rng.chance(0.5))
+    wave.faults = Faults { unreadable: Set(), swapped: [], jams: [] }
+    first = wave.site.flights.filter(flight => flight.is_in_wave).map(flight => flight.closes).min()
+      else continue
+
+    var alone = copy wave
+    for edit flight in alone.site.flights {
+      if flight.closes > first { flight.is_in_wave = false }
+    }
+
+    times = delivery_times(alone, first)
+    if times.size == alone.account.bags.count(bag => alone.site.flights[bag.flight].is_in_wave) {
+      expect delivery_times(wave, first) == times
     }
   }
 }

@@ -22,9 +22,22 @@ pub fn next_move(site: Site, account: Account, stuck: Set<LaneId>, now: Time) ->
   claim if result is some(move) { not stuck.has(move.from) }
   claim if result is some(Move { to: :lane(id), .. }) { not stuck.has(id) }
 
-  // **None left waiting.** While the loop has room, a lane with a free gate starts if it has a bag
-  // that can still make its flight. It's the lane with the one that closes first.
-  claim (result is not none) == (account.loop_has_room() and situation.has_work())
+  // **Held for sooner flights.** A lane never takes a place on the loop that the others need for
+  // flights that close before its own deadline.
+  claim if result is some(move) {
+    every deadline: Time {
+      if situation.is_deadline(move.from, deadline) { situation.leaves_enough(move.from, deadline) }
+    }
+  }
+
+  // **None left waiting.** If any other place is free, a lane with a free gate starts if it has a
+  // bag that can still make its flight. It's the lane with the one that closes first.
+  claim if result is none {
+    every id: LaneId, deadline: Time {
+      if situation.is_deadline(id, deadline) { not situation.leaves_enough(id, deadline) }
+    }
+  }
+
   claim if result is some(move) { situation.is_most_urgent(move.from) }
 
   // A bag is stored again only if it can't make its flight, and none is sent to inspection.

@@ -131,6 +131,66 @@ pub spec fn Situation.is_most_urgent(self, from: LaneId) -> Bool {
   }
 }
 
+// Whether this place holds a bag that isn't reserved, and can still make a flight that closes
+// before `deadline`. Behind a busy gate, it's judged from the second that the release ends.
+pub spec fn Situation.is_sooner(self, id: Int, depth: Int, deadline: Int) -> Bool {
+  bag = @account.lanes.get(id)?.bags.get(depth) else return false
+  is_in_time = if @account.reservations.first_where(held => held.from == id) is some(held) {
+    depth > 0 and can_make_flight(@site, @account, bag, depth - 1, held.due - @site.ride_seconds)
+  } else {
+    can_make_flight(@site, @account, bag, depth, @now)
+  }
+
+  is_in_time and closing_time(@site, bag) < deadline
+}
+
+// How many releases that aren't yet reserved it takes to get every such bag out of a lane's first
+// `count` places.
+pub spec fn Situation.releases_needed(self, id: Int, count: Int, deadline: Int) -> Int {
+  decreases count
+
+  if count <= 0 { return 0 }
+  if not @is_sooner(id, count - 1, deadline) { return @releases_needed(id, count - 1, deadline) }
+
+  count - Int(@account.reservations.any(held => held.from == id))
+}
+
+// How many places on the loop a lane needs for flights that close before `deadline`.
+pub spec fn Situation.places_needed(self, id: Int, deadline: Int) -> Int {
+  lane = @account.lanes.get(id) else return 0
+  if @stuck.has(id) { return 0 }
+
+  starts_in_a_trip = (@site.release_seconds + @site.ride_seconds).ceil_div(@site.release_seconds)
+  min(@releases_needed(id, lane.bags.size, deadline), starts_in_a_trip)
+}
+
+// How many places the first `count` lanes need between them, leaving out lane `from`.
+pub spec fn Situation.needed_by_others(self, from: Int, count: Int, deadline: Int) -> Int {
+  decreases count
+
+  if count <= 0 { return 0 }
+
+  @needed_by_others(from, count - 1, deadline)
+    + if count - 1 == from { 0 } else { @places_needed(count - 1, deadline) }
+}
+
+// Whether this is the soonest closing time among the callable bags of a lane.
+pub spec fn Situation.is_deadline(self, id: Int, deadline: Int) -> Bool {
+  lane = @account.lanes.get(id) else return false
+  (any depth, bag in lane.bags {
+    @is_callable(id, depth) and closing_time(@site, bag) == deadline
+  })
+    and every depth, bag in lane.bags {
+      if @is_callable(id, depth) { deadline <= closing_time(@site, bag) }
+    }
+}
+
+// Whether a lane can take a place, and leave as many free as the others need for sooner flights.
+pub spec fn Situation.leaves_enough(self, from: Int, deadline: Int) -> Bool {
+  free_places = @account.loop_capacity - @account.on_loop.size - @account.reservations.size
+  free_places - 1 >= @needed_by_others(from, @account.lanes.size, deadline)
+}
+
 // Whether no working lane with room would put the front bag of `from` behind fewer that leave
 // later.
 pub spec fn Situation.is_best_lane(self, from: LaneId, chosen: LaneId) -> Bool {
