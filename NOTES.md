@@ -1,12 +1,6 @@
 # Notes
 
 ## Open questions about the spec
-- **Should places on the loop be held for an urgent lane?** Today none is, so later flights can cost
-  an earlier one its bags. With a loop of 10 and a trip of 5 + 30 s, a bag that's 20th in its lane
-  reaches its flight at 130 s. Call 20 lanes of bags for a flight two hours off as well, and it
-  misses a flight that closes at 600 s. Holding places would save it, but would leave the loop
-  partly idle and delay the later flights. The planner's claim "None left waiting" would have to
-  change.
 - **Should the report mark a place that's only a guess?** A misplaced bag that's never released is
   reported where the record has it, in the same words as any other. That can be the wrong lane, even
   for a missed bag whose own place was found to hold another. It could say "probably in lane L1".
@@ -19,6 +13,10 @@
    can't be read.
 5. No bag is sent to another bag's flight, to one that isn't departing or to one that has closed.
 6. Every run ends with an empty loop, and reports each bag once.
+7. A lane never takes a place on the loop that's needed for a flight that closes sooner, as README.md
+   counts them.
+8. No other free place stays idle while a lane with a free, working gate has a bag that can make its
+   flight.
 
 ## Other rules
 - Every bag is on record. The record may have bags in each other's places, but it has the right

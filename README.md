@@ -43,12 +43,15 @@ of the run, up to 4,000,000,000. Names and tags are single words, and none is li
 Faults are optional. The controller isn't told of them, and finds out as it releases bags.
 
 ## How it decides
-- Each free place on the loop goes to the lane with the bag whose flight closes soonest, among those
-  whose gates are free. No place is held for a lane whose gate is busy. So on a busy loop an urgent
-  lane may release just one bag a trip, and **calling later flights too can make an earlier one's
-  bags miss it**.
 - A lane is dug out only for a bag that could make its flight if the loop were empty and left to
-  that lane. It may still be missed.
+  that lane. It may still be missed. Behind a busy gate, that's judged from the second that the
+  release ends. The lane's *deadline* is the soonest closing time among such bags.
+- Places on the loop are held for sooner flights. A lane gets one only if that leaves as many free
+  as the other lanes need for such bags that close strictly before its deadline.
+- A lane needs a place for each release that isn't yet reserved, up to its last such bag. But it
+  never needs more than its gate can start in one trip, which is release plus ride seconds, divided
+  by release seconds and rounded up. A lane that's known to be stuck needs none.
+- Whenever that allows a release, it starts, and the free gate with the soonest deadline goes first.
 - A bag in the way goes to the lane where the fewest bags in front of it leave later. In a tie it
   takes the closest fit. It can always go to the back of its own lane, so a full store keeps moving.
 - A stuck lane gives back its reservation, and the others carry on until it's cleared.

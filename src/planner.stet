@@ -1,5 +1,5 @@
 // Chooses which lane releases next, and where its bag goes.
-import ./account { Account, Bag, Destination, LaneId }
+import ./account { Account, Bag, Destination, LaneId, Reservation }
 import ./policy { Situation, can_make_flight, closing_time, stored_blockers, will_block }
 import ./scenario { Site, Time }
 
@@ -55,7 +55,11 @@ pub fn next_move(site: Site, account: Account, stuck: Set<LaneId>, now: Time) ->
 
   if not account.loop_has_room() { return none }
 
-  from = try most_urgent_lane(site, account, stuck, now)
+  // If the most urgent lane has to wait, so do the rest, since at least as much is held from them.
+  (from, deadline) = try most_urgent_lane(site, account, stuck, now)
+  free_places = account.loop_capacity - account.on_loop.size - account.reservations.size
+  if free_places <= held_places(site, account, stuck, deadline) { return none }
+
   bag = account.lanes[from].bags[0]
   if is_wanted(site, account, bag, 0, now) { return Move { from, to: :flight(bag.flight) } }
 
@@ -91,12 +95,20 @@ fn is_wanted(site: Site, account: Account, bag: Bag, depth: Size, now: Time) -> 
   flight.is_in_wave and now + fastest_retrieval(site, account.loop_capacity, depth) <= flight.closes
 }
 
-// Among the lanes whose gates are free, returns the one with the wanted bag that closes first. In a
-// tie it's the bag nearest the front, which saves the most bags when the loop can't carry them all.
-fn most_urgent_lane(site: Site, account: Account, stuck: Set<LaneId>, now: Time) -> LaneId? {
+// Among the lanes whose gates are free, returns the one with the wanted bag that closes first, and
+// when that is. In a tie it's the bag nearest the front, which saves the most bags when the loop
+// can't carry them all.
+fn most_urgent_lane(
+  site: Site,
+  account: Account,
+  stuck: Set<LaneId>,
+  now: Time,
+) -> (LaneId, Time)? {
   spec situation = Situation { site, account, stuck, now }
   claim (result is not none) == situation.has_work()
-  claim if result is some(id) { situation.is_most_urgent(id) }
+  claim if result is some((id, deadline)) {
+    situation.is_most_urgent(id) and situation.is_deadline(id, deadline)
+  }
 
   var is_free = List.filled(account.lanes.size, true)
   for at, held in account.reservations {
@@ -142,7 +154,34 @@ fn most_urgent_lane(site: Site, account: Account, stuck: Set<LaneId>, now: Time)
     }
   }
 
-  (try best).2
+  (deadline, _, id) = try best
+  (id, deadline)
+}
+
+// How many places on the loop the lanes with busy gates need for flights that close before
+// `deadline`.
+fn held_places(site: Site, account: Account, stuck: Set<LaneId>, deadline: Time) -> Int {
+  account.reservations.sum(held => if stuck.has(held.from) {
+    0
+  } else {
+    places_needed(site, account, held, deadline)
+  })
+}
+
+// A lane needs a place for each release after the one that's `held`, up to its last wanted bag that
+// closes before `deadline`. After one trip, it can use the places that its own bags give back.
+fn places_needed(site: Site, account: Account, held: Reservation, deadline: Time) -> Int {
+  bags = account.lanes[held.from].bags
+  gate_free = held.due - site.ride_seconds
+  for depth in reverse 1..bags.size {
+    bag = bags[depth]
+    if site.flights[bag.flight].closes < deadline
+        and is_wanted(site, account, bag, depth - 1, gate_free) {
+      return min(depth, (site.release_seconds + site.ride_seconds).ceil_div(site.release_seconds))
+    }
+  }
+
+  0
 }
 
 // What a bag would find at the back of a lane.

@@ -21,8 +21,25 @@ fn stored_in(lanes: [Str]) -> LaneId? {
 
 test "lanes start in order of closing time and then depth, until the loop is full" {
   lanes: [Str] = ["B1", "c1 A1", "c2", "A2 A3"]
-  expect opening_moves(sample(lanes)).map(move => move.from) == [3, 1, 0]
+  expect opening_moves(sample(lanes, loop_capacity: 5)).map(move => move.from) == [3, 1, 0]
   expect opening_moves(sample(lanes, loop_capacity: 2)).map(move => move.from) == [3, 1]
+}
+
+test "a later flight's lane starts only if that leaves the places that sooner ones need" {
+  lanes: [Str] = ["B1", "c1 A1", "c2", "A2 A3"]
+  expect opening_moves(sample(lanes, loop_capacity: 4)).map(move => move.from) == [3, 1]
+}
+
+test "no place is held from a flight that closes in the same second" {
+  lanes: [Str] = ["A1 A2", "c1 B1"]
+  expect opening_moves(sample(lanes, loop_capacity: 2, a_closes: 899)).size == 1
+  expect opening_moves(sample(lanes, loop_capacity: 2, a_closes: 900)).size == 2
+}
+
+test "a bag behind a busy gate is judged from the second that the release ends" {
+  lanes: [Str] = ["A1 A2", "B1"]
+  expect opening_moves(sample(lanes, loop_capacity: 2, a_closes: 40)).size == 1
+  expect opening_moves(sample(lanes, loop_capacity: 2, a_closes: 39)).size == 2
 }
 
 test "a bag in the way is stored behind the bags that leave just before it" {
