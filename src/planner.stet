@@ -148,9 +148,11 @@ fn most_urgent_lane(
         }
       }
 
-      if not is_wanted(site, account, bag, depth, now) { continue }
-      rank = (site.flights[bag.flight].closes, depth, id)
-      best = min(best else rank, rank)
+      // Most bags are ruled out by their flight or their rank, which is quicker than timing them.
+      flight = site.flights[bag.flight]
+      rank = (flight.closes, depth, id)
+      if not flight.is_in_wave or (best is some(leader) and leader < rank) { continue }
+      if is_wanted(site, account, bag, depth, now) { best = rank }
     }
   }
 
