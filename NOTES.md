@@ -1,6 +1,15 @@
 # Notes
 
 ## Open questions about the spec
+- **Should a lane's own bags on the loop count against what it needs?** They don't, so a long lane
+  has a trip's worth of places in use, and as many again held idle. The second flight is then held
+  back, and can lack a place that a third took while it was spare. Take a loop of 9, a trip of
+  5 + 10 s, and a lane of six bags each for flights that close at 40 and 41 s. All are delivered,
+  but call one bag for a flight two hours off as well, and the second flight loses one.
+- **Should "can still make its flight" allow for the bags that are on the loop?** It supposes an
+  empty loop, so a bag with no hope can look in time once its lane is dug for a later flight, and
+  then competes for places. Take a loop of 4, a trip of 5 + 30 s, and lanes "B1 B2 B3 B4 A1" and
+  "B5 B6 A2", where A closes at 60 s. Called alone, A gets A2. Called with B, it gets neither.
 - **Should the report mark a place that's only a guess?** A misplaced bag that's never released is
   reported where the record has it, in the same words as any other. That can be the wrong lane, even
   for a missed bag whose own place was found to hold another. It could say "probably in lane L1".

@@ -52,6 +52,8 @@ Faults are optional. The controller isn't told of them, and finds out as it rele
   never needs more than its gate can start in one trip, which is release plus ride seconds, divided
   by release seconds and rounded up. A lane that's known to be stuck needs none.
 - Whenever that allows a release, it starts, and the free gate with the soonest deadline goes first.
+- With no faults, a wave's first flight that loses no bag alone loses none in the wave. Otherwise
+  **calling later flights can still cost a sooner one a bag**, and NOTES.md shows two ways.
 - A bag in the way goes to the lane where the fewest bags in front of it leave later. In a tie it
   takes the closest fit. It can always go to the back of its own lane, so a full store keeps moving.
 - A stuck lane gives back its reservation, and the others carry on until it's cleared.

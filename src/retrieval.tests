@@ -1,5 +1,5 @@
 import ./panics { outcome_of }
-import ./samples { sample }
+import ./samples { Store, sample }
 
 // Each arrival as "SECOND TAG PLACE".
 fn arrivals(start: Scenario) -> List<Text> {
@@ -46,6 +46,37 @@ test "a bag stays in its lane if its flight closes while it waits for the loop" 
 
 test "a bag is delivered in the second that its flight closes, but no later" {
   expect arrivals(sample(["c1 A1 A2"], a_closes: 40)) == ["35 c1 L0", "40 A1 flight"]
+}
+
+// The tags of a flight's bags that end up in a lane.
+fn left_behind(store: Store, wave: [Text], flight: Str) -> List<Text> {
+  start = scenario.parse(store.json(), wave)
+  tags = run(start).account.lanes.flat_map(lane => lane.bags.map(bag => start.site.tags[bag.id]))
+  tags.filter(tag => tag.starts_with(flight)).sorted()
+}
+
+// This test and the next are the examples of NOTES.md's open questions.
+test "a third flight can take a place that's spare at first, and that the second later lacks" {
+  store = Store {
+    loop_capacity: 9,
+    ride_seconds: 10,
+    closings: [("A", 40), ("B", 41), ("C", 7200)],
+    lanes: ["A1 A2 A3 A4 A5 A6", "B1 B2 B3 B4 B5 B6", "C1"],
+  }
+
+  expect left_behind(store, ["A", "B"], "B").is_empty()
+  expect left_behind(store, ["A", "B", "C"], "B") == ["B6"]
+}
+
+test "digging for a later flight can make a lost bag look in time, and cost another its place" {
+  store = Store {
+    loop_capacity: 4,
+    closings: [("A", 60), ("B", 7200)],
+    lanes: ["B1 B2 B3 B4 A1", "B5 B6 A2"],
+  }
+
+  expect left_behind(store, ["A"], "A") == ["A1"]
+  expect left_behind(store, ["A", "B"], "A") == ["A1", "A2"]
 }
 
 test "a store with no lanes or no wanted bags has nothing to do" {
