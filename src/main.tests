@@ -175,7 +175,7 @@ test "an unreadable tag is found only if its bag is released" with scenarios {
 // c1 is really in L1 and d1 in L2. Finding c2 in c1's place only shows that c1 isn't there.
 test "a misplaced bag that's never released is reported where the record has it" with scenarios {
   stdout = """
-    c1  c  stored     in lane L2, position 1
+    c1  c  stored     probably in lane L2, position 1
     A1  A  delivered  at its flight
     d1  d  stored     in lane L1, position 1
     c2  c  diverted   at inspection: out of order
@@ -185,6 +185,56 @@ test "a misplaced bag that's never released is reported where the record has it"
 
   faults = `"swapped":[["c1","c2"],["c1","d1"]]`
   with_store(store_json(["c1 A1", "d1", "c2"], faults: faults), () => {
+    expect run_command("store.json A") == CommandResult { stdout }
+  })
+}
+
+// A1 is really in L3. Finding X1 in its place only suggests that it's in X1's.
+test "a missed bag that a correction has moved is only probably there" with scenarios {
+  store = Store {
+    loop_capacity: 3,
+    closings: [("A", 40), ("X", 7200)],
+    lanes: ["A1", "X1", "X2"],
+    faults: `"swapped":[["A1","X1"],["A1","X2"]]`,
+  }
+
+  stdout = """
+    A1  A  missed    probably in lane L2, position 1
+    X1  X  diverted  at inspection: out of order
+    X2  X  stored    in lane L3, position 1
+    0 delivered, 1 stored, 1 diverted, 1 missed
+
+    """
+
+  with_store(store.json(), () => {
+    expect run_command("store.json A") == CommandResult { exit_code: 1, stdout }
+  })
+}
+
+// Corrections move both X1 and X3 to where they really are, but only X1 is then scanned.
+test "even a right guess is only probable until the bag is scanned as expected" with scenarios {
+  store = Store {
+    loop_capacity: 1,
+    closings: [("A", 1000), ("X", 5000), ("Z", 9000)],
+    lanes: ["X1 A1 Z1", "X2 A2", "X3 A3 Z2", "X4"],
+    faults: `"swapped":[["X1","X2"],["X3","X4"]]`,
+  }
+
+  stdout = """
+    X1  X  stored     in lane L2, position 1
+    A1  A  delivered  at its flight
+    Z1  Z  stored     in lane L1, position 1
+    X2  X  diverted   at inspection: out of order
+    A2  A  delivered  at its flight
+    X3  X  stored     probably in lane L4, position 1
+    A3  A  delivered  at its flight
+    Z2  Z  stored     in lane L3, position 1
+    X4  X  diverted   at inspection: out of order
+    3 delivered, 4 stored, 2 diverted, 0 missed
+
+    """
+
+  with_store(store.json(), () => {
     expect run_command("store.json A") == CommandResult { stdout }
   })
 }
