@@ -79,6 +79,7 @@ type Auditor {
   released: Set<Bag> = Set(),
   misplaced: Set<Bag>,
   taken_for: Map<Bag, Bag>,  // For each real bag, the one that the record should have in its place.
+  relabeled: Set<Bag> = Set(),  // The real bags for which a correction has changed that.
 }
 
 fn Auditor.new(start: Scenario) -> Auditor {
@@ -298,6 +299,12 @@ fn Auditor.correct_record(edit self, found: Bag) {
     else panic("the record has every bag")
   @taken_for[mistaken] = @taken_for[found]
   @taken_for[found] = found
+  @relabeled.add(mistaken)
+}
+
+// The bags that a correction has put in a place that no scanner has seen.
+fn Auditor.guesses(self) -> Set<Bag> {
+  Set.of(@relabeled.filter(real => not @released.has(real)).map(real => @taken_for[real]))
 }
 
 // A bag that's in a lane is reported where the record has it.
@@ -319,21 +326,22 @@ fn Auditor.stuck_lane_lines(self) -> List<Text> {
 }
 
 // The words of a bag's line in the report.
-fn expected_line(site: Site, entry: Entry) -> Text {
+fn expected_line(site: Site, entry: Entry, is_guess: Bool) -> Text {
   flight = site.flights[entry.bag.flight]
+  in_lane = if is_guess { "probably in lane" } else { "in lane" }
   outcome = match entry.place {
     :flight => "delivered at its flight"
     :inspection(:unreadable) => "diverted at inspection: unreadable tag"
     :inspection(:out_of_order) => "diverted at inspection: out of order"
-    :lane(id, depth) if flight.is_in_wave => "missed in lane L{id}, position {depth + 1}"
-    :lane(id, depth) => "stored in lane L{id}, position {depth + 1}"
+    :lane(id, depth) if flight.is_in_wave => "missed {in_lane} L{id}, position {depth + 1}"
+    :lane(id, depth) => "stored {in_lane} L{id}, position {depth + 1}"
   }
 
   "T{entry.bag.id} {flight.name} {outcome}"
 }
 
-fn check_wording(site: Site, entries: [Entry]) {
-  lines = entries.map(entry => expected_line(site, entry))
+fn check_wording(site: Site, entries: [Entry], guesses: Set<Bag>) {
+  lines = entries.map(entry => expected_line(site, entry, guesses.has(entry.bag)))
   totals = ["delivered", "stored", "diverted", "missed"].map(
     status => "{lines.count(line => line.contains(status))} {status}"
   )
@@ -368,14 +376,19 @@ fn audit(start: Scenario) -> List<Entry> {
 
   entries = report.entries(end.account)
   expect entries == auditor.entries()
-  check_wording(start.site, entries)
+  check_wording(start.site, entries, auditor.guesses())
   expect report.format_stuck_lanes(start.site, end) == auditor.stuck_lane_lines().join("")
 
-  // Only a misplaced bag that was never released can be anywhere but where it's reported.
-  for entry in entries {
+  // Only a misplaced bag that was never released can be anywhere but where it's reported. Its line
+  // then warns of that, unless the record had it in that very place from the start.
+  first_taken_for = Auditor(start).taken_for
+  lines = report.format_bags(start.site, entries).lines().map(line => "{line}")
+  for at, entry in entries {
     :lane(id, depth) = entry.place else continue
-    is_unseen = auditor.misplaced.has(entry.bag) and not auditor.released.has(entry.bag)
-    expect is_unseen or auditor.lanes[id][depth] == entry.bag
+    real = auditor.lanes[id][depth]
+    if real == entry.bag { continue }
+    expect auditor.misplaced.has(entry.bag) and not auditor.released.has(entry.bag)
+    expect lines[at].contains("probably") or first_taken_for[real] == entry.bag
   }
 
   entries
