@@ -10,9 +10,6 @@
   empty loop, so a bag with no hope can look in time once its lane is dug for a later flight, and
   then competes for places. Take a loop of 4, a trip of 5 + 30 s, and lanes "B1 B2 B3 B4 A1" and
   "B5 B6 A2", where A closes at 60 s. Called alone, A gets A2. Called with B, it gets neither.
-- **Should the report mark a place that's only a guess?** A misplaced bag that's never released is
-  reported where the record has it, in the same words as any other. That can be the wrong lane, even
-  for a missed bag whose own place was found to hold another. It could say "probably in lane L1".
 
 ## Rules that must always hold
 1. A bag is released only when it has a reserved place to go and the loop has room.
@@ -26,6 +23,8 @@
    counts them.
 8. No other free place stays idle while a lane with a free, working gate has a bag that can make its
    flight.
+9. A bag's line says "probably" exactly when it's in a lane by a correction that no scan has
+   confirmed.
 
 ## Other rules
 - Every bag is on record. The record may have bags in each other's places, but it has the right
@@ -40,7 +39,6 @@
   scan. The bag that was expected is then taken to be where the identified one was recorded. If a
   later scan agrees with that corrected order, the bag goes on as usual.
 - A release is checked against the order as it stood when the release was reserved.
-- A misplaced bag that's never released is reported where the record has it.
 - A lane is known to be stuck only once a release from it fails. From then until it's cleared, no
   place is reserved in it, but bags that were already on their way are stored there.
 - A lane's faults that overlap or touch are one stoppage, in whatever order they're listed. The lane

@@ -19,6 +19,11 @@ Build it with `stet build`, which writes tmp/main. Give it a store and the depar
     3 delivered, 2 stored, 2 diverted, 1 missed
     lane L3 is still stuck
 
+When a bag is identified at inspection, the one that it was taken for is guessed to be in its place.
+If that's in a lane, the line ends like "probably in lane L2, position 1", until the bag has been
+released and scanned as expected. **A misplaced bag that no correction touched is still reported
+plainly,** where the record has it.
+
 `--log` lists every movement first, and a store of `-` is read from standard input. Time is
 simulated, so nothing waits, and the same input always gives the same report.
 

@@ -29,6 +29,7 @@ pub type Account {
   pub readonly reservations: List<Reservation> = [],
   pub readonly on_loop: List<Ride> = [],   // The first of these is the next to arrive.
   pub readonly unloaded: List<Ride> = [],  // The bags at a flight or at inspection.
+  pub readonly guessed: Set<Bag> = Set(),  // The bags that are in a lane only by a correction.
 }
   // **One place.** No bag is lost, duplicated or made up.
   claim every bag: Bag {
@@ -49,6 +50,11 @@ pub type Account {
   claim every held in @reservations { suits(held.bag, held.to) }
   claim every ride in @on_loop { suits(ride.bag, ride.to) }
   claim every ride in @unloaded { suits(ride.bag, ride.to) }
+
+  // **Guessed.** Only a correction makes a bag's place a guess, and it stays one until the bag
+  // leaves that lane.
+  claim every bag in @guessed { copies_in(@lanes, bag) > 0 }
+  claim every method except [release, identify] { @guessed == old @guessed }
 
   // The rules above can't be met by forgetting a bag, or by making the loop or a lane larger.
   claim every method {
@@ -92,6 +98,7 @@ pub fn Account.open(take lanes: List<Lane>, loop_capacity: Size) -> Account? {
       and account.reservations.is_empty()
       and account.on_loop.is_empty()
       and account.unloaded.is_empty()
+      and account.guessed.is_empty()
   }
 
   var bags = List<Bag>(), seen = Set<Bag>()
@@ -203,6 +210,9 @@ pub fn Account.release(edit self, from: LaneId, scan: Scan) -> Ride {
   claim old @lanes[from].bags == [result.bag] + @lanes[from].bags
   claim @on_loop == old @on_loop + [result]
   claim same_apart_from(@lanes, old @lanes, from) and @unloaded == old @unloaded
+  claim every bag: Bag {
+    @guessed.has(bag) == (bag != result.bag and (old @guessed).has(bag))
+  }
 
   // **Inspection.** A bag goes on to its reserved place only if it's read as the expected one.
   claim if scan != :read_as(old @lanes[from].bags[0]) { result.to is :inspection(_) }
@@ -220,6 +230,7 @@ pub fn Account.release(edit self, from: LaneId, scan: Scan) -> Ride {
   prove @reservations.count(other => other.from == from) == 0
   prove every other in @reservations { other.from != from }
   bag = @lanes[from].bags.remove(0)
+  @guessed.swap_remove(bag)  // Either the scan confirms it, or it goes to inspection.
   to: Destination = match scan {
     :read_as(scanned) if scanned == held.bag and scanned == bag => held.to
     :read_as(_) => :inspection(:out_of_order)
@@ -251,6 +262,12 @@ pub fn Account.identify(edit self, found: Bag) {
 
   claim @reservations == old @reservations and @unloaded == old @unloaded
 
+  // A bag that this moves into a lane is a guess there. Any other is one if it was, and stays put.
+  claim every bag: Bag {
+    @guessed.has(bag)
+      == (copies_in(@lanes, bag) > 0 and (bag == expected or (old @guessed).has(bag)))
+  }
+
   // A bag that's on its way to a flight or a lane is still the one that was scanned.
   claim every at, ride in old @on_loop { ride.to is :inspection(_) or @on_loop[at] == ride }
 
@@ -262,6 +279,8 @@ pub fn Account.identify(edit self, found: Bag) {
       else panic("a bag that has been recognized isn't found again elsewhere")
     depth = @lanes[id].bags.find(found) else panic("the lane has that bag")
     @lanes[id].bags[depth] = assumed
+    @guessed.swap_remove(found)
+    @guessed.add(assumed)
   }
 
   @on_loop[0].bag = found

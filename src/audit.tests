@@ -310,8 +310,9 @@ fn Auditor.guesses(self) -> Set<Bag> {
 // A bag that's in a lane is reported where the record has it.
 fn Auditor.entries(self) -> List<Entry> {
   var places = copy @places
+  guesses = @guesses()
   for id in 0..@lanes.size {
-    for depth, bag in @recorded_lane(id) { places[bag] = :lane(id, depth) }
+    for depth, bag in @recorded_lane(id) { places[bag] = :lane(id, depth, guesses.has(bag)) }
   }
 
   @start.account.bags.map(bag => Entry { bag, place: places[bag] })
@@ -326,22 +327,22 @@ fn Auditor.stuck_lane_lines(self) -> List<Text> {
 }
 
 // The words of a bag's line in the report.
-fn expected_line(site: Site, entry: Entry, is_guess: Bool) -> Text {
+fn expected_line(site: Site, entry: Entry) -> Text {
   flight = site.flights[entry.bag.flight]
-  in_lane = if is_guess { "probably in lane" } else { "in lane" }
+  in_lane = if entry.place is :lane(_, _, true) { "probably in lane" } else { "in lane" }
   outcome = match entry.place {
     :flight => "delivered at its flight"
     :inspection(:unreadable) => "diverted at inspection: unreadable tag"
     :inspection(:out_of_order) => "diverted at inspection: out of order"
-    :lane(id, depth) if flight.is_in_wave => "missed {in_lane} L{id}, position {depth + 1}"
-    :lane(id, depth) => "stored {in_lane} L{id}, position {depth + 1}"
+    :lane(id, depth, _) if flight.is_in_wave => "missed {in_lane} L{id}, position {depth + 1}"
+    :lane(id, depth, _) => "stored {in_lane} L{id}, position {depth + 1}"
   }
 
   "T{entry.bag.id} {flight.name} {outcome}"
 }
 
-fn check_wording(site: Site, entries: [Entry], guesses: Set<Bag>) {
-  lines = entries.map(entry => expected_line(site, entry, guesses.has(entry.bag)))
+fn check_wording(site: Site, entries: [Entry]) {
+  lines = entries.map(entry => expected_line(site, entry))
   totals = ["delivered", "stored", "diverted", "missed"].map(
     status => "{lines.count(line => line.contains(status))} {status}"
   )
@@ -376,19 +377,18 @@ fn audit(start: Scenario) -> List<Entry> {
 
   entries = report.entries(end.account)
   expect entries == auditor.entries()
-  check_wording(start.site, entries, auditor.guesses())
+  check_wording(start.site, entries)
   expect report.format_stuck_lanes(start.site, end) == auditor.stuck_lane_lines().join("")
 
   // Only a misplaced bag that was never released can be anywhere but where it's reported. Its line
   // then warns of that, unless the record had it in that very place from the start.
   first_taken_for = Auditor(start).taken_for
-  lines = report.format_bags(start.site, entries).lines().map(line => "{line}")
-  for at, entry in entries {
-    :lane(id, depth) = entry.place else continue
+  for entry in entries {
+    :lane(id, depth, is_guess) = entry.place else continue
     real = auditor.lanes[id][depth]
     if real == entry.bag { continue }
     expect auditor.misplaced.has(entry.bag) and not auditor.released.has(entry.bag)
-    expect lines[at].contains("probably") or first_taken_for[real] == entry.bag
+    expect is_guess or first_taken_for[real] == entry.bag
   }
 
   entries
@@ -404,7 +404,7 @@ test "given time, no bag of the wave is left in a lane" (seed: u64) {
   for _ in 0..stores_per_seed {
     start = random_store(edit rng, has_time: true)
     for entry in audit(start) {
-      expect not (entry.place is :lane(_, _) and start.site.flights[entry.bag.flight].is_in_wave)
+      expect not (entry.place is :lane(_, _, _) and start.site.flights[entry.bag.flight].is_in_wave)
     }
   }
 }

@@ -6,16 +6,16 @@ import ./scenario { Site }
 
 pub type Status = delivered | stored | diverted | missed
 
-// A depth of 0 is the front of the lane.
-pub type Place = flight | inspection(Diversion) | lane(id: LaneId, depth: Size)
+// A depth of 0 is the front of the lane. A guess is a correction that no scan has confirmed.
+pub type Place = flight | inspection(Diversion) | lane(id: LaneId, depth: Size, is_guess: Bool)
 
 pub data Entry { bag: Bag, place: Place }
 
 table status_at(place: Place, is_in_wave: Bool) -> Status {
   :flight        | _     => :delivered
   :inspection(_) | _     => :diverted
-  :lane(_, _)    | true  => :missed
-  :lane(_, _)    | false => :stored
+  :lane(_, _, _) | true  => :missed
+  :lane(_, _, _) | false => :stored
 }
 
 fn Entry.status(self, site: Site) -> Status {
@@ -37,7 +37,9 @@ spec fn is_at(account: Account, bag: Bag, place: Place) -> Bool {
     :flight => account.unloaded.any(ride => ride.bag == bag and ride.to == :flight(bag.flight))
     :inspection(why) =>
       account.unloaded.any(ride => ride.bag == bag and ride.to == :inspection(why))
-    :lane(id, depth) => id < account.lanes.size and account.lanes[id].bags.get(depth) == bag
+    :lane(id, depth, is_guess) => id < account.lanes.size
+      and account.lanes[id].bags.get(depth) == bag
+      and is_guess == account.guessed.has(bag)
   }
 }
 
@@ -50,7 +52,7 @@ pub fn entries(account: Account) -> List<Entry> {
     entries_for(result, bag) == if account.bags.has(bag) { 1 } else { 0 }
   }
 
-  // **Right place.** Each bag is reported where the account has it.
+  // **Right place.** Each bag is reported where the account has it, as a guess if it's one.
   claim every entry in result { is_at(account, entry.bag, entry.place) }
 
   var found = account.unloaded.map(ride => Entry { bag: ride.bag, place: final_place(ride.to) })
@@ -62,7 +64,7 @@ pub fn entries(account: Account) -> List<Entry> {
 
     found.append(List.filled_by(lane.bags.size, depth => Entry {
       bag: lane.bags[depth],
-      place: :lane(id, depth),
+      place: :lane(id, depth, account.guessed.has(lane.bags[depth])),
     }))
   }
 
@@ -75,11 +77,16 @@ pub fn is_wave_delivered(site: Site, found: [Entry]) -> Bool {
 }
 
 fn describe(site: Site, place: Place) -> Text {
+  claim result.starts_with("probably") == (place is :lane(_, _, true))
+
   match place {
     :flight => "at its flight"
     :inspection(:unreadable) => "at inspection: unreadable tag"
     :inspection(:out_of_order) => "at inspection: out of order"
-    :lane(id, depth) => "in lane {site.lane_names[id]}, position {depth + 1}"
+    :lane(id, depth, is_guess) => {
+      doubt = if is_guess { "probably " } else { "" }
+      "{doubt}in lane {site.lane_names[id]}, position {depth + 1}"
+    }
   }
 }
 
