@@ -58,7 +58,17 @@ pub fn next_move(site: Site, account: Account, stuck: Set<LaneId>, now: Time) ->
   // If the most urgent lane has to wait, so do the rest, since at least as much is held from them.
   (from, deadline) = try most_urgent_lane(site, account, stuck, now)
   free_places = account.loop_capacity - account.on_loop.size - account.reservations.size
-  if free_places <= held_places(site, account, stuck, deadline) { return none }
+  held = held_places(site, account, stuck, deadline)
+  prove every id: LaneId, own: Time {
+    if situation.is_deadline(id, own) {
+      situation.needed_by_others(id, account.lanes.size, own) >= held
+    }
+  } by {
+    policy.only_busy_lanes_need_places(situation, id, account.lanes.size, deadline, own)
+  }
+
+  proof policy.only_busy_lanes_need_places(situation, from, account.lanes.size, deadline, deadline)
+  if free_places <= held { return none }
 
   bag = account.lanes[from].bags[0]
   if is_wanted(site, account, bag, 0, now) { return Move { from, to: :flight(bag.flight) } }
@@ -107,7 +117,9 @@ fn most_urgent_lane(
   spec situation = Situation { site, account, stuck, now }
   claim (result is not none) == situation.has_work()
   claim if result is some((id, deadline)) {
-    situation.is_most_urgent(id) and situation.is_deadline(id, deadline)
+    situation.is_most_urgent(id)
+      and situation.is_deadline(id, deadline)
+      and situation.is_soonest(deadline)
   }
 
   var is_free = List.filled(account.lanes.size, true)
@@ -163,16 +175,38 @@ fn most_urgent_lane(
 // How many places on the loop the lanes with busy gates need for flights that close before
 // `deadline`.
 fn held_places(site: Site, account: Account, stuck: Set<LaneId>, deadline: Time) -> Int {
-  account.reservations.sum(held => if stuck.has(held.from) {
-    0
-  } else {
-    places_needed(site, account, held, deadline)
-  })
+  claim every now: Time {
+    result == Situation { site, account, stuck, now }.needed_by_busy(
+      account.reservations, account.lanes.size, deadline,
+    )
+  }
+
+  var total = 0
+  for at, held in account.reservations {
+    invariant every now: Time {
+      total == Situation { site, account, stuck, now }.needed_by_busy(
+        account.reservations[..at],
+        account.lanes.size,
+        deadline,
+      )
+    }
+
+    if not stuck.has(held.from) { total += places_needed(site, account, held, deadline) }
+  }
+
+  total
 }
 
 // A lane needs a place for each release after the one that's `held`, up to its last wanted bag that
 // closes before `deadline`. After one trip, it can use the places that its own bags give back.
 fn places_needed(site: Site, account: Account, held: Reservation, deadline: Time) -> Int {
+  proved require account.reservations.first_where(each => each.from == held.from) == held
+  claim held.from < account.lanes.size
+  claim every stuck: Set<LaneId>, now: Time {
+    stuck.has(held.from)
+      or result == Situation { site, account, stuck, now }.places_needed(held.from, deadline)
+  }
+
   bags = account.lanes[held.from].bags
   gate_free = held.due - site.ride_seconds
   for depth in reverse 1..bags.size {

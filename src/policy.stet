@@ -1,6 +1,6 @@
 // The terms in which the planner's claims say what it should choose. None of this is ever run, and
 // it calls nothing of the planner.
-import ./account { Account, Bag, Destination, LaneId }
+import ./account { Account, Bag, Destination, LaneId, Reservation }
 import ./scenario { Site, Time }
 
 // How long a lane that has the loop to itself takes to release its first `count` bags. Each one
@@ -149,6 +149,13 @@ pub spec fn Situation.is_sooner(self, id: Int, depth: Int, deadline: Int) -> Boo
 pub spec fn Situation.releases_needed(self, id: Int, count: Int, deadline: Int) -> Int {
   decreases count
 
+  spec reserved = Int(@account.reservations.any(held => held.from == id))
+  claim result == 0
+    or (0 < result <= count - reserved and @is_sooner(id, result + reserved - 1, deadline))
+  claim every depth in 0..count {
+    if @is_sooner(id, depth, deadline) { depth - reserved < result }
+  }
+
   if count <= 0 { return 0 }
   if not @is_sooner(id, count - 1, deadline) { return @releases_needed(id, count - 1, deadline) }
 
@@ -189,6 +196,73 @@ pub spec fn Situation.is_deadline(self, id: Int, deadline: Int) -> Bool {
 pub spec fn Situation.leaves_enough(self, from: Int, deadline: Int) -> Bool {
   free_places = @account.loop_capacity - @account.on_loop.size - @account.reservations.size
   free_places - 1 >= @needed_by_others(from, @account.lanes.size, deadline)
+}
+
+// Whether no lane with a free gate has a bag that can make a flight that closes before `deadline`.
+pub spec fn Situation.is_soonest(self, deadline: Int) -> Bool {
+  every id, lane in @account.lanes {
+    every depth, bag in lane.bags {
+      if @is_callable(id, depth) { deadline <= closing_time(@site, bag) }
+    }
+  }
+}
+
+// How many places are needed by those of the first `count` lanes that have one of `reservations`.
+pub spec fn Situation.needed_by_busy(
+  self,
+  reservations: [Reservation],
+  count: Int,
+  deadline: Int,
+) -> Int {
+  reservations.sum(held => if held.from < count { @places_needed(held.from, deadline) } else { 0 })
+}
+
+// Before the `soonest` deadline only busy lanes need places, so the planner counts only those. At
+// least as many are held from a lane whose `deadline` is later.
+pub proof fn only_busy_lanes_need_places(
+  situation: Situation,
+  from: Int,
+  count: Int,
+  soonest: Int,
+  deadline: Int,
+) {
+  require situation.is_soonest(soonest), situation.has_free_gate(from), soonest <= deadline
+  require 0 <= count <= situation.account.lanes.size
+  decreases count
+
+  spec busy = situation.needed_by_busy(situation.account.reservations, count, soonest)
+  claim situation.needed_by_others(from, count, soonest) == busy
+  claim situation.needed_by_others(from, count, deadline) >= busy
+
+  if count > 0 {
+    only_busy_lanes_need_places(situation, from, count - 1, soonest, deadline)
+    busy_lane_counts_once(situation, situation.account.reservations, count - 1, soonest)
+    prove 0
+      <= situation.places_needed(count - 1, soonest)
+      <= situation.places_needed(count - 1, deadline)
+    prove if situation.has_free_gate(count - 1) { situation.places_needed(count - 1, soonest) == 0 }
+  }
+}
+
+proof fn busy_lane_counts_once(
+  situation: Situation,
+  reservations: [Reservation],
+  id: Int,
+  deadline: Int,
+) {
+  require reservations.count(held => held.from == id) <= 1
+  decreases reservations.size
+  claim situation.needed_by_busy(reservations, id + 1, deadline)
+    == situation.needed_by_busy(reservations, id, deadline)
+      + if reservations.any(held => held.from == id) {
+        situation.places_needed(id, deadline)
+      } else {
+        0
+      }
+
+  if reservations.size > 0 {
+    busy_lane_counts_once(situation, reservations[..reservations.size - 1], id, deadline)
+  }
 }
 
 // Whether no working lane with room would put the front bag of `from` behind fewer that leave
