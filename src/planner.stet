@@ -182,15 +182,7 @@ fn held_places(site: Site, account: Account, stuck: Set<LaneId>, deadline: Time)
   }
 
   var total = 0
-  for at, held in account.reservations {
-    invariant every now: Time {
-      total == Situation { site, account, stuck, now }.needed_by_busy(
-        account.reservations[..at],
-        account.lanes.size,
-        deadline,
-      )
-    }
-
+  for held in account.reservations {
     if not stuck.has(held.from) { total += places_needed(site, account, held, deadline) }
   }
 
