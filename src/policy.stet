@@ -237,10 +237,9 @@ pub proof fn only_busy_lanes_need_places(
   if count > 0 {
     only_busy_lanes_need_places(situation, from, count - 1, soonest, deadline)
     busy_lane_counts_once(situation, situation.account.reservations, count - 1, soonest)
-    prove 0
-      <= situation.places_needed(count - 1, soonest)
-      <= situation.places_needed(count - 1, deadline)
-    prove if situation.has_free_gate(count - 1) { situation.places_needed(count - 1, soonest) == 0 }
+    spec needed = situation.places_needed(count - 1, soonest)
+    prove 0 <= needed <= situation.places_needed(count - 1, deadline)
+    prove if situation.has_free_gate(count - 1) { needed == 0 }
   }
 }
 
