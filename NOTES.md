@@ -19,8 +19,8 @@
    can't be read.
 5. No bag is sent to another bag's flight, to one that isn't departing or to one that has closed.
 6. Every run ends with an empty loop, and reports each bag once.
-7. A lane never takes a place on the loop that's needed for a flight that closes sooner, as README.md
-   counts them.
+7. A lane never takes a place on the loop that's needed for a flight that closes sooner, as
+   README.md counts them.
 8. No other free place stays idle while a lane with a free, working gate has a bag that can make its
    flight.
 9. A bag's line says "probably" exactly when it's in a lane by a correction that no scan has

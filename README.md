@@ -89,13 +89,17 @@ loop act. They don't say that the account matches the real bags, or that a run e
 - A simulated gate that's stuck signals the first second at which it works again, if there is one,
   however its faults overlap.
 - The list that the report prints has every bag once, at the place where the account has it.
+- A place is worded with "probably" exactly when a correction has moved that bag into the lane, and
+  it hasn't left since. Putting those words on the bag's line is only tested.
 
 **Proved of the planner,** each time that it's asked (src/policy.stet has the terms):
 - Every move that it proposes is reserved, and the account accepts it.
 - It reserves nothing for a lane that's known to be stuck, and no place in one.
-- It starts a release whenever the loop has room and a lane with a free, working gate has a bag that
-  could still make its flight if that lane had the loop to itself. Of those lanes, it takes one with
-  the bag whose flight closes first.
+- It never gives a lane a place on the loop that the others need, as counted above, for flights that
+  close before that lane's deadline.
+- It starts a release whenever any other place is free and a lane with a free, working gate has a
+  bag that could still make its flight if that lane had the loop to itself. Of those lanes, it takes
+  one with the bag whose flight closes first.
 - A front bag that can make its flight is sent there. Any other goes to a working lane with room,
   and no such lane would put it behind fewer bags that leave later. That counts the bags on their
   way there, and not those that are reserved, wanted or in front of a wanted one.
@@ -110,8 +114,9 @@ loop act. They don't say that the account matches the real bags, or that a run e
 **Only tested:** that no run is stopped by those checks, that the account matches the real bags,
 reading the store, how the planner breaks ties, the simulated clock, that each lane has one task and
 that the tasks wake each other, that a stuck lane waits for its gate's signal, that every run ends
-with an empty loop, that no wanted bag is left behind when there's time, the log, the exit code, and
-each bag's status and wording in the report.
+with an empty loop, that no wanted bag is left behind when there's time, that later flights don't
+delay a first flight that loses no bag alone if there are no faults, the log, the exit code, and
+each bag's status and the rest of its wording in the report.
 
 src/audit.tests replays random stores with every kind of fault, some with empty lanes. It keeps its
 own copy of the real bags and of the record, and a slow model of the planner. It checks every
