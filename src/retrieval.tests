@@ -55,7 +55,7 @@ fn left_behind(store: Store, wave: [Text], flight: Str) -> List<Text> {
   tags.filter(tag => tag.starts_with(flight)).sorted()
 }
 
-// This test and the next are the examples of NOTES.md's open questions.
+// This test and the next are the examples of the last two rules in NOTES.md.
 test "a third flight can take a place that's spare at first, and that the second later lacks" {
   store = Store {
     loop_capacity: 9,
