@@ -1,5 +1,6 @@
 // The account of where every bag is, and of which places are reserved. The planner only proposes
 // moves. This module decides whether they're safe, in whatever order the lanes and the loop act.
+import ./inspection { Diverted, Inspection }
 import ./scenario { Time }
 
 // Bags, flights and lanes are numbered from 0, in the order of the input.
@@ -27,13 +28,17 @@ pub type Account {
   pub readonly loop_capacity: Size,
   pub readonly lanes: List<Lane>,
   pub readonly reservations: List<Reservation> = [],
-  pub readonly on_loop: List<Ride> = [],   // The first of these is the next to arrive.
-  pub readonly unloaded: List<Ride> = [],  // The bags at a flight or at inspection.
+  pub readonly on_loop: List<Ride> = [],  // The first of these is the next to arrive.
+  pub readonly delivered: List<Ride> = [],
+  pub readonly inspection: Inspection,
   pub readonly guessed: Set<Bag> = Set(),  // The bags that are in a lane only by a correction.
 }
   // **One place.** No bag is lost, duplicated or made up.
   claim every bag: Bag {
-    copies_in(@lanes, bag) + rides_of(@on_loop, bag) + rides_of(@unloaded, bag)
+    copies_in(@lanes, bag)
+        + rides_of(@on_loop, bag)
+        + rides_of(@delivered, bag)
+        + @inspection.copies_of(bag)
       == if @bags.has(bag) { 1 } else { 0 }
   }
 
@@ -49,7 +54,7 @@ pub type Account {
   // **Own flight.** No bag is sent to another bag's flight.
   claim every held in @reservations { suits(held.bag, held.to) }
   claim every ride in @on_loop { suits(ride.bag, ride.to) }
-  claim every ride in @unloaded { suits(ride.bag, ride.to) }
+  claim every ride in @delivered { ride.to == :flight(ride.bag.flight) }
 
   // **Guessed.** Only a correction makes a bag's place a guess, and it stays one until the bag
   // leaves that lane.
@@ -97,7 +102,8 @@ pub fn Account.open(take lanes: List<Lane>, loop_capacity: Size) -> Account? {
       and account.loop_capacity == loop_capacity
       and account.reservations.is_empty()
       and account.on_loop.is_empty()
-      and account.unloaded.is_empty()
+      and account.delivered.is_empty()
+      and account.inspection == Inspection()
       and account.guessed.is_empty()
   }
 
@@ -121,7 +127,7 @@ pub fn Account.open(take lanes: List<Lane>, loop_capacity: Size) -> Account? {
     }
   }
 
-  Account { bags, loop_capacity, lanes }
+  Account { bags, loop_capacity, lanes, inspection: Inspection() }
 }
 
 pub fn Account.loop_has_room(self) -> Bool {
@@ -209,7 +215,8 @@ pub fn Account.release(edit self, from: LaneId, scan: Scan) -> Ride {
   claim @reservation(from) is none
   claim old @lanes[from].bags == [result.bag] + @lanes[from].bags
   claim @on_loop == old @on_loop + [result]
-  claim same_apart_from(@lanes, old @lanes, from) and @unloaded == old @unloaded
+  claim same_apart_from(@lanes, old @lanes, from)
+  claim @delivered == old @delivered and @inspection == old @inspection
   claim every bag: Bag {
     @guessed.has(bag) == (bag != result.bag and (old @guessed).has(bag))
   }
@@ -260,7 +267,8 @@ pub fn Account.identify(edit self, found: Bag) {
     @lanes[id].bags == lane.bags.map(bag => after_swap(bag, expected, found))
   }
 
-  claim @reservations == old @reservations and @unloaded == old @unloaded
+  claim @reservations == old @reservations
+  claim @delivered == old @delivered and @inspection == old @inspection
 
   // A bag that this moves into a lane is a guess there. Any other is one if it was, and stays put.
   claim every bag: Bag {
@@ -304,17 +312,29 @@ pub fn Account.identify(edit self, found: Bag) {
 pub fn Account.arrive(edit self) -> Ride {
   require not @on_loop.is_empty()
 
-  // **In order.** The bag joins the back of its lane or leaves the store, and no other bag moves.
+  // **In order.** The bag goes behind the others at its destination, and no other bag moves.
   claim old @on_loop == [result] + @on_loop and @reservations == old @reservations
   claim if result.to is :lane(id) {
     @lanes[id].bags == old @lanes[id].bags + [result.bag]
       and same_apart_from(@lanes, old @lanes, id)
-      and @unloaded == old @unloaded
   } else {
-    @unloaded == old @unloaded + [result] and @lanes == old @lanes
+    @lanes == old @lanes
+  }
+
+  claim @delivered
+    == if result.to is :flight(_) { old @delivered + [result] } else { old @delivered }
+  claim if result.to is :inspection(why) {
+    @inspection.waiting == old @inspection.waiting + [Diverted { bag: result.bag, why }]
+  } else {
+    @inspection == old @inspection
   }
 
   ride = @on_loop.remove(0)
-  if ride.to is :lane(id) { @lanes[id].bags.push(ride.bag) } else { @unloaded.push(ride) }
+  match ride.to {
+    :flight(_) => @delivered.push(ride)
+    :lane(id) => @lanes[id].bags.push(ride.bag)
+    :inspection(why) => @inspection.admit(Diverted { bag: ride.bag, why })
+  }
+
   ride
 }

@@ -83,4 +83,5 @@ test "an identified bag changes places with the one that it was taken for" {
   account.identify(blue)
   expect account.arrive().bag == blue
   expect account.lanes.map(lane => lane.bags) == [[red, green], [], []]
+  expect account.inspection.waiting == [Diverted { bag: blue, why: :out_of_order }]
 }

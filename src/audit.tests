@@ -411,7 +411,7 @@ test "given time, no bag of the wave is left in a lane" (seed: u64) {
 
 // When each bag reaches its flight, for the flights that close at `closes`.
 fn delivery_times(start: Scenario, closes: Time) -> Map<Bag, Time> {
-  rides = retrieval.run(start).account.unloaded
+  rides = retrieval.run(start).account.delivered
     .filter(ride => ride.to is :flight(id) and start.site.flights[id].closes == closes)
   Map.of(rides, ride => (ride.bag, ride.due))
 }

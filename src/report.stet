@@ -1,6 +1,7 @@
 // Says what became of each bag.
 import unicode
-import ./account { Account, Bag, Destination, Diversion, LaneId, copies_in, rides_of }
+import ./account { Account, Bag, Diversion, LaneId, copies_in, rides_of }
+import ./inspection { Diverted }
 import ./retrieval { Progress }
 import ./scenario { Site }
 
@@ -22,21 +23,12 @@ fn Entry.status(self, site: Site) -> Status {
   status_at(@place, site.flights[@bag.flight].is_in_wave)
 }
 
-fn final_place(to: Destination) -> Place {
-  match to {
-    :flight(_) => :flight
-    :inspection(diversion) => :inspection(diversion)
-    :lane(_) => panic("a bag that reaches a lane is stored there")
-  }
-}
-
 spec fn entries_for(found: [Entry], bag: Bag) -> Int { found.count(entry => entry.bag == bag) }
 
 spec fn is_at(account: Account, bag: Bag, place: Place) -> Bool {
   match place {
-    :flight => account.unloaded.any(ride => ride.bag == bag and ride.to == :flight(bag.flight))
-    :inspection(why) =>
-      account.unloaded.any(ride => ride.bag == bag and ride.to == :inspection(why))
+    :flight => account.delivered.any(ride => ride.bag == bag and ride.to == :flight(bag.flight))
+    :inspection(why) => account.inspection.contents().has(Diverted { bag, why })
     :lane(id, depth, is_guess) => id < account.lanes.size
       and account.lanes[id].bags.get(depth) == bag
       and is_guess == account.guessed.has(bag)
@@ -55,11 +47,15 @@ pub fn entries(account: Account) -> List<Entry> {
   // **Right place.** Each bag is reported where the account has it, as a guess if it's one.
   claim every entry in result { is_at(account, entry.bag, entry.place) }
 
-  var found = account.unloaded.map(ride => Entry { bag: ride.bag, place: final_place(ride.to) })
+  var found = account.delivered.map(ride => Entry { bag: ride.bag, place: :flight })
+    + account.inspection.contents()
+      .map(each => Entry { bag: each.bag, place: :inspection(each.why) })
   for id, lane in account.lanes {
     invariant every bag: Bag {
       entries_for(found, bag)
-        == rides_of(account.unloaded, bag) + copies_in(account.lanes[..id], bag)
+        == rides_of(account.delivered, bag)
+          + account.inspection.copies_of(bag)
+          + copies_in(account.lanes[..id], bag)
     }
 
     found.append(List.filled_by(lane.bags.size, depth => Entry {

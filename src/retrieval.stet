@@ -25,7 +25,7 @@ pub type Progress {
   // **In time.** A bag is bound for a flight only if it's departing, and open when the bag is due.
   claim every held in @account.reservations { takes_bags(@site, held.to, held.due) }
   claim every ride in @account.on_loop { takes_bags(@site, ride.to, ride.due) }
-  claim every ride in @account.unloaded { takes_bags(@site, ride.to, ride.due) }
+  claim every ride in @account.delivered { takes_bags(@site, ride.to, ride.due) }
 
   // No bag has ever arrived at another's flight, or one that wasn't departing or had closed.
   claim every event in @events {
@@ -53,7 +53,7 @@ spec fn keeps_other_reservations(account: Account, earlier: Account, lane: LaneI
 
 fn Progress.new(start: Scenario) -> Progress {
   require start.account.reservations.is_empty()
-  require start.account.on_loop.is_empty() and start.account.unloaded.is_empty()
+  require start.account.on_loop.is_empty() and start.account.delivered.is_empty()
   claim result.site == start.site and result.account == start.account
 
   Progress { site: start.site, account: start.account }
