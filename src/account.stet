@@ -1,6 +1,6 @@
 // The account of where every bag is, and of which places are reserved. The planner only proposes
 // moves. This module decides whether they're safe, in whatever order the lanes and the loop act.
-import ./inspection { Diverted, Inspection }
+import ./inspection { Desks, Diverted, Inspection }
 import ./scenario { Time }
 
 // Bags, flights and lanes are numbered from 0, in the order of the input.
@@ -61,10 +61,12 @@ pub type Account {
   claim every bag in @guessed { copies_in(@lanes, bag) > 0 }
   claim every method except [release, identify] { @guessed == old @guessed }
 
-  // The rules above can't be met by forgetting a bag, or by making the loop or a lane larger.
+  // The rules above can't be met by forgetting a bag, or by making the loop or a lane larger, or
+  // by changing the desks.
   claim every method {
     @bags == old @bags
       and @loop_capacity == old @loop_capacity
+      and @inspection.desks == old @inspection.desks
       and @lanes.size == old @lanes.size
       and every id in 0..@lanes.size { @lanes[id].capacity == (old @lanes)[id].capacity }
   }
@@ -96,14 +98,14 @@ spec fn after_swap(bag: Bag, first: Bag, second: Bag) -> Bag {
 }
 
 // Returns none if a lane is over its capacity or a bag is listed twice.
-pub fn Account.open(take lanes: List<Lane>, loop_capacity: Size) -> Account? {
+pub fn Account.open(take lanes: List<Lane>, loop_capacity: Size, desks: Desks? = none) -> Account? {
   claim if result is some(account) {
     account.lanes == old lanes
       and account.loop_capacity == loop_capacity
       and account.reservations.is_empty()
       and account.on_loop.is_empty()
       and account.delivered.is_empty()
-      and account.inspection == Inspection()
+      and account.inspection == Inspection(desks)
       and account.guessed.is_empty()
   }
 
@@ -127,7 +129,7 @@ pub fn Account.open(take lanes: List<Lane>, loop_capacity: Size) -> Account? {
     }
   }
 
-  Account { bags, loop_capacity, lanes, inspection: Inspection() }
+  Account { bags, loop_capacity, lanes, inspection: Inspection(desks) }
 }
 
 pub fn Account.loop_has_room(self) -> Bool {

@@ -1,13 +1,18 @@
 // The part of the account that has the bags at inspection.
 import ./account { Bag, Diversion }
+import ./scenario { DeskCount, Seconds }
+
+// The desks are all alike, and each takes `seconds` over a bag.
+pub data Desks { count: DeskCount, seconds: Seconds }
 
 pub data Diverted { bag: Bag, why: Diversion }
 
 pub type Inspection {
+  pub readonly desks: Desks?,
   pub readonly waiting: List<Diverted> = [],  // These are in the order that they arrived.
 }
 
-pub fn Inspection.new() -> Inspection { Inspection {} }
+pub fn Inspection.new(desks: Desks?) -> Inspection { Inspection { desks } }
 
 // Every bag that's here.
 pub fn Inspection.contents(self) -> List<Diverted> { @waiting }

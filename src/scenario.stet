@@ -1,6 +1,7 @@
 // Reads the description of a store, checks it, and turns its names into numbers.
 import json { Json }
 import ./account { Account, Bag, BagId, FlightId, Lane, LaneId }
+import ./inspection { Desks }
 
 // A time is a number of seconds from the start of the run.
 pub type Time = Int
@@ -10,17 +11,21 @@ const max_seconds = 4_000_000_000  // This is over a century, and keeps sums of 
 type InputTime = Time where 0 <= it <= max_seconds
 pub type Seconds = Int where 1 <= it <= max_seconds
 type LoopCapacity = Size where it >= 1, "must be at least 1"
+pub type DeskCount = Int where it >= 1, "must be at least 1"
 
 type Name = Text where is_word(it), "must be one word"
 
-data StoreInput is Json {
+data StoreInput {
   loop_capacity: LoopCapacity,
   release_seconds: Seconds,
   ride_seconds: Seconds,
   flights: List<FlightInput>,
   lanes: List<LaneInput>,
+  inspection: InspectionInput?,
   faults: FaultsInput = FaultsInput {},
 }
+
+StoreInput is Json { null_is_none = false }
 
 data FlightInput { name: Name, closes: InputTime }
 
@@ -28,6 +33,8 @@ data LaneInput { name: Name, capacity: Size, bags: List<BagInput> }
   where bags.size <= capacity, "has more bags than its capacity"
 
 data BagInput { tag: Name, flight: Name }
+
+data InspectionInput { desks: DeskCount, seconds: Seconds }
 
 data FaultsInput {
   unreadable: List<Name> = [],
@@ -129,6 +136,7 @@ pub fn parse(source: [u8], wave: [Text]) -> Scenario {
     bags: lane.bags.map(bag => Bag { id: bag_ids.id(bag.tag), flight: flight_ids.id(bag.flight) }),
   })
 
+  desks = input.inspection.map(given => Desks { count: given.desks, seconds: given.seconds })
   Scenario {
     site: Site {
       release_seconds: input.release_seconds,
@@ -137,7 +145,7 @@ pub fn parse(source: [u8], wave: [Text]) -> Scenario {
       lane_names,
       tags,
     },
-    account: Account.open(lanes, input.loop_capacity) else panic("the lanes were checked"),
+    account: Account.open(lanes, input.loop_capacity, desks) else panic("the lanes were checked"),
     faults: input.faults.resolve(bag_ids, lane_ids),
   }
 }

@@ -46,9 +46,35 @@ fn fault_refusal(faults: Str) -> Text { refusal(`"lanes":`, "\"faults\": \{{faul
 
 test fault_refusal {
   `"unreadable": ["a", "a"]`                         => "accepted"
+  `"stuck": [{"lane": "L1", "until": null}]`         => "accepted"
   `"unreadable": ["x"]`                              => "there's no bag named x"
   `"stuck": [{"lane": "x"}]`                         => "there's no lane named x"
   `"stuck": [{"lane": "L1", "from": 5, "until": 5}]` => `"faults.stuck[0]": must end after it begins`
   `"swapped": [["a", "a"]]`                          => "accepted"
   `"swapped": [["a", "x"]]`                          => "there's no bag named x"
+}
+
+fn with_inspection(value: Str) -> Text {
+  valid.replace(`"lanes":`, "\"inspection\": {value}, \"lanes\":")
+}
+
+test "a store has desks only if it says so" {
+  expect parse(valid, ["AM"]).account.inspection.desks is none
+  expect parse(with_inspection(`{"desks": 2, "seconds": 120}`), ["AM"]).account.inspection.desks
+    == Desks { count: 2, seconds: 120 }
+}
+
+fn inspection_refusal(value: Str) -> Text { refusal(valid, with_inspection(value)) }
+
+test inspection_refusal {
+  `{"desks": 9223372036854775807, "seconds": 4000000000}` => "accepted"
+  `{"desks": 0, "seconds": 1}`             => `"inspection.desks": must be at least 1`
+  `{"desks": 1, "seconds": 0}`             => `"inspection.seconds": must be 1 to 4000000000`
+  `{"desks": 1, "seconds": 4000000001}`    => `"inspection.seconds": must be 1 to 4000000000`
+  `{"desks": 1.5, "seconds": 1}`           => `"inspection.desks": must be a whole number`
+  `{"desks": "1", "seconds": 1}`           => `"inspection.desks": must be a whole number`
+  `{"desks": 1}`                           => `"inspection.seconds": is needed`
+  `{"seconds": 1}`                         => `"inspection.desks": is needed`
+  `{"desks": 1, "seconds": 1, "gates": 1}` => `"inspection": line 3: the name at column 43 isn't allowed here`
+  `null`                                   => `"inspection": is null`
 }
