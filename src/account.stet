@@ -340,3 +340,15 @@ pub fn Account.arrive(edit self) -> Ride {
 
   ride
 }
+
+pub fn Account.start_inspection(edit self, bag: Bag, now: Time) {
+  claim self == Account { ..old self, inspection: @inspection }
+
+  @inspection.start(bag, now)
+}
+
+pub fn Account.finish_inspection(edit self, now: Time) -> Bag {
+  claim self == Account { ..old self, inspection: @inspection }
+
+  @inspection.finish(now)
+}

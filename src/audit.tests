@@ -2,6 +2,7 @@
 // of the real bags, and calls nothing of the account, the planner or the conveyors.
 import random { Rng }
 import ./account { Account, Bag, Destination, Lane, LaneId, Ride }
+import ./inspection { Desks }
 import ./report { Entry, Place }
 import ./retrieval
 import ./scenario { Faults, Flight, Jam, Scenario, Site, Time }
@@ -63,6 +64,24 @@ fn random_store(edit rng: Rng, has_time: Bool) -> Scenario {
   }
 }
 
+// Up to all of its tags are unreadable, so that there are often lines for the desks and their gate.
+fn random_store_with_desks(edit rng: Rng, has_time: Bool) -> Scenario {
+  var start = random_store(edit rng, has_time)
+  desks = Desks {
+    count: rng.between(1, 4),
+    seconds: rng.between(1, if rng.chance(0.5) { 4 } else { 25 }),
+  }
+
+  start.account =
+    Account.open(start.account.lanes, start.account.loop_capacity, desks) else panic("it's valid")
+  share = rng.float()
+  for bag in start.account.bags {
+    if rng.chance(share) { start.faults.unreadable.add(bag.id) }
+  }
+
+  start
+}
+
 // The places that are held for the front bag of a lane, until its gate `opens`.
 data Hold { expected: Bag, to: Destination, opens: Time }
 
@@ -75,6 +94,9 @@ type Auditor {
   stuck: Set<LaneId> = Set(),  // The lanes that have been found stuck, and not cleared since.
   found_stuck: Map<LaneId, Time> = Map(),  // When each lane was last found stuck.
   trips: List<Trip> = [],
+  at_inspection: List<Bag> = [],     // These are in the order that they arrived.
+  at_desks: Map<Bag, Time> = Map(),  // When each desk should finish.
+  inspected: Set<Bag> = Set(),
   places: Map<Bag, Place> = Map(),  // Where the bags that have left storage are.
   released: Set<Bag> = Set(),
   misplaced: Set<Bag>,
@@ -141,6 +163,39 @@ fn Auditor.can_make_flight(self, bag: Bag, depth: Size, now: Time) -> Bool {
   @start.site.flights[bag.flight].is_in_wave and arrivals[depth] <= @closes(bag)
 }
 
+// Of some bags at inspection that could leave it now, the one that should go first.
+fn Auditor.first_of(self, bags: [Bag], now: Time) -> Bag? {
+  if bags.filter(bag => @can_make_flight(bag, 0, now)).min_by(bag => @closes(bag)) is some(bag) {
+    return bag
+  }
+
+  copy bags.first_where(bag => not @start.site.flights[bag.flight].is_in_wave)
+}
+
+fn Auditor.next_for_desk(self, now: Time) -> Bag? {
+  desks = try @start.account.inspection.desks
+  if @at_desks.size == desks.count { return none }
+
+  waiting = @at_inspection.filter(bag => not @at_desks.has(bag) and not @inspected.has(bag))
+  @first_of(waiting, now + desks.seconds)
+}
+
+// Whether all of this second's bags have arrived, and its inspections have ended.
+fn Auditor.is_up_to_date(self, now: Time) -> Bool {
+  @trips.all(trip => trip.arrives > now) and @at_desks.all((_, until) => until > now)
+}
+
+fn Auditor.take_to_desk(edit self, bag: Bag, now: Time) {
+  desks = @start.account.inspection.desks else panic("there are no desks")
+  expect @is_up_to_date(now) and @next_for_desk(now) == bag
+  @at_desks[bag] = now + desks.seconds
+}
+
+fn Auditor.finish_inspection(edit self, bag: Bag, now: Time) {
+  expect @at_desks.swap_remove(bag) == now
+  expect @inspected.add(bag)
+}
+
 // A bag that can still make its flight, and how many releases that aren't yet reserved it takes.
 data Wanted { closes: Time, releases: Size }
 
@@ -190,6 +245,10 @@ fn Auditor.next_lane(self, now: Time) -> LaneId? {
   allowed.min()?.2
 }
 
+fn Auditor.is_at_rest(self, now: Time) -> Bool {
+  @next_lane(now) is none and @next_for_desk(now) is none
+}
+
 // When each bag leaves that would still be in front of one that's sent to this lane now.
 fn Auditor.queue_in(self, id: LaneId, now: Time) -> List<Time> {
   var queue = List<Bag>()
@@ -222,6 +281,7 @@ fn Auditor.check_storage(self, bag: Bag, from: LaneId, chosen: LaneId, now: Time
 }
 
 fn Auditor.reserve(edit self, from: LaneId, to: Destination, now: Time) {
+  expect @is_up_to_date(now) and @next_for_desk(now) is none
   expect not @holds.has(from) and not @stuck.has(from)
   expect @holds.size + @trips.size < @start.account.loop_capacity
   if to is :lane(id) {
@@ -288,6 +348,7 @@ fn Auditor.arrive(edit self, ride: Ride, now: Time) {
     :lane(id) => @lanes[id].push(ride.bag)
     :inspection(diversion) => {
       @places[ride.bag] = :inspection(diversion)
+      @at_inspection.push(ride.bag)
       @correct_record(ride.bag)
     }
   }
@@ -359,20 +420,23 @@ fn audit(start: Scenario) -> List<Entry> {
   end = retrieval.run(start)
   var auditor = Auditor(start), now: Time = 0
   for event in end.events {
-    // The clock never moves on while there's a release that could start.
+    // The clock never moves on while there's a release or an inspection that could start.
     expect event.time >= now
-    for second in now..event.time { expect auditor.next_lane(second) is none }
+    for second in now..event.time { expect auditor.is_at_rest(second) }
     now = event.time
     match event.change {
       :reserved(lane, to) => auditor.reserve(lane, to, event.time)
       :released(lane, _, ride) => auditor.release(lane, ride.to, event.time)
       :arrived(ride) => auditor.arrive(ride, event.time)
+      :taken_to_desk(bag) => auditor.take_to_desk(bag, event.time)
+      :inspected(bag) => auditor.finish_inspection(bag, event.time)
       :stuck(lane) => auditor.find_stuck(lane, event.time)
       :cleared(lane) => auditor.clear(lane, event.time)
     }
   }
 
-  expect auditor.trips.is_empty() and auditor.holds.is_empty() and auditor.next_lane(now) is none
+  expect auditor.trips.is_empty() and auditor.holds.is_empty() and auditor.at_desks.is_empty()
+  expect auditor.is_at_rest(now)
   expect end.account.reservations.is_empty() and end.stuck == auditor.stuck
 
   entries = report.entries(end.account)
@@ -397,6 +461,13 @@ fn audit(start: Scenario) -> List<Entry> {
 test "whatever goes wrong, every move is safe and the report is true" (seed: u64) {
   var rng = random.new(seed)
   for _ in 0..stores_per_seed { _ = audit(random_store(edit rng, has_time: false)) }
+}
+
+test "with desks too, every move is safe and the report is true" (seed: u64) {
+  var rng = random.new(seed)
+  for _ in 0..stores_per_seed {
+    _ = audit(random_store_with_desks(edit rng, has_time: rng.chance(0.25)))
+  }
 }
 
 test "given time, no bag of the wave is left in a lane" (seed: u64) {
@@ -442,5 +513,11 @@ test "with no faults, later flights don't delay a first flight that loses no bag
 test "a run is the same however its tasks are scheduled" (seed: u64) {
   var rng = random.new(seed)
   start = random_store(edit rng, has_time: false)
+  expect simulate(only: [], () => retrieval.run(start)) == retrieval.run(start)
+}
+
+test "a run with desks is the same however its tasks are scheduled" (seed: u64) {
+  var rng = random.new(seed)
+  start = random_store_with_desks(edit rng, has_time: false)
   expect simulate(only: [], () => retrieval.run(start)) == retrieval.run(start)
 }

@@ -1,4 +1,4 @@
-// Tells the story of a run, one line for each movement and each stuck or cleared lane.
+// Tells the story of a run, one line for each movement, inspection and stuck or cleared lane.
 import ./account { Destination, Ride, Scan }
 import ./retrieval { Change, Event }
 import ./scenario { Site }
@@ -22,18 +22,19 @@ fn scanned_bag(site: Site, scan: Scan, ride: Ride) -> Text {
 
 fn describe(site: Site, change: Change) -> Text? {
   match change {
-    :reserved(_, _) => none
+    :reserved(_, _) | :taken_to_desk(_) => none
     :released(lane, scan, ride) => {
       bag = scanned_bag(site, scan, ride)
       "lane {site.lane_names[lane]} releases {bag}, for {destination_name(site, ride.to)}"
     }
     :arrived(ride) => "{site.tags[ride.bag.id]} reaches {destination_name(site, ride.to)}"
+    :inspected(bag) => "{site.tags[bag.id]} is inspected"
     :stuck(lane) => "lane {site.lane_names[lane]} is stuck"
     :cleared(lane) => "lane {site.lane_names[lane]} is cleared"
   }
 }
 
-// Returns none for a reservation, since nothing has moved yet.
+// Returns none for a reservation or the start of an inspection, since nothing has come of it yet.
 pub fn format_line(site: Site, event: Event) -> Text? {
   time = "{event.time}s"
   "{time.pad_start(6)}  {try describe(site, event.change)}\n"

@@ -1,7 +1,8 @@
-// Chooses which lane releases next, and where its bag goes.
+// Chooses which lane releases next, where its bag goes, and which bag a desk inspects.
 import ./account { Account, Bag, Destination, LaneId, Reservation }
+import ./inspection { Diverted }
 import ./policy { Situation, can_make_flight, closing_time, stored_blockers, will_block }
-import ./scenario { Site, Time }
+import ./scenario { Site, Time, after_every_flight }
 
 pub data Move { from: LaneId, to: Destination }
 
@@ -74,6 +75,47 @@ pub fn next_move(site: Site, account: Account, stuck: Set<LaneId>, now: Time) ->
   if is_wanted(site, account, bag, 0, now) { return Move { from, to: :flight(bag.flight) } }
 
   Move { from, to: :lane(best_lane(site, account, stuck, from, now)) }
+}
+
+// Returns the bag that a free desk should take, or none if there's no such desk or no such bag.
+pub fn next_to_inspect(site: Site, account: Account, now: Time) -> Bag? {
+  spec here = account.inspection
+  spec leaves = now + (here.desks?.seconds else 0)
+  spec has_free_desk = here.at_desks.size < (here.desks?.count else 0)
+
+  // **No idle desk.** A free desk takes a bag if any isn't in the wave, or could make its flight.
+  claim (result is not none)
+    == (has_free_desk
+      and here.waiting.any(each => policy.return_deadline(site, each.bag, leaves) is not none))
+
+  // **Soonest first.** It takes one that isn't in the wave only if no other could make its flight.
+  claim if result is some(bag) { policy.is_first_in_line(site, here.waiting, bag, leaves) }
+
+  finish = try account.inspection.would_finish(now)
+  first_in_line(site, account, account.inspection.waiting, finish)?.0
+}
+
+// Of some bags that could each start to leave inspection at `leaves`, returns the one with the
+// soonest deadline, and when that is. In a tie it's the one nearest the front of the line.
+fn first_in_line(site: Site, account: Account, line: [Diverted], leaves: Time) -> (Bag, Time)? {
+  claim (result is not none)
+    == line.any(each => policy.return_deadline(site, each.bag, leaves) is not none)
+  claim if result is some((bag, deadline)) {
+    policy.is_first_in_line(site, line, bag, leaves)
+      and policy.return_deadline(site, bag, leaves) == deadline
+  }
+
+  var best: (Bag, Time)? = none
+  for each in line {
+    flight = site.flights[each.bag.flight]
+    deadline: Time = if flight.is_in_wave { flight.closes } else { after_every_flight }
+    if best is some((_, soonest)) and soonest <= deadline { continue }
+    if not flight.is_in_wave or is_wanted(site, account, each.bag, 0, leaves) {
+      best = (each.bag, deadline)
+    }
+  }
+
+  best
 }
 
 // Returns how long the bag at `depth` would take to reach its flight if its lane had the loop to

@@ -1,9 +1,18 @@
 // The simulated conveyors. They hold the real bags and never look at the account, so they panic if
-// the controller ever overfills the loop or a lane, or sends a bag to a flight that can't take it.
+// the controller ever overfills the loop, a lane or the desks, or sends a bag to a flight that
+// can't take it.
 import ./account { Bag, BagId, Destination, Lane, LaneId, Scan }
+import ./inspection { Desks }
 import ./scenario { Flight, Jam, Scenario, Seconds, Time }
 
-pub shared port Plant = Conveyors { release, next_arrival, unload }
+pub shared port Plant = Conveyors {
+  release,
+  next_arrival,
+  unload,
+  start_inspection,
+  next_finish,
+  finish_inspection,
+}
 
 // A stuck gate signals when it has been cleared, which may be never.
 pub type GateResult = released(Scan) | stuck(cleared_at: Time?)
@@ -17,7 +26,10 @@ pub type Conveyors {
   flights: List<Flight>,
   unreadable: Set<BagId>,
   jams: List<Jam>,
+  desks: Desks?,
   riders: Deque<Rider> = Deque(),
+  waiting: Set<Bag> = Set(),
+  at_desks: Deque<(Bag, Time)> = Deque(),  // Each bag, and when its desk will finish.
 }
   claim every later in 0..@jams.size {
     every earlier in 0..later { @jams[earlier].from <= @jams[later].from }
@@ -50,6 +62,7 @@ pub fn Conveyors.new(start: Scenario) -> Conveyors {
     flights: start.site.flights,
     unreadable: start.faults.unreadable,
     jams: start.faults.jams.sorted_by(jam => jam.from),
+    desks: start.account.inspection.desks,
   }
 }
 
@@ -103,8 +116,30 @@ fn Conveyors.unload(edit self, to: Destination, now: Time) -> Bag? {
       if not @flights[id].is_in_wave { panic("a bag has reached a flight that isn't departing") }
       if now > @flights[id].closes { panic("a bag has reached a flight that has closed") }
     }
-    :inspection(_) => return bag
+    :inspection(_) => {
+      @waiting.add(bag)
+      return bag
+    }
   }
 
   none
+}
+
+fn Conveyors.start_inspection(edit self, bag: Bag, now: Time) {
+  desks = @desks else panic("there are no desks")
+  if @at_desks.size == desks.count { panic("a desk has been given two bags") }
+  if not @waiting.swap_remove(bag) { panic("a desk has been given a bag that isn't waiting") }
+  @at_desks.push_back((bag, now + desks.seconds))
+}
+
+fn Conveyors.next_finish(self) -> Time? { @at_desks.first()?.1 }
+
+// Returns a bag that a desk has finished with by now, if there is one. It has a new tag.
+fn Conveyors.finish_inspection(edit self, now: Time) -> Bag? {
+  (bag, until) = try copy @at_desks.first()
+  if now < until { return none }
+
+  _ = @at_desks.pop_front()
+  @unreadable.swap_remove(bag.id)
+  bag
 }

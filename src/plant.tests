@@ -34,3 +34,27 @@ test "a full loop takes no bag" {
   expect releasing_two(loop_capacity: 2) == "ok"
   expect releasing_two(loop_capacity: 1) == "the loop has jammed: it has no room for this bag"
 }
+
+// Takes A1 and A2 to inspection at 35 s, where there's one desk that takes 60 s.
+fn two_at_inspection() -> Conveyors {
+  var conveyors = Conveyors(sample(["A1", "A2", "A3"], desks: Desks { count: 1, seconds: 60 }))
+  for lane in 0..2 {
+    _ = conveyors.release(lane, 5)
+    _ = conveyors.unload(:inspection(:out_of_order), 35)
+  }
+
+  conveyors
+}
+
+fn inspecting(ids: [BagId]) -> Text {
+  outcome_of(() => {
+    var conveyors = two_at_inspection()
+    for id in ids { conveyors.start_inspection(Bag { id, flight: 0 }, 35) }
+  })
+}
+
+test "a desk takes one bag at a time, of those that are waiting" {
+  expect inspecting([1]) == "ok"
+  expect inspecting([0, 1]) == "a desk has been given two bags"
+  expect inspecting([2]) == "a desk has been given a bag that isn't waiting"
+}

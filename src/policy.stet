@@ -1,7 +1,8 @@
 // The terms in which the planner's claims say what it should choose. None of this is ever run, and
 // it calls nothing of the planner.
 import ./account { Account, Bag, Destination, LaneId, Reservation }
-import ./scenario { Site, Time }
+import ./inspection { Diverted }
+import ./scenario { Site, Time, after_every_flight }
 
 // How long a lane that has the loop to itself takes to release its first `count` bags. Each one
 // waits for the gate, and for the bag that's a whole loop ahead of it to get off.
@@ -42,6 +43,27 @@ pub spec fn can_make_flight(site: Site, account: Account, bag: Bag, depth: Int, 
   flight = site.flights.get(bag.flight) else return false
   arrives = now + time_to_release(site, account.loop_capacity, depth + 1) + site.ride_seconds
   flight.is_in_wave and arrives <= flight.closes
+}
+
+// The deadline of a bag that would start to leave inspection at `leaves`. A wave's bag has none if
+// that's too late for its flight.
+pub spec fn return_deadline(site: Site, bag: Bag, leaves: Int) -> Int? {
+  flight = site.flights.get(bag.flight) else return none
+  if not flight.is_in_wave { return after_every_flight }
+
+  if leaves + site.release_seconds + site.ride_seconds <= flight.closes {
+    flight.closes
+  } else {
+    none
+  }
+}
+
+// Whether `bag` is in this line at inspection, and no other there has a sooner deadline.
+pub spec fn is_first_in_line(site: Site, line: [Diverted], bag: Bag, leaves: Int) -> Bool {
+  soonest = return_deadline(site, bag, leaves) else return false
+  line.any(each => each.bag == bag) and every each in line {
+    if return_deadline(site, each.bag, leaves) is some(deadline) { soonest <= deadline }
+  }
 }
 
 // A bag stays in its lane unless it's reserved, can make its flight or is in front of one that can.

@@ -1,5 +1,5 @@
-// Runs a wave. Each lane's gate is a task, as are the loop and the dispatcher. They share the
-// account through `Control`, whose methods each run without interruption.
+// Runs a wave. Each lane's gate is a task, as are the loop, the dispatcher and the desks' timer.
+// They share the account through `Control`, whose methods each run without interruption.
 import ./account { Account, Bag, Destination, LaneId, Ride, Scan }
 import ./planner
 import ./plant { Conveyors, Plant }
@@ -10,6 +10,8 @@ pub type Change =
   | reserved(LaneId, Destination)
   | released(LaneId, Scan, Ride)
   | arrived(Ride)
+  | taken_to_desk(Bag)
+  | inspected(Bag)
   | stuck(LaneId)
   | cleared(LaneId)
 
@@ -67,6 +69,8 @@ shared port Control = Progress {
   record_cleared,
   next_stop,
   record_arrival,
+  assign_desk,
+  record_inspection,
   snapshot,
 }
 
@@ -148,20 +152,58 @@ fn Progress.record_arrival(edit self, identified: Bag?, now: Time) {
   @events.push(Event { time: now, change: :arrived(ride) })
 }
 
+// Gives a free desk the bag that the planner chooses, if there is one, and returns it.
+fn Progress.assign_desk(edit self, now: Time) -> Bag? {
+  claim result == old planner.next_to_inspect(@site, @account, now)
+  claim if result is some(bag) {
+    @account.inspection.at_desks.last()?.diverted.bag == bag
+  } else {
+    @account == old @account
+  }
+
+  bag = try planner.next_to_inspect(@site, @account, now)
+  @account.start_inspection(bag, now)
+  @events.push(Event { time: now, change: :taken_to_desk(bag) })
+  bag
+}
+
+fn Progress.record_inspection(edit self, bag: Bag, now: Time) {
+  if @account.finish_inspection(now) != bag { panic("the account has another bag at that desk") }
+  @events.push(Event { time: now, change: :inspected(bag) })
+}
+
 fn Progress.snapshot(self) -> Progress { self }
 
 const dispatcher_task = 0
 const loop_task = 1
-const first_gate_task = 2
+const desk_timer_task = 2
+const first_gate_task = 3
 
-// Starts as many releases as there's room for, and does so again whenever it's woken.
+// Gives the desks their bags and starts as many releases as there's room for, and does so again
+// whenever it's woken. Its turn comes after all that was due in that second, such as arrivals.
 fn run_dispatcher() {
   loop {
+    turn_over_desks(timeline.now())
     while Control.reserve_next(timeline.now()) is some(lane) {
       timeline.wake(first_gate_task + lane)
     }
 
     if not timeline.idle() { return }
+  }
+}
+
+fn turn_over_desks(now: Time) {
+  while Plant.finish_inspection(now) is some(bag) { Control.record_inspection(bag, now) }
+  while Control.assign_desk(now) is some(bag) { Plant.start_inspection(bag, now) }
+  if Plant.next_finish() is not none { timeline.wake(desk_timer_task) }
+}
+
+// Wakes the dispatcher when the next desk finishes. The desks all take the same time, so they
+// finish in the order that they started.
+fn run_desk_timer() {
+  while timeline.idle() {
+    timeline.sleep_until(Plant.next_finish() else panic("it's only woken while a desk is working"))
+    timeline.wake(dispatcher_task)
   }
 }
 
@@ -265,11 +307,12 @@ fn run_task(site: Site, task: TaskId) {
   match task {
     retrieval.dispatcher_task => run_dispatcher()
     retrieval.loop_task => run_loop()
+    retrieval.desk_timer_task => run_desk_timer()
     else => run_gate(site, task - first_gate_task)
   }
 }
 
-// Retrieves the wave's bags, and returns once the loop is empty and no more of them can be reached.
+// Retrieves the wave's bags, and returns once no desk is working and nothing more can move.
 pub fn run(start: Scenario) -> Progress {
   // `run_gate` claims that it has a reservation, and nothing else opens a gate.
   claim never uses Plant.release except [run_gate]

@@ -1,3 +1,4 @@
+import ./inspection { Desks }
 import ./panics { outcome_of }
 import ./samples { Store, sample }
 
@@ -167,4 +168,46 @@ test "a bag that doesn't arrive when it's due stops the run" {
   })
 
   expect (outcome == "ok") == (now == 35)
+}
+
+// A store in which none of these lanes' tags can be read.
+fn all_unreadable(lanes: [Str], desks: Int, seconds: Int, a_closes: Int = 600) -> Scenario {
+  var start = sample(lanes, 9, a_closes, desks: Desks { count: desks, seconds })
+  start.faults.unreadable = Set.of(start.account.bags.map(bag => bag.id))
+  start
+}
+
+// Each finished inspection as "SECOND TAG".
+fn inspections(start: Scenario) -> List<Text> {
+  run(start).events.filter_map(event => {
+    :inspected(bag) = event.change else return none
+    "{event.time} {start.site.tags[bag.id]}"
+  })
+}
+
+test "a desk takes the wave's bags by closing time, then the others, and ties by arrival" {
+  expect inspections(all_unreadable(["e1 d1 c1 B1 A2 A1"], desks: 1, seconds: 60))
+    == ["95 e1", "155 A2", "215 A1", "275 B1", "335 d1", "395 c1"]
+}
+
+test "several desks work at once, however many there are" {
+  expect simulate(only: [], () => inspections(all_unreadable(["A1", "A2", "A3"], 2, 60)))
+    == ["95 A1", "95 A2", "155 A3"]
+  expect inspections(all_unreadable(["A1", "A2", "A3"], Int.max_value(), 60))
+    == ["95 A1", "95 A2", "95 A3"]
+}
+
+test "a wave's bag is inspected only if it could then make its flight" {
+  expect inspections(all_unreadable(["A1"], 1, 60, a_closes: 130)) == ["95 A1"]
+  expect inspections(all_unreadable(["A1"], 1, 60, a_closes: 129)).is_empty()
+}
+
+test "a desk that finishes as a bag arrives can choose that bag" {
+  expect inspections(all_unreadable(["c1 c2 A1"], desks: 1, seconds: 10))
+    == ["45 c1", "55 A1", "65 c2"]
+}
+
+test "a run waits for the last desk, even if that takes centuries" {
+  expect inspections(all_unreadable(["c1 c2 A1"], desks: 1, seconds: 4_000_000_000))
+    == ["4000000035 c1", "8000000035 c2"]
 }

@@ -1,5 +1,6 @@
 // Small stores for tests. A lane is written as its bags' tags from front to back, with a dot for
 // each free place, as in "c1 A1 .". A tag's first letter is its flight.
+import ./inspection { Desks }
 import ./scenario { Scenario }
 
 pub data Store {
@@ -9,14 +10,17 @@ pub data Store {
   closings: List<(Text, Int)>,  // Each flight, and when it closes.
   lanes: List<Text>,
   first_lane: Int = 1,  // The number in the first lane's name.
+  desks: Desks? = none,
   faults: Text = "",
 }
 
 pub fn Store.json(self) -> Text {
   flights = @closings.map(((name, closes)) => "\{\"name\":\"{name}\",\"closes\":{closes}}")
   entries = List.filled_by(@lanes.size, id => lane_json("L{@first_lane + id}", @lanes[id]))
+  inspection =
+    @desks.map(each => "\"inspection\":\{\"desks\":{each.count},\"seconds\":{each.seconds}},")
   """
-    \{"loop_capacity":{@loop_capacity},
+    \{"loop_capacity":{@loop_capacity},{inspection else ""}
     "release_seconds":{@release_seconds},"ride_seconds":{@ride_seconds},
     "flights":[{flights.join(",")}],"lanes":[{entries.join(",")}],"faults":\{{@faults}}}
     """
@@ -28,12 +32,14 @@ pub fn store_json(
   loop_capacity: Int = 4,
   a_closes: Int = 600,
   faults: Str = "",
+  desks: Desks? = none,
 ) -> Text {
   Store {
     loop_capacity,
     closings: [("A", a_closes), ("B", 900), ("c", 3000), ("d", 4000), ("e", 5000)],
     lanes: lanes.map(lane => "{lane}"),
     first_lane: 0,
+    desks,
     faults,
   }.json()
 }
@@ -50,6 +56,7 @@ pub fn sample(
   loop_capacity: Int = 4,
   a_closes: Int = 600,
   faults: Str = "",
+  desks: Desks? = none,
 ) -> Scenario {
-  scenario.parse(store_json(lanes, loop_capacity, a_closes, faults), ["A", "B"])
+  scenario.parse(store_json(lanes, loop_capacity, a_closes, faults, desks), ["A", "B"])
 }

@@ -8,7 +8,9 @@ pub type Time = Int
 
 const max_seconds = 4_000_000_000  // This is over a century, and keeps sums of times in range.
 
-type InputTime = Time where 0 <= it <= max_seconds
+pub const after_every_flight = max_seconds + 1
+
+pub type InputTime = Time where 0 <= it <= max_seconds
 pub type Seconds = Int where 1 <= it <= max_seconds
 type LoopCapacity = Size where it >= 1, "must be at least 1"
 pub type DeskCount = Int where it >= 1, "must be at least 1"
@@ -46,7 +48,7 @@ data JamInput { lane: Name, from: InputTime = 0, until: InputTime? }
   where until is none or (until is some(end) and from < end), "must end after it begins"
 
 // A bag may reach the flight up to and including the second when it `closes`.
-pub data Flight { name: Text, closes: Time, is_in_wave: Bool }
+pub data Flight { name: Text, closes: InputTime, is_in_wave: Bool }
 
 // What the controller knows that doesn't change during a run. Each list is indexed by id.
 pub data Site {
