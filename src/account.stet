@@ -13,13 +13,16 @@ pub data Bag { id: BagId, flight: FlightId }
 // The front of the lane is the first of its bags.
 pub data Lane { capacity: Size, bags: List<Bag> }
 
+// The ways onto the loop.
+pub type Gate = lane(LaneId) | inspection
+
 pub type Scan = read_as(Bag) | unreadable
 pub type Diversion = unreadable | out_of_order
 pub type Destination = flight(FlightId) | lane(LaneId) | inspection(Diversion)
 
-// A place on the loop and a place at `to`, which are held for the bag at the front of lane `from`.
+// A place on the loop and a place at `to`, which are held for the next bag through gate `from`.
 // It's `due` off the loop at that second, wherever its scan sends it.
-pub data Reservation { bag: Bag, from: LaneId, to: Destination, due: Time }
+pub data Reservation { bag: Bag, from: Gate, to: Destination, due: Time }
 
 pub data Ride { bag: Bag, to: Destination, due: Time }
 
@@ -48,8 +51,8 @@ pub type Account {
     @lanes[id].bags.size + promised(@reservations, @on_loop, id) <= @lanes[id].capacity
   }
 
-  // **One at a time.** A lane holds at most one reservation.
-  claim every id: LaneId { @reservations.count(held => held.from == id) <= 1 }
+  // **One at a time.** A gate holds at most one reservation.
+  claim every gate: Gate { @reservations.count(held => held.from == gate) <= 1 }
 
   // **Own flight.** No bag is sent to another bag's flight.
   claim every held in @reservations { suits(held.bag, held.to) }
@@ -71,6 +74,8 @@ pub type Account {
       and every id in 0..@lanes.size { @lanes[id].capacity == (old @lanes)[id].capacity }
   }
 
+pub spec fn Gate.is_lane(self, id: Int) -> Bool { self is :lane(own) and own == id }
+
 pub spec fn copies_in(lanes: [Lane], bag: Bag) -> Int {
   lanes.sum(lane => lane.bags.count(each => each == bag))
 }
@@ -79,7 +84,7 @@ pub spec fn rides_of(rides: [Ride], bag: Bag) -> Int { rides.count(ride => ride.
 
 // A bag that's going back into its own lane needs no more room there until it has left.
 spec fn promised(reservations: [Reservation], on_loop: [Ride], id: Int) -> Int {
-  reservations.count(held => held.to is :lane(to) and to == id and held.from != id)
+  reservations.count(held => held.to is :lane(to) and to == id and not held.from.is_lane(id))
     + on_loop.count(ride => ride.to is :lane(to) and to == id)
 }
 
@@ -138,7 +143,7 @@ pub fn Account.loop_has_room(self) -> Bool {
   @on_loop.size + @reservations.size < @loop_capacity
 }
 
-pub fn Account.reservation(self, from: LaneId) -> Reservation? {
+pub fn Account.reservation(self, from: Gate) -> Reservation? {
   claim (result is not none) == @reservations.any(held => held.from == from)
   claim if result is some(held) { held.from == from and @reservations.has(held) }
 
@@ -149,7 +154,8 @@ fn Account.lane_has_room(self, id: LaneId) -> Bool {
   claim result
     == (@lanes[id].bags.size + promised(@reservations, @on_loop, id) < @lanes[id].capacity)
 
-  reserved = @reservations.count(held => held.to is :lane(to) and to == id and held.from != id)
+  reserved =
+    @reservations.count(held => held.to is :lane(to) and to == id and held.from != :lane(id))
   riding = @on_loop.count(ride => ride.to is :lane(to) and to == id)
   @lanes[id].bags.size + reserved + riding < @lanes[id].capacity
 }
@@ -160,48 +166,64 @@ pub spec fn Account.room_in(self, id: LaneId) -> Int {
   lane.capacity - lane.bags.size - promised(@reservations, @on_loop, id)
 }
 
-// Whether the front bag of lane `from` may be given a place on the loop and a place at `to`.
-pub spec fn Account.allows(self, from: LaneId, to: Destination) -> Bool {
-  bag = @lanes.get(from)?.bags.first() else return false
-  @on_loop.size + @reservations.size < @loop_capacity
-    and not @reservations.any(held => held.from == from)
-    and suits(bag, to)
-    and if to is :lane(id) { id == from or @room_in(id) > 0 } else { true }
+// A lane can release only its front bag, and inspection any bag that it has finished with.
+pub spec fn Account.can_release(self, from: Gate, bag: Bag) -> Bool {
+  match from {
+    :lane(id) => @lanes.get(id)?.bags.first() == bag
+    :inspection => @inspection.ready.any(each => each.bag == bag)
+  }
 }
 
-// Reserves the loop and `to` for the bag at the front of a lane. Returns false if that isn't safe.
-pub fn Account.reserve(edit self, from: LaneId, to: Destination, due: Time) -> Bool {
-  require from < @lanes.size
+// Whether `bag` may be given gate `from`, a place on the loop and a place at `to`.
+pub spec fn Account.allows(self, from: Gate, bag: Bag, to: Destination) -> Bool {
+  @can_release(from, bag)
+    and @on_loop.size + @reservations.size < @loop_capacity
+    and not @reservations.any(held => held.from == from)
+    and suits(bag, to)
+    and if to is :lane(id) { from == :lane(id) or @room_in(id) > 0 } else { true }
+}
 
-  claim result == old @allows(from, to)
+// Reserves the loop and `to` for a gate's next bag. Returns false if that isn't safe.
+pub fn Account.reserve(edit self, from: Gate, bag: Bag, to: Destination, due: Time) -> Bool {
+  claim result == old @allows(from, bag, to)
 
   // A bag can always go back into its own lane, so full lanes can't bring the store to a halt.
-  claim if to == :lane(from) {
-    result == old (@lanes[from].bags.size > 0 and @loop_has_room() and @reservation(from) is none)
+  claim if from is :lane(id) and to == :lane(id) {
+    result
+      == old (@lanes.get(id)?.bags.first() == bag
+        and @loop_has_room()
+        and @reservation(from) is none)
   }
 
   claim if result {
-    @reservations == old @reservations + [Reservation { bag: @lanes[from].bags[0], from, to, due }]
+    @reservations == old @reservations + [Reservation { bag, from, to, due }]
   } else {
     @reservations == old @reservations
   }
 
   claim self == Account { ..old self, reservations: @reservations }
 
-  bag = @lanes[from].bags.first() else return false
+  has_bag = match from {
+    :lane(id) => @lanes.get(id)?.bags.first() == bag
+    :inspection => @inspection.is_ready(bag)
+  }
+
   has_place = match to {
     :flight(flight) => flight == bag.flight
-    :lane(id) => id == from or (id < @lanes.size and @lane_has_room(id))
+    :lane(id) => from == :lane(id) or (id < @lanes.size and @lane_has_room(id))
     :inspection(_) => true
   }
 
-  if not has_place or not @loop_has_room() or @reservation(from) is not none { return false }
+  if not has_bag or not has_place or not @loop_has_room() or @reservation(from) is not none {
+    return false
+  }
+
   @reservations.push(Reservation { bag, from, to, due })
   true
 }
 
 // Gives back the places that were reserved for a bag that didn't come out of its lane.
-pub fn Account.cancel(edit self, from: LaneId) {
+pub fn Account.cancel(edit self, from: Gate) {
   claim @reservation(from) is none
   claim self
     == Account { ..old self, reservations: old @reservations.filter(held => held.from != from) }
@@ -209,22 +231,31 @@ pub fn Account.cancel(edit self, from: LaneId) {
   @reservations.retain(held => held.from != from)
 }
 
-// Moves the front bag of a lane onto the loop, and returns where its scan sends it.
-pub fn Account.release(edit self, from: LaneId, scan: Scan) -> Ride {
-  // **Reserved first.** A release uses up its own lane's reservation, and moves only the front bag.
+// Moves a gate's next bag onto the loop, and returns where its scan sends it.
+pub fn Account.release(edit self, from: Gate, scan: Scan) -> Ride {
+  // **Reserved first.** A release uses up its own gate's reservation, and moves only one bag.
+  // That's a lane's front bag, or the inspected one that was reserved.
   claim old @reservation(from) is some(used)
     and is_permutation(old @reservations, @reservations + [used])
   claim @reservation(from) is none
-  claim old @lanes[from].bags == [result.bag] + @lanes[from].bags
-  claim @on_loop == old @on_loop + [result]
-  claim same_apart_from(@lanes, old @lanes, from)
-  claim @delivered == old @delivered and @inspection == old @inspection
+  claim match from {
+    :lane(id) => old @lanes[id].bags == [result.bag] + @lanes[id].bags
+      and same_apart_from(@lanes, old @lanes, id)
+      and @inspection == old @inspection
+    :inspection => (old @reservation(from))?.bag == result.bag
+      and (old @inspection).is_ready(result.bag)
+      and @lanes == old @lanes
+      and @inspection.waiting == old @inspection.waiting
+      and @inspection.at_desks == old @inspection.at_desks
+  }
+
+  claim @on_loop == old @on_loop + [result] and @delivered == old @delivered
   claim every bag: Bag {
     @guessed.has(bag) == (bag != result.bag and (old @guessed).has(bag))
   }
 
   // **Inspection.** A bag goes on to its reserved place only if it's read as the expected one.
-  claim if scan != :read_as(old @lanes[from].bags[0]) { result.to is :inspection(_) }
+  claim if scan != :read_as(result.bag) { result.to is :inspection(_) }
   claim if old @reservation(from) is some(held) {
     result.due == held.due
       and result.to == match scan {
@@ -238,7 +269,14 @@ pub fn Account.release(edit self, from: LaneId, scan: Scan) -> Ride {
   held = @reservations.remove(at)
   prove @reservations.count(other => other.from == from) == 0
   prove every other in @reservations { other.from != from }
-  bag = @lanes[from].bags.remove(0)
+  bag = match from {
+    :lane(id) => @lanes[id].bags.remove(0)
+    :inspection => {
+      @inspection.release(held.bag)
+      held.bag
+    }
+  }
+
   @guessed.swap_remove(bag)  // Either the scan confirms it, or it goes to inspection.
   to: Destination = match scan {
     :read_as(scanned) if scanned == held.bag and scanned == bag => held.to

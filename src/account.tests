@@ -11,7 +11,8 @@ fn small_account(loop_capacity: Size) -> Account {
     Lane { capacity: 1, bags: [] },
   ]
 
-  Account.open(lanes, loop_capacity) else panic("these lanes are valid")
+  Account.open(lanes, loop_capacity, Desks { count: 1, seconds: 60 })
+    else panic("these lanes are valid")
 }
 
 test "an account can't start with an overfull lane or a repeated bag" {
@@ -22,34 +23,34 @@ test "an account can't start with an overfull lane or a repeated bag" {
 
 test "a lane's last free place goes to one bag, from its reservation until it arrives" {
   var account = small_account(2)
-  expect account.reserve(0, :lane(2), due)
-  expect not account.reserve(1, :lane(2), due)
+  expect account.reserve(:lane(0), red, :lane(2), due)
+  expect not account.reserve(:lane(1), green, :lane(2), due)
 
-  _ = account.release(0, :read_as(red))
-  expect not account.reserve(1, :lane(2), due)
+  _ = account.release(:lane(0), :read_as(red))
+  expect not account.reserve(:lane(1), green, :lane(2), due)
 
   expect account.arrive() == Ride { bag: red, to: :lane(2), due }
-  expect not account.reserve(1, :lane(2), due)
+  expect not account.reserve(:lane(1), green, :lane(2), due)
   expect account.lanes.map(lane => lane.bags) == [[blue], [green], [red]]
 }
 
 test "a place on the loop is held until the bag has left it" {
   var account = small_account(1)
-  expect account.reserve(0, :flight(0), due)
-  expect not account.reserve(1, :flight(1), due)
+  expect account.reserve(:lane(0), red, :flight(0), due)
+  expect not account.reserve(:lane(1), green, :flight(1), due)
 
-  _ = account.release(0, :read_as(red))
-  expect not account.reserve(1, :flight(1), due)
+  _ = account.release(:lane(0), :read_as(red))
+  expect not account.reserve(:lane(1), green, :flight(1), due)
 
   _ = account.arrive()
-  expect account.reserve(1, :flight(1), due)
+  expect account.reserve(:lane(1), green, :flight(1), due)
 }
 
 test "a bag can go round to the back of its own full lane, and keeps that place" {
   var account = small_account(2)
-  expect account.reserve(0, :lane(0), due)
-  _ = account.release(0, :read_as(red))
-  expect not account.reserve(1, :lane(0), due)
+  expect account.reserve(:lane(0), red, :lane(0), due)
+  _ = account.release(:lane(0), :read_as(red))
+  expect not account.reserve(:lane(1), green, :lane(0), due)
 
   _ = account.arrive()
   expect account.lanes[0].bags == [blue, red]
@@ -57,10 +58,10 @@ test "a bag can go round to the back of its own full lane, and keeps that place"
 
 test "nothing is reserved for another flight, an empty lane or a gate that's in use" {
   var account = small_account(3)
-  expect not account.reserve(0, :flight(1), due)
-  expect not account.reserve(2, :lane(2), due)
-  expect account.reserve(0, :flight(0), due)
-  expect not account.reserve(0, :lane(2), due)
+  expect not account.reserve(:lane(0), red, :flight(1), due)
+  expect not account.reserve(:lane(2), red, :lane(2), due)
+  expect account.reserve(:lane(0), red, :flight(0), due)
+  expect not account.reserve(:lane(0), red, :lane(2), due)
 }
 
 table BadScan | scan: Scan     | diversion: Diversion {
@@ -71,17 +72,59 @@ table BadScan | scan: Scan     | diversion: Diversion {
 test "a bad scan diverts the bag, and frees the place that it had reserved" {
   bad = each(BadScan.all)
   var account = small_account(2)
-  expect account.reserve(0, :lane(2), due)
-  expect account.release(0, bad.scan).to == :inspection(bad.diversion)
-  expect account.reserve(1, :lane(2), due)
+  expect account.reserve(:lane(0), red, :lane(2), due)
+  expect account.release(:lane(0), bad.scan).to == :inspection(bad.diversion)
+  expect account.reserve(:lane(1), green, :lane(2), due)
 }
 
 test "an identified bag changes places with the one that it was taken for" {
   var account = small_account(2)
-  expect account.reserve(1, :flight(1), due)
-  _ = account.release(1, :read_as(blue))
+  expect account.reserve(:lane(1), green, :flight(1), due)
+  _ = account.release(:lane(1), :read_as(blue))
   account.identify(blue)
   expect account.arrive().bag == blue
   expect account.lanes.map(lane => lane.bags) == [[red, green], [], []]
   expect account.inspection.waiting == [Diverted { bag: blue, why: :out_of_order }]
+}
+
+test "a lane's gate can't be reserved for a bag that isn't at its front" {
+  var account = small_account(2)
+  expect not account.reserve(:lane(0), blue, :flight(1), due)
+}
+
+// The green bag has left lane 1, and is waiting at inspection.
+fn green_diverted(loop_capacity: Size) -> Account {
+  var account = small_account(loop_capacity)
+  expect account.reserve(:lane(1), green, :flight(1), due)
+  _ = account.release(:lane(1), :unreadable)
+  _ = account.arrive()
+  account
+}
+
+test "a bag can come back only once its desk has finished" {
+  var account = green_diverted(2)
+  expect not account.reserve(:inspection, green, :flight(1), 130)
+
+  account.start_inspection(green, 35)
+  expect not account.reserve(:inspection, green, :flight(1), 130)
+
+  _ = account.finish_inspection(95)
+  expect account.reserve(:inspection, green, :flight(1), 130)
+  expect account.release(:inspection, :read_as(green))
+    == Ride { bag: green, to: :flight(1), due: 130 }
+  expect account.inspection.contents().is_empty()
+}
+
+test "a bag that's coming back needs its own flight or a free place, and room on the loop" {
+  var account = green_diverted(1)
+  account.start_inspection(green, 35)
+  _ = account.finish_inspection(95)
+  expect not account.reserve(:inspection, green, :flight(0), 130)
+  expect not account.reserve(:inspection, green, :lane(0), 130)
+
+  expect account.reserve(:lane(0), red, :flight(0), 130)
+  expect not account.reserve(:inspection, green, :lane(2), 130)
+
+  account.cancel(:lane(0))
+  expect account.reserve(:inspection, green, :lane(2), 130)
 }

@@ -425,8 +425,9 @@ fn audit(start: Scenario) -> List<Entry> {
     for second in now..event.time { expect auditor.is_at_rest(second) }
     now = event.time
     match event.change {
-      :reserved(lane, to) => auditor.reserve(lane, to, event.time)
-      :released(lane, _, ride) => auditor.release(lane, ride.to, event.time)
+      :reserved(:lane(lane), _, to) => auditor.reserve(lane, to, event.time)
+      :released(:lane(lane), _, ride) => auditor.release(lane, ride.to, event.time)
+      :reserved(:inspection, _, _) | :released(:inspection, _, _) => panic("no bag comes back yet")
       :arrived(ride) => auditor.arrive(ride, event.time)
       :taken_to_desk(bag) => auditor.take_to_desk(bag, event.time)
       :inspected(bag) => auditor.finish_inspection(bag, event.time)

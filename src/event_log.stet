@@ -1,7 +1,14 @@
 // Tells the story of a run, one line for each movement, inspection and stuck or cleared lane.
-import ./account { Destination, Ride, Scan }
+import ./account { Destination, Gate, Ride, Scan }
 import ./retrieval { Change, Event }
 import ./scenario { Site }
+
+fn gate_name(site: Site, gate: Gate) -> Text {
+  match gate {
+    :lane(id) => "lane {site.lane_names[id]}"
+    :inspection => "inspection"
+  }
+}
 
 fn destination_name(site: Site, to: Destination) -> Text {
   match to {
@@ -22,10 +29,10 @@ fn scanned_bag(site: Site, scan: Scan, ride: Ride) -> Text {
 
 fn describe(site: Site, change: Change) -> Text? {
   match change {
-    :reserved(_, _) | :taken_to_desk(_) => none
-    :released(lane, scan, ride) => {
+    :reserved(_, _, _) | :taken_to_desk(_) => none
+    :released(gate, scan, ride) => {
       bag = scanned_bag(site, scan, ride)
-      "lane {site.lane_names[lane]} releases {bag}, for {destination_name(site, ride.to)}"
+      "{gate_name(site, gate)} releases {bag}, for {destination_name(site, ride.to)}"
     }
     :arrived(ride) => "{site.tags[ride.bag.id]} reaches {destination_name(site, ride.to)}"
     :inspected(bag) => "{site.tags[bag.id]} is inspected"

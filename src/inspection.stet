@@ -42,6 +42,8 @@ pub spec fn Inspection.copies_of(self, bag: Bag) -> Int {
     + @ready.count(each => each.bag == bag)
 }
 
+pub fn Inspection.is_ready(self, bag: Bag) -> Bool { @ready.any(each => each.bag == bag) }
+
 pub fn Inspection.admit(edit self, diverted: Diverted) {
   claim self == Inspection { ..old self, waiting: old @waiting + [diverted] }
 
@@ -87,4 +89,16 @@ pub fn Inspection.finish(edit self, now: Time) -> Bag {
   diverted = @at_desks.remove(0).diverted
   @ready.push(diverted)
   diverted.bag
+}
+
+// Takes an inspected bag away, from anywhere in the line.
+pub fn Inspection.release(edit self, bag: Bag) {
+  claim old @is_ready(bag)
+  claim @waiting == old @waiting
+  claim every other: Bag {
+    @copies_of(other) == (old self).copies_of(other) - Int(other == bag)
+  }
+
+  at = @ready.find_where(each => each.bag == bag) else panic("that bag hasn't been inspected")
+  _ = @ready.remove(at)
 }

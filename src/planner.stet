@@ -1,10 +1,10 @@
 // Chooses which lane releases next, where its bag goes, and which bag a desk inspects.
-import ./account { Account, Bag, Destination, LaneId, Reservation }
+import ./account { Account, Bag, Destination, Gate, LaneId, Reservation }
 import ./inspection { Diverted }
 import ./policy { Situation, can_make_flight, closing_time, stored_blockers, will_block }
 import ./scenario { Site, Time, after_every_flight }
 
-pub data Move { from: LaneId, to: Destination }
+pub data Move { from: Gate, bag: Bag, to: Destination }
 
 // Returns the next bag to release, or none if there's nothing to start at this moment.
 pub fn next_move(site: Site, account: Account, stuck: Set<LaneId>, now: Time) -> Move? {
@@ -17,17 +17,17 @@ pub fn next_move(site: Site, account: Account, stuck: Set<LaneId>, now: Time) ->
   }
 
   // **Accepted.** The account allows every move that's proposed.
-  claim if result is some(move) { account.allows(move.from, move.to) }
+  claim if result is some(move) { account.allows(move.from, move.bag, move.to) }
 
   // **Not stuck.** A lane that's known to be stuck is neither dug out nor given a bag.
-  claim if result is some(move) { not stuck.has(move.from) }
+  claim if result is some(Move { from: :lane(id), .. }) { not stuck.has(id) }
   claim if result is some(Move { to: :lane(id), .. }) { not stuck.has(id) }
 
   // **Held for sooner flights.** A lane never takes a place on the loop that the others need for
   // flights that close before its own deadline.
-  claim if result is some(move) {
+  claim if result is some(Move { from: :lane(id), .. }) {
     every deadline: Time {
-      if situation.is_deadline(move.from, deadline) { situation.leaves_enough(move.from, deadline) }
+      if situation.is_deadline(id, deadline) { situation.leaves_enough(id, deadline) }
     }
   }
 
@@ -39,20 +39,21 @@ pub fn next_move(site: Site, account: Account, stuck: Set<LaneId>, now: Time) ->
     }
   }
 
-  claim if result is some(move) { situation.is_most_urgent(move.from) }
+  claim if result is some(move) { move.from is :lane(id) and situation.is_most_urgent(id) }
 
   // A bag is stored again only if it can't make its flight, and none is sent to inspection.
   claim if result is some(move) {
-    bag = account.lanes[move.from].bags[0]
-    if can_make_flight(site, account, bag, 0, now) {
-      move.to == :flight(bag.flight)
+    if can_make_flight(site, account, move.bag, 0, now) {
+      move.to == :flight(move.bag.flight)
     } else {
       move.to is :lane(_)
     }
   }
 
   // **Behind sooner bags.** A bag in the way goes where the fewest in front of it leave later.
-  claim if result is some(Move { from, to: :lane(id) }) { situation.is_best_lane(from, id) }
+  claim if result is some(Move { from: :lane(from), to: :lane(id), .. }) {
+    situation.is_best_lane(from, id)
+  }
 
   if not account.loop_has_room() { return none }
 
@@ -72,9 +73,11 @@ pub fn next_move(site: Site, account: Account, stuck: Set<LaneId>, now: Time) ->
   if free_places <= held { return none }
 
   bag = account.lanes[from].bags[0]
-  if is_wanted(site, account, bag, 0, now) { return Move { from, to: :flight(bag.flight) } }
+  if is_wanted(site, account, bag, 0, now) {
+    return Move { from: :lane(from), bag, to: :flight(bag.flight) }
+  }
 
-  Move { from, to: :lane(best_lane(site, account, stuck, from, now)) }
+  Move { from: :lane(from), bag, to: :lane(best_lane(site, account, stuck, from, now)) }
 }
 
 // Returns the bag that a free desk should take, or none if there's no such desk or no such bag.
@@ -167,10 +170,10 @@ fn most_urgent_lane(
   var is_free = List.filled(account.lanes.size, true)
   for at, held in account.reservations {
     invariant every id in 0..is_free.size {
-      is_free[id] == not account.reservations[..at].any(done => done.from == id)
+      is_free[id] == not account.reservations[..at].any(done => done.from.is_lane(id))
     }
 
-    is_free[held.from] = false
+    if held.from is :lane(id) { is_free[id] = false }
   }
 
   for id in stuck { is_free[id] = false }
@@ -225,7 +228,9 @@ fn held_places(site: Site, account: Account, stuck: Set<LaneId>, deadline: Time)
 
   var total = 0
   for held in account.reservations {
-    if not stuck.has(held.from) { total += places_needed(site, account, held, deadline) }
+    if held.from is :lane(id) and not stuck.has(id) {
+      total += places_needed(site, account, id, held, deadline)
+    }
   }
 
   total
@@ -233,15 +238,20 @@ fn held_places(site: Site, account: Account, stuck: Set<LaneId>, deadline: Time)
 
 // A lane needs a place for each release after the one that's `held`, up to its last wanted bag that
 // closes before `deadline`. After one trip, it can use the places that its own bags give back.
-fn places_needed(site: Site, account: Account, held: Reservation, deadline: Time) -> Int {
-  proved require account.reservations.first_where(each => each.from == held.from) == held
-  claim held.from < account.lanes.size
+fn places_needed(
+  site: Site,
+  account: Account,
+  id: LaneId,
+  held: Reservation,
+  deadline: Time,
+) -> Int {
+  proved require account.reservations.first_where(each => each.from.is_lane(id)) == held
+  claim id < account.lanes.size
   claim every stuck: Set<LaneId>, now: Time {
-    stuck.has(held.from)
-      or result == Situation { site, account, stuck, now }.places_needed(held.from, deadline)
+    stuck.has(id) or result == Situation { site, account, stuck, now }.places_needed(id, deadline)
   }
 
-  bags = account.lanes[held.from].bags
+  bags = account.lanes[id].bags
   gate_free = held.due - site.ride_seconds
   for depth in reverse 1..bags.size {
     bag = bags[depth]
@@ -277,7 +287,7 @@ fn Prospect.queue_behind_stored(
   own: Time,
   now: Time,
 ) {
-  proved require is_reserved == account.reservations.any(held => held.from == id)
+  proved require is_reserved == account.reservations.any(held => held.from.is_lane(id))
   claim @blockers == old @blockers + stored_blockers(site, account, id, 0, own, now)
   claim @free_places == old @free_places
 
@@ -346,10 +356,10 @@ fn prospects_for(site: Site, account: Account, from: LaneId, now: Time) -> List<
   var is_reserved = List.filled(account.lanes.size, false)
   for at, held in account.reservations {
     invariant every id in 0..is_reserved.size {
-      is_reserved[id] == account.reservations[..at].any(done => done.from == id)
+      is_reserved[id] == account.reservations[..at].any(done => done.from.is_lane(id))
     }
 
-    is_reserved[held.from] = true
+    if held.from is :lane(id) { is_reserved[id] = true }
   }
 
   for id in 0..account.lanes.size {
@@ -370,7 +380,7 @@ fn prospects_for(site: Site, account: Account, from: LaneId, now: Time) -> List<
     }
 
     :lane(id) = held.to else continue
-    if id != held.from { prospects[id].free_places -= 1 }
+    if held.from != :lane(id) { prospects[id].free_places -= 1 }
     prospects[id].queue_behind(site.flights[held.bag.flight].closes, closes)
   }
 

@@ -7,11 +7,16 @@ fn first_move(start: Scenario) -> Move? { next_move(start.site, start.account, S
 fn opening_moves(take start: Scenario) -> List<Move> {
   var moves = List<Move>()
   while first_move(start) is some(move) {
-    expect start.account.reserve(move.from, move.to, 35)
+    expect start.account.reserve(move.from, move.bag, move.to, 35)
     moves.push(move)
   }
 
   moves
+}
+
+fn opening_lanes(start: Scenario) -> List<LaneId> {
+  opening_moves(start)
+    .map(move => if move.from is :lane(id) { id } else { panic("nothing is at inspection") })
 }
 
 fn stored_in(lanes: [Str]) -> LaneId? {
@@ -21,13 +26,13 @@ fn stored_in(lanes: [Str]) -> LaneId? {
 
 test "lanes start in order of closing time and then depth, until the loop is full" {
   lanes: [Str] = ["B1", "c1 A1", "c2", "A2 A3"]
-  expect opening_moves(sample(lanes, loop_capacity: 5)).map(move => move.from) == [3, 1, 0]
-  expect opening_moves(sample(lanes, loop_capacity: 2)).map(move => move.from) == [3, 1]
+  expect opening_lanes(sample(lanes, loop_capacity: 5)) == [3, 1, 0]
+  expect opening_lanes(sample(lanes, loop_capacity: 2)) == [3, 1]
 }
 
 test "a later flight's lane starts only if that leaves the places that sooner ones need" {
   lanes: [Str] = ["B1", "c1 A1", "c2", "A2 A3"]
-  expect opening_moves(sample(lanes, loop_capacity: 4)).map(move => move.from) == [3, 1]
+  expect opening_lanes(sample(lanes, loop_capacity: 4)) == [3, 1]
 }
 
 test "no place is held from a flight that closes in the same second" {
@@ -68,7 +73,8 @@ test "bags that are on their way to a lane take its places and count as in front
 }
 
 test "a lane is dug out only while its bag can still make the flight" {
-  expect first_move(sample(["A1"], a_closes: 35)) == Move { from: 0, to: :flight(0) }
+  expect first_move(sample(["A1"], a_closes: 35))
+    == Move { from: :lane(0), bag: Bag { id: 0, flight: 0 }, to: :flight(0) }
   expect first_move(sample(["A1"], a_closes: 34)) is none
   expect first_move(sample(["c1 c2 A1"], a_closes: 45)) is not none
   expect first_move(sample(["c1 c2 A1"], a_closes: 44)) is none
@@ -77,10 +83,12 @@ test "a lane is dug out only while its bag can still make the flight" {
 }
 
 test "a bag that's too late for its flight is stored again if it's in another's way" {
-  expect first_move(sample(["A1 B1"], a_closes: 0)) == Move { from: 0, to: :lane(0) }
+  expect first_move(sample(["A1 B1"], a_closes: 0))
+    == Move { from: :lane(0), bag: Bag { id: 0, flight: 0 }, to: :lane(0) }
 }
 
 test "a stuck lane is neither dug out nor given bags" {
   start = sample(["A1", "d1 B1 e1", "c1 ."])
-  expect next_move(start.site, start.account, Set.of([0, 2]), 0) == Move { from: 1, to: :lane(1) }
+  expect next_move(start.site, start.account, Set.of([0, 2]), 0)
+    == Move { from: :lane(1), bag: Bag { id: 1, flight: 3 }, to: :lane(1) }
 }

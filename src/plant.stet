@@ -1,7 +1,7 @@
 // The simulated conveyors. They hold the real bags and never look at the account, so they panic if
 // the controller ever overfills the loop, a lane or the desks, or sends a bag to a flight that
 // can't take it.
-import ./account { Bag, BagId, Destination, Lane, LaneId, Scan }
+import ./account { Bag, BagId, Destination, Gate, Lane, LaneId, Scan }
 import ./inspection { Desks }
 import ./scenario { Flight, Jam, Scenario, Seconds, Time }
 
@@ -30,6 +30,7 @@ pub type Conveyors {
   riders: Deque<Rider> = Deque(),
   waiting: Set<Bag> = Set(),
   at_desks: Deque<(Bag, Time)> = Deque(),  // Each bag, and when its desk will finish.
+  inspected: Set<Bag> = Set(),
 }
   claim every later in 0..@jams.size {
     every earlier in 0..later { @jams[earlier].from <= @jams[later].from }
@@ -70,32 +71,40 @@ fn covers(jam: Jam, now: Time) -> Bool {
   jam.from <= now and not (jam.until is some(end) and end <= now)
 }
 
-spec fn is_stuck(jams: [Jam], lane: LaneId, time: Time) -> Bool {
-  jams.any(jam => jam.lane == lane and jam.from <= time < (jam.until else time + 1))
+spec fn is_stuck(jams: [Jam], gate: Gate, time: Time) -> Bool {
+  jams.any(jam => gate == :lane(jam.lane) and jam.from <= time < (jam.until else time + 1))
 }
 
-// Moves a lane's front bag past the scanner and onto the loop.
-fn Conveyors.release(edit self, lane: LaneId, now: Time) -> GateResult {
-  claim (result is :stuck(_)) == is_stuck(@jams, lane, now)
+// Moves a bag past the scanner and onto the loop. Inspection's gate fetches the `expected` one, but
+// a lane's takes whichever is at the front.
+fn Conveyors.release(edit self, gate: Gate, expected: Bag, now: Time) -> GateResult {
+  claim (result is :stuck(_)) == is_stuck(@jams, gate, now)
 
   // **Really cleared.** A stuck gate signals the first second at which it works again, if any.
-  claim if result is :stuck(some(cleared)) { now < cleared and not is_stuck(@jams, lane, cleared) }
+  claim if result is :stuck(some(cleared)) { now < cleared and not is_stuck(@jams, gate, cleared) }
   claim if result is :stuck(cleared) {
     every time: Time {
-      if now <= time < (cleared else time + 1) { is_stuck(@jams, lane, time) }
+      if now <= time < (cleared else time + 1) { is_stuck(@jams, gate, time) }
     }
   }
 
   // One jam may begin before another has ended. They're in order, so one pass follows them all.
   var works_at = now
   for jam in @jams {
-    if jam.lane == lane and covers(jam, works_at) { works_at = jam.until else return :stuck(none) }
+    if gate == :lane(jam.lane) and covers(jam, works_at) {
+      works_at = jam.until else return :stuck(none)
+    }
   }
 
   if works_at > now { return :stuck(works_at) }
   if @riders.size == @loop_capacity { panic("the loop has jammed: it has no room for this bag") }
 
-  bag = @lanes[lane].bags.remove(0)
+  bag = match gate {
+    :lane(id) => @lanes[id].bags.remove(0)
+    :inspection if @inspected.swap_remove(expected) => expected
+    :inspection => panic("inspection has been asked for a bag that isn't ready")
+  }
+
   @riders.push_back(Rider { bag, arrives: now + @ride_seconds })
   :released(if @unreadable.has(bag.id) { :unreadable } else { :read_as(bag) })
 }
@@ -141,5 +150,6 @@ fn Conveyors.finish_inspection(edit self, now: Time) -> Bag? {
 
   _ = @at_desks.pop_front()
   @unreadable.swap_remove(bag.id)
+  @inspected.add(bag)
   bag
 }

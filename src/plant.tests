@@ -2,11 +2,15 @@
 import ./panics { outcome_of }
 import ./samples { sample }
 
+fn Conveyors.release_front(edit self, lane: LaneId) {
+  _ = @release(:lane(lane), copy @lanes[lane].bags[0], 5)
+}
+
 // Releases the front bag of lane 0, and unloads it at `to`.
 fn unloading(lanes: [Str], to: Destination, now: Time) -> Text {
   outcome_of(() => {
     var conveyors = Conveyors(sample(lanes, a_closes: 600))
-    _ = conveyors.release(0, 5)
+    conveyors.release_front(0)
     _ = conveyors.unload(to, now)
   })
 }
@@ -26,7 +30,7 @@ test "a full lane takes no bag" {
 fn releasing_two(loop_capacity: Int) -> Text {
   outcome_of(() => {
     var conveyors = Conveyors(sample(["A1", "A2"], loop_capacity))
-    for lane in 0..2 { _ = conveyors.release(lane, 5) }
+    for lane in 0..2 { conveyors.release_front(lane) }
   })
 }
 
@@ -39,7 +43,7 @@ test "a full loop takes no bag" {
 fn two_at_inspection() -> Conveyors {
   var conveyors = Conveyors(sample(["A1", "A2", "A3"], desks: Desks { count: 1, seconds: 60 }))
   for lane in 0..2 {
-    _ = conveyors.release(lane, 5)
+    conveyors.release_front(lane)
     _ = conveyors.unload(:inspection(:out_of_order), 35)
   }
 
@@ -57,4 +61,22 @@ test "a desk takes one bag at a time, of those that are waiting" {
   expect inspecting([1]) == "ok"
   expect inspecting([0, 1]) == "a desk has been given two bags"
   expect inspecting([2]) == "a desk has been given a bag that isn't waiting"
+}
+
+// Gives A1 to the desk, and tries to release it `times` times at `now`.
+fn releasing_from_inspection(now: Time, times: Size) -> Text {
+  outcome_of(() => {
+    var conveyors = two_at_inspection()
+    bag = Bag { id: 0, flight: 0 }
+    conveyors.start_inspection(bag, 35)
+    _ = conveyors.finish_inspection(now)
+    for _ in 0..times { _ = conveyors.release(:inspection, bag, now) }
+  })
+}
+
+test "a bag leaves inspection only once, after its desk's full time" {
+  refusal = "inspection has been asked for a bag that isn't ready"
+  expect releasing_from_inspection(95, times: 1) == "ok"
+  expect releasing_from_inspection(94, times: 1) == refusal
+  expect releasing_from_inspection(95, times: 2) == refusal
 }

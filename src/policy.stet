@@ -69,7 +69,7 @@ pub spec fn is_first_in_line(site: Site, line: [Diverted], bag: Bag, leaves: Int
 // A bag stays in its lane unless it's reserved, can make its flight or is in front of one that can.
 pub spec fn stays(site: Site, account: Account, id: LaneId, depth: Int, now: Time) -> Bool {
   lane = account.lanes.get(id) else return false
-  not (depth == 0 and account.reservations.any(held => held.from == id))
+  not (depth == 0 and account.reservations.any(held => held.from.is_lane(id)))
     and every at, bag in lane.bags {
       at < depth or not can_make_flight(site, account, bag, at, now)
     }
@@ -127,7 +127,7 @@ pub spec data Situation { site: Site, account: Account, stuck: Set<LaneId>, now:
 pub spec fn Situation.has_free_gate(self, id: Int) -> Bool {
   0 <= id < @account.lanes.size
     and not @stuck.has(id)
-    and not @account.reservations.any(held => held.from == id)
+    and not @account.reservations.any(held => held.from.is_lane(id))
 }
 
 // Whether this place holds a bag that can make its flight, in a lane whose gate is free.
@@ -157,7 +157,7 @@ pub spec fn Situation.is_most_urgent(self, from: LaneId) -> Bool {
 // before `deadline`. Behind a busy gate, it's judged from the second that the release ends.
 pub spec fn Situation.is_sooner(self, id: Int, depth: Int, deadline: Int) -> Bool {
   bag = @account.lanes.get(id)?.bags.get(depth) else return false
-  is_in_time = if @account.reservations.first_where(held => held.from == id) is some(held) {
+  is_in_time = if @account.reservations.first_where(held => held.from.is_lane(id)) is some(held) {
     depth > 0 and can_make_flight(@site, @account, bag, depth - 1, held.due - @site.ride_seconds)
   } else {
     can_make_flight(@site, @account, bag, depth, @now)
@@ -171,7 +171,7 @@ pub spec fn Situation.is_sooner(self, id: Int, depth: Int, deadline: Int) -> Boo
 pub spec fn Situation.releases_needed(self, id: Int, count: Int, deadline: Int) -> Int {
   decreases count
 
-  spec reserved = Int(@account.reservations.any(held => held.from == id))
+  spec reserved = Int(@account.reservations.any(held => held.from.is_lane(id)))
   claim result == 0
     or (0 < result <= count - reserved and @is_sooner(id, result + reserved - 1, deadline))
   claim every depth in 0..count {
@@ -181,7 +181,7 @@ pub spec fn Situation.releases_needed(self, id: Int, count: Int, deadline: Int) 
   if count <= 0 { return 0 }
   if not @is_sooner(id, count - 1, deadline) { return @releases_needed(id, count - 1, deadline) }
 
-  count - Int(@account.reservations.any(held => held.from == id))
+  count - Int(@account.reservations.any(held => held.from.is_lane(id)))
 }
 
 // How many places on the loop a lane needs for flights that close before `deadline`.
@@ -236,7 +236,11 @@ pub spec fn Situation.needed_by_busy(
   count: Int,
   deadline: Int,
 ) -> Int {
-  reservations.sum(held => if held.from < count { @places_needed(held.from, deadline) } else { 0 })
+  reservations.sum(held => if held.from is :lane(id) and id < count {
+    @places_needed(id, deadline)
+  } else {
+    0
+  })
 }
 
 // Before the `soonest` deadline only busy lanes need places, so the planner counts only those. At
@@ -271,11 +275,11 @@ proof fn busy_lane_counts_once(
   id: Int,
   deadline: Int,
 ) {
-  require reservations.count(held => held.from == id) <= 1
+  require reservations.count(held => held.from.is_lane(id)) <= 1
   decreases reservations.size
   claim situation.needed_by_busy(reservations, id + 1, deadline)
     == situation.needed_by_busy(reservations, id, deadline)
-      + if reservations.any(held => held.from == id) {
+      + if reservations.any(held => held.from.is_lane(id)) {
         situation.places_needed(id, deadline)
       } else {
         0

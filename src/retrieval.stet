@@ -1,14 +1,14 @@
-// Runs a wave. Each lane's gate is a task, as are the loop, the dispatcher and the desks' timer.
+// Runs a wave. Each gate is a task, as are the loop, the dispatcher and the desks' timer.
 // They share the account through `Control`, whose methods each run without interruption.
-import ./account { Account, Bag, Destination, LaneId, Ride, Scan }
+import ./account { Account, Bag, Destination, Gate, LaneId, Ride, Scan }
 import ./planner
 import ./plant { Conveyors, Plant }
 import ./scenario { Scenario, Site, Time }
 import ./timeline { Schedule, TaskId, Turns }
 
 pub type Change =
-  | reserved(LaneId, Destination)
-  | released(LaneId, Scan, Ride)
+  | reserved(Gate, Bag, Destination)
+  | released(Gate, Scan, Ride)
   | arrived(Ride)
   | taken_to_desk(Bag)
   | inspected(Bag)
@@ -39,7 +39,7 @@ pub type Progress {
   claim every method { @site == old @site and @account.bags == old @account.bags }
   claim every method except [record_stuck, record_cleared] { @stuck == old @stuck }
 
-  // **Still reserved.** A reservation lasts until its own lane's gate has tried to use it.
+  // **Still reserved.** A reservation lasts until its own gate has tried to use it.
   claim every method except [record_release, record_stuck] {
     every held in old @account.reservations { @account.reservations.has(held) }
   }
@@ -49,8 +49,8 @@ spec fn takes_bags(site: Site, to: Destination, time: Time) -> Bool {
   site.flights.get(id) is some(flight) and flight.is_in_wave and time <= flight.closes
 }
 
-spec fn keeps_other_reservations(account: Account, earlier: Account, lane: LaneId) -> Bool {
-  every held in earlier.reservations { held.from == lane or account.reservations.has(held) }
+spec fn keeps_other_reservations(account: Account, earlier: Account, gate: Gate) -> Bool {
+  every held in earlier.reservations { held.from == gate or account.reservations.has(held) }
 }
 
 fn Progress.new(start: Scenario) -> Progress {
@@ -63,7 +63,7 @@ fn Progress.new(start: Scenario) -> Progress {
 
 shared port Control = Progress {
   reserve_next,
-  is_reserved,
+  reserved_bag,
   record_release,
   record_stuck,
   record_cleared,
@@ -74,55 +74,63 @@ shared port Control = Progress {
   snapshot,
 }
 
-// Reserves the planner's next move, if it has one, and returns the lane that may release.
-fn Progress.reserve_next(edit self, now: Time) -> LaneId? {
+// Reserves the planner's next move, if it has one, and returns the gate that may release.
+fn Progress.reserve_next(edit self, now: Time) -> Gate? {
   // **Never refused.** The planner can't stop a run by proposing a move that isn't safe.
   claim Account.reserve never returned false
 
   // **As planned.** What's reserved is the planner's move for the store as it is now.
   spec planned = old planner.next_move(@site, @account, @stuck, now)
   claim result == planned?.from
-  claim if planned is some(move) { @account.reservations.last()?.to == move.to }
+  claim if planned is some(move) {
+    @account.reservations.last() is some(held) and held.bag == move.bag and held.to == move.to
+  }
 
   // **Not stuck.** No reservation is made for a lane that's known to be stuck, or for a place in
   // one.
-  claim if result is some(lane) {
+  claim if result is some(gate) {
     @account.reservations.last() is some(held)
       and @account.reservations == old @account.reservations + [held]
-      and held.from == lane
-      and every id in @stuck { held.from != id and held.to != :lane(id) }
+      and held.from == gate
+      and every id in @stuck { held.from != :lane(id) and held.to != :lane(id) }
   } else {
     @account == old @account
   }
 
   move = try planner.next_move(@site, @account, @stuck, now)
   due = now + @site.release_seconds + @site.ride_seconds
-  if not @account.reserve(move.from, move.to, due) { panic("the planner proposed an unsafe move") }
-  @events.push(Event { time: now, change: :reserved(move.from, move.to) })
+  if not @account.reserve(move.from, move.bag, move.to, due) {
+    panic("the planner proposed an unsafe move")
+  }
+
+  @events.push(Event { time: now, change: :reserved(move.from, move.bag, move.to) })
   move.from
 }
 
-fn Progress.is_reserved(self, lane: LaneId) -> Bool {
-  claim result == @account.reservations.any(held => held.from == lane)
+fn Progress.reserved_bag(self, gate: Gate) -> Bag? {
+  claim (result is not none) == @account.reservations.any(held => held.from == gate)
+  claim if result is some(bag) {
+    @account.reservations.any(held => held.from == gate and held.bag == bag)
+  }
 
-  @account.reservation(lane) is not none
+  @account.reservation(gate)?.bag
 }
 
-fn Progress.record_release(edit self, lane: LaneId, scan: Scan, now: Time) {
-  claim old @is_reserved(lane) and not @is_reserved(lane)
-  claim keeps_other_reservations(@account, old @account, lane)
-  claim before Account.release(_, from, read) { from == lane and read == scan }
+fn Progress.record_release(edit self, gate: Gate, scan: Scan, now: Time) {
+  claim old @reserved_bag(gate) is not none and @reserved_bag(gate) is none
+  claim keeps_other_reservations(@account, old @account, gate)
+  claim before Account.release(_, from, read) { from == gate and read == scan }
 
-  ride = @account.release(lane, scan)
-  @events.push(Event { time: now, change: :released(lane, scan, ride) })
+  ride = @account.release(gate, scan)
+  @events.push(Event { time: now, change: :released(gate, scan, ride) })
 }
 
 fn Progress.record_stuck(edit self, lane: LaneId, now: Time) {
-  claim not @is_reserved(lane)
-  claim keeps_other_reservations(@account, old @account, lane)
+  claim @reserved_bag(:lane(lane)) is none
+  claim keeps_other_reservations(@account, old @account, :lane(lane))
   claim every id: LaneId { @stuck.has(id) == (id == lane or (old @stuck).has(id)) }
 
-  @account.cancel(lane)
+  @account.cancel(:lane(lane))
   @stuck.add(lane)
   @events.push(Event { time: now, change: :stuck(lane) })
 }
@@ -177,16 +185,22 @@ fn Progress.snapshot(self) -> Progress { self }
 const dispatcher_task = 0
 const loop_task = 1
 const desk_timer_task = 2
-const first_gate_task = 3
+const inspection_gate_task = 3
+const first_lane_task = 4
+
+fn gate_task(gate: Gate) -> TaskId {
+  match gate {
+    :lane(id) => first_lane_task + id
+    :inspection => inspection_gate_task
+  }
+}
 
 // Gives the desks their bags and starts as many releases as there's room for, and does so again
 // whenever it's woken. Its turn comes after all that was due in that second, such as arrivals.
 fn run_dispatcher() {
   loop {
     turn_over_desks(timeline.now())
-    while Control.reserve_next(timeline.now()) is some(lane) {
-      timeline.wake(first_gate_task + lane)
-    }
+    while Control.reserve_next(timeline.now()) is some(gate) { timeline.wake(gate_task(gate)) }
 
     if not timeline.idle() { return }
   }
@@ -207,57 +221,60 @@ fn run_desk_timer() {
   }
 }
 
-fn run_gate(site: Site, lane: LaneId) {
-  // **Reserved first.** A gate opens only while its own lane holds a reservation.
-  claim before Plant.release(opened, _) {
-    opened == lane and last Control.is_reserved(lane) returned true
+fn run_gate(site: Site, gate: Gate) {
+  // **Reserved first.** A gate opens only while it holds a reservation, and asks for that bag.
+  claim before Plant.release(opened, expected, _) {
+    opened == gate and last Control.reserved_bag(gate) returned some(bag) and bag == expected
   }
 
   // **Once each.** Every try at the gate is recorded, which uses its reservation up, before the
   // gate asks again. It takes a new yes to try again.
-  claim before Control.is_reserved(_) {
-    after Plant.release(_, _) returned outcome {
+  claim before Control.reserved_bag(_) {
+    after Plant.release(_, _, _) returned outcome {
       match outcome {
-        :released(scan) => Control.record_release(lane, scan) called
-        :stuck(_) => Control.record_stuck(lane) called
+        :released(scan) => Control.record_release(gate, scan) called
+        :stuck(_) => gate is :lane(lane) and Control.record_stuck(lane) called
       }
     }
   }
 
-  claim before Plant.release(_, _) {
-    after Plant.release(_, _) returned _ { Control.is_reserved(lane) returned true }
+  claim before Plant.release(_, _, _) {
+    after Plant.release(_, _, _) returned _ { Control.reserved_bag(gate) returned some(_) }
   }
 
-  // A gate tells the account only what its own lane has just done.
+  // A gate tells the account only what it has just done itself.
   claim before Control.record_release(from, scan, _) {
-    from == lane and last Plant.release returned :released(read) and read == scan
+    from == gate and last Plant.release returned :released(read) and read == scan
   }
 
-  claim before Control.record_stuck(from, _) {
-    from == lane and last Plant.release returned :stuck(_)
+  claim before Control.record_stuck(lane, _) {
+    gate == :lane(lane) and last Plant.release returned :stuck(_)
   }
 
-  claim before Control.record_cleared(cleared, _) { cleared == lane }
+  claim before Control.record_cleared(lane, _) { gate == :lane(lane) }
 
   loop {
-    if Control.is_reserved(lane) {
-      release_front_bag(site, lane)
+    if Control.reserved_bag(gate) is some(bag) {
+      release_bag(site, gate, bag)
     } else if not timeline.idle() {
       return
     }
   }
 }
 
-fn release_front_bag(site: Site, lane: LaneId) {
+fn release_bag(site: Site, gate: Gate, expected: Bag) {
   now = timeline.now() + site.release_seconds
   timeline.sleep_until(now)
-  match Plant.release(lane, now) {
+  match Plant.release(gate, expected, now) {
     :released(scan) => {
-      Control.record_release(lane, scan, now)
+      Control.record_release(gate, scan, now)
       timeline.wake(loop_task)
       timeline.wake(dispatcher_task)
     }
-    :stuck(cleared_at) => sit_out_jam(lane, cleared_at)
+    :stuck(cleared_at) => {
+      :lane(lane) = gate else panic("inspection's gate never sticks")
+      sit_out_jam(lane, cleared_at)
+    }
   }
 }
 
@@ -308,7 +325,8 @@ fn run_task(site: Site, task: TaskId) {
     retrieval.dispatcher_task => run_dispatcher()
     retrieval.loop_task => run_loop()
     retrieval.desk_timer_task => run_desk_timer()
-    else => run_gate(site, task - first_gate_task)
+    retrieval.inspection_gate_task => run_gate(site, :inspection)
+    else => run_gate(site, :lane(task - first_lane_task))
   }
 }
 
@@ -325,7 +343,7 @@ pub fn run(start: Scenario) -> Progress {
   claim never uses Plant.unload except [run_loop]
   claim never uses Account.arrive except [run_loop]
 
-  with Turns = Schedule(first_gate_task + start.account.lanes.size),
+  with Turns = Schedule(first_lane_task + start.account.lanes.size),
       Plant = Conveyors(start),
       Control = Progress(start) {
     timeline.run(task => run_task(start.site, task))

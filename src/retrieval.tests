@@ -163,7 +163,7 @@ test "a bag that doesn't arrive when it's due stops the run" {
   outcome = outcome_of(() => {
     var progress = Progress(sample(["A1"]))
     _ = progress.reserve_next(0)
-    progress.record_release(0, :read_as(progress.account.bags[0]), 5)
+    progress.record_release(:lane(0), :read_as(progress.account.bags[0]), 5)
     progress.record_arrival(none, now)
   })
 
