@@ -1,7 +1,7 @@
 // Runs random stores with every kind of fault. An auditor replays each run's events on its own copy
 // of the real bags, and calls nothing of the account, the planner or the conveyors.
 import random { Rng }
-import ./account { Account, Bag, Destination, Lane, LaneId, Ride }
+import ./account { Account, Bag, Destination, Gate, Lane, LaneId, Ride }
 import ./inspection { Desks }
 import ./report { Entry, Place }
 import ./retrieval
@@ -82,7 +82,7 @@ fn random_store_with_desks(edit rng: Rng, has_time: Bool) -> Scenario {
   start
 }
 
-// The places that are held for the front bag of a lane, until its gate `opens`.
+// The places that are held for a gate's next bag, until it `opens`.
 data Hold { expected: Bag, to: Destination, opens: Time }
 
 data Trip { bag: Bag, to: Destination, arrives: Time }
@@ -90,7 +90,7 @@ data Trip { bag: Bag, to: Destination, arrives: Time }
 type Auditor {
   start: Scenario,
   lanes: List<List<Bag>>,
-  holds: Map<LaneId, Hold> = Map(),
+  holds: Map<Gate, Hold> = Map(),
   stuck: Set<LaneId> = Set(),  // The lanes that have been found stuck, and not cleared since.
   found_stuck: Map<LaneId, Time> = Map(),  // When each lane was last found stuck.
   trips: List<Trip> = [],
@@ -132,7 +132,7 @@ fn Auditor.room_in(self, id: LaneId) -> Int {
   @start.account.lanes[id].capacity
     - @lanes[id].size
     - @trips.count(trip => trip.to == :lane(id))
-    - @holds.count((from, hold) => hold.to == :lane(id) and from != id)
+    - @holds.count((from, hold) => hold.to == :lane(id) and from != :lane(id))
 }
 
 fn Auditor.jams_at(self, lane: LaneId, now: Time) -> List<Jam> {
@@ -172,6 +172,8 @@ fn Auditor.first_of(self, bags: [Bag], now: Time) -> Bag? {
   copy bags.first_where(bag => not @start.site.flights[bag.flight].is_in_wave)
 }
 
+fn Auditor.ready(self) -> List<Bag> { @at_inspection.filter(bag => @inspected.has(bag)) }
+
 fn Auditor.next_for_desk(self, now: Time) -> Bag? {
   desks = try @start.account.inspection.desks
   if @at_desks.size == desks.count { return none }
@@ -201,7 +203,7 @@ data Wanted { closes: Time, releases: Size }
 
 fn Auditor.wanted_in(self, id: LaneId, now: Time) -> List<Wanted> {
   var bags = @recorded_lane(id), gate_free = now, wanted = List<Wanted>()
-  if @holds.get(id) is some(hold) {
+  if @holds.get(:lane(id)) is some(hold) {
     _ = bags.remove(0)
     gate_free = hold.opens
   }
@@ -222,31 +224,42 @@ fn places_needed(site: Site, wanted: [Wanted], deadline: Time) -> Int {
   starts.count(second => second < site.release_seconds + site.ride_seconds)
 }
 
-// The lane that should get the next place on the loop, if any should. Every lane is tried.
-fn Auditor.next_lane(self, now: Time) -> LaneId? {
+// Each of inspection's bags is judged as if it went next, and they go in order of closing time.
+fn Auditor.wanted_at_inspection(self, now: Time) -> List<Wanted> {
+  hold = @holds.get(:inspection)
+  closings = @ready()
+    .filter(bag => hold?.expected != bag and @can_make_flight(bag, 0, hold?.opens else now))
+    .map(bag => @closes(bag))
+    .sorted()
+  List.filled_by(closings.size, at => Wanted { closes: closings[at], releases: at + 1 })
+}
+
+// The gate that should get the next place on the loop, if any should. Every gate is tried.
+fn Auditor.next_gate(self, now: Time) -> Gate? {
   free_places = @start.account.loop_capacity - @holds.size - @trips.size
-  var wanted = Map<LaneId, List<Wanted>>(), allowed = List<(Time, Size, LaneId)>()
+  var wanted = Map<Gate, List<Wanted>>(), allowed = List<(Wanted, Gate)>()
   for id in 0..@lanes.size {
-    if not @stuck.has(id) { wanted[id] = @wanted_in(id, now) }
+    if not @stuck.has(id) { wanted[:lane(id)] = @wanted_in(id, now) }
   }
 
-  for id, own in wanted {
-    if @holds.has(id) { continue }
+  wanted[:inspection] = @wanted_at_inspection(now)
+  for gate, own in wanted {
+    if @holds.has(gate) { continue }
     first = own.min_by(bag => bag.closes) else continue
-    others = wanted.filter_map((other, bags) => if other != id {
+    others = wanted.filter_map((other, bags) => if other != gate {
       places_needed(@start.site, bags, first.closes)
     } else {
       none
     })
 
-    if free_places - 1 >= others.sum() { allowed.push((first.closes, first.releases, id)) }
+    if free_places - 1 >= others.sum() { allowed.push((first, gate)) }
   }
 
-  allowed.min()?.2
+  allowed.min_by(((first, _)) => (first.closes, first.releases))?.1
 }
 
 fn Auditor.is_at_rest(self, now: Time) -> Bool {
-  @next_lane(now) is none and @next_for_desk(now) is none
+  @next_gate(now) is none and @next_for_desk(now) is none
 }
 
 // When each bag leaves that would still be in front of one that's sent to this lane now.
@@ -254,7 +267,7 @@ fn Auditor.queue_in(self, id: LaneId, now: Time) -> List<Time> {
   var queue = List<Bag>()
   for depth, bag in @recorded_lane(id) {
     queue.push(bag)
-    if @can_make_flight(bag, depth, now) or (depth == 0 and @holds.has(id)) { queue.clear() }
+    if @can_make_flight(bag, depth, now) or (depth == 0 and @holds.has(:lane(id))) { queue.clear() }
   }
 
   for trip in @trips {
@@ -269,10 +282,10 @@ fn Auditor.queue_in(self, id: LaneId, now: Time) -> List<Time> {
 }
 
 // No working lane with room has fewer bags that leave later, or as few and a closer fit.
-fn Auditor.check_storage(self, bag: Bag, from: LaneId, chosen: LaneId, now: Time) {
+fn Auditor.check_storage(self, bag: Bag, from: Gate, chosen: LaneId, now: Time) {
   var ranks = Map<LaneId, (Int, Time)>()
   for id in 0..@lanes.size {
-    if @stuck.has(id) or (id != from and @room_in(id) == 0) { continue }
+    if @stuck.has(id) or (from != :lane(id) and @room_in(id) == 0) { continue }
     queue = @queue_in(id, now)
     ranks[id] = (queue.count(closes => closes > @closes(bag)), -(queue.max() else -1))
   }
@@ -280,30 +293,34 @@ fn Auditor.check_storage(self, bag: Bag, from: LaneId, chosen: LaneId, now: Time
   expect ranks.get(chosen) == ranks.values().min()
 }
 
-fn Auditor.reserve(edit self, from: LaneId, to: Destination, now: Time) {
+fn Auditor.reserve(edit self, from: Gate, expected: Bag, to: Destination, now: Time) {
   expect @is_up_to_date(now) and @next_for_desk(now) is none
-  expect not @holds.has(from) and not @stuck.has(from)
+  expect not @holds.has(from)
   expect @holds.size + @trips.size < @start.account.loop_capacity
   if to is :lane(id) {
-    expect not @stuck.has(id) and (id == from or @room_in(id) > 0)
+    expect not @stuck.has(id) and (from == :lane(id) or @room_in(id) > 0)
   }
 
-  expected = @recorded_lane(from)[0]
-  expect @next_lane(now) == from
+  match from {
+    :lane(id) => expect not @stuck.has(id) and expected == @recorded_lane(id)[0]
+    :inspection => expect @first_of(@ready(), now) == expected
+  }
+
+  expect @next_gate(now) == from
   expect (to == :flight(expected.flight)) == @can_make_flight(expected, 0, now)
   if to is :lane(id) { @check_storage(expected, from, id, now) }
   @holds[from] = Hold { expected, to, opens: now + @start.site.release_seconds }
 }
 
 // Each try at opening a gate uses up a reservation, whether or not a bag comes out.
-fn Auditor.use_hold(edit self, lane: LaneId, now: Time) -> Hold {
-  hold = @holds.swap_remove(lane) else panic("lane {lane} opened with no reservation")
+fn Auditor.use_hold(edit self, gate: Gate, now: Time) -> Hold {
+  hold = @holds.swap_remove(gate) else panic("{gate} opened with no reservation")
   expect hold.opens == now
   hold
 }
 
 fn Auditor.find_stuck(edit self, lane: LaneId, now: Time) {
-  _ = @use_hold(lane, now)
+  _ = @use_hold(:lane(lane), now)
   expect not @jams_at(lane, now).is_empty()
   @stuck.add(lane)
   @found_stuck[lane] = now
@@ -314,16 +331,32 @@ fn Auditor.clear(edit self, lane: LaneId, now: Time) {
   @stuck.swap_remove(lane)
 }
 
-fn Auditor.release(edit self, from: LaneId, to: Destination, now: Time) {
+fn Auditor.leave_lane(edit self, id: LaneId, now: Time) -> Bag {
+  bag = @lanes[id].remove(0)
+  expect @released.add(bag)  // No bag comes out of a lane twice.
+  expect @jams_at(id, now).is_empty()
+  bag
+}
+
+fn Auditor.leave_inspection(edit self, bag: Bag) -> Bag {
+  expect @ready().has(bag)
+  @at_inspection.retain(other => other != bag)
+  _ = @places.swap_remove(bag)
+  bag
+}
+
+fn Auditor.release(edit self, from: Gate, to: Destination, now: Time) {
   hold = @use_hold(from, now)
-  bag = @lanes[from].remove(0)
+  bag = match from {
+    :lane(id) => @leave_lane(id, now)
+    :inspection => @leave_inspection(hold.expected)
+  }
+
   arrives = now + @start.site.ride_seconds
   @trips.push(Trip { bag, to, arrives })
-  expect @released.add(bag)  // No bag goes round twice.
   expect @trips.size <= @start.account.loop_capacity
-  expect @jams_at(from, now).is_empty()
 
-  if @start.faults.unreadable.has(bag.id) {
+  if @start.faults.unreadable.has(bag.id) and not @inspected.has(bag) {
     expect to == :inspection(:unreadable)
   } else if bag != hold.expected {
     expect to == :inspection(:out_of_order) and @misplaced.has(bag)
@@ -376,7 +409,11 @@ fn Auditor.entries(self) -> List<Entry> {
     for depth, bag in @recorded_lane(id) { places[bag] = :lane(id, depth, guesses.has(bag)) }
   }
 
-  @start.account.bags.map(bag => Entry { bag, place: places[bag] })
+  @start.account.bags.map(bag => Entry {
+    bag,
+    place: places[bag],
+    has_left_inspection: @inspected.has(bag) and not @at_inspection.has(bag),
+  })
 }
 
 fn Auditor.stuck_lane_lines(self) -> List<Text> {
@@ -399,7 +436,8 @@ fn expected_line(site: Site, entry: Entry) -> Text {
     :lane(id, depth, _) => "stored {in_lane} L{id}, position {depth + 1}"
   }
 
-  "T{entry.bag.id} {flight.name} {outcome}"
+  ending = if entry.has_left_inspection { ", after inspection" } else { "" }
+  "T{entry.bag.id} {flight.name} {outcome}{ending}"
 }
 
 fn check_wording(site: Site, entries: [Entry]) {
@@ -425,9 +463,8 @@ fn audit(start: Scenario) -> List<Entry> {
     for second in now..event.time { expect auditor.is_at_rest(second) }
     now = event.time
     match event.change {
-      :reserved(:lane(lane), _, to) => auditor.reserve(lane, to, event.time)
-      :released(:lane(lane), _, ride) => auditor.release(lane, ride.to, event.time)
-      :reserved(:inspection, _, _) | :released(:inspection, _, _) => panic("no bag comes back yet")
+      :reserved(gate, bag, to) => auditor.reserve(gate, bag, to, event.time)
+      :released(gate, _, ride) => auditor.release(gate, ride.to, event.time)
       :arrived(ride) => auditor.arrive(ride, event.time)
       :taken_to_desk(bag) => auditor.take_to_desk(bag, event.time)
       :inspected(bag) => auditor.finish_inspection(bag, event.time)

@@ -1,5 +1,6 @@
 // These tests run the real main on a simulated machine.
 import server/scenarios { CommandResult, run_command, start_command }
+import ./inspection { Desks }
 import ./samples { Store, store_json }
 
 fn with_store(store: Str, scene: fn()) {
@@ -298,6 +299,61 @@ test "--log lists every movement before the report" with scenarios {
   faults = `"unreadable":["A1"],"swapped":[["d1","B1"]],"stuck":[{"lane":"L1","until":20}]`
   with_store(store_json(["c1 A1 d1", "B1", "."], faults: faults), () => {
     expect run_command("--log store.json A B") == CommandResult { exit_code: 1, stdout }
+  })
+}
+
+test "a bag is inspected, and comes back just in time for its flight" with scenarios {
+  store = Store {
+    loop_capacity: 2,
+    closings: [("A", 130)],
+    lanes: ["A1"],
+    desks: Desks { count: 1, seconds: 60 },
+    faults: `"unreadable":["A1"]`,
+  }
+
+  stdout = """
+        5s  lane L1 releases a bag with an unreadable tag, for inspection
+       35s  A1 reaches inspection
+       95s  A1 is inspected
+      100s  inspection releases A1, for flight A
+      130s  A1 reaches flight A
+    A1  A  delivered  at its flight, after inspection
+    1 delivered, 0 stored, 0 diverted, 0 missed
+
+    """
+
+  with_store(store.json(), () => {
+    expect run_command("--log store.json A") == CommandResult { stdout }
+    expect run_command("- A", input: store.json().replace(`"desks":1`, `"desks":0`))
+      == CommandResult {
+        exit_code: 2,
+        stderr: "early-bags: \"inspection.desks\": must be at least 1\n",
+      }
+  })
+}
+
+test "a place is held for an inspected bag while inspection's gate is busy" with scenarios {
+  store = Store {
+    loop_capacity: 2,
+    closings: [("A", 110), ("B", 7200)],
+    lanes: ["A1", "A2", "B1 B2", "B3 B4"],
+    desks: Desks { count: 2, seconds: 35 },
+    faults: `"unreadable":["A1","A2"]`,
+  }
+
+  stdout = """
+    A1  A  delivered  at its flight, after inspection
+    A2  A  delivered  at its flight, after inspection
+    B1  B  delivered  at its flight
+    B2  B  delivered  at its flight
+    B3  B  delivered  at its flight
+    B4  B  delivered  at its flight
+    6 delivered, 0 stored, 0 diverted, 0 missed
+
+    """
+
+  with_store(store.json(), () => {
+    expect run_command("store.json A B") == CommandResult { stdout }
   })
 }
 

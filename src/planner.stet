@@ -1,4 +1,4 @@
-// Chooses which lane releases next, where its bag goes, and which bag a desk inspects.
+// Chooses which gate releases next, where its bag goes, and which bag a desk inspects.
 import ./account { Account, Bag, Destination, Gate, LaneId, Reservation }
 import ./inspection { Diverted }
 import ./policy { Situation, can_make_flight, closing_time, stored_blockers, will_block }
@@ -23,23 +23,32 @@ pub fn next_move(site: Site, account: Account, stuck: Set<LaneId>, now: Time) ->
   claim if result is some(Move { from: :lane(id), .. }) { not stuck.has(id) }
   claim if result is some(Move { to: :lane(id), .. }) { not stuck.has(id) }
 
-  // **Held for sooner flights.** A lane never takes a place on the loop that the others need for
+  // **Held for sooner flights.** A gate never takes a place on the loop that the others need for
   // flights that close before its own deadline.
-  claim if result is some(Move { from: :lane(id), .. }) {
+  claim if result is some(move) {
     every deadline: Time {
-      if situation.is_deadline(id, deadline) { situation.leaves_enough(id, deadline) }
+      if situation.is_deadline(move.from, deadline) { situation.leaves_enough(move.from, deadline) }
     }
   }
 
-  // **None left waiting.** If any other place is free, a lane with a free gate starts if it has a
-  // bag that can still make its flight. It's the lane with the one that closes first.
+  // **None left waiting.** If any other place is free, a free gate starts if it has a bag that can
+  // still make its flight. It's the gate with the one that closes first.
   claim if result is none {
-    every id: LaneId, deadline: Time {
-      if situation.is_deadline(id, deadline) { not situation.leaves_enough(id, deadline) }
+    every gate: Gate, deadline: Time {
+      if situation.is_deadline(gate, deadline) { not situation.leaves_enough(gate, deadline) }
     }
   }
 
-  claim if result is some(move) { move.from is :lane(id) and situation.is_most_urgent(id) }
+  claim if result is some(move) {
+    any deadline: Time {
+      situation.is_deadline(move.from, deadline) and situation.is_soonest(deadline)
+    }
+  }
+
+  // **Soonest first.** Inspection releases the inspected bag whose flight closes first.
+  claim if result is some(Move { from: :inspection, bag, .. }) {
+    policy.is_first_in_line(site, account.inspection.ready, bag, now)
+  }
 
   // A bag is stored again only if it can't make its flight, and none is sent to inspection.
   claim if result is some(move) {
@@ -57,27 +66,22 @@ pub fn next_move(site: Site, account: Account, stuck: Set<LaneId>, now: Time) ->
 
   if not account.loop_has_room() { return none }
 
-  // If the most urgent lane has to wait, so do the rest, since at least as much is held from them.
-  (from, deadline) = try most_urgent_lane(site, account, stuck, now)
+  // If the most urgent gate has to wait, so do the rest, since at least as much is held from them.
+  (from, bag, deadline) = try most_urgent_gate(site, account, stuck, now)
   free_places = account.loop_capacity - account.on_loop.size - account.reservations.size
   held = held_places(site, account, stuck, deadline)
-  prove every id: LaneId, own: Time {
-    if situation.is_deadline(id, own) {
-      situation.needed_by_others(id, account.lanes.size, own) >= held
-    }
+  prove every gate: Gate, own: Time {
+    if situation.is_deadline(gate, own) { situation.needed_by_others(gate, own) >= held }
   } by {
-    policy.only_busy_lanes_need_places(situation, id, account.lanes.size, deadline, own)
+    policy.only_busy_lanes_need_places(situation, gate, account.lanes.size, deadline, own)
   }
 
   proof policy.only_busy_lanes_need_places(situation, from, account.lanes.size, deadline, deadline)
   if free_places <= held { return none }
+  if is_wanted(site, account, bag, 0, now) { return Move { from, bag, to: :flight(bag.flight) } }
 
-  bag = account.lanes[from].bags[0]
-  if is_wanted(site, account, bag, 0, now) {
-    return Move { from: :lane(from), bag, to: :flight(bag.flight) }
-  }
-
-  Move { from: :lane(from), bag, to: :lane(best_lane(site, account, stuck, from, now)) }
+  :lane(id) = from else panic("only the wave's bags come back")
+  Move { from, bag, to: :lane(best_lane(site, account, stuck, id, now)) }
 }
 
 // Returns the bag that a free desk should take, or none if there's no such desk or no such bag.
@@ -150,21 +154,52 @@ fn is_wanted(site: Site, account: Account, bag: Bag, depth: Size, now: Time) -> 
   flight.is_in_wave and now + fastest_retrieval(site, account.loop_capacity, depth) <= flight.closes
 }
 
-// Among the lanes whose gates are free, returns the one with the wanted bag that closes first, and
-// when that is. In a tie it's the bag nearest the front, which saves the most bags when the loop
-// can't carry them all.
+// Returns the free gate with the soonest deadline, its next bag and that deadline. In a tie,
+// inspection counts as a lane that's listed last, with its next bag at the front.
+fn most_urgent_gate(
+  site: Site,
+  account: Account,
+  stuck: Set<LaneId>,
+  now: Time,
+) -> (Gate, Bag, Time)? {
+  spec situation = Situation { site, account, stuck, now }
+  claim if result is some((gate, bag, deadline)) {
+    situation.is_deadline(gate, deadline)
+      and situation.is_soonest(deadline)
+      and account.can_release(gate, bag)
+      and if gate is :inspection {
+        policy.is_first_in_line(site, account.inspection.ready, bag, now)
+      }
+  } else {
+    every gate: Gate, deadline: Time { not situation.is_deadline(gate, deadline) }
+  }
+
+  // Bags with the same deadline reach the desks in the order that they arrived, and stay in it.
+  best = most_urgent_lane(site, account, stuck, now)
+  if account.reservation(:inspection) is none
+      and first_in_line(site, account, account.inspection.ready, now) is some((bag, deadline))
+      and deadline < after_every_flight
+      and not (best is some(leader) and leader < (deadline, 0, account.lanes.size)) {
+    return (:inspection, bag, deadline)
+  }
+
+  (soonest, _, id) = try best
+  (:lane(id), account.lanes[id].bags[0], soonest)
+}
+
+// Among the lanes whose gates are free, finds the wanted bag that closes first, and returns when
+// that is, its depth and its lane. In a tie it's the bag nearest the front, which saves the most
+// bags when the loop can't carry them all.
 fn most_urgent_lane(
   site: Site,
   account: Account,
   stuck: Set<LaneId>,
   now: Time,
-) -> (LaneId, Time)? {
+) -> (Time, Size, LaneId)? {
   spec situation = Situation { site, account, stuck, now }
   claim (result is not none) == situation.has_work()
-  claim if result is some((id, deadline)) {
-    situation.is_most_urgent(id)
-      and situation.is_deadline(id, deadline)
-      and situation.is_soonest(deadline)
+  claim if result is some((deadline, _, id)) {
+    situation.is_lane_deadline(id, deadline) and situation.is_soonest_in_lanes(deadline)
   }
 
   var is_free = List.filled(account.lanes.size, true)
@@ -213,17 +248,22 @@ fn most_urgent_lane(
     }
   }
 
-  (deadline, _, id) = try best
-  (id, deadline)
+  best
 }
 
-// How many places on the loop the lanes with busy gates need for flights that close before
+// How many places on the loop the busy gates need for flights that close before
 // `deadline`.
 fn held_places(site: Site, account: Account, stuck: Set<LaneId>, deadline: Time) -> Int {
+  require deadline <= after_every_flight
   claim every now: Time {
-    result == Situation { site, account, stuck, now }.needed_by_busy(
-      account.reservations, account.lanes.size, deadline,
-    )
+    situation = Situation { site, account, stuck, now }
+    result
+      == situation.needed_by_busy(account.reservations, account.lanes.size, deadline)
+        + if situation.is_inspection_gate_free() {
+          0
+        } else {
+          situation.needed_by_inspection(deadline)
+        }
   }
 
   var total = 0
@@ -233,11 +273,35 @@ fn held_places(site: Site, account: Account, stuck: Set<LaneId>, deadline: Time)
     }
   }
 
+  if account.reservation(:inspection) is some(held) {
+    gate_free = held.due - site.ride_seconds
+    sooner = account.inspection.ready.count(
+      each => each.bag != held.bag and is_sooner(site, account, each.bag, 0, gate_free, deadline)
+    )
+    total += min(sooner, starts_in_a_trip(site))
+  }
+
   total
 }
 
+// After one trip, a gate can use the places that its own bags give back.
+fn starts_in_a_trip(site: Site) -> Int {
+  (site.release_seconds + site.ride_seconds).ceil_div(site.release_seconds)
+}
+
+fn is_sooner(
+  site: Site,
+  account: Account,
+  bag: Bag,
+  depth: Size,
+  now: Time,
+  deadline: Time,
+) -> Bool {
+  site.flights[bag.flight].closes < deadline and is_wanted(site, account, bag, depth, now)
+}
+
 // A lane needs a place for each release after the one that's `held`, up to its last wanted bag that
-// closes before `deadline`. After one trip, it can use the places that its own bags give back.
+// closes before `deadline`.
 fn places_needed(
   site: Site,
   account: Account,
@@ -254,10 +318,8 @@ fn places_needed(
   bags = account.lanes[id].bags
   gate_free = held.due - site.ride_seconds
   for depth in reverse 1..bags.size {
-    bag = bags[depth]
-    if site.flights[bag.flight].closes < deadline
-        and is_wanted(site, account, bag, depth - 1, gate_free) {
-      return min(depth, (site.release_seconds + site.ride_seconds).ceil_div(site.release_seconds))
+    if is_sooner(site, account, bags[depth], depth - 1, gate_free, deadline) {
+      return min(depth, starts_in_a_trip(site))
     }
   }
 

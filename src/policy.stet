@@ -1,6 +1,6 @@
 // The terms in which the planner's claims say what it should choose. None of this is ever run, and
 // it calls nothing of the planner.
-import ./account { Account, Bag, Destination, LaneId, Reservation }
+import ./account { Account, Bag, Destination, Gate, LaneId, Reservation }
 import ./inspection { Diverted }
 import ./scenario { Site, Time, after_every_flight }
 
@@ -58,12 +58,16 @@ pub spec fn return_deadline(site: Site, bag: Bag, leaves: Int) -> Int? {
   }
 }
 
+pub spec fn has_none_sooner(site: Site, line: [Diverted], leaves: Int, deadline: Int) -> Bool {
+  every each in line {
+    if return_deadline(site, each.bag, leaves) is some(own) { deadline <= own }
+  }
+}
+
 // Whether `bag` is in this line at inspection, and no other there has a sooner deadline.
 pub spec fn is_first_in_line(site: Site, line: [Diverted], bag: Bag, leaves: Int) -> Bool {
   soonest = return_deadline(site, bag, leaves) else return false
-  line.any(each => each.bag == bag) and every each in line {
-    if return_deadline(site, each.bag, leaves) is some(deadline) { soonest <= deadline }
-  }
+  line.any(each => each.bag == bag) and has_none_sooner(site, line, leaves, soonest)
 }
 
 // A bag stays in its lane unless it's reserved, can make its flight or is in front of one that can.
@@ -130,6 +134,10 @@ pub spec fn Situation.has_free_gate(self, id: Int) -> Bool {
     and not @account.reservations.any(held => held.from.is_lane(id))
 }
 
+pub spec fn Situation.is_inspection_gate_free(self) -> Bool {
+  not @account.reservations.any(held => held.from is :inspection)
+}
+
 // Whether this place holds a bag that can make its flight, in a lane whose gate is free.
 pub spec fn Situation.is_callable(self, id: Int, depth: Int) -> Bool {
   bag = @account.lanes.get(id)?.bags.get(depth) else return false
@@ -139,17 +147,6 @@ pub spec fn Situation.is_callable(self, id: Int, depth: Int) -> Bool {
 pub spec fn Situation.has_work(self) -> Bool {
   any id, lane in @account.lanes {
     any depth in 0..lane.bags.size { @is_callable(id, depth) }
-  }
-}
-
-// Whether lane `from` has a callable bag whose flight closes no later than any other's.
-pub spec fn Situation.is_most_urgent(self, from: LaneId) -> Bool {
-  from < @account.lanes.size and any at, first in @account.lanes[from].bags {
-    @is_callable(from, at) and every id, lane in @account.lanes {
-      every depth, bag in lane.bags {
-        if @is_callable(id, depth) { closing_time(@site, first) <= closing_time(@site, bag) }
-      }
-    }
   }
 }
 
@@ -184,27 +181,49 @@ pub spec fn Situation.releases_needed(self, id: Int, count: Int, deadline: Int) 
   count - Int(@account.reservations.any(held => held.from.is_lane(id)))
 }
 
+pub spec fn starts_in_a_trip(site: Site) -> Int {
+  (site.release_seconds + site.ride_seconds).ceil_div(site.release_seconds)
+}
+
 // How many places on the loop a lane needs for flights that close before `deadline`.
 pub spec fn Situation.places_needed(self, id: Int, deadline: Int) -> Int {
   lane = @account.lanes.get(id) else return 0
   if @stuck.has(id) { return 0 }
 
-  starts_in_a_trip = (@site.release_seconds + @site.ride_seconds).ceil_div(@site.release_seconds)
-  min(@releases_needed(id, lane.bags.size, deadline), starts_in_a_trip)
+  min(@releases_needed(id, lane.bags.size, deadline), starts_in_a_trip(@site))
 }
 
-// How many places the first `count` lanes need between them, leaving out lane `from`.
-pub spec fn Situation.needed_by_others(self, from: Int, count: Int, deadline: Int) -> Int {
+// How many places inspection's gate needs for flights that close before `deadline`. That's one for
+// each inspected bag that isn't reserved, and could make its flight if it went next.
+pub spec fn Situation.needed_by_inspection(self, deadline: Int) -> Int {
+  held = @account.reservations.first_where(each => each.from is :inspection)
+  gate_free = if held is some(busy) { busy.due - @site.ride_seconds } else { @now }
+  sooner = @account.inspection.ready.count(
+    each => held?.bag != each.bag
+      and return_deadline(@site, each.bag, gate_free) is some(closes)
+      and closes < deadline
+  )
+  min(sooner, starts_in_a_trip(@site))
+}
+
+// How many places the first `count` lanes need between them, leaving out gate `from`.
+pub spec fn Situation.needed_by_lanes(self, from: Gate, count: Int, deadline: Int) -> Int {
   decreases count
 
   if count <= 0 { return 0 }
 
-  @needed_by_others(from, count - 1, deadline)
-    + if count - 1 == from { 0 } else { @places_needed(count - 1, deadline) }
+  @needed_by_lanes(from, count - 1, deadline)
+    + if from.is_lane(count - 1) { 0 } else { @places_needed(count - 1, deadline) }
+}
+
+// How many places all the gates but `from` need between them.
+pub spec fn Situation.needed_by_others(self, from: Gate, deadline: Int) -> Int {
+  @needed_by_lanes(from, @account.lanes.size, deadline)
+    + if from is :inspection { 0 } else { @needed_by_inspection(deadline) }
 }
 
 // Whether this is the soonest closing time among the callable bags of a lane.
-pub spec fn Situation.is_deadline(self, id: Int, deadline: Int) -> Bool {
+pub spec fn Situation.is_lane_deadline(self, id: Int, deadline: Int) -> Bool {
   lane = @account.lanes.get(id) else return false
   (any depth, bag in lane.bags {
     @is_callable(id, depth) and closing_time(@site, bag) == deadline
@@ -214,19 +233,37 @@ pub spec fn Situation.is_deadline(self, id: Int, deadline: Int) -> Bool {
     }
 }
 
-// Whether a lane can take a place, and leave as many free as the others need for sooner flights.
-pub spec fn Situation.leaves_enough(self, from: Int, deadline: Int) -> Bool {
+// Whether a gate is free, and this is the soonest deadline among the bags that it could release.
+pub spec fn Situation.is_deadline(self, gate: Gate, deadline: Int) -> Bool {
+  match gate {
+    :lane(id) => @is_lane_deadline(id, deadline)
+    :inspection => @is_inspection_gate_free()
+      and deadline < after_every_flight
+      and @account.inspection.ready.any(each => return_deadline(@site, each.bag, @now) == deadline)
+      and has_none_sooner(@site, @account.inspection.ready, @now, deadline)
+  }
+}
+
+// Whether a gate can take a place, and leave as many free as the others need for sooner flights.
+pub spec fn Situation.leaves_enough(self, from: Gate, deadline: Int) -> Bool {
   free_places = @account.loop_capacity - @account.on_loop.size - @account.reservations.size
-  free_places - 1 >= @needed_by_others(from, @account.lanes.size, deadline)
+  free_places - 1 >= @needed_by_others(from, deadline)
 }
 
 // Whether no lane with a free gate has a bag that can make a flight that closes before `deadline`.
-pub spec fn Situation.is_soonest(self, deadline: Int) -> Bool {
+pub spec fn Situation.is_soonest_in_lanes(self, deadline: Int) -> Bool {
   every id, lane in @account.lanes {
     every depth, bag in lane.bags {
       if @is_callable(id, depth) { deadline <= closing_time(@site, bag) }
     }
   }
+}
+
+// Whether no free gate has a bag with a sooner deadline.
+pub spec fn Situation.is_soonest(self, deadline: Int) -> Bool {
+  @is_soonest_in_lanes(deadline)
+    and (not @is_inspection_gate_free()
+      or has_none_sooner(@site, @account.inspection.ready, @now, deadline))
 }
 
 // How many places are needed by those of the first `count` lanes that have one of `reservations`.
@@ -244,21 +281,22 @@ pub spec fn Situation.needed_by_busy(
 }
 
 // Before the `soonest` deadline only busy lanes need places, so the planner counts only those. At
-// least as many are held from a lane whose `deadline` is later.
+// least as many are held from a gate whose `deadline` is later.
 pub proof fn only_busy_lanes_need_places(
   situation: Situation,
-  from: Int,
+  from: Gate,
   count: Int,
   soonest: Int,
   deadline: Int,
 ) {
-  require situation.is_soonest(soonest), situation.has_free_gate(from), soonest <= deadline
+  require situation.is_soonest_in_lanes(soonest), soonest <= deadline
+  require if from is :lane(id) { situation.has_free_gate(id) }
   require 0 <= count <= situation.account.lanes.size
   decreases count
 
   spec busy = situation.needed_by_busy(situation.account.reservations, count, soonest)
-  claim situation.needed_by_others(from, count, soonest) == busy
-  claim situation.needed_by_others(from, count, deadline) >= busy
+  claim situation.needed_by_lanes(from, count, soonest) == busy
+  claim situation.needed_by_lanes(from, count, deadline) >= busy
 
   if count > 0 {
     only_busy_lanes_need_places(situation, from, count - 1, soonest, deadline)

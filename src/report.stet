@@ -10,7 +10,7 @@ pub type Status = delivered | stored | diverted | missed
 // A depth of 0 is the front of the lane. A guess is a correction that no scan has confirmed.
 pub type Place = flight | inspection(Diversion) | lane(id: LaneId, depth: Size, is_guess: Bool)
 
-pub data Entry { bag: Bag, place: Place }
+pub data Entry { bag: Bag, place: Place, has_left_inspection: Bool }
 
 table status_at(place: Place, is_in_wave: Bool) -> Status {
   :flight        | _     => :delivered
@@ -35,6 +35,11 @@ spec fn is_at(account: Account, bag: Bag, place: Place) -> Bool {
   }
 }
 
+fn entry_at(account: Account, bag: Bag, place: Place) -> Entry {
+  has_left_inspection = place is not :inspection(_) and account.inspection.taken.has(bag)
+  Entry { bag, place, has_left_inspection }
+}
+
 // Lists the bags in the order of the input.
 pub fn entries(account: Account) -> List<Entry> {
   require account.on_loop.is_empty()
@@ -47,9 +52,15 @@ pub fn entries(account: Account) -> List<Entry> {
   // **Right place.** Each bag is reported where the account has it, as a guess if it's one.
   claim every entry in result { is_at(account, entry.bag, entry.place) }
 
-  var found = account.delivered.map(ride => Entry { bag: ride.bag, place: :flight })
-    + account.inspection.contents()
-      .map(each => Entry { bag: each.bag, place: :inspection(each.why) })
+  // **After inspection.** A bag is marked as having left it if a desk took it, and it's now
+  // elsewhere.
+  claim every entry in result {
+    entry.has_left_inspection
+      == (account.inspection.taken.has(entry.bag) and entry.place is not :inspection(_))
+  }
+
+  var found = account.delivered.map(ride => entry_at(account, ride.bag, :flight))
+    + account.inspection.contents().map(each => entry_at(account, each.bag, :inspection(each.why)))
   for id, lane in account.lanes {
     invariant every bag: Bag {
       entries_for(found, bag)
@@ -58,10 +69,16 @@ pub fn entries(account: Account) -> List<Entry> {
           + copies_in(account.lanes[..id], bag)
     }
 
-    found.append(List.filled_by(lane.bags.size, depth => Entry {
-      bag: lane.bags[depth],
-      place: :lane(id, depth, account.guessed.has(lane.bags[depth])),
-    }))
+    found.append(
+      List.filled_by(
+        lane.bags.size,
+        depth => entry_at(
+          account,
+          lane.bags[depth],
+          :lane(id, depth, account.guessed.has(lane.bags[depth])),
+        ),
+      )
+    )
   }
 
   found.sort_by(entry => entry.bag.id)
@@ -103,7 +120,7 @@ pub fn format_bags(site: Site, found: [Entry]) -> Text {
     site.tags[entry.bag.id],
     site.flights[entry.bag.flight].name,
     entry.status(site).name,
-    describe(site, entry.place),
+    describe(site, entry.place) + if entry.has_left_inspection { ", after inspection" } else { "" },
   ])
 
   totals =

@@ -211,3 +211,28 @@ test "a run waits for the last desk, even if that takes centuries" {
   expect inspections(all_unreadable(["c1 c2 A1"], desks: 1, seconds: 4_000_000_000))
     == ["4000000035 c1", "8000000035 c2"]
 }
+
+// The arrivals at flights, where one desk takes 35 s and these bags' tags can't be read.
+fn deliveries(
+  lanes: [Str],
+  unreadable: Str,
+  loop_capacity: Int,
+  a_closes: Int = 600,
+) -> List<Text> {
+  desks = Desks { count: 1, seconds: 35 }
+  arrivals(sample(lanes, loop_capacity, a_closes, "\"unreadable\":[{unreadable}]", desks))
+    .filter(line => line.ends_with("flight"))
+}
+
+// A1 is inspected at 70 s, just as the loop's one place comes free.
+test "in a tie, inspection goes after a bag at the front of a lane, and before a deeper one" {
+  expect deliveries(["A1", "A2", "A3"], `"A1"`, 1)
+    == ["70 A2 flight", "105 A3 flight", "140 A1 flight"]
+  expect deliveries(["A1", "A2", "c1 A3"], `"A1"`, 1)
+    == ["70 A2 flight", "105 A1 flight", "175 A3 flight"]
+}
+
+test "an inspected bag stays at inspection if its flight closes while it waits for the loop" {
+  expect deliveries(["A1", "A2", "A3"], `"A1"`, 1, a_closes: 139)
+    == ["70 A2 flight", "105 A3 flight"]
+}
