@@ -234,6 +234,21 @@ fn Auditor.wanted_at_inspection(self, now: Time) -> List<Wanted> {
   List.filled_by(closings.size, at => Wanted { closes: closings[at], releases: at + 1 })
 }
 
+// A bag that's going back to storage from inspection is less urgent than any other.
+fn Auditor.bag_to_store(self, gate: Gate) -> Wanted? {
+  if gate is not :inspection or @ready().all(bag => @start.site.flights[bag.flight].is_in_wave) {
+    return none
+  }
+
+  for id in 0..@lanes.size {
+    if not @stuck.has(id) and @room_in(id) > 0 {
+      return Wanted { closes: Int.max_value(), releases: 1 }
+    }
+  }
+
+  none
+}
+
 // The gate that should get the next place on the loop, if any should. Every gate is tried.
 fn Auditor.next_gate(self, now: Time) -> Gate? {
   free_places = @start.account.loop_capacity - @holds.size - @trips.size
@@ -245,7 +260,7 @@ fn Auditor.next_gate(self, now: Time) -> Gate? {
   wanted[:inspection] = @wanted_at_inspection(now)
   for gate, own in wanted {
     if @holds.has(gate) { continue }
-    first = own.min_by(bag => bag.closes) else continue
+    first = own.min_by(bag => bag.closes) else @bag_to_store(gate) else continue
     others = wanted.filter_map((other, bags) => if other != gate {
       places_needed(@start.site, bags, first.closes)
     } else {
@@ -504,7 +519,7 @@ test "whatever goes wrong, every move is safe and the report is true" (seed: u64
 test "with desks too, every move is safe and the report is true" (seed: u64) {
   var rng = random.new(seed)
   for _ in 0..stores_per_seed {
-    _ = audit(random_store_with_desks(edit rng, has_time: rng.chance(0.25)))
+    _ = audit(random_store_with_desks(edit rng, has_time: false))
   }
 }
 
@@ -514,6 +529,20 @@ test "given time, no bag of the wave is left in a lane" (seed: u64) {
     start = random_store(edit rng, has_time: true)
     for entry in audit(start) {
       expect not (entry.place is :lane(_, _, _) and start.site.flights[entry.bag.flight].is_in_wave)
+    }
+  }
+}
+
+// This goes by the harm, and knows nothing of how the desks or their gate choose.
+test "given time and a desk, the whole wave is delivered and every other bag is stored" (
+  seed: u64,
+) {
+  var rng = random.new(seed)
+  for _ in 0..stores_per_seed {
+    start = random_store_with_desks(edit rng, has_time: true)
+    for entry in audit(start) {
+      expect entry.place is not :inspection(_)
+      expect (entry.place is :flight) == start.site.flights[entry.bag.flight].is_in_wave
     }
   }
 }

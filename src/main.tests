@@ -357,6 +357,118 @@ test "a place is held for an inspected bag while inspection's gate is busy" with
   })
 }
 
+test "a desk passes over a bag that's too late, and the others are stored again" with scenarios {
+  store = Store {
+    loop_capacity: 6,
+    closings: [("A", 189), ("B", 190), ("D", 900), ("c", 9000)],
+    lanes: ["c1 c2 D1 A1 B1"],
+    desks: Desks { count: 1, seconds: 60 },
+    faults: `"unreadable":["c1","c2","D1","A1","B1"]`,
+  }
+
+  stdout = """
+        5s  lane L1 releases a bag with an unreadable tag, for inspection
+       10s  lane L1 releases a bag with an unreadable tag, for inspection
+       15s  lane L1 releases a bag with an unreadable tag, for inspection
+       20s  lane L1 releases a bag with an unreadable tag, for inspection
+       25s  lane L1 releases a bag with an unreadable tag, for inspection
+       35s  c1 reaches inspection
+       40s  c2 reaches inspection
+       45s  D1 reaches inspection
+       50s  A1 reaches inspection
+       55s  B1 reaches inspection
+       95s  c1 is inspected
+      100s  inspection releases c1, for lane L1
+      130s  c1 reaches lane L1
+      155s  B1 is inspected
+      160s  inspection releases B1, for flight B
+      190s  B1 reaches flight B
+      215s  D1 is inspected
+      220s  inspection releases D1, for flight D
+      250s  D1 reaches flight D
+      275s  c2 is inspected
+      280s  inspection releases c2, for lane L1
+      310s  c2 reaches lane L1
+    c1  c  stored     in lane L1, position 1, after inspection
+    c2  c  stored     in lane L1, position 2, after inspection
+    D1  D  delivered  at its flight, after inspection
+    A1  A  diverted   at inspection: unreadable tag
+    B1  B  delivered  at its flight, after inspection
+    2 delivered, 2 stored, 1 diverted, 0 missed
+
+    """
+
+  with_store(store.json(), () => {
+    expect run_command("--log store.json A B D") == CommandResult { exit_code: 1, stdout }
+  })
+}
+
+// The only lane sticks once c1 and A1 have left it for inspection.
+fn sticking_store(fault: Str) -> Text {
+  Store {
+    loop_capacity: 3,
+    closings: [("A", 600), ("c", 9000)],
+    lanes: ["c1 A1 A2"],
+    desks: Desks { count: 1, seconds: 20 },
+    faults: "\"unreadable\":[\"c1\",\"A1\"],\"stuck\":[{fault}]",
+  }.json()
+}
+
+test "a bag with no working lane stays at inspection, and holds up no other" with scenarios {
+  stdout = """
+    c1  c  diverted   at inspection: unreadable tag
+    A1  A  delivered  at its flight, after inspection
+    A2  A  missed     in lane L1, position 1
+    1 delivered, 0 stored, 1 diverted, 1 missed
+    lane L1 is still stuck
+
+    """
+
+  with_store(sticking_store(`{"lane":"L1","from":12}`), () => {
+    expect run_command("store.json A") == CommandResult { exit_code: 1, stdout }
+  })
+}
+
+test "an inspected bag is stored once a lane is cleared" with scenarios {
+  stdout = """
+    c1  c  stored     in lane L1, position 1, after inspection
+    A1  A  delivered  at its flight, after inspection
+    A2  A  delivered  at its flight
+    2 delivered, 1 stored, 0 diverted, 0 missed
+    lane L1 was stuck, and has been cleared
+
+    """
+
+  with_store(sticking_store(`{"lane":"L1","from":12,"until":300}`), () => {
+    expect run_command("store.json A") == CommandResult { stdout }
+  })
+}
+
+test "a bag that's going back to storage takes no place that a flight needs" with scenarios {
+  store = Store {
+    loop_capacity: 3,
+    ride_seconds: 9,
+    closings: [("A", 34), ("c", 9000)],
+    lanes: ["c1 A1 A2 A3 A4"],
+    desks: Desks { count: 1, seconds: 2 },
+    faults: `"unreadable":["c1"]`,
+  }
+
+  stdout = """
+    c1  c  stored     in lane L1, position 1, after inspection
+    A1  A  delivered  at its flight
+    A2  A  delivered  at its flight
+    A3  A  delivered  at its flight
+    A4  A  delivered  at its flight
+    4 delivered, 1 stored, 0 diverted, 0 missed
+
+    """
+
+  with_store(store.json(), () => {
+    expect run_command("store.json A") == CommandResult { stdout }
+  })
+}
+
 test "an empty store has only totals" with scenarios {
   with_store(store_json([]), () => {
     expect run_command("store.json A")

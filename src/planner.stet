@@ -32,10 +32,16 @@ pub fn next_move(site: Site, account: Account, stuck: Set<LaneId>, now: Time) ->
   }
 
   // **None left waiting.** If any other place is free, a free gate starts if it has a bag that can
-  // still make its flight. It's the gate with the one that closes first.
+  // still make its flight. It's the gate with the one that closes first. Failing that, inspection
+  // releases a bag that isn't in the wave, unless no working lane has room.
   claim if result is none {
     every gate: Gate, deadline: Time {
-      if situation.is_deadline(gate, deadline) { not situation.leaves_enough(gate, deadline) }
+      if situation.is_deadline(gate, deadline) {
+        not situation.leaves_enough(gate, deadline)
+          or (gate is :inspection
+            and deadline == after_every_flight
+            and not situation.has_storage(gate))
+      }
     }
   }
 
@@ -59,9 +65,14 @@ pub fn next_move(site: Site, account: Account, stuck: Set<LaneId>, now: Time) ->
     }
   }
 
-  // **Behind sooner bags.** A bag in the way goes where the fewest in front of it leave later.
-  claim if result is some(Move { from: :lane(from), to: :lane(id), .. }) {
-    situation.is_best_lane(from, id)
+  // A wave's bag leaves inspection only for its flight.
+  claim if result is some(Move { from: :inspection, bag, to: :lane(_) }) {
+    not site.flights[bag.flight].is_in_wave
+  }
+
+  // **Behind sooner bags.** A bag that's stored goes where the fewest in front of it leave later.
+  claim if result is some(Move { from, bag, to: :lane(id) }) {
+    situation.is_best_lane(from, bag, id)
   }
 
   if not account.loop_has_room() { return none }
@@ -80,8 +91,9 @@ pub fn next_move(site: Site, account: Account, stuck: Set<LaneId>, now: Time) ->
   if free_places <= held { return none }
   if is_wanted(site, account, bag, 0, now) { return Move { from, bag, to: :flight(bag.flight) } }
 
-  :lane(id) = from else panic("only the wave's bags come back")
-  Move { from, bag, to: :lane(best_lane(site, account, stuck, id, now)) }
+  // Only a bag from inspection can lack a lane. It holds up no other, since its deadline is the
+  // last.
+  Move { from, bag, to: :lane(try best_lane(site, account, stuck, from, bag, now)) }
 }
 
 // Returns the bag that a free desk should take, or none if there's no such desk or no such bag.
@@ -178,7 +190,6 @@ fn most_urgent_gate(
   best = most_urgent_lane(site, account, stuck, now)
   if account.reservation(:inspection) is none
       and first_in_line(site, account, account.inspection.ready, now) is some((bag, deadline))
-      and deadline < after_every_flight
       and not (best is some(leader) and leader < (deadline, 0, account.lanes.size)) {
     return (:inspection, bag, deadline)
   }
@@ -368,15 +379,24 @@ fn Prospect.queue_behind_stored(
   }
 }
 
-// Chooses where to store the front bag of lane `from`. The best lane has the fewest bags that leave
-// later. In a tie it's the closest fit, which saves empty lanes for bags that can follow no other.
-fn best_lane(site: Site, account: Account, stuck: Set<LaneId>, from: LaneId, now: Time) -> LaneId {
+// Chooses where to store a bag, if a working lane has room. The best lane has the fewest bags that
+// leave later. In a tie it's the closest fit, which saves empty lanes for bags that can follow no
+// other.
+fn best_lane(
+  site: Site,
+  account: Account,
+  stuck: Set<LaneId>,
+  from: Gate,
+  bag: Bag,
+  now: Time,
+) -> LaneId? {
   spec situation = Situation { site, account, stuck, now }
-  proved require situation.has_free_gate(from)
-  claim not stuck.has(result) and (result == from or account.room_in(result) > 0)
-  claim situation.is_best_lane(from, result)
+  claim (result is not none) == situation.has_storage(from)
+  claim if result is some(id) {
+    situation.can_store(from, id) and situation.is_best_lane(from, bag, id)
+  }
 
-  var prospects = prospects_for(site, account, from, now)
+  var prospects = prospects_for(site, account, from, bag, now)
   spec unblocked = prospects
   for id in stuck {
     invariant prospects.size == unblocked.size
@@ -392,28 +412,24 @@ fn best_lane(site: Site, account: Account, stuck: Set<LaneId>, from: LaneId, now
     prospects[id].free_places = 0  // A bag that went there might never come out.
   }
 
-  prove account.room_in(from) >= 0
-  prove prospects[from].free_places > 0
-
-  prospects.find_min_by(lane => (lane.free_places == 0, lane.blockers, -lane.latest))
-    else panic("there's at least the bag's own lane")
+  best = try prospects.find_min_by(lane => (lane.free_places == 0, lane.blockers, -lane.latest))
+  if prospects[best].free_places > 0 { best } else { none }
 }
 
-fn prospects_for(site: Site, account: Account, from: LaneId, now: Time) -> List<Prospect> {
+fn prospects_for(site: Site, account: Account, from: Gate, bag: Bag, now: Time) -> List<Prospect> {
   claim result.size == account.lanes.size
   claim every id, prospect in result {
-    prospect.free_places == account.room_in(id) + if id == from { 1 } else { 0 }
+    prospect.free_places == account.room_in(id) + if from.is_lane(id) { 1 } else { 0 }
   }
 
   claim every id, prospect in result {
-    prospect.blockers
-      == policy.blockers(site, account, id, closing_time(site, account.lanes[from].bags[0]), now)
+    prospect.blockers == policy.blockers(site, account, id, closing_time(site, bag), now)
   }
 
-  closes = site.flights[account.lanes[from].bags[0].flight].closes
+  closes = site.flights[bag.flight].closes
   var prospects =
     account.lanes.map(lane => Prospect { free_places: lane.capacity - lane.bags.size })
-  prospects[from].free_places += 1  // This is the place that the bag leaves.
+  if from is :lane(id) { prospects[id].free_places += 1 }  // This is the place that the bag leaves.
 
   var is_reserved = List.filled(account.lanes.size, false)
   for at, held in account.reservations {

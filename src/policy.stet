@@ -238,7 +238,6 @@ pub spec fn Situation.is_deadline(self, gate: Gate, deadline: Int) -> Bool {
   match gate {
     :lane(id) => @is_lane_deadline(id, deadline)
     :inspection => @is_inspection_gate_free()
-      and deadline < after_every_flight
       and @account.inspection.ready.any(each => return_deadline(@site, each.bag, @now) == deadline)
       and has_none_sooner(@site, @account.inspection.ready, @now, deadline)
   }
@@ -328,13 +327,20 @@ proof fn busy_lane_counts_once(
   }
 }
 
-// Whether no working lane with room would put the front bag of `from` behind fewer that leave
-// later.
-pub spec fn Situation.is_best_lane(self, from: LaneId, chosen: LaneId) -> Bool {
-  bag = @account.lanes.get(from)?.bags.first() else return false
+// Whether this is a working lane with room for a bag from gate `from`.
+pub spec fn Situation.can_store(self, from: Gate, id: LaneId) -> Bool {
+  not @stuck.has(id) and (from == :lane(id) or @account.room_in(id) > 0)
+}
+
+pub spec fn Situation.has_storage(self, from: Gate) -> Bool {
+  any id in 0..@account.lanes.size { @can_store(from, id) }
+}
+
+// Whether no working lane with room would put `bag` behind fewer that leave later.
+pub spec fn Situation.is_best_lane(self, from: Gate, bag: Bag, chosen: LaneId) -> Bool {
   closes = closing_time(@site, bag)
   every id in 0..@account.lanes.size {
-    if not @stuck.has(id) and (id == from or @account.room_in(id) > 0) {
+    if @can_store(from, id) {
       blockers(@site, @account, chosen, closes, @now) <= blockers(@site, @account, id, closes, @now)
     }
   }
