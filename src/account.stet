@@ -334,14 +334,8 @@ pub fn Account.identify(edit self, found: Bag) {
   @on_loop[0].bag = found
 
   // Each of the two bags was in just one place, so no other place has to change.
-  prove rides_of(old @on_loop[1..], expected) == 0 and rides_of(@on_loop[1..], found) == 0
-  prove every at in 1..@on_loop.size {
-    (old @on_loop)[at].bag != expected and @on_loop[at].bag != found
-  }
-
   prove copies_in(old @lanes, expected) == 0
   prove copies_in(@lanes, found) == 0
-  prove every lane in old @lanes { not lane.bags.has(expected) }
   prove every lane in @lanes { not lane.bags.has(found) }
   prove every id, lane in old @lanes {
     every depth, bag in lane.bags { @lanes[id].bags[depth] == after_swap(bag, expected, found) }
@@ -365,6 +359,8 @@ pub fn Account.arrive(edit self) -> Ride {
     == if result.to is :flight(_) { old @delivered + [result] } else { old @delivered }
   claim if result.to is :inspection(why) {
     @inspection.waiting == old @inspection.waiting + [Diverted { bag: result.bag, why }]
+      and @inspection.at_desks == old @inspection.at_desks
+      and @inspection.ready == old @inspection.ready
   } else {
     @inspection == old @inspection
   }

@@ -19,7 +19,7 @@ pub type Inspection {
   pub readonly taken: Set<Bag> = Set(),  // Every bag that a desk has ever taken.
 }
   // **One bag to a desk.**
-  claim @at_desks.size <= (@desks?.count else 0)
+  claim if @desks is some(desks) { @at_desks.size <= desks.count } else { @at_desks.is_empty() }
 
   // **No shortcut.** Only `start` gives a desk a bag, and only `finish` makes one ready.
   claim every method { @desks == old @desks }
@@ -45,7 +45,7 @@ pub spec fn Inspection.copies_of(self, bag: Bag) -> Int {
 pub fn Inspection.is_ready(self, bag: Bag) -> Bool { @ready.any(each => each.bag == bag) }
 
 pub fn Inspection.admit(edit self, diverted: Diverted) {
-  claim self == Inspection { ..old self, waiting: old @waiting + [diverted] }
+  claim @waiting == old @waiting + [diverted] and @ready == old @ready
 
   @waiting.push(diverted)
 }

@@ -80,7 +80,8 @@ pub fn next_move(site: Site, account: Account, stuck: Set<LaneId>, now: Time) ->
   // If the most urgent gate has to wait, so do the rest, since at least as much is held from them.
   (from, bag, deadline) = try most_urgent_gate(site, account, stuck, now)
   free_places = account.loop_capacity - account.on_loop.size - account.reservations.size
-  held = held_places(site, account, stuck, deadline)
+  held =
+    held_for_lanes(site, account, stuck, deadline) + held_for_inspection(site, account, deadline)
   prove every gate: Gate, own: Time {
     if situation.is_deadline(gate, own) { situation.needed_by_others(gate, own) >= held }
   } by {
@@ -91,8 +92,7 @@ pub fn next_move(site: Site, account: Account, stuck: Set<LaneId>, now: Time) ->
   if free_places <= held { return none }
   if is_wanted(site, account, bag, 0, now) { return Move { from, bag, to: :flight(bag.flight) } }
 
-  // Only a bag from inspection can lack a lane. It holds up no other, since its deadline is the
-  // last.
+  // Only a bag from inspection can lack a lane. It holds up no other, as its deadline is the last.
   Move { from, bag, to: :lane(try best_lane(site, account, stuck, from, bag, now)) }
 }
 
@@ -115,7 +115,8 @@ pub fn next_to_inspect(site: Site, account: Account, now: Time) -> Bag? {
 }
 
 // Of some bags that could each start to leave inspection at `leaves`, returns the one with the
-// soonest deadline, and when that is. In a tie it's the one nearest the front of the line.
+// soonest deadline, and when that is. In a tie it's the one nearest the front of the line. That's
+// the first to have arrived even among inspected bags, since the desks break ties in the same way.
 fn first_in_line(site: Site, account: Account, line: [Diverted], leaves: Time) -> (Bag, Time)? {
   claim (result is not none)
     == line.any(each => policy.return_deadline(site, each.bag, leaves) is not none)
@@ -186,7 +187,6 @@ fn most_urgent_gate(
     every gate: Gate, deadline: Time { not situation.is_deadline(gate, deadline) }
   }
 
-  // Bags with the same deadline reach the desks in the order that they arrived, and stay in it.
   best = most_urgent_lane(site, account, stuck, now)
   if account.reservation(:inspection) is none
       and first_in_line(site, account, account.inspection.ready, now) is some((bag, deadline))
@@ -262,19 +262,13 @@ fn most_urgent_lane(
   best
 }
 
-// How many places on the loop the busy gates need for flights that close before
+// How many places on the loop the lanes with busy gates need for flights that close before
 // `deadline`.
-fn held_places(site: Site, account: Account, stuck: Set<LaneId>, deadline: Time) -> Int {
-  require deadline <= after_every_flight
+fn held_for_lanes(site: Site, account: Account, stuck: Set<LaneId>, deadline: Time) -> Int {
   claim every now: Time {
-    situation = Situation { site, account, stuck, now }
-    result
-      == situation.needed_by_busy(account.reservations, account.lanes.size, deadline)
-        + if situation.is_inspection_gate_free() {
-          0
-        } else {
-          situation.needed_by_inspection(deadline)
-        }
+    result == Situation { site, account, stuck, now }.needed_by_busy(
+      account.reservations, account.lanes.size, deadline,
+    )
   }
 
   var total = 0
@@ -284,15 +278,28 @@ fn held_places(site: Site, account: Account, stuck: Set<LaneId>, deadline: Time)
     }
   }
 
-  if account.reservation(:inspection) is some(held) {
-    gate_free = held.due - site.ride_seconds
-    sooner = account.inspection.ready.count(
-      each => each.bag != held.bag and is_sooner(site, account, each.bag, 0, gate_free, deadline)
-    )
-    total += min(sooner, starts_in_a_trip(site))
+  total
+}
+
+// The same for inspection's gate, if it's busy. It needs a place for each of its other bags that
+// could make such a flight by going next.
+fn held_for_inspection(site: Site, account: Account, deadline: Time) -> Int {
+  claim every stuck: Set<LaneId>, now: Time {
+    situation = Situation { site, account, stuck, now }
+    result
+      == if situation.is_inspection_gate_free() {
+        0
+      } else {
+        situation.needed_by_inspection(deadline)
+      }
   }
 
-  total
+  held = account.reservation(:inspection) else return 0
+  gate_free = held.due - site.ride_seconds
+  sooner = account.inspection.ready.count(
+    each => each.bag != held.bag and is_sooner(site, account, each.bag, 0, gate_free, deadline)
+  )
+  min(sooner, starts_in_a_trip(site))
 }
 
 // After one trip, a gate can use the places that its own bags give back.

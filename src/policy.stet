@@ -200,8 +200,8 @@ pub spec fn Situation.needed_by_inspection(self, deadline: Int) -> Int {
   gate_free = if held is some(busy) { busy.due - @site.ride_seconds } else { @now }
   sooner = @account.inspection.ready.count(
     each => held?.bag != each.bag
-      and return_deadline(@site, each.bag, gate_free) is some(closes)
-      and closes < deadline
+      and can_make_flight(@site, @account, each.bag, 0, gate_free)
+      and closing_time(@site, each.bag) < deadline
   )
   min(sooner, starts_in_a_trip(@site))
 }

@@ -36,6 +36,19 @@ pub type Progress {
     }
   }
 
+  // **Inspected first.** No bag has ever left inspection before a desk had spent the full time on
+  // it.
+  claim every event in @events {
+    if event.change is :released(:inspection, _, ride) {
+      was_inspected(@events, @account, ride.bag)
+    }
+  }
+
+  claim every each in @account.inspection.ready { was_inspected(@events, @account, each.bag) }
+  claim every desk in @account.inspection.at_desks {
+    began_in_time(@events, @account, desk.diverted.bag, desk.until)
+  }
+
   claim every method { @site == old @site and @account.bags == old @account.bags }
   claim every method except [record_stuck, record_cleared] { @stuck == old @stuck }
 
@@ -49,6 +62,20 @@ spec fn takes_bags(site: Site, to: Destination, time: Time) -> Bool {
   site.flights.get(id) is some(flight) and flight.is_in_wave and time <= flight.closes
 }
 
+// Whether a desk took this bag a full inspection before `end`.
+spec fn began_in_time(events: [Event], account: Account, bag: Bag, end: Time) -> Bool {
+  desks = account.inspection.desks else return false
+  any event in events {
+    event.change == :taken_to_desk(bag) and event.time + desks.seconds == end
+  }
+}
+
+spec fn was_inspected(events: [Event], account: Account, bag: Bag) -> Bool {
+  any event in events {
+    event.change == :inspected(bag) and began_in_time(events, account, bag, event.time)
+  }
+}
+
 spec fn keeps_other_reservations(account: Account, earlier: Account, gate: Gate) -> Bool {
   every held in earlier.reservations { held.from == gate or account.reservations.has(held) }
 }
@@ -56,6 +83,7 @@ spec fn keeps_other_reservations(account: Account, earlier: Account, gate: Gate)
 fn Progress.new(start: Scenario) -> Progress {
   require start.account.reservations.is_empty()
   require start.account.on_loop.is_empty() and start.account.delivered.is_empty()
+  require start.account.inspection.at_desks.is_empty() and start.account.inspection.ready.is_empty()
   claim result.site == start.site and result.account == start.account
 
   Progress { site: start.site, account: start.account }
