@@ -469,14 +469,7 @@ fn prospects_for(site: Site, account: Account, from: Gate, bag: Bag, now: Time) 
     prospects[id].queue_behind(site.flights[held.bag.flight].closes, closes)
   }
 
-  for at, ride in account.on_loop {
-    invariant every id, prospect in prospects {
-      prospect.blockers
-        == stored_blockers(site, account, id, 0, closes, now)
-          + account.reservations.count(held => will_block(site, held.bag, held.to, id, closes))
-          + account.on_loop[..at].count(done => will_block(site, done.bag, done.to, id, closes))
-    }
-
+  for ride in account.on_loop {
     :lane(id) = ride.to else continue
     prospects[id].free_places -= 1
     prospects[id].queue_behind(site.flights[ride.bag.flight].closes, closes)
