@@ -236,3 +236,12 @@ test "an inspected bag stays at inspection if its flight closes while it waits f
   expect deliveries(["A1", "A2", "A3"], `"A1"`, 1, a_closes: 139)
     == ["70 A2 flight", "105 A3 flight"]
 }
+
+// This is README.md's warning. A1 is at its desk from 70 s to 90 s, and c1 takes the loop at 70 s.
+test "a bag that's going back to storage can take the place that one at a desk will need" {
+  closes = each(139, 140)
+  start = sample(["c1 A1"], 1, closes, `"unreadable":["c1","A1"]`, Desks { count: 1, seconds: 20 })
+  expect inspections(start) == ["55 c1", "90 A1"]
+  expect arrivals(start).has("105 c1 L0")
+  expect arrivals(start).has("140 A1 flight") == (closes == 140)
+}

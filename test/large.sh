@@ -37,3 +37,17 @@ awk '$3 == "missed" && $6 != "L7," { print; bad = 1 }
 
 # The same input gives the same report.
 "$PROGRAM" store.json F0 F1 F2 F3 | cmp - out
+
+# With desks, and a tenth of the tags unreadable, the diverted bags all come back.
+tags=$(awk 'BEGIN { for (bag = 5; bag < 20000; bag += 10) printf "\"T%d\",", bag }')
+sed -e 's/"faults":/"inspection":{"desks":3,"seconds":20},&/' -e "s/\"unreadable\":\[/&$tags/" \
+  store.json > desks.json
+
+code=0
+"$PROGRAM" desks.json F0 F1 F2 F3 > back || code=$?
+test "$code" = 1
+test "$(awk '/^T/ { print $1 }' back | sort -u | wc -l)" -eq 20000
+test "$(grep -c ', after inspection$' back)" -gt 1000
+awk '$3 == "diverted" || ($3 == "missed" && $6 != "L7,") { print; bad = 1 }
+  $3 == "delivered" && $2 !~ /^F[0-3]$/ { print; bad = 1 }
+  END { exit bad }' back
