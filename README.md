@@ -2,7 +2,8 @@
 
 `early-bags` retrieves a wave of flights' luggage from simulated first-in, first-out storage lanes.
 Several lanes release at once onto one shared loop. Bags in the way ride the loop and are stored
-again, and at the end every bag is reported as delivered, stored, diverted or missed.
+again. Those with a bad scan go to inspection, and come back if it has desks. At the end every bag
+is reported as delivered, stored, diverted or missed.
 
 ## Running it
 Build it with `stet build`, which writes tmp/main. Give it a store and the departing flights:
@@ -11,13 +12,17 @@ Build it with `stet build`, which writes tmp/main. Give it a store and the depar
     1001  EK002   stored     in lane L4, position 1
     1002  BA117   delivered  at its flight
     1003  LH903   delivered  at its flight
-    1004  LH903   diverted   at inspection: unreadable tag
+    1004  LH903   delivered  at its flight, after inspection
     1005  BA117   delivered  at its flight
     1006  AF1681  stored     in lane L2, position 1
     1007  BA117   missed     in lane L3, position 1
-    1008  EK002   diverted   at inspection: out of order
-    3 delivered, 2 stored, 2 diverted, 1 missed
+    1008  EK002   stored     in lane L4, position 2, after inspection
+    4 delivered, 3 stored, 0 diverted, 1 missed
     lane L3 is still stuck
+
+A bag that has left inspection has the status of where it ends. One that's still there, inspected or
+not, is diverted, "at inspection: unreadable tag" or "at inspection: out of order". That's how 1004
+and 1008 end if the store has no `inspection`.
 
 When a bag is identified at inspection, the one that it was taken for is guessed to be in its place.
 If that's in a lane, the line ends like "probably in lane L2, position 1", until the bag has been
@@ -41,11 +46,13 @@ of the run, up to 4,000,000,000. Names and tags are single words, and none is li
 | `ride_seconds` | How long a bag then rides, wherever it's going |
 | `flights` | Each flight's `name`, and `closes`, the last second at which it takes a bag |
 | `lanes` | Each lane's `name`, `capacity` and `bags` as recorded, from front to back |
+| `inspection` | How many `desks` there are, and how many `seconds` each takes over a bag. Both are at least 1 |
 | `faults.unreadable` | The tags that no scanner can read |
 | `faults.swapped` | Pairs of bags that have changed places, unknown to the record |
 | `faults.stuck` | A `lane` whose gate is stuck `from` one second (default 0) `until` another (default never) |
 
-Faults are optional. The controller isn't told of them, and finds out as it releases bags.
+`inspection` and `faults` are optional. The controller isn't told of the faults, and finds out as it
+releases bags.
 
 ## How it decides
 - A lane is dug out only for a bag that could make its flight if the loop were empty and left to
@@ -63,22 +70,52 @@ Faults are optional. The controller isn't told of them, and finds out as it rele
   takes the closest fit. It can always go to the back of its own lane, so a full store keeps moving.
 - A stuck lane gives back its reservation, and the others carry on until it's cleared.
 
-Each gate is a task, as are the loop and the dispatcher (src/retrieval.stet). src/planner.stet
-proposes each move, and src/account.stet decides whether it's safe. [NOTES.md](NOTES.md) has the
-rules, and what was decided where the spec is silent.
+Each gate is a task, as are the loop, the dispatcher and the desks' timer (src/retrieval.stet).
+src/planner.stet proposes each move, and src/account.stet decides whether it's safe.
+[NOTES.md](NOTES.md) has the rules, and what was decided where the spec is silent.
+
+## Coming back from inspection
+Any number of bags can wait for a desk, which inspects one at a time and gives it a readable tag.
+Inspection has one gate onto the loop, which takes `release_seconds` and never sticks. With a trip
+of 5 + 30 s and `"inspection": {"desks": 1, "seconds": 60}`, `--log` shows:
+
+        5s  lane L1 releases a bag with an unreadable tag, for inspection
+       35s  A1 reaches inspection
+       95s  A1 is inspected
+      100s  inspection releases A1, for flight A
+      130s  A1 reaches flight A
+
+- A free desk takes the wave's bag that closes soonest, of those that could make their flights after
+  inspection, a release and a ride. Failing that, it takes a bag that isn't in the wave.
+- The gate releases the inspected bag that closes soonest, of those that can make their flights. A
+  wave's bag that can't stays at inspection.
+- Failing that, it sends a bag that isn't in the wave to a working lane with room, chosen as for a
+  bag in the way. While there's none, that bag waits, and holds up no other.
+- Ties go to the bag that reached inspection first. Within a second, bags arrive and inspections
+  end, then desks choose, and then releases start.
+- On the loop, the gate counts as a lane that's listed last, with its next bag at the front. It
+  needs a place for each inspected, unreserved bag that can make a sooner flight, up to one trip's
+  worth. While it's busy, each is judged from the second that the release ends.
+- A bag that's going back to storage needs no place held, and its deadline is later than every
+  flight's. But none is held for a bag that isn't yet inspected either, so **a bag that's going back
+  to storage can cost one at a desk its flight.**
+- The run ends once no desk is working and nothing more can move.
 
 ## What's proved, and what's tested
-The proofs are about the account and the simulated controller, in whatever order the lanes and the
-loop act. They don't say that the account matches the real bags, or that a run ends.
+The proofs are about the account and the simulated controller, in whatever order the gates, the
+desks and the loop act. They don't say that the account matches the real bags, or that a run ends.
 
 **Proved of every move:**
-- A gate opens only after the account has said that its lane holds a reservation, which is a place
-  on the loop and a place to go. That reservation lasts until the gate tries to use it, and the next
-  try needs another.
+- A gate, a lane's or inspection's, opens only after the account has said that it holds a
+  reservation, which is a place on the loop and a place to go. That reservation lasts until the gate
+  tries to use it, and the next try needs another.
 - In the account, neither the loop nor a lane ever holds or is promised more bags than it has room
   for.
-- Every bag is in exactly one place in the account. A release takes one lane's front bag, and an
-  arrival adds one at the back of a lane or takes it out of the store. No other bag moves.
+- Every bag is in exactly one place in the account, even while it's at inspection. A release takes
+  one lane's front bag, or the inspected bag that was reserved. An arrival adds one at the back of a
+  lane, at its flight or to those waiting for a desk. No other bag moves.
+- No bag leaves inspection until a desk has had it for the full time, and the desks never hold more
+  bags than there are desks. That a desk finishes when it's due is checked as it runs.
 - The account sends a bag to inspection if its scan is unreadable, or isn't of the bag that was
   reserved and is at the front of the lane. Any other bag goes to its reserved place, and each is
   unloaded where the account sends it. An arrival is recorded only for a bag that was just unloaded.
@@ -90,38 +127,47 @@ loop act. They don't say that the account matches the real bags, or that a run e
   however its faults overlap.
 - The list that the report prints has every bag once, at the place where the account has it.
 - A place is worded with "probably" exactly when a correction has moved that bag into the lane, and
-  it hasn't left since. Putting those words on the bag's line is only tested.
+  it hasn't left since. A bag is marked as having left inspection exactly when a desk has had it and
+  it's now elsewhere. Putting "probably" and "after inspection" on the bag's line is only tested.
 
 **Proved of the planner,** each time that it's asked (src/policy.stet has the terms):
 - Every move that it proposes is reserved, and the account accepts it.
 - It reserves nothing for a lane that's known to be stuck, and no place in one.
-- It never gives a lane a place on the loop that the others need, as counted above, for flights that
-  close before that lane's deadline.
-- It starts a release whenever any other place is free and a lane with a free, working gate has a
-  bag that could still make its flight if that lane had the loop to itself. Of those lanes, it takes
-  one with the bag whose flight closes first.
-- A front bag that can make its flight is sent there. Any other goes to a working lane with room,
+- It never gives a gate a place on the loop that the others need, as counted above, for flights that
+  close before that gate's deadline. Inspection's gate counts on both sides.
+- It starts a release whenever any other place is free and a free, working gate has a bag that could
+  still make its flight if that gate had the loop to itself. Of those gates, it takes one with the
+  bag whose flight closes first. Failing that, it releases an inspected bag that isn't in the wave,
+  if a working lane has room.
+- It gives a free desk a bag exactly when one is waiting that could then make its flight, or isn't
+  in the wave. A desk, like inspection's gate, gets the one that closes soonest of those that can
+  make it, and otherwise one that isn't in the wave. A wave's bag leaves only for its flight.
+- A bag that can make its flight is sent there. Any other goes to a working lane with room,
   and no such lane would put it behind fewer bags that leave later. That counts the bags on their
   way there, and not those that are reserved, wanted or in front of a wanted one.
 
 **Checked on every move,** by stopping the program with no report:
-- Each bag comes off the loop in the very second that it's due.
+- Each bag comes off the loop, and off its desk, in the very second that it's due.
+- No bag is inspected twice.
 - The simulated conveyors keep the real bags apart from the account. They check that the loop and
   the lanes don't overflow, and that a bag reaches only its own flight, departing and still open.
+  They check that a desk has one bag at a time, and that only inspected bags leave inspection.
 - A bag that's identified at inspection is one that the account has in a lane, or on its way to
   inspection.
 
 **Only tested:** that no run is stopped by those checks, that the account matches the real bags,
-reading the store, how the planner breaks ties, the simulated clock, that each lane has one task and
-that the tasks wake each other, that a stuck lane waits for its gate's signal, that every run ends
-with an empty loop, that no wanted bag is left behind when there's time, that later flights don't
-delay a first flight that loses no bag alone if there are no faults, the log, the exit code, and
-each bag's status and the rest of its wording in the report.
+reading the store, how the planner breaks ties, the simulated clock, the order of things within a
+second, that each gate has one task and that the tasks wake each other, that a stuck lane waits for
+its gate's signal, that every run ends with an empty loop and idle desks, that no wanted bag is left
+behind when there's time, nor any bag at inspection if it has desks, that later flights don't delay
+a first flight that loses no bag alone if there are no faults, the log, the exit code, and each
+bag's status and the rest of its wording in the report.
 
-src/audit.tests replays random stores with every kind of fault, some with empty lanes. It keeps its
-own copy of the real bags and of the record, and a slow model of the planner. It checks every
-reservation, release, arrival and cleared lane against those, and each line of the report.
-test/large.sh runs 20,000 bags.
+src/audit.tests replays random stores with every kind of fault, some with empty lanes and some with
+desks. It keeps its own copy of the real bags and of the record, and a slow model of the planner. It
+checks every reservation, release, arrival, inspection and cleared lane against those, and each line
+of the report. test/large.sh runs 20,000 bags, with desks and without.
 
 Each move looks at every stored bag, so the time grows with the square of the store's size. With a
-tenth of the bags called from random places, 20,000 take about 1 s and 90,000 take 30 to 40 s.
+tenth of the bags called from random places, 20,000 take about 1 s and 90,000 take 30 to 40 s. A bag
+that comes back from inspection makes two moves.

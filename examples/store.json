@@ -26,6 +26,7 @@
       {"tag": "1008", "flight": "EK002"}
     ]}
   ],
+  "inspection": {"desks": 1, "seconds": 60},
   "faults": {
     "unreadable": ["1004"],
     "swapped": [["1003", "1008"]],

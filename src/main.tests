@@ -32,6 +32,26 @@ test "the example store gives the report that README.md shows" with scenarios {
     1001  EK002   stored     in lane L4, position 1
     1002  BA117   delivered  at its flight
     1003  LH903   delivered  at its flight
+    1004  LH903   delivered  at its flight, after inspection
+    1005  BA117   delivered  at its flight
+    1006  AF1681  stored     in lane L2, position 1
+    1007  BA117   missed     in lane L3, position 1
+    1008  EK002   stored     in lane L4, position 2, after inspection
+    4 delivered, 3 stored, 0 diverted, 1 missed
+    lane L3 is still stuck
+
+    """
+
+  with_store(example_store.utf8_lossy(), () => {
+    expect run_command("store.json BA117 LH903") == CommandResult { exit_code: 1, stdout }
+  })
+}
+
+test "without its desk, the example store's diverted bags stay at inspection" with scenarios {
+  stdout = """
+    1001  EK002   stored     in lane L4, position 1
+    1002  BA117   delivered  at its flight
+    1003  LH903   delivered  at its flight
     1004  LH903   diverted   at inspection: unreadable tag
     1005  BA117   delivered  at its flight
     1006  AF1681  stored     in lane L2, position 1
@@ -42,7 +62,8 @@ test "the example store gives the report that README.md shows" with scenarios {
 
     """
 
-  with_store(example_store.utf8_lossy(), () => {
+  store = example_store.utf8_lossy().replace(`"inspection": {"desks": 1, "seconds": 60},`, "")
+  with_store(store, () => {
     expect run_command("store.json BA117 LH903") == CommandResult { exit_code: 1, stdout }
   })
 }
