@@ -196,6 +196,9 @@ fn Auditor.take_to_desk(edit self, bag: Bag, now: Time) {
 fn Auditor.finish_inspection(edit self, bag: Bag, now: Time) {
   expect @at_desks.swap_remove(bag) == now
   expect @inspected.add(bag)
+
+  // The log has this after the second's arrivals and releases.
+  expect @trips.all(trip => trip.arrives > now) and @holds.all((_, hold) => hold.opens > now)
 }
 
 // A bag that can still make its flight, and how many releases that aren't yet reserved it takes.

@@ -8,7 +8,10 @@ pub type Time = Int
 
 const max_seconds = 4_000_000_000  // This is over a century, and keeps sums of times in range.
 
+// The deadline of a bag that's going back to storage from inspection.
 pub const after_every_flight = max_seconds + 1
+
+claim every flight: Flight { flight.closes < after_every_flight }
 
 pub type InputTime = Time where 0 <= it <= max_seconds
 pub type Seconds = Int where 1 <= it <= max_seconds
