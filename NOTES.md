@@ -1,7 +1,11 @@
 # Notes
 
 ## Open questions about the spec
-None.
+- Should a draining lane take its own bag back when no other lane can? The ticket on draining says
+  that such a lane is passed over, but also that it's dug out like any other. Take a draining lane
+  "c1 A1" in a store that's otherwise full. Passing it over leaves c1 nowhere to go, so A1 would
+  miss its flight beside an idle loop, against rule 8. So for now c1 goes round to the back of its
+  own lane, and that lane doesn't end empty.
 
 ## Rules that must always hold
 1. A bag is released only when it has a reserved place to go and the loop has room.
@@ -15,13 +19,15 @@ None.
 7. No gate, a lane's or inspection's, takes a place on the loop that's needed for a flight that
    closes sooner, as README.md counts them.
 8. No other free place stays idle while a free, working gate has a bag that can make its flight, or
-   inspection's has one to store and a working lane has room.
+   inspection's has one to store and a working lane that isn't draining has room.
 9. A bag's line says "probably" exactly when it's in a lane by a correction that no scan has
    confirmed.
 10. No bag leaves inspection until a desk has spent the full time on it. No desk has two bags at
     once, and no bag is inspected twice.
 11. No desk stays idle while a bag is waiting that isn't in the wave, or that could make its flight
     after inspection, a release and a ride.
+12. A draining lane never holds more bags than it began with.
+13. A lane is reported as drained only if no bag is left in it.
 
 ## Other rules
 - Every bag is on record. The record may have bags in each other's places, but it has the right
@@ -32,6 +38,8 @@ None.
 - A wave's bag that ends at inspection is diverted, not missed. A missed bag is still in a lane.
 - A bag that has missed its flight still counts as leaving when that flight closes, since it's then
   taken out by hand. So others may be stored behind it in preference to an empty lane.
+- A draining lane takes back its own front bag only if no working lane that isn't draining has room
+  in the second that the release is reserved. It doesn't wait for room, and takes no other bag.
 - A gate is tested only in the second in which the bag comes out. A fault that ends before then
   delays nothing, and isn't reported.
 - The record is corrected when a diverted bag reaches inspection and is identified, and not by a
