@@ -10,8 +10,8 @@ pub type LaneId = Size
 
 pub data Bag { id: BagId, flight: FlightId }
 
-// The front of the lane is the first of its bags.
-pub data Lane { capacity: Size, bags: List<Bag> }
+// The front of the lane is the first of its bags. A draining lane is waiting to be serviced.
+pub data Lane { capacity: Size, bags: List<Bag>, is_draining: Bool = false }
 
 // The ways onto the loop.
 pub type Gate = lane(LaneId) | inspection

@@ -34,7 +34,7 @@ StoreInput is Json { null_is_none = false }
 
 data FlightInput { name: Name, closes: InputTime }
 
-data LaneInput { name: Name, capacity: Size, bags: List<BagInput> }
+data LaneInput { name: Name, capacity: Size, bags: List<BagInput>, draining: Bool = false }
   where bags.size <= capacity, "has more bags than its capacity"
 
 data BagInput { tag: Name, flight: Name }
@@ -139,6 +139,7 @@ pub fn parse(source: [u8], wave: [Text]) -> Scenario {
   lanes = input.lanes.map(lane => Lane {
     capacity: lane.capacity,
     bags: lane.bags.map(bag => Bag { id: bag_ids.id(bag.tag), flight: flight_ids.id(bag.flight) }),
+    is_draining: lane.draining,
   })
 
   desks = input.inspection.map(given => Desks { count: given.desks, seconds: given.seconds })

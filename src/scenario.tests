@@ -78,3 +78,25 @@ test inspection_refusal {
   `{"desks": 1, "seconds": 1, "gates": 1}` => `"inspection": line 3: the name at column 43 isn't allowed here`
   `null`                                   => `"inspection": is null`
 }
+
+fn with_draining(value: Str) -> Text { valid.replace(`"L2",`, "\"L2\", \"draining\": {value},") }
+
+fn draining_flags(store: Str) -> List<Bool> {
+  parse(store, ["AM"]).account.lanes.map(lane => lane.is_draining)
+}
+
+test "a lane is draining only if it says so" {
+  expect draining_flags(valid) == [false, false]
+  expect draining_flags(with_draining("false")) == [false, false]
+  expect draining_flags(with_draining("true")) == [false, true]
+}
+
+fn draining_refusal(value: Str) -> Text { refusal(valid, with_draining(value)) }
+
+test draining_refusal {
+  `"yes"`  => `"lanes[1].draining": must be true or false`
+  `"true"` => `"lanes[1].draining": must be true or false`
+  `1`      => `"lanes[1].draining": must be true or false`
+  `[]`     => `"lanes[1].draining": must be true or false`
+  `null`   => `"lanes[1].draining": is null`
+}
