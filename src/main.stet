@@ -43,6 +43,7 @@ fn main() -> u8 {
 
     add(report.format_bags(start.site, entries))
     add(report.format_stuck_lanes(start.site, end))
+    add(report.format_draining_lanes(start.site, end.account))
   }) catch e {
     return io.report(exit_output_lost, "early-bags: the report is incomplete: {e}")
   }

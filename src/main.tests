@@ -490,6 +490,79 @@ test "a bag that's going back to storage takes no place that a flight needs" wit
   })
 }
 
+// A store for calling flight A, in which `lanes` may be draining.
+fn draining_store(
+  lanes: List<Text>,
+  loop_capacity: Int,
+  faults: Str = "",
+  desks: Desks? = none,
+) -> Text {
+  closings: List<(Text, Int)> = [("A", 600), ("c", 5000), ("d", 9000)]
+  Store { loop_capacity, closings, lanes, desks, faults }.json()
+}
+
+test "a draining lane is dug only as far as the wave's last bag" with scenarios {
+  stdout = """
+    c1  c  stored     in lane L2, position 1
+    A1  A  delivered  at its flight
+    d1  d  stored     in lane L1, position 1
+    c2  c  stored     in lane L1, position 2
+    1 delivered, 3 stored, 0 diverted, 0 missed
+    lane L1 is draining: 2 left
+
+    """
+
+  with_store(draining_store(["~c1 A1 d1 c2", ". . ."], 2), () => {
+    expect run_command("store.json A") == CommandResult { stdout }
+  })
+}
+
+test "a lane that began empty is drained, and one that isn't draining has no line" with scenarios {
+  stdout = """
+    d1  d  stored     in lane L2, position 2
+    A1  A  delivered  at its flight
+    c1  c  stored     in lane L2, position 1
+    1 delivered, 2 stored, 0 diverted, 0 missed
+    lane L3 is drained
+
+    """
+
+  store = draining_store(["d1 A1", "c1 .", "~. ."], 1).replace(`"L2",`, `"L2","draining":false,`)
+  with_store(store, () => {
+    expect run_command("store.json A") == CommandResult { stdout }
+  })
+}
+
+test "the lines on draining lanes follow those on stuck ones, and a lane can have both"
+    with scenarios {
+  stdout = """
+    A1  A  delivered  at its flight
+    A2  A  missed     in lane L2, position 1
+    c1  c  stored     in lane L2, position 2
+    A3  A  delivered  at its flight
+    2 delivered, 1 stored, 0 diverted, 1 missed
+    lane L2 is still stuck
+    lane L3 was stuck, and has been cleared
+    lane L1 is drained
+    lane L2 is draining: 2 left
+
+    """
+
+  faults = `"stuck":[{"lane":"L2"},{"lane":"L3","until":50}]`
+  with_store(draining_store(["~A1", "~A2 c1", "A3 ."], 2, faults), () => {
+    expect run_command("store.json A") == CommandResult { exit_code: 1, stdout }
+  })
+}
+
+test "a draining field that's neither true nor false is bad input" with scenarios {
+  with_store(draining_store(["~A1"], 1).replace("true", `"yes"`), () => {
+    expect run_command("store.json A") == CommandResult {
+      exit_code: 2,
+      stderr: "early-bags: \"lanes[0].draining\": must be true or false\n",
+    }
+  })
+}
+
 test "an empty store has only totals" with scenarios {
   with_store(store_json([]), () => {
     expect run_command("store.json A")

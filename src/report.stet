@@ -1,6 +1,6 @@
-// Says what became of each bag.
+// Says what became of each bag, and of the stuck and draining lanes.
 import unicode
-import ./account { Account, Bag, Diversion, LaneId, copies_in, rides_of }
+import ./account { Account, Bag, Diversion, Lane, LaneId, copies_in, rides_of }
 import ./inspection { Diverted }
 import ./retrieval { Progress }
 import ./scenario { Site }
@@ -112,6 +112,24 @@ pub fn format_stuck_lanes(site: Site, end: Progress) -> Text {
       "lane {site.lane_names[id]} {state}\n"
     })
     .join("")
+}
+
+fn drain_state(lane: Lane) -> Text {
+  if lane.bags.is_empty() { "drained" } else { "draining: {lane.bags.size} left" }
+}
+
+// Returns a line for each draining lane, in the order of the input.
+pub fn format_draining_lanes(site: Site, account: Account) -> Text {
+  require account.on_loop.is_empty()  // No bag is still on its way back to a lane.
+
+  var lines = ""
+  for id, lane in account.lanes {
+    if lane.is_draining {
+      lines.add("lane {site.lane_names[id]} is {drain_state(lane)}\n")
+    }
+  }
+
+  lines
 }
 
 // Returns a line for each bag, and then the totals.

@@ -1,5 +1,6 @@
 // Small stores for tests. A lane is written as its bags' tags from front to back, with a dot for
-// each free place, as in "c1 A1 .". A tag's first letter is its flight.
+// each free place, as in "c1 A1 .". A tag's first letter is its flight. A draining lane begins with
+// a tilde, as in "~c1 A1 .".
 import ./inspection { Desks }
 import ./scenario { Scenario }
 
@@ -45,10 +46,11 @@ pub fn store_json(
 }
 
 fn lane_json(name: Str, lane: Str) -> Text {
-  places = lane.words().list()
+  places = lane.trim_prefix("~").words().list()
   bags =
     places.filter(tag => tag != ".").map(tag => "\{\"tag\":\"{tag}\",\"flight\":\"{tag[..1]}\"}")
-  "\{\"name\":\"{name}\",\"capacity\":{places.size},\"bags\":[{bags.join(",")}]}"
+  draining = if lane.starts_with("~") { `"draining":true,` } else { "" }
+  "\{\"name\":\"{name}\",{draining}\"capacity\":{places.size},\"bags\":[{bags.join(",")}]}"
 }
 
 pub fn sample(
