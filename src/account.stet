@@ -166,6 +166,8 @@ pub spec fn Account.room_in(self, id: LaneId) -> Int {
   lane.capacity - lane.bags.size - promised(@reservations, @on_loop, id)
 }
 
+pub spec fn Account.is_draining(self, id: LaneId) -> Bool { @lanes.get(id)?.is_draining else false }
+
 // A lane can release only its front bag, and inspection any bag that it has finished with.
 pub spec fn Account.can_release(self, from: Gate, bag: Bag) -> Bool {
   match from {

@@ -82,6 +82,21 @@ fn random_store_with_desks(edit rng: Rng, has_time: Bool) -> Scenario {
   start
 }
 
+// Anything from none of its lanes to all of them are draining, and it may have desks.
+fn random_draining_store(edit rng: Rng, has_time: Bool) -> Scenario {
+  var start = if rng.chance(0.5) {
+    random_store_with_desks(edit rng, has_time)
+  } else {
+    random_store(edit rng, has_time)
+  }
+
+  share = rng.float()
+  lanes = start.account.lanes.map(lane => Lane { ..lane, is_draining: rng.chance(share) })
+  start.account = Account.open(lanes, start.account.loop_capacity, start.account.inspection.desks)
+    else panic("it's valid")
+  start
+}
+
 // The places that are held for a gate's next bag, until it `opens`.
 data Hold { expected: Bag, to: Destination, opens: Time }
 
@@ -134,6 +149,8 @@ fn Auditor.room_in(self, id: LaneId) -> Int {
     - @trips.count(trip => trip.to == :lane(id))
     - @holds.count((from, hold) => hold.to == :lane(id) and from != :lane(id))
 }
+
+fn Auditor.is_draining(self, id: LaneId) -> Bool { @start.account.lanes[id].is_draining }
 
 fn Auditor.jams_at(self, lane: LaneId, now: Time) -> List<Jam> {
   @start.faults.jams.filter(jam => jam.lane == lane and jam.from <= now < (jam.until else now + 1))
@@ -244,7 +261,7 @@ fn Auditor.bag_to_store(self, gate: Gate) -> Wanted? {
   }
 
   for id in 0..@lanes.size {
-    if not @stuck.has(id) and @room_in(id) > 0 {
+    if not @stuck.has(id) and not @is_draining(id) and @room_in(id) > 0 {
       return Wanted { closes: Int.max_value(), releases: 1 }
     }
   }
@@ -299,16 +316,18 @@ fn Auditor.queue_in(self, id: LaneId, now: Time) -> List<Time> {
   queue.map(bag => @closes(bag))
 }
 
-// No working lane with room has fewer bags that leave later, or as few and a closer fit.
+// No working lane with room has fewer bags that leave later, or as few and a closer fit. Draining
+// lanes are passed over, and if that leaves none, the bag goes back into its own.
 fn Auditor.check_storage(self, bag: Bag, from: Gate, chosen: LaneId, now: Time) {
   var ranks = Map<LaneId, (Int, Time)>()
   for id in 0..@lanes.size {
-    if @stuck.has(id) or (from != :lane(id) and @room_in(id) == 0) { continue }
+    if @stuck.has(id) or @is_draining(id) or (from != :lane(id) and @room_in(id) == 0) { continue }
     queue = @queue_in(id, now)
     ranks[id] = (queue.count(closes => closes > @closes(bag)), -(queue.max() else -1))
   }
 
   expect ranks.get(chosen) == ranks.values().min()
+  if ranks.is_empty() { expect from == :lane(chosen) }
 }
 
 fn Auditor.reserve(edit self, from: Gate, expected: Bag, to: Destination, now: Time) {
@@ -396,7 +415,10 @@ fn Auditor.arrive(edit self, ride: Ride, now: Time) {
   expect ride.due == now
   match ride.to {
     :flight(_) => @places[ride.bag] = :flight
-    :lane(id) => @lanes[id].push(ride.bag)
+    :lane(id) => {
+      @lanes[id].push(ride.bag)
+      if @is_draining(id) { expect @lanes[id].size <= @start.account.lanes[id].bags.size }
+    }
     :inspection(diversion) => {
       @places[ride.bag] = :inspection(diversion)
       @at_inspection.push(ride.bag)
@@ -440,6 +462,20 @@ fn Auditor.stuck_lane_lines(self) -> List<Text> {
   } else {
     "lane L{lane} was stuck, and has been cleared\n"
   })
+}
+
+// This counts the real bags.
+fn Auditor.draining_lane_lines(self) -> List<Text> {
+  var lines = List<Text>()
+  for id, bags in @lanes {
+    if not @is_draining(id) { continue }
+    lines.push(match bags.size {
+      0 => "lane L{id} is drained\n"
+      else => "lane L{id} is draining: {bags.size} left\n"
+    })
+  }
+
+  lines
 }
 
 // The words of a bag's line in the report.
@@ -499,6 +535,8 @@ fn audit(start: Scenario) -> List<Entry> {
   expect entries == auditor.entries()
   check_wording(start.site, entries)
   expect report.format_stuck_lanes(start.site, end) == auditor.stuck_lane_lines().join("")
+  expect report.format_draining_lanes(start.site, end.account)
+    == auditor.draining_lane_lines().join("")
 
   // Only a misplaced bag that was never released can be anywhere but where it's reported. Its line
   // then warns of that, unless the record had it in that very place from the start.
@@ -526,6 +564,13 @@ test "with desks too, every move is safe and the report is true" (seed: u64) {
   }
 }
 
+test "with draining lanes too, every move is safe and the report is true" (seed: u64) {
+  var rng = random.new(seed)
+  for _ in 0..stores_per_seed {
+    _ = audit(random_draining_store(edit rng, has_time: rng.chance(0.5)))
+  }
+}
+
 test "given time, no bag of the wave is left in a lane" (seed: u64) {
   var rng = random.new(seed)
   for _ in 0..stores_per_seed {
@@ -547,6 +592,18 @@ test "given time and a desk, the whole wave is delivered and every other bag is 
       expect entry.place is not :inspection(_)
       expect (entry.place is :flight) == start.site.flights[entry.bag.flight].is_in_wave
     }
+  }
+}
+
+// This goes by the harm, and knows nothing of how lanes are chosen.
+test "with no desks, draining lanes make no bag miss its flight, or reach it later" (seed: u64) {
+  var rng = random.new(seed)
+  for _ in 0..stores_per_seed {
+    start = random_store(edit rng, has_time: rng.chance(0.5))
+    lanes = start.account.lanes.map(lane => Lane { ..lane, is_draining: rng.chance(0.6) })
+    account = Account.open(lanes, start.account.loop_capacity) else panic("it's valid")
+    expect retrieval.run(Scenario { ..start, account }).account.delivered
+      == retrieval.run(start).account.delivered
   }
 }
 
@@ -589,5 +646,11 @@ test "a run is the same however its tasks are scheduled" (seed: u64) {
 test "a run with desks is the same however its tasks are scheduled" (seed: u64) {
   var rng = random.new(seed)
   start = random_store_with_desks(edit rng, has_time: false)
+  expect simulate(only: [], () => retrieval.run(start)) == retrieval.run(start)
+}
+
+test "a run with draining lanes is the same however its tasks are scheduled" (seed: u64) {
+  var rng = random.new(seed)
+  start = random_draining_store(edit rng, has_time: false)
   expect simulate(only: [], () => retrieval.run(start)) == retrieval.run(start)
 }

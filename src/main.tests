@@ -554,6 +554,81 @@ test "the lines on draining lanes follow those on stuck ones, and a lane can hav
   })
 }
 
+test "a bag in the way leaves a draining lane, though that would be its best fit" with scenarios {
+  stdout = """
+        5s  lane L1 releases c1, for lane L2
+       35s  c1 reaches lane L2
+       40s  lane L1 releases A1, for flight A
+       70s  A1 reaches flight A
+    c1  c  stored     in lane L2, position 2
+    A1  A  delivered  at its flight
+    d1  d  stored     in lane L2, position 1
+    1 delivered, 2 stored, 0 diverted, 0 missed
+    lane L1 is drained
+
+    """
+
+  with_store(draining_store(["~c1 A1 .", "d1 ."], 1), () => {
+    expect run_command("--log store.json A") == CommandResult { stdout }
+  })
+}
+
+test "draining lanes are passed over for another lane's bag" with scenarios {
+  stdout = """
+    d1  d  stored     in lane L1, position 1
+    A1  A  delivered  at its flight
+    c1  c  stored     in lane L2, position 1
+    1 delivered, 2 stored, 0 diverted, 0 missed
+    lane L2 is draining: 1 left
+    lane L3 is drained
+
+    """
+
+  with_store(draining_store(["d1 A1", "~c1 .", "~. ."], 1), () => {
+    expect run_command("store.json A") == CommandResult { stdout }
+  })
+}
+
+test "a bag from inspection doesn't go back to the draining lane that it left" with scenarios {
+  stdout = """
+        5s  lane L1 releases a bag with an unreadable tag, for inspection
+       10s  lane L1 releases A1, for flight A
+       35s  c1 reaches inspection
+       40s  A1 reaches flight A
+       95s  c1 is inspected
+      100s  inspection releases c1, for lane L2
+      130s  c1 reaches lane L2
+    c1  c  stored     in lane L2, position 2, after inspection
+    A1  A  delivered  at its flight
+    d1  d  stored     in lane L2, position 1
+    1 delivered, 2 stored, 0 diverted, 0 missed
+    lane L1 is drained
+
+    """
+
+  desks = Desks { count: 1, seconds: 60 }
+  with_store(draining_store(["~c1 A1", "d1 ."], 2, `"unreadable":["c1"]`, desks), () => {
+    expect run_command("--log store.json A") == CommandResult { stdout }
+  })
+}
+
+test "a bag stays at inspection while only a draining lane has room" with scenarios {
+  stdout = """
+    A1  A  delivered  at its flight
+    A2  A  missed     probably in lane L2, position 1
+    d1  d  diverted   at inspection: out of order
+    1 delivered, 0 stored, 1 diverted, 1 missed
+    lane L2 is still stuck
+    lane L1 is drained
+
+    """
+
+  faults = `"swapped":[["A2","d1"]],"stuck":[{"lane":"L2"}]`
+  with_store(draining_store(["~A1 A2 .", "d1"], 2, faults, Desks { count: 1, seconds: 60 }), () => {
+    expect run_command("store.json A") == CommandResult { exit_code: 1, stdout }
+  })
+}
+
 test "a draining field that's neither true nor false is bad input" with scenarios {
   with_store(draining_store(["~A1"], 1).replace("true", `"yes"`), () => {
     expect run_command("store.json A") == CommandResult {

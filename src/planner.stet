@@ -33,7 +33,7 @@ pub fn next_move(site: Site, account: Account, stuck: Set<LaneId>, now: Time) ->
 
   // **None left waiting.** If any other place is free, a free gate starts if it has a bag that can
   // still make its flight. It's the gate with the one that closes first. Failing that, inspection
-  // releases a bag that isn't in the wave, unless no working lane has room.
+  // releases a bag that isn't in the wave, unless no lane can store it.
   claim if result is none {
     every gate: Gate, deadline: Time {
       if situation.is_deadline(gate, deadline) {
@@ -92,8 +92,13 @@ pub fn next_move(site: Site, account: Account, stuck: Set<LaneId>, now: Time) ->
   if free_places <= held { return none }
   if is_wanted(site, account, bag, 0, now) { return Move { from, bag, to: :flight(bag.flight) } }
 
-  // Only a bag from inspection can lack a lane. It holds up no other, as its deadline is the last.
-  Move { from, bag, to: :lane(try best_lane(site, account, stuck, from, bag, now)) }
+  if best_lane(site, account, stuck, from, bag, now) is some(id) {
+    return Move { from, bag, to: :lane(id) }
+  }
+
+  // A bag at inspection can wait for a lane. It holds up no other, as its deadline is the last. One
+  // in a draining lane would hold up the wave's, so it goes round to the back of that lane.
+  if from is :lane(own) { Move { from, bag, to: :lane(own) } } else { none }
 }
 
 // Returns the bag that a free desk should take, or none if there's no such desk or no such bag.
@@ -386,9 +391,9 @@ fn Prospect.queue_behind_stored(
   }
 }
 
-// Chooses where to store a bag, if a working lane has room. The best lane has the fewest bags that
-// leave later. In a tie it's the closest fit, which saves empty lanes for bags that can follow no
-// other.
+// Chooses where to store a bag, if a working lane that isn't draining has room. The best lane has
+// the fewest bags that leave later. In a tie it's the closest fit, which saves empty lanes for bags
+// that can follow no other.
 fn best_lane(
   site: Site,
   account: Account,
@@ -417,6 +422,10 @@ fn best_lane(
     }
 
     prospects[id].free_places = 0  // A bag that went there might never come out.
+  }
+
+  for id, lane in account.lanes {
+    if lane.is_draining { prospects[id].free_places = 0 }
   }
 
   best = try prospects.find_min_by(lane => (lane.free_places == 0, lane.blockers, -lane.latest))

@@ -65,6 +65,11 @@ test "when every other lane is full, a bag goes to the back of its own" {
   expect stored_in(["c1 A1 e1", "c2"]) == 0
 }
 
+test "draining lanes are passed over, and the others are ranked as usual" {
+  expect stored_in(["d1 A1 e1", ".", "e2 .", "~c1 ."]) == 1
+  expect stored_in(["~c1 A1", "d1 d2 .", "~.", "e1 ."]) == 3
+}
+
 test "bags that are on their way to a lane take its places and count as in front" {
   expect opening_moves(sample(["d1 A1", "d2 A2", "c1 ."])).map(move => move.to)
     == [:lane(2), :lane(1)]

@@ -327,16 +327,18 @@ proof fn busy_lane_counts_once(
   }
 }
 
-// Whether this is a working lane with room for a bag from gate `from`.
+// Whether this is a working lane that isn't draining, with room for a bag from gate `from`.
 pub spec fn Situation.can_store(self, from: Gate, id: LaneId) -> Bool {
-  not @stuck.has(id) and (from == :lane(id) or @account.room_in(id) > 0)
+  not @stuck.has(id)
+    and not @account.is_draining(id)
+    and (from == :lane(id) or @account.room_in(id) > 0)
 }
 
 pub spec fn Situation.has_storage(self, from: Gate) -> Bool {
   any id in 0..@account.lanes.size { @can_store(from, id) }
 }
 
-// Whether no working lane with room would put `bag` behind fewer that leave later.
+// Whether no lane that can store `bag` would put it behind fewer that leave later.
 pub spec fn Situation.is_best_lane(self, from: Gate, bag: Bag, chosen: LaneId) -> Bool {
   closes = closing_time(@site, bag)
   every id in 0..@account.lanes.size {

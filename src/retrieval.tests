@@ -40,6 +40,22 @@ test "a full store with room for one bag on the loop is still dug out" {
     == ["35 c1 L0", "70 d1 L0", "105 A1 flight"]
 }
 
+// This is the open question in NOTES.md.
+test "a draining lane takes its own bag back if no other lane can, so the wave isn't held up" {
+  other = each("d1", "~d1 .", "~.")
+  expect arrivals(sample(["~c1 A1", other], a_closes: 40)) == ["35 c1 L0", "40 A1 flight"]
+}
+
+test "a draining lane takes its own bag back once the only lane with room is found stuck" {
+  expect arrivals(sample(["~c1 c2 A1", "A2 . ."], faults: `"stuck":[{"lane":"L1"}]`))
+    == ["35 c1 L1", "40 c2 L0", "45 A1 flight"]
+}
+
+test "two draining lanes that want the last free place don't both get it, and neither waits" {
+  expect simulate(only: [], () => arrivals(sample(["~d1 A1", "~d2 A2", "c1 ."])))
+    == ["35 d1 L2", "35 d2 L1", "40 A1 flight", "40 A2 flight"]
+}
+
 test "a bag stays in its lane if its flight closes while it waits for the loop" {
   expect arrivals(sample(["A1", "A2", "A3"], loop_capacity: 1, a_closes: 104))
     == ["35 A1 flight", "70 A2 flight"]
@@ -244,4 +260,12 @@ test "a bag that's going back to storage can take the place that one at a desk w
   expect inspections(start) == ["55 c1", "90 A1"]
   expect arrivals(start).has("105 c1 L0")
   expect arrivals(start).has("140 A1 flight") == (closes == 140)
+}
+
+// Nothing leaves L1 until it's cleared at 300 s, and L0 is empty long before that.
+test "an inspected bag waits for room in a lane that isn't draining, and holds up no other" {
+  faults = `"unreadable":["c1","A1"],"stuck":[{"lane":"L1","until":300}]`
+  start = sample(["~c1 A1", "B1"], faults: faults, desks: Desks { count: 1, seconds: 20 })
+  expect arrivals(start)
+    == ["35 c1 unreadable", "40 A1 unreadable", "110 A1 flight", "335 B1 flight", "340 c1 L1"]
 }
