@@ -182,7 +182,11 @@ pub spec fn Account.allows(self, from: Gate, bag: Bag, to: Destination) -> Bool 
     and @on_loop.size + @reservations.size < @loop_capacity
     and not @reservations.any(held => held.from == from)
     and suits(bag, to)
-    and if to is :lane(id) { from == :lane(id) or @room_in(id) > 0 } else { true }
+    and if to is :lane(id) {
+      from == :lane(id) or (@room_in(id) > 0 and not @is_draining(id))
+    } else {
+      true
+    }
 }
 
 // Reserves the loop and `to` for a gate's next bag. Returns false if that isn't safe.
@@ -212,7 +216,8 @@ pub fn Account.reserve(edit self, from: Gate, bag: Bag, to: Destination, due: Ti
 
   has_place = match to {
     :flight(flight) => flight == bag.flight
-    :lane(id) => from == :lane(id) or (id < @lanes.size and @lane_has_room(id))
+    :lane(id) =>
+      from == :lane(id) or (id < @lanes.size and not @lanes[id].is_draining and @lane_has_room(id))
     :inspection(_) => true
   }
 

@@ -56,6 +56,24 @@ test "a bag can go round to the back of its own full lane, and keeps that place"
   expect account.lanes[0].bags == [blue, red]
 }
 
+test "a draining lane takes back its own bag, but no other, even once it has room" {
+  lanes: List<Lane> = [
+    Lane { capacity: 3, bags: [red], is_draining: true },
+    Lane { capacity: 2, bags: [green, blue] },
+  ]
+
+  var account = Account.open(lanes, 3, Desks { count: 1, seconds: 60 }) else panic("it's valid")
+  expect not account.reserve(:lane(1), green, :lane(0), due)
+  expect account.reserve(:lane(0), red, :lane(0), due)
+
+  _ = account.release(:lane(0), :unreadable)
+  _ = account.arrive()
+  account.start_inspection(red, 35)
+  _ = account.finish_inspection(95)
+  expect not account.reserve(:lane(1), green, :lane(0), 130)
+  expect not account.reserve(:inspection, red, :lane(0), 130)
+}
+
 test "nothing is reserved for another flight, an empty lane or a gate that's in use" {
   var account = small_account(3)
   expect not account.reserve(:lane(0), red, :flight(1), due)
