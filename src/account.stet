@@ -10,8 +10,8 @@ pub type LaneId = Size
 
 pub data Bag { id: BagId, flight: FlightId }
 
-// The front of the lane is the first of its bags. A draining lane is waiting to be serviced.
-pub data Lane { capacity: Size, bags: List<Bag>, is_draining: Bool = false }
+// The front of the lane is the first of its bags.
+pub data Lane { capacity: Size, bags: List<Bag> }
 
 // The ways onto the loop.
 pub type Gate = lane(LaneId) | inspection
@@ -30,6 +30,7 @@ pub type Account {
   pub readonly bags: List<Bag>,  // Every bag that was in a lane at the start.
   pub readonly loop_capacity: Size,
   pub readonly lanes: List<Lane>,
+  pub readonly draining: Set<LaneId>,  // The lanes that are waiting to be serviced.
   pub readonly reservations: List<Reservation> = [],
   pub readonly on_loop: List<Ride> = [],  // The first of these is the next to arrive.
   pub readonly delivered: List<Ride> = [],
@@ -103,7 +104,12 @@ spec fn after_swap(bag: Bag, first: Bag, second: Bag) -> Bag {
 }
 
 // Returns none if a lane is over its capacity or a bag is listed twice.
-pub fn Account.open(take lanes: List<Lane>, loop_capacity: Size, desks: Desks? = none) -> Account? {
+pub fn Account.open(
+  take lanes: List<Lane>,
+  loop_capacity: Size,
+  desks: Desks? = none,
+  take draining: Set<LaneId> = Set(),
+) -> Account? {
   claim if result is some(account) {
     account.lanes == old lanes
       and account.loop_capacity == loop_capacity
@@ -134,7 +140,7 @@ pub fn Account.open(take lanes: List<Lane>, loop_capacity: Size, desks: Desks? =
     }
   }
 
-  Account { bags, loop_capacity, lanes, inspection: Inspection(desks) }
+  Account { bags, loop_capacity, lanes, draining, inspection: Inspection(desks) }
 }
 
 pub fn Account.loop_has_room(self) -> Bool {
@@ -166,8 +172,6 @@ pub spec fn Account.room_in(self, id: LaneId) -> Int {
   lane.capacity - lane.bags.size - promised(@reservations, @on_loop, id)
 }
 
-pub spec fn Account.is_draining(self, id: LaneId) -> Bool { @lanes.get(id)?.is_draining else false }
-
 // A lane can release only its front bag, and inspection any bag that it has finished with.
 pub spec fn Account.can_release(self, from: Gate, bag: Bag) -> Bool {
   match from {
@@ -183,7 +187,7 @@ pub spec fn Account.allows(self, from: Gate, bag: Bag, to: Destination) -> Bool 
     and not @reservations.any(held => held.from == from)
     and suits(bag, to)
     and if to is :lane(id) {
-      from == :lane(id) or (@room_in(id) > 0 and not @is_draining(id))
+      from == :lane(id) or (@room_in(id) > 0 and not @draining.has(id))
     } else {
       true
     }
@@ -217,7 +221,7 @@ pub fn Account.reserve(edit self, from: Gate, bag: Bag, to: Destination, due: Ti
   has_place = match to {
     :flight(flight) => flight == bag.flight
     :lane(id) =>
-      from == :lane(id) or (id < @lanes.size and not @lanes[id].is_draining and @lane_has_room(id))
+      from == :lane(id) or (id < @lanes.size and not @draining.has(id) and @lane_has_room(id))
     :inspection(_) => true
   }
 

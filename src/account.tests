@@ -57,12 +57,10 @@ test "a bag can go round to the back of its own full lane, and keeps that place"
 }
 
 test "a draining lane takes back its own bag, but no other, even once it has room" {
-  lanes: List<Lane> = [
-    Lane { capacity: 3, bags: [red], is_draining: true },
-    Lane { capacity: 2, bags: [green, blue] },
-  ]
+  lanes: List<Lane> = [Lane { capacity: 3, bags: [red] }, Lane { capacity: 2, bags: [green, blue] }]
 
-  var account = Account.open(lanes, 3, Desks { count: 1, seconds: 60 }) else panic("it's valid")
+  var account = Account.open(lanes, 3, Desks { count: 1, seconds: 60 }, draining: Set.of([0]))
+    else panic("it's valid")
   expect not account.reserve(:lane(1), green, :lane(0), due)
   expect account.reserve(:lane(0), red, :lane(0), due)
 

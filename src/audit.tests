@@ -82,19 +82,25 @@ fn random_store_with_desks(edit rng: Rng, has_time: Bool) -> Scenario {
   start
 }
 
-// Anything from none of its lanes to all of them are draining, and it may have desks.
+// The same store, with anything from none of its lanes to all of them draining.
+fn with_draining_lanes(edit rng: Rng, start: Scenario) -> Scenario {
+  share = rng.float()
+  lanes = start.account.lanes
+  draining = Set.of(List.filled_by(lanes.size, id => LaneId(id)).filter(_ => rng.chance(share)))
+  account = Account.open(
+    lanes, start.account.loop_capacity, start.account.inspection.desks, draining,
+  ) else panic("it's valid")
+  Scenario { ..start, account }
+}
+
 fn random_draining_store(edit rng: Rng, has_time: Bool) -> Scenario {
-  var start = if rng.chance(0.5) {
+  start = if rng.chance(0.5) {
     random_store_with_desks(edit rng, has_time)
   } else {
     random_store(edit rng, has_time)
   }
 
-  share = rng.float()
-  lanes = start.account.lanes.map(lane => Lane { ..lane, is_draining: rng.chance(share) })
-  start.account = Account.open(lanes, start.account.loop_capacity, start.account.inspection.desks)
-    else panic("it's valid")
-  start
+  with_draining_lanes(edit rng, start)
 }
 
 // The places that are held for a gate's next bag, until it `opens`.
@@ -150,7 +156,7 @@ fn Auditor.room_in(self, id: LaneId) -> Int {
     - @holds.count((from, hold) => hold.to == :lane(id) and from != :lane(id))
 }
 
-fn Auditor.is_draining(self, id: LaneId) -> Bool { @start.account.lanes[id].is_draining }
+fn Auditor.is_draining(self, id: LaneId) -> Bool { @start.account.draining.has(id) }
 
 fn Auditor.jams_at(self, lane: LaneId, now: Time) -> List<Jam> {
   @start.faults.jams.filter(jam => jam.lane == lane and jam.from <= now < (jam.until else now + 1))
@@ -600,9 +606,7 @@ test "with no desks, draining lanes make no bag miss its flight, or reach it lat
   var rng = random.new(seed)
   for _ in 0..stores_per_seed {
     start = random_store(edit rng, has_time: rng.chance(0.5))
-    lanes = start.account.lanes.map(lane => Lane { ..lane, is_draining: rng.chance(0.6) })
-    account = Account.open(lanes, start.account.loop_capacity) else panic("it's valid")
-    expect retrieval.run(Scenario { ..start, account }).account.delivered
+    expect retrieval.run(with_draining_lanes(edit rng, start)).account.delivered
       == retrieval.run(start).account.delivered
   }
 }

@@ -409,27 +409,33 @@ fn best_lane(
   }
 
   var prospects = prospects_for(site, account, from, bag, now)
-  spec unblocked = prospects
-  for id in stuck {
-    invariant prospects.size == unblocked.size
-    invariant every at in 0..prospects.size {
-      prospects[at]
-        == if stuck.has(at) and not _rest.has(at) {
-          Prospect { ..unblocked[at], free_places: 0 }
-        } else {
-          unblocked[at]
-        }
-    }
-
-    prospects[id].free_places = 0  // A bag that went there might never come out.
-  }
-
-  for id, lane in account.lanes {
-    if lane.is_draining { prospects[id].free_places = 0 }
-  }
+  pass_over(edit prospects, stuck)  // A bag that went there might never come out.
+  pass_over(edit prospects, account.draining)
 
   best = try prospects.find_min_by(lane => (lane.free_places == 0, lane.blockers, -lane.latest))
   if prospects[best].free_places > 0 { best } else { none }
+}
+
+// Counts these lanes as full.
+fn pass_over(edit prospects: List<Prospect>, lanes: Set<LaneId>) {
+  claim prospects.size == old prospects.size
+  claim every at, was in old prospects {
+    prospects[at] == if lanes.has(at) { Prospect { ..was, free_places: 0 } } else { was }
+  }
+
+  for id in lanes {
+    invariant prospects.size == old prospects.size
+    invariant every at, was in old prospects {
+      prospects[at]
+        == if lanes.has(at) and not _rest.has(at) {
+          Prospect { ..was, free_places: 0 }
+        } else {
+          was
+        }
+    }
+
+    prospects[id].free_places = 0
+  }
 }
 
 fn prospects_for(site: Site, account: Account, from: Gate, bag: Bag, now: Time) -> List<Prospect> {

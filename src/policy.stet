@@ -330,7 +330,7 @@ proof fn busy_lane_counts_once(
 // Whether this is a working lane that isn't draining, with room for a bag from gate `from`.
 pub spec fn Situation.can_store(self, from: Gate, id: LaneId) -> Bool {
   not @stuck.has(id)
-    and not @account.is_draining(id)
+    and not @account.draining.has(id)
     and (from == :lane(id) or @account.room_in(id) > 0)
 }
 

@@ -124,7 +124,7 @@ pub fn format_draining_lanes(site: Site, account: Account) -> Text {
 
   var lines = ""
   for id, lane in account.lanes {
-    if lane.is_draining {
+    if account.draining.has(id) {
       lines.add("lane {site.lane_names[id]} is {drain_state(lane)}\n")
     }
   }

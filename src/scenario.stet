@@ -139,9 +139,9 @@ pub fn parse(source: [u8], wave: [Text]) -> Scenario {
   lanes = input.lanes.map(lane => Lane {
     capacity: lane.capacity,
     bags: lane.bags.map(bag => Bag { id: bag_ids.id(bag.tag), flight: flight_ids.id(bag.flight) }),
-    is_draining: lane.draining,
   })
 
+  draining = Set.of(input.lanes.filter(lane => lane.draining).map(lane => lane_ids.id(lane.name)))
   desks = input.inspection.map(given => Desks { count: given.desks, seconds: given.seconds })
   Scenario {
     site: Site {
@@ -151,7 +151,8 @@ pub fn parse(source: [u8], wave: [Text]) -> Scenario {
       lane_names,
       tags,
     },
-    account: Account.open(lanes, input.loop_capacity, desks) else panic("the lanes were checked"),
+    account: Account.open(lanes, input.loop_capacity, desks, draining)
+      else panic("the lanes were checked"),
     faults: input.faults.resolve(bag_ids, lane_ids),
   }
 }

@@ -81,14 +81,12 @@ test inspection_refusal {
 
 fn with_draining(value: Str) -> Text { valid.replace(`"L2",`, "\"L2\", \"draining\": {value},") }
 
-fn draining_flags(store: Str) -> List<Bool> {
-  parse(store, ["AM"]).account.lanes.map(lane => lane.is_draining)
-}
+fn draining_in(store: Str) -> List<LaneId> { parse(store, ["AM"]).account.draining.keys() }
 
 test "a lane is draining only if it says so" {
-  expect draining_flags(valid) == [false, false]
-  expect draining_flags(with_draining("false")) == [false, false]
-  expect draining_flags(with_draining("true")) == [false, true]
+  expect draining_in(valid).is_empty()
+  expect draining_in(with_draining("false")).is_empty()
+  expect draining_in(with_draining("true")) == [1]
 }
 
 fn draining_refusal(value: Str) -> Text { refusal(valid, with_draining(value)) }
