@@ -30,7 +30,8 @@ pub type Account {
   pub readonly bags: List<Bag>,  // Every bag that was in a lane at the start.
   pub readonly loop_capacity: Size,
   pub readonly lanes: List<Lane>,
-  pub readonly draining: Set<LaneId>,  // The lanes that are waiting to be serviced.
+  pub readonly first_sizes: List<Size>,  // How many bags each lane began with.
+  pub readonly draining: Set<LaneId>,    // The lanes that are waiting to be serviced.
   pub readonly reservations: List<Reservation> = [],
   pub readonly on_loop: List<Ride> = [],  // The first of these is the next to arrive.
   pub readonly delivered: List<Ride> = [],
@@ -50,6 +51,18 @@ pub type Account {
   claim @on_loop.size + @reservations.size <= @loop_capacity
   claim every id in 0..@lanes.size {
     @lanes[id].bags.size + promised(@reservations, @on_loop, id) <= @lanes[id].capacity
+  }
+
+  // **Never refilled.** A draining lane never holds or is promised more bags than it began with.
+  claim @first_sizes.size == @lanes.size
+  claim every id in 0..@lanes.size {
+    if @draining.has(id) {
+      @lanes[id].bags.size + promised(@reservations, @on_loop, id) <= @first_sizes[id]
+    }
+  }
+
+  claim every method {
+    @draining == old @draining and @first_sizes == old @first_sizes
   }
 
   // **One at a time.** A gate holds at most one reservation.
@@ -112,6 +125,8 @@ pub fn Account.open(
 ) -> Account? {
   claim if result is some(account) {
     account.lanes == old lanes
+      and account.first_sizes == old lanes.map(lane => lane.bags.size)
+      and account.draining == old draining
       and account.loop_capacity == loop_capacity
       and account.reservations.is_empty()
       and account.on_loop.is_empty()
@@ -140,7 +155,8 @@ pub fn Account.open(
     }
   }
 
-  Account { bags, loop_capacity, lanes, draining, inspection: Inspection(desks) }
+  first_sizes: List<Size> = lanes.map(lane => lane.bags.size)
+  Account { bags, loop_capacity, lanes, first_sizes, draining, inspection: Inspection(desks) }
 }
 
 pub fn Account.loop_has_room(self) -> Bool {

@@ -23,6 +23,11 @@ pub fn next_move(site: Site, account: Account, stuck: Set<LaneId>, now: Time) ->
   claim if result is some(Move { from: :lane(id), .. }) { not stuck.has(id) }
   claim if result is some(Move { to: :lane(id), .. }) { not stuck.has(id) }
 
+  // **Passed over.** A draining lane gets no bag but its own, and only if no other can store it.
+  claim if result is some(Move { from, to: :lane(id), .. }) and account.draining.has(id) {
+    from == :lane(id) and not situation.has_storage(from)
+  }
+
   // **Held for sooner flights.** A gate never takes a place on the loop that the others need for
   // flights that close before its own deadline.
   claim if result is some(move) {

@@ -115,15 +115,34 @@ pub fn format_stuck_lanes(site: Site, end: Progress) -> Text {
 }
 
 fn drain_state(lane: Lane) -> Text {
+  // **Really drained.** A lane is called drained exactly when no bag is left in it.
+  claim (result == "drained") == (lane.bags.size == 0)
+
   if lane.bags.is_empty() { "drained" } else { "draining: {lane.bags.size} left" }
+}
+
+// The report's lines on the draining lanes among the first `count`.
+spec fn draining_lines(site: Site, account: Account, count: Int) -> Text {
+  decreases count
+
+  lane = account.lanes.get(count - 1) else return ""
+  name = site.lane_names.get(count - 1) else return ""
+  earlier = draining_lines(site, account, count - 1)
+  if not account.draining.has(count - 1) { return earlier }
+
+  earlier + "lane {name} is {drain_state(lane)}\n"
 }
 
 // Returns a line for each draining lane, in the order of the input.
 pub fn format_draining_lanes(site: Site, account: Account) -> Text {
   require account.on_loop.is_empty()  // No bag is still on its way back to a lane.
+  require site.lane_names.size == account.lanes.size
+  claim result == draining_lines(site, account, account.lanes.size)
 
   var lines = ""
   for id, lane in account.lanes {
+    invariant lines == draining_lines(site, account, id)
+
     if account.draining.has(id) {
       lines.add("lane {site.lane_names[id]} is {drain_state(lane)}\n")
     }

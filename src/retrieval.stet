@@ -50,6 +50,10 @@ pub type Progress {
   }
 
   claim every method { @site == old @site and @account.bags == old @account.bags }
+  claim every method {
+    @account.draining == old @account.draining and @account.first_sizes == old @account.first_sizes
+  }
+
   claim every method except [record_stuck, record_cleared] { @stuck == old @stuck }
 
   // **Still reserved.** A reservation lasts until its own gate has tried to use it.
