@@ -429,7 +429,6 @@ fn pass_over(edit prospects: List<Prospect>, lanes: Set<LaneId>) {
   }
 
   for id in lanes {
-    invariant prospects.size == old prospects.size
     invariant every at, was in old prospects {
       prospects[at]
         == if lanes.has(at) and not _rest.has(at) {

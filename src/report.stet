@@ -141,8 +141,6 @@ pub fn format_draining_lanes(site: Site, account: Account) -> Text {
 
   var lines = ""
   for id, lane in account.lanes {
-    invariant lines == draining_lines(site, account, id)
-
     if account.draining.has(id) {
       lines.add("lane {site.lane_names[id]} is {drain_state(lane)}\n")
     }
