@@ -51,3 +51,22 @@ test "$(grep -c ', after inspection$' back)" -gt 1000
 awk '$3 == "diverted" || ($3 == "missed" && $6 != "L7,") { print; bad = 1 }
   $3 == "delivered" && $2 !~ /^F[0-3]$/ { print; bad = 1 }
   END { exit bad }' back
+
+# With lanes L0 to L99 draining, the same bags are delivered, and none of those lanes grows. Each
+# has a line, in order, with the number of bags that the report puts in it.
+sed 's/"name":"L[0-9][0-9]\{0,1\}",/&"draining":true,/g' desks.json > draining.json
+
+code=0
+"$PROGRAM" draining.json F0 F1 F2 F3 > drained || code=$?
+test "$code" = 1
+test "$(awk '/^T/ { print $1 }' drained | sort -u | wc -l)" -eq 20000
+awk '$3 == "delivered" { print $1 }' back > delivered
+awk '$3 == "delivered" { print $1 }' drained | cmp - delivered
+awk 'match($0, /in lane L[0-9]+/) { left[substr($0, RSTART + 9, RLENGTH - 9)]++ }
+  END {
+    for (lane = 0; lane < 100; lane++) {
+      if (left[lane] > 50) exit 1
+      print "lane L" lane " is " (left[lane] ? "draining: " left[lane] " left" : "drained")
+    }
+  }' drained > expected
+tail -n 100 drained | cmp - expected
