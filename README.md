@@ -19,6 +19,7 @@ Build it with `stet build`, which writes tmp/main. Give it a store and the depar
     1008  EK002   stored     in lane L4, position 2, after inspection
     4 delivered, 3 stored, 0 diverted, 1 missed
     lane L3 is still stuck
+    lane L1 is drained
 
 A bag that has left inspection has the status of where it ends. One that's still there, inspected or
 not, is diverted, "at inspection: unreadable tag" or "at inspection: out of order". That's how 1004
@@ -46,6 +47,7 @@ of the run, up to 4,000,000,000. Names and tags are single words, and none is li
 | `ride_seconds` | How long a bag then rides, wherever it's going |
 | `flights` | Each flight's `name`, and `closes`, the last second at which it takes a bag |
 | `lanes` | Each lane's `name`, `capacity` and `bags` as recorded, from front to back |
+| A lane's `draining` | `true` if the lane is to be emptied for servicing. The default is `false` |
 | `inspection` | How many `desks` there are, and how many `seconds` each takes over a bag. Both are at least 1 |
 | `faults.unreadable` | The tags that no scanner can read |
 | `faults.swapped` | Pairs of bags that have changed places, unknown to the record |
@@ -68,6 +70,7 @@ releases bags.
   **calling later flights can still cost a sooner one a bag**, and NOTES.md shows two ways.
 - A bag in the way goes to the lane where the fewest bags in front of it leave later. In a tie it
   takes the closest fit. It can always go to the back of its own lane, so a full store keeps moving.
+  Draining lanes are passed over, as described below.
 - A stuck lane gives back its reservation, and the others carry on until it's cleared.
 
 Each gate is a task, as are the loop, the dispatcher and the desks' timer (src/retrieval.stet).
@@ -89,8 +92,9 @@ of 5 + 30 s and `"inspection": {"desks": 1, "seconds": 60}`, `--log` shows:
   inspection, a release and a ride. Failing that, it takes a bag that isn't in the wave.
 - The gate releases the inspected bag that closes soonest, of those that can make their flights. A
   wave's bag that can't stays at inspection.
-- Failing that, it sends a bag that isn't in the wave to a working lane with room, chosen as for a
-  bag in the way. While there's none, that bag waits, and holds up no other.
+- Failing that, it sends a bag that isn't in the wave to a working lane that has room and isn't
+  draining, chosen as for a bag in the way. While there's none, that bag waits, and holds up no
+  other.
 - Ties go to the bag that reached inspection first. Within a second, bags arrive and inspections
   end, then desks choose, and then releases start.
 - On the loop, the gate counts as a lane that's listed last, with its next bag at the front. It
@@ -101,6 +105,21 @@ of 5 + 30 s and `"inspection": {"desks": 1, "seconds": 60}`, `--log` shows:
   to storage can cost one at a desk its flight.**
 - The run ends once no desk is working and nothing more can move.
 
+## Draining a lane
+A lane has to be empty before it's serviced. Mark it, or any number of lanes, like this:
+
+    {"name": "L1", "capacity": 4, "draining": true, "bags": [{"tag": "1001", "flight": "EK002"}]}
+
+- A draining lane is passed over when a lane is chosen for a bag in the way, or for one from
+  inspection. That one stays at inspection while only draining lanes have room.
+- It's dug out for the wave's bags like any other, and no sooner. No bag is moved just to empty it.
+- **It takes its own bag back if that's in the way and there's nowhere else,** which is when every
+  other lane is full, draining or known to be stuck. Otherwise the wave's bags would be trapped.
+
+The report ends with a line for each draining lane, in the order of the input, after any on stuck
+lanes. It's "lane L1 is drained" if the lane ends empty, and otherwise like "lane L1 is draining: 3
+left".
+
 ## What's proved, and what's tested
 The proofs are about the account and the simulated controller, in whatever order the gates, the
 desks and the loop act. They don't say that the account matches the real bags, or that a run ends.
@@ -110,7 +129,7 @@ desks and the loop act. They don't say that the account matches the real bags, o
   reservation, which is a place on the loop and a place to go. That reservation lasts until the gate
   tries to use it, and the next try needs another.
 - In the account, neither the loop nor a lane ever holds or is promised more bags than it has room
-  for.
+  for. Nor does a draining lane ever hold, or get promised, more bags than it began with.
 - Every bag is in exactly one place in the account, even while it's at inspection. A release takes
   one lane's front bag, or the inspected bag that was reserved. An arrival adds one at the back of a
   lane, at its flight or to those waiting for a desk. No other bag moves.
@@ -129,22 +148,26 @@ desks and the loop act. They don't say that the account matches the real bags, o
 - A place is worded with "probably" exactly when a correction has moved that bag into the lane, and
   it hasn't left since. A bag is marked as having left inspection exactly when a desk has had it and
   it's now elsewhere. Putting "probably" and "after inspection" on the bag's line is only tested.
+- Each draining lane gets one line, which says "drained" exactly when the account has no bag in that
+  lane. The number in "3 left" is only tested.
 
 **Proved of the planner,** each time that it's asked (src/policy.stet has the terms):
 - Every move that it proposes is reserved, and the account accepts it.
 - It reserves nothing for a lane that's known to be stuck, and no place in one.
+- It sends a draining lane no bag but its own, and that only if no working lane that isn't draining
+  has room.
 - It never gives a gate a place on the loop that the others need, as counted above, for flights that
   close before that gate's deadline. Inspection's gate counts on both sides.
 - It starts a release whenever any other place is free and a free, working gate has a bag that could
   still make its flight if that gate had the loop to itself. Of those gates, it takes one with the
   bag whose flight closes first. Failing that, it releases an inspected bag that isn't in the wave,
-  if a working lane has room.
+  if a working lane that isn't draining has room.
 - It gives a free desk a bag exactly when one is waiting that could then make its flight, or isn't
   in the wave. A desk, like inspection's gate, gets the one that closes soonest of those that can
   make it, and otherwise one that isn't in the wave. A wave's bag leaves only for its flight.
-- A bag that can make its flight is sent there. Any other goes to a working lane with room,
-  and no such lane would put it behind fewer bags that leave later. That counts the bags on their
-  way there, and not those that are reserved, wanted or in front of a wanted one.
+- A bag that can make its flight is sent there. Any other goes to a working lane with room, and no
+  such lane that isn't draining would put it behind fewer bags that leave later. That counts the
+  bags on their way there, and not those that are reserved, wanted or in front of a wanted one.
 
 **Checked on every move,** by stopping the program with no report:
 - Each bag comes off the loop, and off its desk, in the very second that it's due.
@@ -159,14 +182,16 @@ desks and the loop act. They don't say that the account matches the real bags, o
 reading the store, how the planner breaks ties, the simulated clock, the order of things within a
 second, that each gate has one task and that the tasks wake each other, that a stuck lane waits for
 its gate's signal, that every run ends with an empty loop and idle desks, that no wanted bag is left
-behind when there's time, nor any bag at inspection if it has desks, that later flights don't delay
-a first flight that loses no bag alone if there are no faults, the log, the exit code, and each
-bag's status and the rest of its wording in the report.
+behind when there's time, nor any bag at inspection if it has desks and no lane is draining, that
+draining lanes delay no delivery if there are no desks, that later flights don't delay a first
+flight that loses no bag alone if there are no faults, the log, the exit code, and each bag's status
+and the rest of its wording in the report.
 
-src/audit.tests replays random stores with every kind of fault, some with empty lanes and some with
-desks. It keeps its own copy of the real bags and of the record, and a slow model of the planner. It
-checks every reservation, release, arrival, inspection and cleared lane against those, and each line
-of the report. test/large.sh runs 20,000 bags, with desks and without.
+src/audit.tests replays random stores with every kind of fault, some with empty lanes, desks or
+draining lanes. It keeps its own copy of the real bags and of the record, and a slow model of the
+planner. It checks every reservation, release, arrival, inspection and cleared lane against those,
+and each line of the report. test/large.sh runs 20,000 bags, with desks and without, and with a
+quarter of the lanes draining.
 
 Each move looks at every stored bag, so the time grows with the square of the store's size. With a
 tenth of the bags called from random places, 20,000 take about 1 s and 90,000 take 30 to 40 s. A bag

@@ -9,7 +9,7 @@
     {"name": "EK002", "closes": 9000}
   ],
   "lanes": [
-    {"name": "L1", "capacity": 4, "bags": [
+    {"name": "L1", "capacity": 4, "draining": true, "bags": [
       {"tag": "1001", "flight": "EK002"},
       {"tag": "1002", "flight": "BA117"},
       {"tag": "1003", "flight": "LH903"}

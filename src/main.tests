@@ -39,6 +39,7 @@ test "the example store gives the report that README.md shows" with scenarios {
     1008  EK002   stored     in lane L4, position 2, after inspection
     4 delivered, 3 stored, 0 diverted, 1 missed
     lane L3 is still stuck
+    lane L1 is drained
 
     """
 
@@ -59,6 +60,7 @@ test "without its desk, the example store's diverted bags stay at inspection" wi
     1008  EK002   diverted   at inspection: out of order
     3 delivered, 2 stored, 2 diverted, 1 missed
     lane L3 is still stuck
+    lane L1 is drained
 
     """
 
