@@ -66,8 +66,9 @@ releases bags.
   never needs more than its gate can start in one trip, which is release plus ride seconds, divided
   by release seconds and rounded up. A lane that's known to be stuck needs none.
 - Whenever that allows a release, it starts, and the free gate with the soonest deadline goes first.
-- With no faults, a wave's first flight that loses no bag alone loses none in the wave. Otherwise
-  **calling later flights can still cost a sooner one a bag**, and NOTES.md shows two ways.
+- With no faults, a flight that closes before all the others in the wave, and loses no bag alone,
+  loses none in the wave. Otherwise **calling later flights can still cost a sooner one a bag**, and
+  NOTES.md shows two ways.
 - A bag in the way goes to the lane where the fewest bags in front of it leave later. In a tie it
   takes the closest fit. It can always go to the back of its own lane, so a full store keeps moving.
   Draining lanes are passed over, as described below.
@@ -114,63 +115,70 @@ A lane has to be empty before it's serviced. Mark it, or any number of lanes, li
   inspection. That one stays at inspection while only draining lanes have room.
 - It's dug out for the wave's bags like any other, and no sooner. No bag is moved just to empty it.
 - **It takes its own bag back if that's in the way and there's nowhere else,** which is when every
-  other lane is full, draining or known to be stuck. Otherwise the wave's bags would be trapped.
+  other lane is full, draining or known to be stuck. Otherwise the wave's bags could be trapped. It
+  doesn't wait, even if another lane is about to have room.
 
 The report ends with a line for each draining lane, in the order of the input, after any on stuck
 lanes. It's "lane L1 is drained" if the lane ends empty, and otherwise like "lane L1 is draining: 3
 left".
 
 ## What's proved, and what's tested
-The proofs are about the account and the simulated controller, in whatever order the gates, the
-desks and the loop act. They don't say that the account matches the real bags, or that a run ends.
+The *account* is the controller's record of where each bag is, and the *planner* chooses its moves.
+The proofs are about those two, in whatever order the gates, the desks and the loop act. They don't
+say that a bag really is where the account has it, that a run ends, or that a bag that had time gets
+delivered.
 
 **Proved of every move:**
-- A gate, a lane's or inspection's, opens only after the account has said that it holds a
-  reservation, which is a place on the loop and a place to go. That reservation lasts until the gate
-  tries to use it, and the next try needs another.
-- In the account, neither the loop nor a lane ever holds or is promised more bags than it has room
-  for. Nor does a draining lane ever hold, or get promised, more bags than it began with.
-- Every bag is in exactly one place in the account, even while it's at inspection. A release takes
-  one lane's front bag, or the inspected bag that was reserved. An arrival adds one at the back of a
-  lane, at its flight or to those waiting for a desk. No other bag moves.
-- No bag leaves inspection until a desk has had it for the full time, and the desks never hold more
-  bags than there are desks. That a desk finishes when it's due is checked as it runs.
-- The account sends a bag to inspection if its scan is unreadable, or isn't of the bag that was
-  reserved and is at the front of the lane. Any other bag goes to its reserved place, and each is
-  unloaded where the account sends it. An arrival is recorded only for a bag that was just unloaded.
+- A gate, a lane's or inspection's, opens only with a reservation, which is a place on the loop and
+  a place to go. A reservation lasts until its gate tries to use it, and is good for one try.
+- Neither the loop nor a lane ever holds or is promised more bags than it has room for.
+- A draining lane never holds or is promised more bags than it began with.
+- Every bag is in exactly one place, even while it's at inspection.
+- A release takes one lane's front bag, or the inspected bag that was reserved. An arrival puts one
+  at the back of a lane, at its flight or among those waiting for a desk. No other bag moves.
+- A released bag goes to inspection if its tag is unreadable, or if it isn't both the reserved bag
+  and the one recorded at the front of the lane. Any other goes to its reserved place.
+- Each bag is unloaded where the account sends it, and only then is it recorded as having arrived.
 - A bag that's identified at inspection changes places in the account with the one that it was
   taken for, and every other bag stays put.
-- A bag that arrives at a flight is, by the account, that flight's own, and the flight is in the
-  wave. The bag was due there by closing time. That it arrives when it's due is checked as it runs.
+- No bag leaves inspection until a desk has had it for the full time, and the desks never hold more
+  bags than there are desks.
+- A bag arrives at a flight only if that's its own, is in the wave and hasn't closed.
 - A simulated gate that's stuck signals the first second at which it works again, if there is one,
   however its faults overlap.
-- The list that the report prints has every bag once, at the place where the account has it.
-- A place is worded with "probably" exactly when a correction has moved that bag into the lane, and
-  it hasn't left since. A bag is marked as having left inspection exactly when a desk has had it and
-  it's now elsewhere. Putting "probably" and "after inspection" on the bag's line is only tested.
+
+**Proved of the list that the report is made from.** Turning it into the bags' lines and the totals,
+and printing the report, are only tested.
+- It has every bag once, at the place where the account has it.
+- A place is "probably" exactly when a correction put the bag in that lane, and it hasn't left
+  since.
+- A bag is "after inspection" exactly when a desk has had it and it's no longer at inspection.
 - Each draining lane gets one line, which says "drained" exactly when the account has no bag in that
   lane. The number in "3 left" is only tested.
 
-**Proved of the planner,** each time that it's asked (src/policy.stet has the terms):
-- Every move that it proposes is reserved, and the account accepts it.
-- It reserves nothing for a lane that's known to be stuck, and no place in one.
-- It sends a draining lane no bag but its own, and that only if no working lane that isn't draining
-  has room.
-- It never gives a gate a place on the loop that the others need, as counted above, for flights that
-  close before that gate's deadline. Inspection's gate counts on both sides.
-- It starts a release whenever any other place is free and a free, working gate has a bag that could
-  still make its flight if that gate had the loop to itself. Of those gates, it takes one with the
-  bag whose flight closes first. Failing that, it releases an inspected bag that isn't in the wave,
-  if a working lane that isn't draining has room.
-- It gives a free desk a bag exactly when one is waiting that could then make its flight, or isn't
-  in the wave. A desk, like inspection's gate, gets the one that closes soonest of those that can
-  make it, and otherwise one that isn't in the wave. A wave's bag leaves only for its flight.
-- A bag that can make its flight is sent there. Any other goes to a working lane with room, and no
-  such lane that isn't draining would put it behind fewer bags that leave later. That counts the
-  bags on their way there, and not those that are reserved, wanted or in front of a wanted one.
+**Proved of the planner,** each time that it's asked (src/policy.stet has the terms). Here a bag *is
+in time* if it's in the wave, and could make its flight if its gate had the loop to itself.
+- The account accepts and reserves every move that the planner proposes.
+- A lane that's known to be stuck gets no new release, and no place is reserved in it.
+- No gate gets a place on the loop that the others need for flights that close before its deadline,
+  as counted under "How it decides". That covers inspection's gate too.
+- If a place is free beyond those, a free, working gate starts whenever it has a bag that's in time.
+  The gate whose bag closes soonest goes first. Failing that, inspection releases an inspected bag
+  that isn't in the wave, if a working lane that isn't draining has room.
+- A free desk takes the bag that closes soonest, of those that would be in time once inspected.
+  Failing that, it takes one that isn't in the wave, and failing that, none.
+- Inspection's gate chooses in the same order. A wave's bag leaves inspection only for its flight.
+- When a gate's next bag is released, it's booked for its flight if it's in time, and otherwise for
+  a working lane with room.
+- No working lane that has room and isn't draining would put that bag behind fewer bags that leave
+  later. That counts the bags on their way there, and not those that are due to come out: the ones
+  that are reserved, in time or in front of one that's in time.
+- A draining lane is sent no bag but its own, and that only if no working lane that isn't draining
+  has room at that moment. Another may have room seconds later.
 
 **Checked on every move,** by stopping the program with no report:
-- Each bag comes off the loop, and off its desk, in the very second that it's due.
+- Each bag comes off the loop, and off its desk, in the very second that it's due. The proofs about
+  closing times and a desk's full time rely on this.
 - No bag is inspected twice.
 - The simulated conveyors keep the real bags apart from the account. They check that the loop and
   the lanes don't overflow, and that a bag reaches only its own flight, departing and still open.
@@ -178,14 +186,19 @@ desks and the loop act. They don't say that the account matches the real bags, o
 - A bag that's identified at inspection is one that the account has in a lane, or on its way to
   inspection.
 
-**Only tested:** that no run is stopped by those checks, that the account matches the real bags,
-reading the store, how the planner breaks ties, the simulated clock, the order of things within a
-second, that each gate has one task and that the tasks wake each other, that a stuck lane waits for
-its gate's signal, that every run ends with an empty loop and idle desks, that no wanted bag is left
-behind when there's time, nor any bag at inspection if it has desks and no lane is draining, that
-draining lanes delay no delivery if there are no desks, that later flights don't delay a first
-flight that loses no bag alone if there are no faults, the log, the exit code, and each bag's status
-and the rest of its wording in the report.
+**Only tested:**
+- No run is stopped by those checks, and every run ends with an empty loop and idle desks.
+- Each bag really is where the report says, unless it was misplaced and never released.
+- Given time, no bag of the wave is left in a lane, unless a lane is stuck for good. If there are
+  also desks and no draining lanes, no bag is left at inspection.
+- With no desks, draining lanes delay no delivery. With desks they can, though rarely, even cost a
+  bag its flight, as [REVIEWS.md](REVIEWS.md) shows.
+- With no faults, later flights don't delay a first flight that loses no bag alone. Flights that
+  close in the same second count as one, and can cost each other bags.
+- Reading the store, the log, the exit code, and each bag's status and wording in the report.
+- How the planner breaks ties, the simulated clock, and the order of things within a second.
+- Each gate has one task, the tasks wake each other and ask the planner when they should, and a
+  stuck lane waits for its gate's signal.
 
 src/audit.tests replays random stores with every kind of fault, some with empty lanes, desks or
 draining lanes. It keeps its own copy of the real bags and of the record, and a slow model of the
