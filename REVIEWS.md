@@ -44,3 +44,39 @@ These were seen too, and the owner has already settled them in earlier tickets:
 - Calling a later flight can cost a sooner one a bag, in both of the ways that NOTES.md shows.
 - A bag that's going back to storage can cost one at a desk its flight. Take a loop of 1, a desk of
   20 s and "c1 A1", both unreadable, where A closes at 130 s.
+
+## 2027-01-09, of 42e1ab6
+**No bug was found.** This second review looked where the one above didn't.
+
+### What was tried
+- The `--log` of 40,000 random stores, of up to 14 lanes, was replayed against the real bags. Every
+  line was possible, no gate, desk, lane or loop was overused, and the report and the exit code
+  followed from the log. Some had every tag unreadable, or every bag shuffled. The replay doesn't
+  judge the planner's choices.
+- Each of those gave the same log and report when it was restated: flights and faults reordered or
+  repeated, stoppages split, a lane of no capacity and a flight of no bags added, and all times
+  multiplied by up to 200,000.
+- Options in any place, odd file names, a byte-order mark, UTF-16, two stores in one file, the report
+  piped back in, slow and non-blocking pipes, signals during a run, and 300 runs on busy cores.
+- 200,000 lanes with two bags took 0.5 s. 20,000 bags for 2,000 flights took under 4 s, even when
+  all were unreadable or shuffled, or with 40,000 stoppages.
+
+### Known gaps, for the owner to decide
+Each was seen. The notation and the defaults are as above.
+
+1. **"The closest fit" is the furthest when every lane has a later bag.** Take L1 "c1 A1" draining,
+   and L2 "d1" and L3 "e1" with a place to spare in each. C, D and E close at 8,000, 8,001 and
+   20,000 s. README.md says that a tie takes the closest fit, which reads as L2, but c1 goes to L3.
+   A next wave of C and D then has to move e1 as well. It isn't counted as a bug, since the audit
+   expects it, and it keeps L2's place for a bag that could follow d1. Either the choice or that
+   sentence should change.
+2. **A flight's own bags can cost each other the flight, with no faults.** Take a loop of 3 and
+   lanes "c1 c2 A1" and "c3 c4 A2", where A closes at 45 s. Either bag could be delivered, but the
+   lanes share the loop, and both are missed. It happens even when all could fly. Take a loop of 3,
+   a trip of 10 + 10 s, and lanes "A1", "A2", "A3" and "c1 c2 c3 A4", where A closes at 60 s. A4 is
+   missed, and the loop is idle from 20 s. Starting its lane at 0, 10, 20 and 30 s, and the others
+   at 0, 20 and 40 s, would deliver all four. README.md says only that a bag "may still be missed".
+3. **A bag that isn't in the wave can take the desk that a wave's bag needs.** Take "c1 A1", both
+   unreadable, and one desk of 60 s, where A closes at 150 s. The desk takes c1 at 35 s, though A1
+   is 5 s behind it, and A1 ends at inspection. If c1 can be read, A1 flies at 135 s. The ticket on
+   inspection asked for this, but README.md warns only of such a bag taking a place on the loop.
