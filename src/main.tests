@@ -426,6 +426,107 @@ test "a desk passes over a bag that's too late, and the others are stored again"
   })
 }
 
+// A1 reaches the only desk 5 s after c1.
+fn one_desk_store(a_closes: Int) -> Text {
+  Store {
+    loop_capacity: 4,
+    closings: [("A", a_closes), ("c", 20000)],
+    lanes: ["c1 A1"],
+    desks: Desks { count: 1, seconds: 60 },
+    faults: `"unreadable":["c1","A1"]`,
+  }.json()
+}
+
+test "a desk is held for a riding bag that can't wait out another's inspection" with scenarios {
+  stdout = """
+        5s  lane L1 releases a bag with an unreadable tag, for inspection
+       10s  lane L1 releases a bag with an unreadable tag, for inspection
+       35s  c1 reaches inspection
+       40s  A1 reaches inspection
+      100s  A1 is inspected
+      105s  inspection releases A1, for flight A
+      135s  A1 reaches flight A
+      160s  c1 is inspected
+      165s  inspection releases c1, for lane L1
+      195s  c1 reaches lane L1
+    c1  c  stored     in lane L1, position 1, after inspection
+    A1  A  delivered  at its flight, after inspection
+    1 delivered, 1 stored, 0 diverted, 0 missed
+
+    """
+
+  with_store(one_desk_store(each(135, 150, 189)), () => {
+    expect run_command("--log store.json A") == CommandResult { stdout }
+  })
+}
+
+test "no desk is held for a bag that can wait" with scenarios {
+  stdout = """
+        5s  lane L1 releases a bag with an unreadable tag, for inspection
+       10s  lane L1 releases a bag with an unreadable tag, for inspection
+       35s  c1 reaches inspection
+       40s  A1 reaches inspection
+       95s  c1 is inspected
+      100s  inspection releases c1, for lane L1
+      130s  c1 reaches lane L1
+      155s  A1 is inspected
+      160s  inspection releases A1, for flight A
+      190s  A1 reaches flight A
+    c1  c  stored     in lane L1, position 1, after inspection
+    A1  A  delivered  at its flight, after inspection
+    1 delivered, 1 stored, 0 diverted, 0 missed
+
+    """
+
+  with_store(one_desk_store(190), () => {
+    expect run_command("--log store.json A") == CommandResult { stdout }
+  })
+}
+
+// The record takes A1 for c3 until it arrives.
+test "one of two desks is held for a bag that's known only by its scan" with scenarios {
+  store = Store {
+    loop_capacity: 6,
+    closings: [("A", 150), ("c", 20000)],
+    lanes: ["c1 c2 c3 A2", "A1"],
+    desks: Desks { count: 2, seconds: 60 },
+    faults: `"unreadable":["c1","c2"],"swapped":[["c3","A1"]],"stuck":[{"lane":"L2"}]`,
+  }
+
+  stdout = """
+        5s  lane L1 releases a bag with an unreadable tag, for inspection
+        5s  lane L2 is stuck
+       10s  lane L1 releases a bag with an unreadable tag, for inspection
+       15s  lane L1 releases A1 out of order, for inspection
+       20s  lane L1 releases A2, for flight A
+       35s  c1 reaches inspection
+       40s  c2 reaches inspection
+       45s  A1 reaches inspection
+       50s  A2 reaches flight A
+       95s  c1 is inspected
+      100s  inspection releases c1, for lane L1
+      105s  A1 is inspected
+      110s  inspection releases A1, for flight A
+      130s  c1 reaches lane L1
+      140s  A1 reaches flight A
+      155s  c2 is inspected
+      160s  inspection releases c2, for lane L1
+      190s  c2 reaches lane L1
+    c1  c  stored     in lane L1, position 1, after inspection
+    c2  c  stored     in lane L1, position 2, after inspection
+    c3  c  stored     probably in lane L2, position 1
+    A2  A  delivered  at its flight
+    A1  A  delivered  at its flight, after inspection
+    2 delivered, 3 stored, 0 diverted, 0 missed
+    lane L2 is still stuck
+
+    """
+
+  with_store(store.json(), () => {
+    expect run_command("--log store.json A") == CommandResult { stdout }
+  })
+}
+
 // The only lane sticks once c1 and A1 have left it for inspection.
 fn sticking_store(fault: Str) -> Text {
   Store {
