@@ -82,6 +82,16 @@ fn random_store_with_desks(edit rng: Rng, has_time: Bool) -> Scenario {
   start
 }
 
+// Its flights leave time for only an inspection or two, and many bags ride at once.
+fn random_store_with_slow_desks(edit rng: Rng) -> Scenario {
+  var start = random_store_with_desks(edit rng, has_time: false)
+  desks = Desks { count: rng.between(1, 3), seconds: rng.between(20, 40) }
+  start.account = Account.open(start.account.lanes, 16, desks) else panic("it's valid")
+  start.site.ride_seconds = rng.between(8, 20)
+  for edit flight in start.site.flights { flight.closes = 60 + flight.closes / 2 }
+  start
+}
+
 // The same store, with anything from none of its lanes to all of them draining.
 fn with_draining_lanes(edit rng: Rng, start: Scenario) -> Scenario {
   share = rng.float()
@@ -197,12 +207,26 @@ fn Auditor.first_of(self, bags: [Bag], now: Time) -> Bag? {
 
 fn Auditor.ready(self) -> List<Bag> { @at_inspection.filter(bag => @inspected.has(bag)) }
 
+// The riding bags that could make their flights by getting a desk on arrival, but not by waiting
+// out an inspection begun now. Only a readable one is known for what it really is.
+fn Auditor.needing_desks(self, desks: Desks, now: Time) -> List<Bag> {
+  @trips.filter_map(trip => {
+    :inspection(why) = trip.to else return none
+    bag = if why is :unreadable { @taken_for[trip.bag] } else { trip.bag }
+    can_go_at_once = @can_make_flight(bag, 0, trip.arrives + desks.seconds)
+    can_wait = @can_make_flight(bag, 0, max(trip.arrives, now + desks.seconds) + desks.seconds)
+    if can_go_at_once and not can_wait { bag } else { none }
+  })
+}
+
 fn Auditor.next_for_desk(self, now: Time) -> Bag? {
   desks = try @start.account.inspection.desks
-  if @at_desks.size == desks.count { return none }
-
   waiting = @at_inspection.filter(bag => not @at_desks.has(bag) and not @inspected.has(bag))
-  @first_of(waiting, now + desks.seconds)
+  choice = try @first_of(waiting, now + desks.seconds)
+  sooner = @needing_desks(desks, now).count(
+    bag => not @start.site.flights[choice.flight].is_in_wave or @closes(bag) < @closes(choice)
+  )
+  if desks.count - @at_desks.size - 1 >= sooner { choice } else { none }
 }
 
 // Whether all of this second's bags have arrived, and its inspections have ended.
@@ -570,6 +594,11 @@ test "with desks too, every move is safe and the report is true" (seed: u64) {
   }
 }
 
+test "with too few desks, every move is safe and the report is true" (seed: u64) {
+  var rng = random.new(seed)
+  for _ in 0..stores_per_seed { _ = audit(random_store_with_slow_desks(edit rng)) }
+}
+
 test "with draining lanes too, every move is safe and the report is true" (seed: u64) {
   var rng = random.new(seed)
   for _ in 0..stores_per_seed {
@@ -597,6 +626,39 @@ test "given time and a desk, the whole wave is delivered and every other bag is 
     for entry in audit(start) {
       expect entry.place is not :inspection(_)
       expect (entry.place is :flight) == start.site.flights[entry.bag.flight].is_in_wave
+    }
+  }
+}
+
+// This goes by the harm, and knows nothing of how desks are held. No bag is misplaced, since the
+// desks can't be blamed for one that they take for another.
+test "once a bag is on the loop, it never loses its last chance of a desk to later bags alone" (
+  seed: u64,
+) {
+  var rng = random.new(seed)
+  for _ in 0..stores_per_seed {
+    var start = random_store_with_slow_desks(edit rng)
+    start.faults.swapped = []
+    site = start.site
+    desks = start.account.inspection.desks else panic("it has desks")
+    events = retrieval.run(start).events
+    taken = events.filter_map(event => if event.change is :taken_to_desk(bag) {
+      (event.time, bag)
+    } else {
+      none
+    })
+
+    for event in events {
+      :arrived(Ride { bag, to: :inspection(_), .. }) = event.change else continue
+      own = site.flights[bag.flight]
+      last_chance = own.closes - site.ride_seconds - site.release_seconds - desks.seconds
+      if not own.is_in_wave or event.time > last_chance { continue }
+      if taken.any(((_, other)) => other == bag) { continue }
+
+      rivals = taken
+        .filter(((time, _)) => event.time - site.ride_seconds <= time <= last_chance)
+        .map(((_, other)) => site.flights[other.flight])
+      expect rivals.is_empty() or rivals.any(each => each.is_in_wave and each.closes <= own.closes)
     }
   }
 }
