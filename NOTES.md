@@ -24,8 +24,9 @@
    confirmed.
 10. No bag leaves inspection until a desk has spent the full time on it. No desk has two bags at
     once, and no bag is inspected twice.
-11. No desk stays idle while a bag is waiting that isn't in the wave, or that could make its flight
-    after inspection, a release and a ride.
+11. No desk is taken that a riding bag needs for a flight that closes sooner, as README.md counts
+    them. No other desk stays idle while a bag is waiting that isn't in the wave, or that could make
+    its flight after inspection, a release and a ride.
 12. A draining lane never holds more bags than it began with.
 13. A lane is reported as drained only if no bag is left in it.
 
@@ -35,6 +36,9 @@
 - Chutes and inspection never fill up. Only the lanes and the loop run out of room.
 - `"inspection": null` is bad input. A store with no desks leaves the field out.
 - The log lists a second's finished inspections after that second's other lines.
+- A busy desk doesn't count as left free, even if it will finish before the riding bag arrives.
+- Each riding bag counts once when desks are held. So if one is scanned as A1, and the record takes
+  an unreadable one for A1, both can hold a desk.
 - A wave's bag that ends at inspection is diverted, not missed. A missed bag is still in a lane.
 - A bag that has missed its flight still counts as leaving when that flight closes, since it's then
   taken out by hand. So others may be stored behind it in preference to an empty lane.

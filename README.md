@@ -91,6 +91,13 @@ of 5 + 30 s and `"inspection": {"desks": 1, "seconds": 60}`, `--log` shows:
 
 - A free desk takes the wave's bag that closes soonest, of those that could make their flights after
   inspection, a release and a ride. Failing that, it takes a bag that isn't in the wave.
+- But it takes that bag only if this leaves a desk free for each bag that *needs* one and closes
+  strictly sooner. A bag that isn't in the wave counts as closing after every flight.
+- A wave's bag that's riding to inspection needs a desk if it could make its flight by getting one
+  on arrival, but not by waiting out an inspection begun now. It's known by its scanned tag or, if
+  that's unreadable, by the current record.
+- **No desk is held for a bag that's still in a lane,** so a bag with hours to spare can still cost
+  that one its flight. Nor is one held for two bags that could each wait, but not both.
 - The gate releases the inspected bag that closes soonest, of those that can make their flights. A
   wave's bag that can't stays at inspection.
 - Failing that, it sends a bag that isn't in the wave to a working lane that has room and isn't
@@ -165,8 +172,10 @@ in time* if it's in the wave, and could make its flight if its gate had the loop
 - If a place is free beyond those, a free, working gate starts whenever it has a bag that's in time.
   The gate whose bag closes soonest goes first. Failing that, inspection releases an inspected bag
   that isn't in the wave, if a working lane that isn't draining has room.
-- A free desk takes the bag that closes soonest, of those that would be in time once inspected.
-  Failing that, it takes one that isn't in the wave, and failing that, none.
+- No desk is taken that a riding bag needs for a sooner flight, as counted under "Coming back from
+  inspection".
+- Any other free desk takes the bag that closes soonest, of those that would be in time once
+  inspected. Failing that, it takes one that isn't in the wave, and failing that, none.
 - Inspection's gate chooses in the same order. A wave's bag leaves inspection only for its flight.
 - When a gate's next bag is released, it's booked for its flight if it's in time, and otherwise for
   a working lane with room.

@@ -24,7 +24,8 @@ pub type Destination = flight(FlightId) | lane(LaneId) | inspection(Diversion)
 // It's `due` off the loop at that second, wherever its scan sends it.
 pub data Reservation { bag: Bag, from: Gate, to: Destination, due: Time }
 
-pub data Ride { bag: Bag, to: Destination, due: Time }
+// `bag` is what the record has here, which a correction may change. `scan` is what the gate saw.
+pub data Ride { bag: Bag, scan: Scan, to: Destination, due: Time }
 
 pub type Account {
   pub readonly bags: List<Bag>,  // Every bag that was in a lane at the start.
@@ -282,6 +283,7 @@ pub fn Account.release(edit self, from: Gate, scan: Scan) -> Ride {
   }
 
   // **Inspection.** A bag goes on to its reserved place only if it's read as the expected one.
+  claim result.scan == scan
   claim if scan != :read_as(result.bag) { result.to is :inspection(_) }
   claim if old @reservation(from) is some(held) {
     result.due == held.due
@@ -311,7 +313,7 @@ pub fn Account.release(edit self, from: Gate, scan: Scan) -> Ride {
     :unreadable => :inspection(:unreadable)
   }
 
-  ride = Ride { bag, to, due: held.due }
+  ride = Ride { bag, scan, to, due: held.due }
   @on_loop.push(ride)
   ride
 }

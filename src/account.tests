@@ -29,7 +29,7 @@ test "a lane's last free place goes to one bag, from its reservation until it ar
   _ = account.release(:lane(0), :read_as(red))
   expect not account.reserve(:lane(1), green, :lane(2), due)
 
-  expect account.arrive() == Ride { bag: red, to: :lane(2), due }
+  expect account.arrive() == Ride { bag: red, scan: :read_as(red), to: :lane(2), due }
   expect not account.reserve(:lane(1), green, :lane(2), due)
   expect account.lanes.map(lane => lane.bags) == [[blue], [green], [red]]
 }
@@ -127,7 +127,7 @@ test "a bag can come back only once its desk has finished" {
   _ = account.finish_inspection(95)
   expect account.reserve(:inspection, green, :flight(1), 130)
   expect account.release(:inspection, :read_as(green))
-    == Ride { bag: green, to: :flight(1), due: 130 }
+    == Ride { bag: green, scan: :read_as(green), to: :flight(1), due: 130 }
   expect account.inspection.contents().is_empty()
 }
 

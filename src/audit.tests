@@ -548,7 +548,7 @@ fn audit(start: Scenario) -> List<Entry> {
     now = event.time
     match event.change {
       :reserved(gate, bag, to) => auditor.reserve(gate, bag, to, event.time)
-      :released(gate, _, ride) => auditor.release(gate, ride.to, event.time)
+      :released(gate, ride) => auditor.release(gate, ride.to, event.time)
       :arrived(ride) => auditor.arrive(ride, event.time)
       :taken_to_desk(bag) => auditor.take_to_desk(bag, event.time)
       :inspected(bag) => auditor.finish_inspection(bag, event.time)

@@ -1,5 +1,5 @@
 // Tells the story of a run, one line for each movement, inspection and stuck or cleared lane.
-import ./account { Destination, Gate, Ride, Scan }
+import ./account { Destination, Gate, Ride }
 import ./retrieval { Change, Event }
 import ./scenario { Site }
 
@@ -19,8 +19,8 @@ fn destination_name(site: Site, to: Destination) -> Text {
 }
 
 // This goes by the scan, since the account may not yet know which bag it really is.
-fn scanned_bag(site: Site, scan: Scan, ride: Ride) -> Text {
-  match scan {
+fn scanned_bag(site: Site, ride: Ride) -> Text {
+  match ride.scan {
     :unreadable => "a bag with an unreadable tag"
     :read_as(bag) if ride.to is :inspection(_) => "{site.tags[bag.id]} out of order"
     :read_as(bag) => site.tags[bag.id]
@@ -30,8 +30,8 @@ fn scanned_bag(site: Site, scan: Scan, ride: Ride) -> Text {
 fn describe(site: Site, change: Change) -> Text? {
   match change {
     :reserved(_, _, _) | :taken_to_desk(_) => none
-    :released(gate, scan, ride) => {
-      bag = scanned_bag(site, scan, ride)
+    :released(gate, ride) => {
+      bag = scanned_bag(site, ride)
       "{gate_name(site, gate)} releases {bag}, for {destination_name(site, ride.to)}"
     }
     :arrived(ride) => "{site.tags[ride.bag.id]} reaches {destination_name(site, ride.to)}"

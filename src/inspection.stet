@@ -50,6 +50,8 @@ pub fn Inspection.admit(edit self, diverted: Diverted) {
   @waiting.push(diverted)
 }
 
+pub fn Inspection.free_desks(self) -> Int { (@desks?.count else 0) - @at_desks.size }
+
 // When a free desk would finish with a bag that it took now, or none if no desk is free.
 pub fn Inspection.would_finish(self, now: Time) -> Time? {
   desks = try @desks

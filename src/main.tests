@@ -400,23 +400,23 @@ test "a desk passes over a bag that's too late, and the others are stored again"
        45s  D1 reaches inspection
        50s  A1 reaches inspection
        55s  B1 reaches inspection
-       95s  c1 is inspected
-      100s  inspection releases c1, for lane L1
-      130s  c1 reaches lane L1
-      155s  B1 is inspected
-      160s  inspection releases B1, for flight B
-      190s  B1 reaches flight B
-      215s  D1 is inspected
-      220s  inspection releases D1, for flight D
-      250s  D1 reaches flight D
-      275s  c2 is inspected
-      280s  inspection releases c2, for lane L1
-      310s  c2 reaches lane L1
+      110s  A1 is inspected
+      115s  inspection releases A1, for flight A
+      145s  A1 reaches flight A
+      170s  D1 is inspected
+      175s  inspection releases D1, for flight D
+      205s  D1 reaches flight D
+      230s  c1 is inspected
+      235s  inspection releases c1, for lane L1
+      265s  c1 reaches lane L1
+      290s  c2 is inspected
+      295s  inspection releases c2, for lane L1
+      325s  c2 reaches lane L1
     c1  c  stored     in lane L1, position 1, after inspection
     c2  c  stored     in lane L1, position 2, after inspection
     D1  D  delivered  at its flight, after inspection
-    A1  A  diverted   at inspection: unreadable tag
-    B1  B  delivered  at its flight, after inspection
+    A1  A  delivered  at its flight, after inspection
+    B1  B  diverted   at inspection: unreadable tag
     2 delivered, 2 stored, 1 diverted, 0 missed
 
     """

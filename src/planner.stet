@@ -1,5 +1,5 @@
 // Chooses which gate releases next, where its bag goes, and which bag a desk inspects.
-import ./account { Account, Bag, Destination, Gate, LaneId, Reservation }
+import ./account { Account, Bag, Destination, Gate, LaneId, Reservation, Ride }
 import ./inspection { Diverted }
 import ./policy { Situation, can_make_flight, closing_time, stored_blockers, will_block }
 import ./scenario { Site, Time, after_every_flight }
@@ -110,18 +110,41 @@ pub fn next_move(site: Site, account: Account, stuck: Set<LaneId>, now: Time) ->
 pub fn next_to_inspect(site: Site, account: Account, now: Time) -> Bag? {
   spec here = account.inspection
   spec leaves = now + (here.desks?.seconds else 0)
-  spec has_free_desk = here.at_desks.size < (here.desks?.count else 0)
 
-  // **No idle desk.** A free desk takes a bag if any isn't in the wave, or could make its flight.
-  claim (result is not none)
-    == (has_free_desk
-      and here.waiting.any(each => policy.return_deadline(site, each.bag, leaves) is not none))
+  // **Desks held for sooner flights.** No desk is taken that a riding bag needs for one.
+  claim if result is some(bag) { policy.can_spare_desk(site, account, bag, now) }
+
+  // **No idle desk.** Any other takes a bag if one isn't in the wave, or could make its flight.
+  claim if result is none {
+    every each in here.waiting { not policy.can_spare_desk(site, account, each.bag, now) }
+  }
 
   // **Soonest first.** It takes one that isn't in the wave only if no other could make its flight.
   claim if result is some(bag) { policy.is_first_in_line(site, here.waiting, bag, leaves) }
 
   finish = try account.inspection.would_finish(now)
-  first_in_line(site, account, account.inspection.waiting, finish)?.0
+  (bag, deadline) = try first_in_line(site, account, account.inspection.waiting, finish)
+  held = account.on_loop.count(ride => needs_desk(site, account, ride, finish - now, deadline, now))
+  if account.inspection.free_desks() > held { bag } else { none }
+}
+
+// Whether a riding bag that closes before `deadline` has time for its own inspection, which takes
+// `seconds`, but not for another's first. A scanned tag is better evidence than the record.
+fn needs_desk(
+  site: Site,
+  account: Account,
+  ride: Ride,
+  seconds: Int,
+  deadline: Time,
+  now: Time,
+) -> Bool {
+  claim result == policy.needs_desk(site, seconds, ride, deadline, now)
+
+  if ride.to is not :inspection(_) { return false }
+
+  bag = if ride.scan is :read_as(scanned) { scanned } else { ride.bag }
+  is_sooner(site, account, bag, 0, ride.due + seconds, deadline)
+    and not is_wanted(site, account, bag, 0, now + 2 * seconds)
 }
 
 // Of some bags that could each start to leave inspection at `leaves`, returns the one with the

@@ -1,6 +1,6 @@
 // The terms in which the planner's claims say what it should choose. None of this is ever run, and
 // it calls nothing of the planner.
-import ./account { Account, Bag, Destination, Gate, LaneId, Reservation }
+import ./account { Account, Bag, Destination, Gate, LaneId, Reservation, Ride }
 import ./inspection { Diverted }
 import ./scenario { Site, Time, after_every_flight }
 
@@ -68,6 +68,26 @@ pub spec fn has_none_sooner(site: Site, line: [Diverted], leaves: Int, deadline:
 pub spec fn is_first_in_line(site: Site, line: [Diverted], bag: Bag, leaves: Int) -> Bool {
   soonest = return_deadline(site, bag, leaves) else return false
   line.any(each => each.bag == bag) and has_none_sooner(site, line, leaves, soonest)
+}
+
+// Whether this is a wave's bag that's riding to inspection, and could make a flight that closes
+// before `deadline` by getting a desk on arrival, but not by waiting out an inspection begun now.
+pub spec fn needs_desk(site: Site, seconds: Int, ride: Ride, deadline: Int, now: Time) -> Bool {
+  bag = if ride.scan is :read_as(scanned) { scanned } else { ride.bag }
+  flight = site.flights.get(bag.flight) else return false
+  last_start = flight.closes - site.ride_seconds - site.release_seconds - seconds
+  ride.to is :inspection(_)
+    and flight.is_in_wave
+    and flight.closes < deadline
+    and ride.due <= last_start < now + seconds
+}
+
+// Whether a free desk could take `bag` now, and leave one free for each sooner bag that needs one.
+pub spec fn can_spare_desk(site: Site, account: Account, bag: Bag, now: Time) -> Bool {
+  desks = account.inspection.desks else return false
+  deadline = return_deadline(site, bag, now + desks.seconds) else return false
+  desks.count - account.inspection.at_desks.size - 1
+    >= account.on_loop.count(ride => needs_desk(site, desks.seconds, ride, deadline, now))
 }
 
 // A bag stays in its lane unless it's reserved, can make its flight or is in front of one that can.

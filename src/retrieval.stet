@@ -8,7 +8,7 @@ import ./timeline { Schedule, TaskId, Turns }
 
 pub type Change =
   | reserved(Gate, Bag, Destination)
-  | released(Gate, Scan, Ride)
+  | released(Gate, Ride)
   | arrived(Ride)
   | taken_to_desk(Bag)
   | inspected(Bag)
@@ -39,9 +39,7 @@ pub type Progress {
   // **Inspected first.** No bag has ever left inspection before a desk had spent the full time on
   // it.
   claim every event in @events {
-    if event.change is :released(:inspection, _, ride) {
-      was_inspected(@events, @account, ride.bag)
-    }
+    if event.change is :released(:inspection, ride) { was_inspected(@events, @account, ride.bag) }
   }
 
   claim every each in @account.inspection.ready { was_inspected(@events, @account, each.bag) }
@@ -154,7 +152,7 @@ fn Progress.record_release(edit self, gate: Gate, scan: Scan, now: Time) {
   claim before Account.release(_, from, read) { from == gate and read == scan }
 
   ride = @account.release(gate, scan)
-  @events.push(Event { time: now, change: :released(gate, scan, ride) })
+  @events.push(Event { time: now, change: :released(gate, ride) })
 }
 
 fn Progress.record_stuck(edit self, lane: LaneId, now: Time) {

@@ -223,6 +223,41 @@ test "a desk that finishes as a bag arrives can choose that bag" {
     == ["45 c1", "55 A1", "65 c2"]
 }
 
+// B1 reaches the desk at 35 s, and A1 at 40 s. Whichever goes second misses its flight.
+test "a desk is held from a wave's bag only for one that closes strictly sooner" {
+  expect inspections(all_unreadable(["B1 A1"], 1, 500, a_closes: 899)) == ["540 A1"]
+  expect inspections(all_unreadable(["B1 A1"], 1, 500, a_closes: 900)) == ["535 B1"]
+}
+
+test "no desk is held for a bag that would be too late even with one" {
+  expect inspections(all_unreadable(["c1 A1"], 1, 60, a_closes: 134)) == ["95 c1"]
+}
+
+test "a desk is held for each bag that needs one, and the rest are used" {
+  expect simulate(only: [], () => inspections(all_unreadable(["c1 A1", "c2 A2"], 3, 60, 150)))
+    == ["95 c1", "100 A1", "100 A2", "155 c2"]
+}
+
+// The second bag out is really c2. The desk waits for it as A1, which is still in L1.
+test "an unreadable bag holds a desk as the one that the record takes it for" {
+  var start = all_unreadable(["c1 A1", "c2"], 1, 60, a_closes: 150)
+  start.faults.swapped = [(1, 2)]
+  expect inspections(start) == ["100 c1", "160 c2"]
+}
+
+// B1 comes out in A1's place. Once it's identified, the third bag on the loop is taken for A1.
+test "a correction changes which unreadable bag a desk is held for" {
+  var start = all_unreadable(["A1 c1 B1"], 1, 500)
+  start.faults.swapped = [(0, 2)]
+  expect inspections(start).first() == "545 A1"
+}
+
+// This is README.md's warning. The loop has no room for A1 until c1 reaches the desk.
+test "no desk is held for a bag that's still in a lane" {
+  start = sample(["c1 A1"], 1, 170, `"unreadable":["c1","A1"]`, Desks { count: 1, seconds: 60 })
+  expect inspections(start) == ["95 c1"]
+}
+
 test "a run waits for the last desk, even if that takes centuries" {
   expect inspections(all_unreadable(["c1 c2 A1"], desks: 1, seconds: 4_000_000_000))
     == ["4000000035 c1", "8000000035 c2"]
