@@ -263,6 +263,68 @@ test "even a right guess is only probable until the bag is scanned as expected" 
   })
 }
 
+// L2's second release is reserved at 32 s, and a correction changes its front bag at 35 s.
+fn corrected_store(lanes: List<Text>, swapped: Str) -> Text {
+  Store {
+    loop_capacity: 4,
+    closings: [("A", 7200), ("c", 20000)],
+    lanes,
+    faults: "\"swapped\":[[{swapped}]],\"stuck\":[\{\"lane\":\"L2\",\"until\":27}]",
+  }.json()
+}
+
+test "a wave's bag that a correction puts at a busy gate goes to its flight" with scenarios {
+  stdout = """
+        5s  lane L1 releases c2 out of order, for inspection
+        5s  lane L2 is stuck
+       27s  lane L2 is cleared
+       32s  lane L2 releases c1, for lane L1
+       35s  c2 reaches inspection
+       37s  lane L2 releases A1, for flight A
+       42s  lane L2 releases A2, for flight A
+       62s  c1 reaches lane L1
+       67s  A1 reaches flight A
+       72s  A2 reaches flight A
+    A1  A  delivered  at its flight
+    c1  c  stored     in lane L1, position 1
+    c2  c  diverted   at inspection: out of order
+    A2  A  delivered  at its flight
+    2 delivered, 1 stored, 1 diverted, 0 missed
+    lane L2 was stuck, and has been cleared
+
+    """
+
+  with_store(corrected_store(["A1", "c1 c2 A2"], `"A1","c2"`), () => {
+    expect run_command("--log store.json A") == CommandResult { stdout }
+  })
+}
+
+test "any other bag that a correction puts at a busy gate is stored again" with scenarios {
+  stdout = """
+        5s  lane L1 releases A1 out of order, for inspection
+        5s  lane L2 is stuck
+       10s  lane L1 releases A2, for flight A
+       27s  lane L2 is cleared
+       32s  lane L2 releases c2, for lane L1
+       35s  A1 reaches inspection
+       37s  lane L2 releases c1, for lane L1
+       40s  A2 reaches flight A
+       62s  c2 reaches lane L1
+       67s  c1 reaches lane L1
+    c1  c  stored     in lane L1, position 2
+    A2  A  delivered  at its flight
+    c2  c  stored     in lane L1, position 1
+    A1  A  diverted   at inspection: out of order
+    1 delivered, 2 stored, 1 diverted, 0 missed
+    lane L2 was stuck, and has been cleared
+
+    """
+
+  with_store(corrected_store(["c1 A2", "c2 A1"], `"c1","A1"`), () => {
+    expect run_command("--log store.json A") == CommandResult { exit_code: 1, stdout }
+  })
+}
+
 test "the bags in a lane that stays stuck are missed, and the lane is named" with scenarios {
   stdout = """
     A1  A  missed     in lane L0, position 1
