@@ -113,6 +113,20 @@ fn random_draining_store(edit rng: Rng, has_time: Bool) -> Scenario {
   with_draining_lanes(edit rng, start)
 }
 
+// Its gates are slow and seldom idle, and its bags have changed places in pairs. So corrections
+// often reach busy gates, and several in one second.
+fn random_shuffled_store(edit rng: Rng) -> Scenario {
+  var start = random_store_with_desks(edit rng, has_time: rng.chance(0.5))
+  start.account =
+    Account.open(start.account.lanes, 16, start.account.inspection.desks) else panic("it's valid")
+  start.site.release_seconds = rng.between(4, 8)
+  var ids: List<Size> = start.account.bags.map(bag => bag.id)
+  rng.shuffle(edit ids)
+  start.faults.swapped = List.filled_by(ids.size / 2, at => (ids[2 * at], ids[2 * at + 1]))
+  start.faults.unreadable.retain(_ => rng.chance(0.25))
+  with_draining_lanes(edit rng, start)
+}
+
 // The places that are held for a gate's next bag, until it `opens`.
 data Hold { expected: Bag, to: Destination, opens: Time }
 
@@ -132,7 +146,7 @@ type Auditor {
   released: Set<Bag> = Set(),
   misplaced: Set<Bag>,
   taken_for: Map<Bag, Bag>,  // For each real bag, the one that the record should have in its place.
-  relabeled: Set<Bag> = Set(),  // The real bags for which a correction has changed that.
+  relabeled: Map<Bag, Time> = Map(),  // When a correction last changed that, if one has.
 }
 
 fn Auditor.new(start: Scenario) -> Auditor {
@@ -423,7 +437,14 @@ fn Auditor.release(edit self, from: Gate, to: Destination, now: Time) {
   @trips.push(Trip { bag, to, arrives })
   expect @trips.size <= @start.account.loop_capacity
 
-  if @start.faults.unreadable.has(bag.id) and not @inspected.has(bag) {
+  // Whatever was booked, a readable bag that the record had here before this second isn't diverted.
+  is_readable = not @start.faults.unreadable.has(bag.id) or @inspected.has(bag)
+  was_on_record = @taken_for[bag] == bag and @relabeled.get(bag) != now
+  if from is :lane(_) {
+    expect (to is not :inspection(_)) == (is_readable and was_on_record)
+  }
+
+  if not is_readable {
     expect to == :inspection(:unreadable)
   } else if bag != hold.expected {
     expect to == :inspection(:out_of_order) and @misplaced.has(bag)
@@ -452,23 +473,23 @@ fn Auditor.arrive(edit self, ride: Ride, now: Time) {
     :inspection(diversion) => {
       @places[ride.bag] = :inspection(diversion)
       @at_inspection.push(ride.bag)
-      @correct_record(ride.bag)
+      @correct_record(ride.bag, now)
     }
   }
 }
 
 // The bag that `found` was taken for is now thought to be wherever `found` was.
-fn Auditor.correct_record(edit self, found: Bag) {
+fn Auditor.correct_record(edit self, found: Bag, now: Time) {
   mistaken = @start.account.bags.first_where(bag => @taken_for[bag] == found)
     else panic("the record has every bag")
   @taken_for[mistaken] = @taken_for[found]
   @taken_for[found] = found
-  @relabeled.add(mistaken)
+  @relabeled[mistaken] = now
 }
 
 // The bags that a correction has put in a place that no scanner has seen.
 fn Auditor.guesses(self) -> Set<Bag> {
-  Set.of(@relabeled.filter(real => not @released.has(real)).map(real => @taken_for[real]))
+  Set.of(@relabeled.keys().filter(real => not @released.has(real)).map(real => @taken_for[real]))
 }
 
 // A bag that's in a lane is reported where the record has it.
@@ -604,6 +625,11 @@ test "with draining lanes too, every move is safe and the report is true" (seed:
   for _ in 0..stores_per_seed {
     _ = audit(random_draining_store(edit rng, has_time: rng.chance(0.5)))
   }
+}
+
+test "with many bags misplaced, every move is safe and the report is true" (seed: u64) {
+  var rng = random.new(seed)
+  for _ in 0..stores_per_seed { _ = audit(random_shuffled_store(edit rng)) }
 }
 
 test "given time, no bag of the wave is left in a lane" (seed: u64) {
