@@ -13,7 +13,8 @@
 3. Every bag is in exactly one place in the account, even if it's waiting for a desk, at one or
    coming back.
 4. A bag whose scan contradicts the expected order goes to manual inspection, as does one whose tag
-   can't be read.
+   can't be read. A readable bag never does if the record put it at that lane's front before the
+   second it came out.
 5. No bag is sent to another bag's flight, to one that isn't departing or to one that has closed.
 6. Every run ends with an empty loop, and reports each bag once.
 7. No gate, a lane's or inspection's, takes a place on the loop that's needed for a flight that
@@ -49,7 +50,8 @@
 - The record is corrected when a diverted bag reaches inspection and is identified, and not by a
   scan. The bag that was expected is then taken to be where the identified one was recorded. If a
   later scan agrees with that corrected order, the bag goes on as usual.
-- A release is checked against the order as it stood when the release was reserved.
+- Stale releases are rebooked one at a time. So a lane that's listed later still holds its old
+  destination while an earlier one chooses.
 - A lane is known to be stuck only once a release from it fails. From then until it's cleared, no
   place is reserved in it, but bags that were already on their way are stored there.
 - A lane's faults that overlap or touch are one stoppage, in whatever order they're listed. The lane

@@ -73,6 +73,11 @@ releases bags.
   takes the closest fit. It can always go to the back of its own lane, so a full store keeps moving.
   Draining lanes are passed over, as described below.
 - A stuck lane gives back its reservation, and the others carry on until it's cleared.
+- When a correction changes the front bag of a lane whose release is reserved, that release is
+  *rebooked* for the bag now on record. It keeps its time and its place on the loop, and gives back
+  its old destination. A wave's bag is booked for its flight if this release is in time, and any
+  other as a bag in the way. The log has no line for this. **A correction in the very second that
+  the bag comes out is too late,** and the bag is diverted.
 
 Each gate is a task, as are the loop, the dispatcher and the desks' timer (src/retrieval.stet).
 src/planner.stet proposes each move, and src/account.stet decides whether it's safe.

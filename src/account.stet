@@ -197,6 +197,11 @@ pub spec fn Account.can_release(self, from: Gate, bag: Bag) -> Bool {
   }
 }
 
+// Whether a lane's release is reserved for a bag that the record no longer has at its front.
+pub spec fn Account.is_stale(self, held: Reservation) -> Bool {
+  held.from is :lane(_) and not @can_release(held.from, held.bag)
+}
+
 // Whether `bag` may be given gate `from`, a place on the loop and a place at `to`.
 pub spec fn Account.allows(self, from: Gate, bag: Bag, to: Destination) -> Bool {
   @can_release(from, bag)
@@ -250,7 +255,7 @@ pub fn Account.reserve(edit self, from: Gate, bag: Bag, to: Destination, due: Ti
   true
 }
 
-// Gives back the places that were reserved for a bag that didn't come out of its lane.
+// Gives back the places that were reserved for a bag that isn't coming out of its lane.
 pub fn Account.cancel(edit self, from: Gate) {
   claim @reservation(from) is none
   claim self

@@ -337,8 +337,17 @@ fn Auditor.next_gate(self, now: Time) -> Gate? {
   allowed.min_by(((first, _)) => (first.closes, first.releases))?.1
 }
 
+// The first lane whose release is reserved for a bag that the record doesn't have at its front.
+fn Auditor.stale_lane(self) -> LaneId? {
+  for id in 0..@lanes.size {
+    if @holds.get(:lane(id)) is some(hold) and hold.expected != @recorded_lane(id)[0] { return id }
+  }
+
+  none
+}
+
 fn Auditor.is_at_rest(self, now: Time) -> Bool {
-  @next_gate(now) is none and @next_for_desk(now) is none
+  @stale_lane() is none and @next_gate(now) is none and @next_for_desk(now) is none
 }
 
 // When each bag leaves that would still be in front of one that's sent to this lane now.
@@ -375,7 +384,7 @@ fn Auditor.check_storage(self, bag: Bag, from: Gate, chosen: LaneId, now: Time) 
 }
 
 fn Auditor.reserve(edit self, from: Gate, expected: Bag, to: Destination, now: Time) {
-  expect @is_up_to_date(now) and @next_for_desk(now) is none
+  expect @is_up_to_date(now) and @stale_lane() is none and @next_for_desk(now) is none
   expect not @holds.has(from)
   expect @holds.size + @trips.size < @start.account.loop_capacity
   if to is :lane(id) {
@@ -391,6 +400,30 @@ fn Auditor.reserve(edit self, from: Gate, expected: Bag, to: Destination, now: T
   expect (to == :flight(expected.flight)) == @can_make_flight(expected, 0, now)
   if to is :lane(id) { @check_storage(expected, from, id, now) }
   @holds[from] = Hold { expected, to, opens: now + @start.site.release_seconds }
+}
+
+// Whether all of this second's bags have come out and arrived, and its lanes have been cleared.
+fn Auditor.has_settled(self, now: Time) -> Bool {
+  @trips.all(trip => trip.arrives > now)
+    and @holds.all((_, hold) => hold.opens > now)
+    and @stuck.all(lane => @works_again(lane, @found_stuck[lane]) != now)
+}
+
+fn Auditor.rebook(edit self, lane: LaneId, expected: Bag, to: Destination, now: Time) {
+  expect @has_settled(now) and @stale_lane() == lane and expected == @recorded_lane(lane)[0]
+
+  // The release stays reserved while its bag has nowhere to go.
+  from: Gate = :lane(lane)
+  opens = @holds[from].opens
+  @holds[from] = Hold { expected, to: :inspection(:out_of_order), opens }
+  if @can_make_flight(expected, 0, opens - @start.site.release_seconds) {
+    expect to == :flight(expected.flight)
+  } else {
+    :lane(id) = to else panic("a bag in the way is booked for {to}")
+    @check_storage(expected, from, id, now)
+  }
+
+  @holds[from].to = to
 }
 
 // Each try at opening a gate uses up a reservation, whether or not a bag comes out.
@@ -569,6 +602,7 @@ fn audit(start: Scenario) -> List<Entry> {
     now = event.time
     match event.change {
       :reserved(gate, bag, to) => auditor.reserve(gate, bag, to, event.time)
+      :rebooked(lane, bag, to) => auditor.rebook(lane, bag, to, event.time)
       :released(gate, ride) => auditor.release(gate, ride.to, event.time)
       :arrived(ride) => auditor.arrive(ride, event.time)
       :taken_to_desk(bag) => auditor.take_to_desk(bag, event.time)

@@ -29,7 +29,7 @@ fn scanned_bag(site: Site, ride: Ride) -> Text {
 
 fn describe(site: Site, change: Change) -> Text? {
   match change {
-    :reserved(_, _, _) | :taken_to_desk(_) => none
+    :reserved(_, _, _) | :rebooked(_, _, _) | :taken_to_desk(_) => none
     :released(gate, ride) => {
       bag = scanned_bag(site, ride)
       "{gate_name(site, gate)} releases {bag}, for {destination_name(site, ride.to)}"
@@ -41,7 +41,7 @@ fn describe(site: Site, change: Change) -> Text? {
   }
 }
 
-// Returns none for a reservation or the start of an inspection, since nothing has come of it yet.
+// Returns none for a booking or the start of an inspection, since nothing has come of it yet.
 pub fn format_line(site: Site, event: Event) -> Text? {
   time = "{event.time}s"
   "{time.pad_start(6)}  {try describe(site, event.change)}\n"

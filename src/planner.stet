@@ -95,15 +95,57 @@ pub fn next_move(site: Site, account: Account, stuck: Set<LaneId>, now: Time) ->
 
   proof policy.only_busy_lanes_need_places(situation, from, account.lanes.size, deadline, deadline)
   if free_places <= held { return none }
-  if is_wanted(site, account, bag, 0, now) { return Move { from, bag, to: :flight(bag.flight) } }
 
-  if best_lane(site, account, stuck, from, bag, now) is some(id) {
-    return Move { from, bag, to: :lane(id) }
+  Move { from, bag, to: try destination(site, account, stuck, from, bag, began: now, now: now) }
+}
+
+// Chooses where a gate's next bag goes, if its release `began` at that second.
+pub fn destination(
+  site: Site,
+  account: Account,
+  stuck: Set<LaneId>,
+  from: Gate,
+  bag: Bag,
+  began: Time,
+  now: Time,
+) -> Destination? {
+  spec situation = Situation { site, account, stuck, now }
+  claim if can_make_flight(site, account, bag, 0, began) {
+    result == :flight(bag.flight)
+  } else if situation.has_storage(from) {
+    result is some(:lane(id))
+      and situation.can_store(from, id)
+      and situation.is_best_lane(from, bag, id)
+  } else if from is :lane(own) {
+    result == :lane(own)
+  } else {
+    result is none
   }
+
+  if is_wanted(site, account, bag, 0, began) { return :flight(bag.flight) }
+  if best_lane(site, account, stuck, from, bag, now) is some(id) { return :lane(id) }
 
   // A bag at inspection can wait for a lane. It holds up no other, as its deadline is the last. One
   // in a draining lane would hold up the wave's, so it goes round to the back of that lane.
-  if from is :lane(own) { Move { from, bag, to: :lane(own) } } else { none }
+  if from is :lane(own) { :lane(own) } else { none }
+}
+
+// Returns the first lane whose release is reserved for a bag that a correction has since replaced.
+pub fn next_to_rebook(account: Account) -> LaneId? {
+  claim if result is some(id) {
+    account.reservations.any(held => held.from == :lane(id) and account.is_stale(held))
+  }
+
+  claim every held in account.reservations {
+    if held.from is :lane(id) and account.is_stale(held) { result is some(first) and first <= id }
+  }
+
+  account.reservations
+    .filter_map(held => {
+      :lane(id) = held.from else return none
+      if account.lanes[id].bags[0] != held.bag { id } else { none }
+    })
+    .min()
 }
 
 // Returns the bag that a free desk should take, or none if there's no such desk or no such bag.
@@ -390,28 +432,29 @@ fn Prospect.queue_behind(edit self, ahead: Time, own: Time) {
 }
 
 // A lane's last wanted bag and all those in front of it are leaving, so they block nothing. Nor
-// does the front bag of a lane that holds a reservation.
+// does a front bag that's being released.
 fn Prospect.queue_behind_stored(
   edit self,
   site: Site,
   account: Account,
+  from: Gate,
   id: LaneId,
   is_reserved: Bool,
   own: Time,
   now: Time,
 ) {
   proved require is_reserved == account.reservations.any(held => held.from.is_lane(id))
-  claim @blockers == old @blockers + stored_blockers(site, account, id, 0, own, now)
+  claim @blockers == old @blockers + stored_blockers(site, account, from, id, 0, own, now)
   claim @free_places == old @free_places
 
   bags = account.lanes[id].bags
-  leaving = if is_reserved { 1 } else { 0 }
+  leaving = if is_reserved or from == :lane(id) { 1 } else { 0 }
   for depth in reverse leaving..bags.size {
-    invariant @blockers == old @blockers + stored_blockers(site, account, id, depth, own, now)
+    invariant @blockers == old @blockers + stored_blockers(site, account, from, id, depth, own, now)
     invariant every at in depth..bags.size { not can_make_flight(site, account, bags[at], at, now) }
 
     if is_wanted(site, account, bags[depth], depth, now) {
-      proof policy.leaving_bags_block_nothing(site, account, id, depth + 1, own, now)
+      proof policy.leaving_bags_block_nothing(site, account, from, id, depth + 1, own, now)
       return
     }
 
@@ -472,7 +515,7 @@ fn prospects_for(site: Site, account: Account, from: Gate, bag: Bag, now: Time) 
   }
 
   claim every id, prospect in result {
-    prospect.blockers == policy.blockers(site, account, id, closing_time(site, bag), now)
+    prospect.blockers == policy.blockers(site, account, from, id, closing_time(site, bag), now)
   }
 
   closes = site.flights[bag.flight].closes
@@ -492,18 +535,19 @@ fn prospects_for(site: Site, account: Account, from: Gate, bag: Bag, now: Time) 
   for id in 0..account.lanes.size {
     invariant every at, prospect in prospects {
       prospect.blockers
-        == if at < id { stored_blockers(site, account, at, 0, closes, now) } else { 0 }
+        == if at < id { stored_blockers(site, account, from, at, 0, closes, now) } else { 0 }
     }
 
-    prospects[id].queue_behind_stored(site, account, id, is_reserved[id], closes, now)
+    prospects[id].queue_behind_stored(site, account, from, id, is_reserved[id], closes, now)
   }
 
   for at, held in account.reservations {
     invariant every id, prospect in prospects {
       prospect.blockers
-        == stored_blockers(site, account, id, 0, closes, now) + account.reservations[..at].count(
-          done => will_block(site, done.bag, done.to, id, closes)
-        )
+        == stored_blockers(site, account, from, id, 0, closes, now)
+          + account.reservations[..at].count(
+            done => will_block(site, done.bag, done.to, id, closes)
+          )
     }
 
     :lane(id) = held.to else continue

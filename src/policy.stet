@@ -90,19 +90,32 @@ pub spec fn can_spare_desk(site: Site, account: Account, bag: Bag, now: Time) ->
     >= account.on_loop.count(ride => needs_desk(site, desks.seconds, ride, deadline, now))
 }
 
-// A bag stays in its lane unless it's reserved, can make its flight or is in front of one that can.
-pub spec fn stays(site: Site, account: Account, id: LaneId, depth: Int, now: Time) -> Bool {
+// Whether a lane's front bag is reserved, or is the one that gate `from` is being booked for.
+pub spec fn is_releasing(account: Account, from: Gate, id: LaneId) -> Bool {
+  from.is_lane(id) or account.reservations.any(held => held.from.is_lane(id))
+}
+
+// A bag stays in its lane unless it's being released, can make its flight or is in front of one
+// that can.
+pub spec fn stays(
+  site: Site,
+  account: Account,
+  from: Gate,
+  id: LaneId,
+  depth: Int,
+  now: Time,
+) -> Bool {
   lane = account.lanes.get(id) else return false
-  not (depth == 0 and account.reservations.any(held => held.from.is_lane(id)))
-    and every at, bag in lane.bags {
-      at < depth or not can_make_flight(site, account, bag, at, now)
-    }
+  not (depth == 0 and is_releasing(account, from, id)) and every at, bag in lane.bags {
+    at < depth or not can_make_flight(site, account, bag, at, now)
+  }
 }
 
 // How many of the bags that stay in a lane, from `depth` to its back, leave after `closes`.
 pub spec fn stored_blockers(
   site: Site,
   account: Account,
+  from: Gate,
   id: LaneId,
   depth: Int,
   closes: Int,
@@ -111,8 +124,8 @@ pub spec fn stored_blockers(
   decreases (account.lanes.get(id)?.bags.size else 0) - depth
 
   bag = account.lanes.get(id)?.bags.get(depth) else return 0
-  Int(stays(site, account, id, depth, now) and closing_time(site, bag) > closes)
-    + stored_blockers(site, account, id, depth + 1, closes, now)
+  Int(stays(site, account, from, id, depth, now) and closing_time(site, bag) > closes)
+    + stored_blockers(site, account, from, id, depth + 1, closes, now)
 }
 
 pub spec fn will_block(site: Site, bag: Bag, to: Destination, id: LaneId, closes: Int) -> Bool {
@@ -120,8 +133,15 @@ pub spec fn will_block(site: Site, bag: Bag, to: Destination, id: LaneId, closes
 }
 
 // How many bags would be in front of one that's sent to this lane now, and leave after `closes`.
-pub spec fn blockers(site: Site, account: Account, id: LaneId, closes: Int, now: Time) -> Int {
-  stored_blockers(site, account, id, 0, closes, now)
+pub spec fn blockers(
+  site: Site,
+  account: Account,
+  from: Gate,
+  id: LaneId,
+  closes: Int,
+  now: Time,
+) -> Int {
+  stored_blockers(site, account, from, id, 0, closes, now)
     + account.reservations.count(held => will_block(site, held.bag, held.to, id, closes))
     + account.on_loop.count(ride => will_block(site, ride.bag, ride.to, id, closes))
 }
@@ -129,19 +149,20 @@ pub spec fn blockers(site: Site, account: Account, id: LaneId, closes: Int, now:
 pub proof fn leaving_bags_block_nothing(
   site: Site,
   account: Account,
+  from: Gate,
   id: LaneId,
   depth: Int,
   closes: Int,
   now: Time,
 ) {
   require id < account.lanes.size, 0 <= depth <= account.lanes[id].bags.size
-  require depth == 0 or not stays(site, account, id, depth - 1, now)
+  require depth == 0 or not stays(site, account, from, id, depth - 1, now)
   decreases depth
-  claim stored_blockers(site, account, id, 0, closes, now)
-    == stored_blockers(site, account, id, depth, closes, now)
+  claim stored_blockers(site, account, from, id, 0, closes, now)
+    == stored_blockers(site, account, from, id, depth, closes, now)
 
   if depth > 0 {
-    leaving_bags_block_nothing(site, account, id, depth - 1, closes, now)
+    leaving_bags_block_nothing(site, account, from, id, depth - 1, closes, now)
   }
 }
 
@@ -363,7 +384,8 @@ pub spec fn Situation.is_best_lane(self, from: Gate, bag: Bag, chosen: LaneId) -
   closes = closing_time(@site, bag)
   every id in 0..@account.lanes.size {
     if @can_store(from, id) {
-      blockers(@site, @account, chosen, closes, @now) <= blockers(@site, @account, id, closes, @now)
+      blockers(@site, @account, from, chosen, closes, @now)
+        <= blockers(@site, @account, from, id, closes, @now)
     }
   }
 }

@@ -8,6 +8,7 @@ import ./timeline { Schedule, TaskId, Turns }
 
 pub type Change =
   | reserved(Gate, Bag, Destination)
+  | rebooked(LaneId, Bag, Destination)
   | released(Gate, Ride)
   | arrived(Ride)
   | taken_to_desk(Bag)
@@ -54,8 +55,13 @@ pub type Progress {
 
   claim every method except [record_stuck, record_cleared] { @stuck == old @stuck }
 
-  // **Still reserved.** A reservation lasts until its own gate has tried to use it.
-  claim every method except [record_release, record_stuck] {
+  claim every held in @account.reservations {
+    if held.from is :lane(id) { not @stuck.has(id) }
+  }
+
+  // **Still reserved.** A reservation lasts until its own gate has tried to use it. `rebook_next`
+  // changes only what a stale one is for.
+  claim every method except [record_release, record_stuck, rebook_next] {
     every held in old @account.reservations { @account.reservations.has(held) }
   }
 
@@ -93,6 +99,7 @@ fn Progress.new(start: Scenario) -> Progress {
 
 shared port Control = Progress {
   reserve_next,
+  rebook_next,
   reserved_bag,
   record_release,
   record_stuck,
@@ -135,6 +142,51 @@ fn Progress.reserve_next(edit self, now: Time) -> Gate? {
 
   @events.push(Event { time: now, change: :reserved(move.from, move.bag, move.to) })
   move.from
+}
+
+// Books the first stale release for the bag that's now on record, and returns its lane.
+fn Progress.rebook_next(edit self, now: Time) -> LaneId? {
+  claim Account.reserve never returned false
+  claim result == old planner.next_to_rebook(@account)
+  claim if result is none { @account == old @account }
+
+  // **Rebooked.** The release keeps its time and its place on the loop, and nothing else changes.
+  // Its bag is booked for its flight if this release is in time, and otherwise for a working lane.
+  claim if result is some(lane) {
+    @account.reservations.last() is some(held)
+      and held.from == :lane(lane)
+      and not @account.is_stale(held)
+      and held.due == (old @account.reservation(:lane(lane)))?.due
+      and @account.reservations
+        == old @account.reservations.filter(other => other.from != :lane(lane)) + [held]
+      and if takes_bags(@site, :flight(held.bag.flight), held.due) {
+        held.to == :flight(held.bag.flight)
+      } else {
+        held.to is :lane(id) and not @stuck.has(id)
+      }
+  }
+
+  claim @account.lanes == old @account.lanes and @account.on_loop == old @account.on_loop
+
+  // **As planned.** That lane is the planner's choice, once the old place has been given back.
+  claim before planner.destination(_, _, _, from, _, _, _) { Account.cancel(_, from) called }
+  claim before Account.reserve(_, from, bag, to, _) {
+    last planner.destination(from: from, bag: bag) returned some(planned) and planned == to
+  }
+
+  lane = try planner.next_to_rebook(@account)
+  from: Gate = :lane(lane)
+  due = @account.reservation(from)?.due else panic("that lane's release is reserved")
+  began = due - @site.ride_seconds - @site.release_seconds
+  bag = @account.lanes[lane].bags[0]
+
+  @account.cancel(from)
+  to = planner.destination(@site, @account, @stuck, from, bag, began, now)
+    else panic("a bag can always go back into its own lane")
+  if not @account.reserve(from, bag, to, due) { panic("the planner proposed an unsafe move") }
+
+  @events.push(Event { time: now, change: :rebooked(lane, bag, to) })
+  lane
 }
 
 fn Progress.reserved_bag(self, gate: Gate) -> Bag? {
@@ -225,10 +277,12 @@ fn gate_task(gate: Gate) -> TaskId {
   }
 }
 
-// Gives the desks their bags and starts as many releases as there's room for, and does so again
-// whenever it's woken. Its turn comes after all that was due in that second, such as arrivals.
+// Mends stale bookings, gives the desks their bags and starts as many releases as there's room for,
+// and does so again whenever it's woken. Its turn comes after all that was due in that second, such
+// as arrivals.
 fn run_dispatcher() {
   loop {
+    while Control.rebook_next(timeline.now()) is not none {}
     turn_over_desks(timeline.now())
     while Control.reserve_next(timeline.now()) is some(gate) { timeline.wake(gate_task(gate)) }
 
@@ -366,8 +420,9 @@ pub fn run(start: Scenario) -> Progress {
   claim never uses Plant.release except [run_gate]
 
   // Nor does anything else take a reservation away between the gate's question and its opening.
+  // `rebook_next` claims that it puts one back.
   claim never uses Account.release except [run_gate]
-  claim never uses Account.cancel except [run_gate]
+  claim never uses Account.cancel except [run_gate, Progress.rebook_next]
 
   // Only the loop's task takes a bag off the loop.
   claim never uses Plant.unload except [run_loop]

@@ -131,11 +131,35 @@ test "a misplaced bag with an unreadable tag isn't mistaken for the expected one
 }
 
 // B1 is identified at 35 s, when a place on flight B is reserved for what's really A1.
-test "a correction doesn't hand a reservation to another bag" {
+test "a correction in the very second that a bag comes out is too late for it" {
   start =
     sample(["A1", "c1 c2 c3 c4 c5 c6 B1"], loop_capacity: 9, faults: `"swapped":[["A1","B1"]]`)
   expect arrivals(start).filter(line => not line.contains(" c"))
     == ["35 B1 out_of_order", "65 A1 out_of_order"]
+}
+
+// L1's release runs from 32 s to 37 s. At 35 s a correction shows that it's really A1's.
+test "a rebooked bag flies if the release that has already begun is in time" {
+  faults = `"swapped":[["A1","c1"]],"stuck":[{"lane":"L1","until":32}]`
+  expect arrivals(sample(["A1", "c1 B1"], a_closes: 67, faults: faults))
+    == ["35 c1 out_of_order", "67 A1 flight", "72 B1 flight"]
+  expect arrivals(sample(["A1", "c1 B1"], a_closes: 66, faults: faults))
+    == ["35 c1 out_of_order", "67 A1 L0", "72 B1 flight"]
+}
+
+// At 35 s, a correction puts d1 at the front of L1. That leaves L1 empty, and c2 is a closer fit.
+test "a rebooked bag isn't ranked as if it were in front of itself" {
+  faults = `"swapped":[["d1","A2"]],"stuck":[{"lane":"L1","until":32}]`
+  expect arrivals(sample(["d1 A1 e1", "A2", "c2 ."], faults: faults))
+    == ["35 A2 out_of_order", "40 A1 flight", "67 d1 L2"]
+}
+
+// At 35 s, corrections put c1 at the front of L3, and then c2 at that of L2. L4 has one place.
+test "two releases that are rebooked in one second go in the lanes' order" {
+  faults = `"swapped":[["c1","A4"],["c2","A3"]],`
+    + `"stuck":[{"lane":"L2","until":33},{"lane":"L3","until":32}]`
+  start = sample(["~c1 A1", "~c2 A2", "~A3", "~A4", "."], 9, faults: faults)
+  expect simulate(only: [], () => arrivals(start)).last_items(2) == ["67 c1 L3", "68 c2 L4"]
 }
 
 test "a stuck lane gives its place on the loop to another" {
