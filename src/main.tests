@@ -794,6 +794,57 @@ test "a bag stays at inspection while only a draining lane has room" with scenar
   })
 }
 
+test "a bag that's riding back to a draining lane is rerouted once another has room"
+    with scenarios {
+  stdout = """
+        5s  lane L1 releases c1, for lane L1
+        5s  lane L2 releases A2, for flight A
+        5s  c1 is rerouted to lane L2
+       10s  lane L1 releases A1, for flight A
+       35s  c1 reaches lane L2
+       35s  A2 reaches flight A
+       40s  A1 reaches flight A
+    c1  c  stored     in lane L2, position 1
+    A1  A  delivered  at its flight
+    A2  A  delivered  at its flight
+    2 delivered, 1 stored, 0 diverted, 0 missed
+    lane L1 is drained
+
+    """
+
+  with_store(draining_store(["~c1 A1", "A2"], 4), () => {
+    expect run_command("--log store.json A") == CommandResult { stdout }
+  })
+}
+
+test "the bag that was released first is rerouted, and only to a working lane" with scenarios {
+  stdout = """
+        5s  lane L1 releases c1, for lane L1
+        5s  lane L2 is stuck
+       10s  lane L1 releases c2, for lane L1
+       15s  lane L1 releases A1, for flight A
+       22s  lane L2 is cleared
+       27s  lane L2 releases A2, for flight A
+       27s  c1 is rerouted to lane L2
+       35s  c1 reaches lane L2
+       40s  c2 reaches lane L1
+       45s  A1 reaches flight A
+       57s  A2 reaches flight A
+    c1  c  stored     in lane L2, position 1
+    c2  c  stored     in lane L1, position 1
+    A1  A  delivered  at its flight
+    A2  A  delivered  at its flight
+    2 delivered, 2 stored, 0 diverted, 0 missed
+    lane L2 was stuck, and has been cleared
+    lane L1 is draining: 1 left
+
+    """
+
+  with_store(draining_store(["~c1 c2 A1", "A2"], 4, `"stuck":[{"lane":"L2","until":22}]`), () => {
+    expect run_command("--log store.json A") == CommandResult { stdout }
+  })
+}
+
 test "a draining field that's neither true nor false is bad input" with scenarios {
   with_store(draining_store(["~A1"], 1).replace("true", `"yes"`), () => {
     expect run_command("store.json A") == CommandResult {
