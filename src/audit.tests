@@ -113,6 +113,15 @@ fn random_draining_store(edit rng: Rng, has_time: Bool) -> Scenario {
   with_draining_lanes(edit rng, start)
 }
 
+// Its lanes begin full, so that draining ones have to book their own bags back.
+fn random_full_store(edit rng: Rng) -> Scenario {
+  var start = random_store_with_desks(edit rng, has_time: rng.chance(0.75))
+  lanes = start.account.lanes.map(lane => Lane { ..lane, capacity: lane.bags.size })
+  start.account = Account.open(lanes, 16, start.account.inspection.desks) else panic("it's valid")
+  start.faults.unreadable.retain(_ => rng.chance(0.25))
+  with_draining_lanes(edit rng, start)
+}
+
 // Its gates are slow and seldom idle, and its bags have changed places in pairs. So corrections
 // often reach busy gates, and several in one second.
 fn random_shuffled_store(edit rng: Rng) -> Scenario {
@@ -298,19 +307,22 @@ fn Auditor.wanted_at_inspection(self, now: Time) -> List<Wanted> {
   List.filled_by(closings.size, at => Wanted { closes: closings[at], releases: at + 1 })
 }
 
+// Whether a working lane that isn't draining has room.
+fn Auditor.has_storage(self) -> Bool {
+  for id in 0..@lanes.size {
+    if not @stuck.has(id) and not @is_draining(id) and @room_in(id) > 0 { return true }
+  }
+
+  false
+}
+
 // A bag that's going back to storage from inspection is less urgent than any other.
 fn Auditor.bag_to_store(self, gate: Gate) -> Wanted? {
   if gate is not :inspection or @ready().all(bag => @start.site.flights[bag.flight].is_in_wave) {
     return none
   }
 
-  for id in 0..@lanes.size {
-    if not @stuck.has(id) and not @is_draining(id) and @room_in(id) > 0 {
-      return Wanted { closes: Int.max_value(), releases: 1 }
-    }
-  }
-
-  none
+  if @has_storage() { Wanted { closes: Int.max_value(), releases: 1 } } else { none }
 }
 
 // The gate that should get the next place on the loop, if any should. Every gate is tried.
@@ -346,8 +358,14 @@ fn Auditor.stale_lane(self) -> LaneId? {
   none
 }
 
+// Whether no booking is stale, and no bag rides toward a draining lane while another has room.
+fn Auditor.are_bookings_sound(self) -> Bool {
+  @stale_lane() is none
+    and not (@trips.any(trip => trip.to is :lane(id) and @is_draining(id)) and @has_storage())
+}
+
 fn Auditor.is_at_rest(self, now: Time) -> Bool {
-  @stale_lane() is none and @next_gate(now) is none and @next_for_desk(now) is none
+  @are_bookings_sound() and @next_gate(now) is none and @next_for_desk(now) is none
 }
 
 // When each bag leaves that would still be in front of one that's sent to this lane now.
@@ -384,7 +402,7 @@ fn Auditor.check_storage(self, bag: Bag, from: Gate, chosen: LaneId, now: Time) 
 }
 
 fn Auditor.reserve(edit self, from: Gate, expected: Bag, to: Destination, now: Time) {
-  expect @is_up_to_date(now) and @stale_lane() is none and @next_for_desk(now) is none
+  expect @is_up_to_date(now) and @are_bookings_sound() and @next_for_desk(now) is none
   expect not @holds.has(from)
   expect @holds.size + @trips.size < @start.account.loop_capacity
   if to is :lane(id) {
@@ -659,6 +677,11 @@ test "with draining lanes too, every move is safe and the report is true" (seed:
   for _ in 0..stores_per_seed {
     _ = audit(random_draining_store(edit rng, has_time: rng.chance(0.5)))
   }
+}
+
+test "with full lanes draining, every move is safe and the report is true" (seed: u64) {
+  var rng = random.new(seed)
+  for _ in 0..stores_per_seed { _ = audit(random_full_store(edit rng)) }
 }
 
 test "with many bags misplaced, every move is safe and the report is true" (seed: u64) {
