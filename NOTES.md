@@ -1,11 +1,7 @@
 # Notes
 
 ## Open questions about the spec
-- Should a draining lane take its own bag back when no other lane can? The ticket on draining says
-  that such a lane is passed over, but also that it's dug out like any other. Take a draining lane
-  "c1 A1" in a store that's otherwise full. Passing it over leaves c1 nowhere to go, so A1 would
-  miss its flight beside an idle loop, against rule 8. So for now c1 goes round to the back of its
-  own lane, and that lane doesn't end empty.
+None.
 
 ## Rules that must always hold
 1. A bag is released only when it has a reserved place to go and the loop has room.
@@ -30,6 +26,7 @@
     its flight after inspection, a release and a ride.
 12. A draining lane never holds more bags than it began with.
 13. A lane is reported as drained only if no bag is left in it.
+14. No bag rides on toward a draining lane while a working lane that isn't draining has room.
 
 ## Other rules
 - Every bag is on record. The record may have bags in each other's places, but it has the right
@@ -43,8 +40,8 @@
 - A wave's bag that ends at inspection is diverted, not missed. A missed bag is still in a lane.
 - A bag that has missed its flight still counts as leaving when that flight closes, since it's then
   taken out by hand. So others may be stored behind it in preference to an empty lane.
-- A draining lane takes back its own front bag only if no working lane that isn't draining has room
-  in the second that the release is reserved. It doesn't wait for room, and takes no other bag.
+- When a rerouted bag's lane is chosen, all the bags that are booked for a lane count as in front of
+  it, even those that will arrive later.
 - A gate is tested only in the second in which the bag comes out. A fault that ends before then
   delays nothing, and isn't reported.
 - The record is corrected when a diverted bag reaches inspection and is identified, and not by a

@@ -78,6 +78,9 @@ releases bags.
   its old destination. A wave's bag is booked for its flight if this release is in time, and any
   other as a bag in the way. The log has no line for this. **A correction in the very second that
   the bag comes out is too late,** and the bag is diverted.
+- Within a second, bags come out, lanes are cleared and bags arrive. Then releases are rebooked, in
+  the lanes' order, and bags are rerouted from draining lanes. Then inspections end and desks
+  choose, and last, new releases start.
 
 Each gate is a task, as are the loop, the dispatcher and the desks' timer (src/retrieval.stet).
 src/planner.stet proposes each move, and src/account.stet decides whether it's safe.
@@ -108,8 +111,7 @@ of 5 + 30 s and `"inspection": {"desks": 1, "seconds": 60}`, `--log` shows:
 - Failing that, it sends a bag that isn't in the wave to a working lane that has room and isn't
   draining, chosen as for a bag in the way. While there's none, that bag waits, and holds up no
   other.
-- Ties go to the bag that reached inspection first. Within a second, bags arrive and inspections
-  end, then desks choose, and then releases start.
+- Ties go to the bag that reached inspection first.
 - On the loop, the gate counts as a lane that's listed last, with its next bag at the front. It
   needs a place for each inspected, unreserved bag that can make a sooner flight, up to one trip's
   worth. While it's busy, each is judged from the second that the release ends.
@@ -126,9 +128,13 @@ A lane has to be empty before it's serviced. Mark it, or any number of lanes, li
 - A draining lane is passed over when a lane is chosen for a bag in the way, or for one from
   inspection. That one stays at inspection while only draining lanes have room.
 - It's dug out for the wave's bags like any other, and no sooner. No bag is moved just to empty it.
-- **It takes its own bag back if that's in the way and there's nowhere else,** which is when every
-  other lane is full, draining or known to be stuck. Otherwise the wave's bags could be trapped. It
-  doesn't wait, even if another lane is about to have room.
+- Its own bag is booked back into it if that's in the way and there's nowhere else, which is when
+  every other lane is full, draining or known to be stuck. Otherwise the wave's bags could be
+  trapped.
+- While that bag rides, it's *rerouted* as soon as a working lane that isn't draining has room. The
+  lane is chosen as for a bag from inspection, and the arrival time stays. The log says "c1 is
+  rerouted to lane L2". The bag released earliest goes first, and in a tie the one whose lane is
+  listed first. **If no lane has room before the second that it arrives, it goes back in.**
 
 The report ends with a line for each draining lane, in the order of the input, after any on stuck
 lanes. It's "lane L1 is drained" if the lane ends empty, and otherwise like "lane L1 is draining: 3

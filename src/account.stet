@@ -183,6 +183,11 @@ fn Account.lane_has_room(self, id: LaneId) -> Bool {
   @lanes[id].bags.size + reserved + riding < @lanes[id].capacity
 }
 
+// Whether a lane can be promised a bag that isn't its own.
+fn Account.can_store_in(self, id: LaneId) -> Bool {
+  id < @lanes.size and not @draining.has(id) and @lane_has_room(id)
+}
+
 // How many of a lane's places are neither filled nor promised.
 pub spec fn Account.room_in(self, id: LaneId) -> Int {
   lane = @lanes.get(id) else return 0
@@ -242,8 +247,7 @@ pub fn Account.reserve(edit self, from: Gate, bag: Bag, to: Destination, due: Ti
 
   has_place = match to {
     :flight(flight) => flight == bag.flight
-    :lane(id) =>
-      from == :lane(id) or (id < @lanes.size and not @draining.has(id) and @lane_has_room(id))
+    :lane(id) => from == :lane(id) or @can_store_in(id)
     :inspection(_) => true
   }
 
@@ -321,6 +325,32 @@ pub fn Account.release(edit self, from: Gate, scan: Scan) -> Ride {
   ride = Ride { bag, scan, to, due: held.due }
   @on_loop.push(ride)
   ride
+}
+
+pub spec fn Account.is_bound_for_draining(self, ride: Ride) -> Bool {
+  ride.to is :lane(id) and @draining.has(id)
+}
+
+// Sends a bag that's riding back to a draining lane to lane `to` instead. It's `at` that position
+// on the loop. Returns false if that isn't safe.
+pub fn Account.reroute(edit self, at: Size, to: LaneId) -> Bool {
+  require at < @on_loop.size
+
+  claim result
+    == old (@is_bound_for_draining(@on_loop[at]) and @room_in(to) > 0 and not @draining.has(to))
+
+  // **Same arrival.** Only that bag's destination changes.
+  claim self == Account { ..old self, on_loop: @on_loop } and @on_loop.size == old @on_loop.size
+  claim every position, ride in old @on_loop {
+    @on_loop[position]
+      == if result and position == at { Ride { ..ride, to: :lane(to) } } else { ride }
+  }
+
+  :lane(from) = @on_loop[at].to else return false
+  if not @draining.has(from) or not @can_store_in(to) { return false }
+
+  @on_loop[at].to = :lane(to)
+  true
 }
 
 // Records that the next bag to reach inspection is really `found`. The bag that it was taken for

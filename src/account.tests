@@ -72,6 +72,25 @@ test "a draining lane takes back its own bag, but no other, even once it has roo
   expect not account.reserve(:inspection, red, :lane(0), 130)
 }
 
+test "only a bag that's riding to a draining lane is rerouted, and only to a free place" {
+  lanes: List<Lane> = [
+    Lane { capacity: 2, bags: [red] },
+    Lane { capacity: 1, bags: [green] },
+    Lane { capacity: 1, bags: [] },
+    Lane { capacity: 1, bags: [] },
+  ]
+
+  var account = Account.open(lanes, 2, draining: Set.of([0])) else panic("it's valid")
+  expect account.reserve(:lane(0), red, :lane(0), due)
+  _ = account.release(:lane(0), :read_as(red))
+  expect not account.reroute(0, 0) and not account.reroute(0, 1)
+
+  expect account.reroute(0, 2)
+  expect not account.reroute(0, 3)
+  expect not account.reserve(:lane(1), green, :lane(2), due)
+  expect account.arrive() == Ride { bag: red, scan: :read_as(red), to: :lane(2), due }
+}
+
 test "nothing is reserved for another flight, an empty lane or a gate that's in use" {
   var account = small_account(3)
   expect not account.reserve(:lane(0), red, :flight(1), due)

@@ -267,7 +267,8 @@ fn Auditor.finish_inspection(edit self, bag: Bag, now: Time) {
   expect @at_desks.swap_remove(bag) == now
   expect @inspected.add(bag)
 
-  // The log has this after the second's arrivals and releases.
+  // The log has this after the second's arrivals, releases and rerouting.
+  expect @are_bookings_sound()
   expect @trips.all(trip => trip.arrives > now) and @holds.all((_, hold) => hold.opens > now)
 }
 
@@ -442,6 +443,22 @@ fn Auditor.rebook(edit self, lane: LaneId, expected: Bag, to: Destination, now: 
   }
 
   @holds[from].to = to
+}
+
+fn Auditor.reroute(edit self, bag: Bag, to: LaneId, now: Time) {
+  expect @has_settled(now) and @stale_lane() is none
+
+  ranked = @trips.filter_map(trip => if trip.to is :lane(id) and @is_draining(id) {
+    (trip.arrives, id, trip.bag)
+  } else {
+    none
+  })
+
+  expect ranked.min_by(((arrives, id, _)) => (arrives, id))?.2 == bag
+  @check_storage(bag, :inspection, to, now)
+  for edit trip in @trips {
+    if trip.bag == bag { trip.to = :lane(to) }
+  }
 }
 
 // Each try at opening a gate uses up a reservation, whether or not a bag comes out.
@@ -622,6 +639,7 @@ fn audit(start: Scenario) -> List<Entry> {
       :reserved(gate, bag, to) => auditor.reserve(gate, bag, to, event.time)
       :rebooked(lane, bag, to) => auditor.rebook(lane, bag, to, event.time)
       :released(gate, ride) => auditor.release(gate, ride.to, event.time)
+      :rerouted(bag, lane) => auditor.reroute(bag, lane, event.time)
       :arrived(ride) => auditor.arrive(ride, event.time)
       :taken_to_desk(bag) => auditor.take_to_desk(bag, event.time)
       :inspected(bag) => auditor.finish_inspection(bag, event.time)

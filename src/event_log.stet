@@ -34,6 +34,7 @@ fn describe(site: Site, change: Change) -> Text? {
       bag = scanned_bag(site, ride)
       "{gate_name(site, gate)} releases {bag}, for {destination_name(site, ride.to)}"
     }
+    :rerouted(bag, lane) => "{site.tags[bag.id]} is rerouted to lane {site.lane_names[lane]}"
     :arrived(ride) => "{site.tags[ride.bag.id]} reaches {destination_name(site, ride.to)}"
     :inspected(bag) => "{site.tags[bag.id]} is inspected"
     :stuck(lane) => "lane {site.lane_names[lane]} is stuck"

@@ -6,6 +6,9 @@ import ./scenario { Site, Time, after_every_flight }
 
 pub data Move { from: Gate, bag: Bag, to: Destination }
 
+// A new lane for the bag that's `at` this position on the loop.
+pub data Reroute { at: Size, to: LaneId }
+
 // Returns the next bag to release, or none if there's nothing to start at this moment.
 pub fn next_move(site: Site, account: Account, stuck: Set<LaneId>, now: Time) -> Move? {
   spec situation = Situation { site, account, stuck, now }
@@ -146,6 +149,46 @@ pub fn next_to_rebook(account: Account) -> LaneId? {
       if account.lanes[id].bags[0] != held.bag { id } else { none }
     })
     .min()
+}
+
+// Finds another lane for a bag that's riding back to a draining one, if there's room anywhere.
+pub fn next_reroute(site: Site, account: Account, stuck: Set<LaneId>, now: Time) -> Reroute? {
+  spec situation = Situation { site, account, stuck, now }
+
+  // **Rerouted.** No bag is left to ride there while a working lane that isn't draining has room.
+  claim (result is not none)
+    == (account.on_loop.any(ride => account.is_bound_for_draining(ride))
+      and situation.has_storage(:inspection))
+
+  // The lane is chosen as for a bag from inspection.
+  claim if result is some(Reroute { at, to }) {
+    account.on_loop.get(at) is some(ride)
+      and account.is_bound_for_draining(ride)
+      and situation.can_store(:inspection, to)
+      and situation.is_best_lane(:inspection, ride.bag, to)
+  }
+
+  at = try first_bound_for_draining(account)
+  Reroute { at, to: try best_lane(site, account, stuck, :inspection, account.on_loop[at].bag, now) }
+}
+
+// Of the bags that are riding to draining lanes, returns the position of the one that was released
+// first. In a tie it's the one whose lane is listed first, which may have joined the loop second.
+fn first_bound_for_draining(account: Account) -> Size? {
+  claim (result is not none) == account.on_loop.any(ride => account.is_bound_for_draining(ride))
+  claim if result is some(at) {
+    account.on_loop.get(at) is some(ride) and account.is_bound_for_draining(ride)
+  }
+
+  var first: (Time, LaneId, Size)? = none
+  for at, ride in account.on_loop {
+    :lane(id) = ride.to else continue
+    rank = (ride.due, id, at)
+    if first is some(leader) and leader < rank { continue }
+    if account.draining.has(id) { first = rank }
+  }
+
+  first?.2
 }
 
 // Returns the bag that a free desk should take, or none if there's no such desk or no such bag.

@@ -10,6 +10,7 @@ pub type Change =
   | reserved(Gate, Bag, Destination)
   | rebooked(LaneId, Bag, Destination)
   | released(Gate, Ride)
+  | rerouted(Bag, LaneId)
   | arrived(Ride)
   | taken_to_desk(Bag)
   | inspected(Bag)
@@ -100,6 +101,7 @@ fn Progress.new(start: Scenario) -> Progress {
 shared port Control = Progress {
   reserve_next,
   rebook_next,
+  reroute_next,
   reserved_bag,
   record_release,
   record_stuck,
@@ -187,6 +189,26 @@ fn Progress.rebook_next(edit self, now: Time) -> LaneId? {
 
   @events.push(Event { time: now, change: :rebooked(lane, bag, to) })
   lane
+}
+
+// Reroutes the bag that the planner chooses, if there is one, and returns it.
+fn Progress.reroute_next(edit self, now: Time) -> Bag? {
+  claim Account.reroute never returned false
+
+  spec planned = old planner.next_reroute(@site, @account, @stuck, now)
+  claim (result is none) == (planned is none)
+  claim if planned is some(route) {
+    @account.on_loop.get(route.at)?.to == :lane(route.to)
+  } else {
+    @account == old @account
+  }
+
+  route = try planner.next_reroute(@site, @account, @stuck, now)
+  if not @account.reroute(route.at, route.to) { panic("the planner proposed an unsafe move") }
+
+  bag = @account.on_loop[route.at].bag
+  @events.push(Event { time: now, change: :rerouted(bag, route.to) })
+  bag
 }
 
 fn Progress.reserved_bag(self, gate: Gate) -> Bag? {
@@ -277,12 +299,13 @@ fn gate_task(gate: Gate) -> TaskId {
   }
 }
 
-// Mends stale bookings, gives the desks their bags and starts as many releases as there's room for,
-// and does so again whenever it's woken. Its turn comes after all that was due in that second, such
-// as arrivals.
+// Rebooks releases, reroutes bags, gives the desks their bags and starts as many releases as
+// there's room for, and does so again whenever it's woken. Its turn comes after all that was due in
+// that second, such as arrivals.
 fn run_dispatcher() {
   loop {
     while Control.rebook_next(timeline.now()) is not none {}
+    while Control.reroute_next(timeline.now()) is not none {}
     turn_over_desks(timeline.now())
     while Control.reserve_next(timeline.now()) is some(gate) { timeline.wake(gate_task(gate)) }
 

@@ -40,7 +40,6 @@ test "a full store with room for one bag on the loop is still dug out" {
     == ["35 c1 L0", "70 d1 L0", "105 A1 flight"]
 }
 
-// This is the open question in NOTES.md.
 test "a draining lane takes its own bag back if no other lane can, so the wave isn't held up" {
   other = each("d1", "~d1 .", "~.")
   expect arrivals(sample(["~c1 A1", other], a_closes: 40)) == ["35 c1 L0", "40 A1 flight"]
@@ -54,6 +53,28 @@ test "a draining lane takes its own bag back once the only lane with room is fou
 test "two draining lanes that want the last free place don't both get it, and neither waits" {
   expect simulate(only: [], () => arrivals(sample(["~d1 A1", "~d2 A2", "c1 ."])))
     == ["35 d1 L2", "35 d2 L1", "40 A1 flight", "40 A2 flight"]
+}
+
+// L1 has no room until its bag comes out, 5 s after it's cleared.
+test "a bag is rerouted until the second before it arrives" {
+  cleared = each(29, 30)
+  faults = "\"stuck\":[\{\"lane\":\"L1\",\"until\":{cleared}}]"
+  expect arrivals(sample(["~c1 A1", "A2"], faults: faults))[0]
+    == if cleared == 29 { "35 c1 L1" } else { "35 c1 L0" }
+}
+
+// c2 and c1 both come out at 10 s, c2 first as its lane's deadline is sooner. L2 has room from 25
+// s.
+test "of two bags released in one second, the one whose lane is listed first is rerouted" {
+  start = sample(["~B1 c1 B2", "~A1 c2 A2", "A3"], 9, faults: `"stuck":[{"lane":"L2","until":20}]`)
+  expect simulate(only: [], () => arrivals(start)).filter(line => line.contains(" c"))
+    == ["40 c2 L1", "40 c1 L2"]
+}
+
+// L1's only place comes free at 5 s, when L2's next bag would fit there too.
+test "a riding bag gets a free place before a new release does" {
+  expect arrivals(sample(["~c1 A1", "A2", "~A3 c2 A4"], 9)).filter(line => line.contains(" c"))
+    == ["35 c1 L1", "40 c2 L2"]
 }
 
 test "a bag stays in its lane if its flight closes while it waits for the loop" {
