@@ -180,12 +180,15 @@ fn first_bound_for_draining(account: Account) -> Size? {
     account.on_loop.get(at) is some(ride) and account.is_bound_for_draining(ride)
   }
 
+  if account.draining.is_empty() { return none }
+
   var first: (Time, LaneId, Size)? = none
   for at, ride in account.on_loop {
+    if first is some((due, _, _)) and due < ride.due { break }  // The rest were released later.
+
     :lane(id) = ride.to else continue
-    rank = (ride.due, id, at)
-    if first is some(leader) and leader < rank { continue }
-    if account.draining.has(id) { first = rank }
+    if first is some((_, leader, _)) and leader < id { continue }
+    if account.draining.has(id) { first = (ride.due, id, at) }
   }
 
   first?.2
@@ -522,9 +525,11 @@ fn best_lane(
     situation.can_store(from, id) and situation.is_best_lane(from, bag, id)
   }
 
-  var prospects = prospects_for(site, account, from, bag, now)
+  closes = site.flights[bag.flight].closes
+  var prospects = prospects_for(site, account, from, closes)
   pass_over(edit prospects, stuck)  // A bag that went there might never come out.
   pass_over(edit prospects, account.draining)
+  add_stored_bags(edit prospects, site, account, from, closes, now)
 
   best = try prospects.find_min_by(lane => (lane.free_places == 0, lane.blockers, -lane.latest))
   if prospects[best].free_places > 0 { best } else { none }
@@ -551,46 +556,25 @@ fn pass_over(edit prospects: List<Prospect>, lanes: Set<LaneId>) {
   }
 }
 
-fn prospects_for(site: Site, account: Account, from: Gate, bag: Bag, now: Time) -> List<Prospect> {
+// Each lane's room, and the bags that are on their way to it, for a bag that leaves at `closes`.
+fn prospects_for(site: Site, account: Account, from: Gate, closes: Time) -> List<Prospect> {
   claim result.size == account.lanes.size
   claim every id, prospect in result {
     prospect.free_places == account.room_in(id) + if from.is_lane(id) { 1 } else { 0 }
   }
 
   claim every id, prospect in result {
-    prospect.blockers == policy.blockers(site, account, from, id, closing_time(site, bag), now)
+    prospect.blockers == policy.booked_blockers(site, account, id, closes)
   }
 
-  closes = site.flights[bag.flight].closes
   var prospects =
     account.lanes.map(lane => Prospect { free_places: lane.capacity - lane.bags.size })
   if from is :lane(id) { prospects[id].free_places += 1 }  // This is the place that the bag leaves.
 
-  var is_reserved = List.filled(account.lanes.size, false)
-  for at, held in account.reservations {
-    invariant every id in 0..is_reserved.size {
-      is_reserved[id] == account.reservations[..at].any(done => done.from.is_lane(id))
-    }
-
-    if held.from is :lane(id) { is_reserved[id] = true }
-  }
-
-  for id in 0..account.lanes.size {
-    invariant every at, prospect in prospects {
-      prospect.blockers
-        == if at < id { stored_blockers(site, account, from, at, 0, closes, now) } else { 0 }
-    }
-
-    prospects[id].queue_behind_stored(site, account, from, id, is_reserved[id], closes, now)
-  }
-
   for at, held in account.reservations {
     invariant every id, prospect in prospects {
       prospect.blockers
-        == stored_blockers(site, account, from, id, 0, closes, now)
-          + account.reservations[..at].count(
-            done => will_block(site, done.bag, done.to, id, closes)
-          )
+        == account.reservations[..at].count(done => will_block(site, done.bag, done.to, id, closes))
     }
 
     :lane(id) = held.to else continue
@@ -605,4 +589,50 @@ fn prospects_for(site: Site, account: Account, from: Gate, bag: Bag, now: Time) 
   }
 
   prospects
+}
+
+// Adds the bags that are already in each lane. This is the slow part, so it skips the full ones.
+fn add_stored_bags(
+  edit prospects: List<Prospect>,
+  site: Site,
+  account: Account,
+  from: Gate,
+  closes: Time,
+  now: Time,
+) {
+  require prospects.size == account.lanes.size
+  claim prospects.size == old prospects.size
+  claim every id, was in old prospects {
+    prospects[id].free_places == was.free_places
+      and if was.free_places > 0 {
+        prospects[id].blockers
+          == was.blockers + stored_blockers(site, account, from, id, 0, closes, now)
+      }
+  }
+
+  var is_reserved = List.filled(account.lanes.size, false)
+  for at, held in account.reservations {
+    invariant every id in 0..is_reserved.size {
+      is_reserved[id] == account.reservations[..at].any(done => done.from.is_lane(id))
+    }
+
+    if held.from is :lane(id) { is_reserved[id] = true }
+  }
+
+  for id in 0..prospects.size {
+    invariant every at, was in old prospects {
+      prospects[at].free_places == was.free_places
+        and prospects[at].blockers
+          == was.blockers
+            + if at < id and was.free_places > 0 {
+              stored_blockers(site, account, from, at, 0, closes, now)
+            } else {
+              0
+            }
+    }
+
+    if prospects[id].free_places > 0 {
+      prospects[id].queue_behind_stored(site, account, from, id, is_reserved[id], closes, now)
+    }
+  }
 }

@@ -132,6 +132,12 @@ pub spec fn will_block(site: Site, bag: Bag, to: Destination, id: LaneId, closes
   to == :lane(id) and closing_time(site, bag) > closes
 }
 
+// How many of the bags that are reserved for a lane, or riding to it, leave after `closes`.
+pub spec fn booked_blockers(site: Site, account: Account, id: LaneId, closes: Int) -> Int {
+  account.reservations.count(held => will_block(site, held.bag, held.to, id, closes))
+    + account.on_loop.count(ride => will_block(site, ride.bag, ride.to, id, closes))
+}
+
 // How many bags would be in front of one that's sent to this lane now, and leave after `closes`.
 pub spec fn blockers(
   site: Site,
@@ -142,8 +148,7 @@ pub spec fn blockers(
   now: Time,
 ) -> Int {
   stored_blockers(site, account, from, id, 0, closes, now)
-    + account.reservations.count(held => will_block(site, held.bag, held.to, id, closes))
-    + account.on_loop.count(ride => will_block(site, ride.bag, ride.to, id, closes))
+    + booked_blockers(site, account, id, closes)
 }
 
 pub proof fn leaving_bags_block_nothing(
