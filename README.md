@@ -149,6 +149,7 @@ delivered.
 **Proved of every move:**
 - A gate, a lane's or inspection's, opens only with a reservation, which is a place on the loop and
   a place to go. A reservation lasts until its gate tries to use it, and is good for one try.
+  Rebooking changes only its bag and its destination, and rerouting only a riding bag's lane.
 - Neither the loop nor a lane ever holds or is promised more bags than it has room for.
 - A draining lane never holds or is promised more bags than it began with.
 - Every bag is in exactly one place, even while it's at inspection.
@@ -188,13 +189,19 @@ in time* if it's in the wave, and could make its flight if its gate had the loop
 - Any other free desk takes the bag that closes soonest, of those that would be in time once
   inspected. Failing that, it takes one that isn't in the wave, and failing that, none.
 - Inspection's gate chooses in the same order. A wave's bag leaves inspection only for its flight.
-- When a gate's next bag is released, it's booked for its flight if it's in time, and otherwise for
-  a working lane with room.
+- When a release is reserved or rebooked, its bag is booked for its flight if that release is in
+  time, and otherwise for a working lane with room.
 - No working lane that has room and isn't draining would put that bag behind fewer bags that leave
   later. That counts the bags on their way there, and not those that are due to come out: the ones
   that are reserved, in time or in front of one that's in time.
-- A draining lane is sent no bag but its own, and that only if no working lane that isn't draining
-  has room at that moment. Another may have room seconds later.
+- A draining lane is booked no bag but its own, and that only if no working lane that isn't draining
+  has room at that moment.
+- If a release is reserved for a bag that the record no longer has at its lane's front, the first
+  such lane is rebooked, for the bag that's there.
+- If a bag is riding to a draining lane and a working lane that isn't draining has room, one such
+  bag is rerouted, to a lane that's chosen as above. Which bag goes first is only tested.
+- On each turn, the dispatcher rebooks and then reroutes until there's no more of either to do,
+  before it starts a release or waits. That it gets a turn after every movement is only tested.
 
 **Checked on every move,** by stopping the program with no report:
 - Each bag comes off the loop, and off its desk, in the very second that it's due. The proofs about
@@ -209,6 +216,10 @@ in time* if it's in the wave, and could make its flight if its gate had the loop
 **Only tested:**
 - No run is stopped by those checks, and every run ends with an empty loop and idle desks.
 - Each bag really is where the report says, unless it was misplaced and never released.
+- A readable bag is never diverted if the record put it at that lane's front before the second it
+  came out.
+- With no bag misplaced, one that reaches inspection in time never loses out only to later bags that
+  the desks took after its release.
 - Given time, no bag of the wave is left in a lane, unless a lane is stuck for good. If there are
   also desks and no draining lanes, no bag is left at inspection.
 - With no desks, draining lanes delay no delivery. With desks they can, though rarely, even cost a
@@ -222,9 +233,9 @@ in time* if it's in the wave, and could make its flight if its gate had the loop
 
 src/audit.tests replays random stores with every kind of fault, some with empty lanes, desks or
 draining lanes. It keeps its own copy of the real bags and of the record, and a slow model of the
-planner. It checks every reservation, release, arrival, inspection and cleared lane against those,
-and each line of the report. test/large.sh runs 20,000 bags, with desks and without, and with a
-quarter of the lanes draining.
+planner. It checks every reservation, rebooking, release, rerouting, arrival, inspection and cleared
+lane against those, and each line of the report. test/large.sh runs 20,000 bags, with desks and
+without, and with a quarter of the lanes draining.
 
 Each move looks at every stored bag, so the time grows with the square of the store's size. With a
 tenth of the bags called from random places, 20,000 take about 1 s and 90,000 take 30 to 40 s. A bag

@@ -303,6 +303,24 @@ fn gate_task(gate: Gate) -> TaskId {
 // there's room for, and does so again whenever it's woken. Its turn comes after all that was due in
 // that second, such as arrivals.
 fn run_dispatcher() {
+  // **Mended first.** On each turn, it rebooks until no booking is stale, and then reroutes until
+  // no bag can be. Only then does it start a release, or let the clock move on.
+  claim before Control.reroute_next(_) {
+    last Control.rebook_next returned none
+      and after timeline.idle() returned _ { Control.rebook_next called }
+  }
+
+  claim before Control.reserve_next(_) {
+    last Control.reroute_next returned none
+      and after Control.rebook_next(_) returned _ { Control.reroute_next called }
+      and after timeline.idle() returned _ { Control.reroute_next called }
+  }
+
+  claim before timeline.idle() {
+    last Control.reserve_next returned none
+      and after timeline.idle() returned _ { Control.reserve_next called }
+  }
+
   loop {
     while Control.rebook_next(timeline.now()) is not none {}
     while Control.reroute_next(timeline.now()) is not none {}
