@@ -69,9 +69,12 @@ releases bags.
 - With no faults, a flight that closes before all the others in the wave, and loses no bag alone,
   loses none in the wave. Otherwise **calling later flights can still cost a sooner one a bag**, and
   NOTES.md shows two ways.
-- A bag in the way goes to the lane where the fewest bags in front of it leave later. In a tie it
-  takes the closest fit. It can always go to the back of its own lane, so a full store keeps moving.
-  Draining lanes are passed over, as described below.
+- A bag in the way goes to the lane where the fewest bags in front of it leave later. It can always
+  go to the back of its own lane, so a full store keeps moving. Draining lanes are passed over, as
+  described below.
+- In a tie it takes the lane with the latest-leaving bag in front of it, and then the one that's
+  listed first. A lane with no bag in front comes last. That's the closest fit if none of those bags
+  leaves later than it does, but **the furthest if every lane has one that does.**
 - A stuck lane gives back its reservation, and the others carry on until it's cleared.
 - When a correction changes the front bag of a lane whose release is reserved, that release is
   *rebooked* for the bag now on record. It keeps its time and its place on the loop, and gives back

@@ -388,14 +388,15 @@ fn Auditor.queue_in(self, id: LaneId, now: Time) -> List<Time> {
   queue.map(bag => @closes(bag))
 }
 
-// No working lane with room has fewer bags that leave later, or as few and a closer fit. Draining
-// lanes are passed over, and if that leaves none, the bag goes back into its own.
+// Working lanes with room are ranked by the fewest bags that leave later, then the latest bag, and
+// then their order. Draining lanes are passed over, and if that leaves none, the bag goes back into
+// its own.
 fn Auditor.check_storage(self, bag: Bag, from: Gate, chosen: LaneId, now: Time) {
-  var ranks = Map<LaneId, (Int, Time)>()
+  var ranks = Map<LaneId, (Int, Time, LaneId)>()
   for id in 0..@lanes.size {
     if @stuck.has(id) or @is_draining(id) or (from != :lane(id) and @room_in(id) == 0) { continue }
     queue = @queue_in(id, now)
-    ranks[id] = (queue.count(closes => closes > @closes(bag)), -(queue.max() else -1))
+    ranks[id] = (queue.count(closes => closes > @closes(bag)), -(queue.max() else -1), id)
   }
 
   expect ranks.get(chosen) == ranks.values().min()

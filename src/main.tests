@@ -738,6 +738,28 @@ test "a bag in the way leaves a draining lane, though that would be its best fit
   })
 }
 
+test "when every lane has a bag that leaves later, a tie goes to the latest" with scenarios {
+  store = Store {
+    loop_capacity: 4,
+    closings: [("A", 7200), ("c", 8000), ("d", 8001), ("e", 20000)],
+    lanes: ["~c1 A1", "d1 .", "e1 ."],
+  }
+
+  stdout = """
+    c1  c  stored     in lane L3, position 2
+    A1  A  delivered  at its flight
+    d1  d  stored     in lane L2, position 1
+    e1  e  stored     in lane L3, position 1
+    1 delivered, 3 stored, 0 diverted, 0 missed
+    lane L1 is drained
+
+    """
+
+  with_store(store.json(), () => {
+    expect run_command("store.json A") == CommandResult { stdout }
+  })
+}
+
 test "draining lanes are passed over for another lane's bag" with scenarios {
   stdout = """
     d1  d  stored     in lane L1, position 1

@@ -509,8 +509,8 @@ fn Prospect.queue_behind_stored(
 }
 
 // Chooses where to store a bag, if a working lane that isn't draining has room. The best lane has
-// the fewest bags that leave later. In a tie it's the closest fit, which saves empty lanes for bags
-// that can follow no other.
+// the fewest bags that leave later. In a tie it's the one whose last bag to leave is the latest,
+// which saves the other lanes for bags that can follow no other.
 fn best_lane(
   site: Site,
   account: Account,
