@@ -69,6 +69,9 @@ releases bags.
 - With no faults, a flight that closes before all the others in the wave, and loses no bag alone,
   loses none in the wave. Otherwise **calling later flights can still cost a sooner one a bag**, and
   NOTES.md shows two ways.
+- **One flight's bags can cost each other the flight,** even with no faults, since each lane is
+  judged as if it had the loop to itself. Take a loop of 3, a trip of 5 + 30 s, and lanes "c1 c2 A1"
+  and "c3 c4 A2", where A closes at 45 s. Either bag could fly, but both are missed.
 - A bag in the way goes to the lane where the fewest bags in front of it leave later. It can always
   go to the back of its own lane, so a full store keeps moving. Draining lanes are passed over, as
   described below.

@@ -117,6 +117,18 @@ test "digging for a later flight can make a lost bag look in time, and cost anot
   expect left_behind(store, ["A", "B"], "A") == ["A1", "A2"]
 }
 
+// This is README.md's warning.
+test "one flight's bags can cost each other the flight, though either could make it" {
+  store = Store {
+    loop_capacity: 3,
+    closings: [("A", 45), ("c", 20000)],
+    lanes: ["c1 c2 A1", "c3 c4 A2"],
+  }
+
+  expect left_behind(store, ["A"], "A") == ["A1", "A2"]
+  expect left_behind(Store { ..store, lanes: ["c1 c2 A1", "c3 c4 c5"] }, ["A"], "A").is_empty()
+}
+
 test "a store with no lanes or no wanted bags has nothing to do" {
   expect arrivals(sample([])).is_empty() and arrivals(sample(["", "c1 ."])).is_empty()
 }
