@@ -241,7 +241,7 @@ src/audit.tests replays random stores with every kind of fault, some with empty 
 draining lanes. It keeps its own copy of the real bags and of the record, and a slow model of the
 planner. It checks every reservation, rebooking, release, rerouting, arrival, inspection and cleared
 lane against those, and each line of the report. test/large.sh runs 20,000 bags, with desks and
-without, and with a quarter of the lanes draining.
+without, with a quarter of the lanes draining, and with full lanes and 3,000 bags misplaced.
 
 Each move looks at every stored bag, so the time grows with the square of the store's size. With a
 tenth of the bags called from random places, 20,000 take about 1 s and 90,000 take 30 to 40 s. A bag

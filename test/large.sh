@@ -70,3 +70,29 @@ awk 'match($0, /in lane L[0-9]+/) { left[substr($0, RSTART + 9, RLENGTH - 9)]++ 
     }
   }' drained > expected
 tail -n 100 drained | cmp - expected
+
+# Now every lane is full, and all of them release at once. Each fifth bag of L10 to L199 has changed
+# places with one that's 11 deeper in another lane, whose release is under way when it's identified.
+pairs=$(awk 'BEGIN {
+  for (bag = 501; bag < 10000; bag += 5) {
+    if (bag % 50 < 39) printf "[\"T%d\",\"T%d\"],", bag, bag + 10011
+  }
+}')
+sed -e 's/"capacity":5[0-3]/"capacity":50/g' -e 's/"loop_capacity":100/&00/' \
+  -e 's/"ride_seconds":40/"ride_seconds":41/' -e "s/\"swapped\":\[/&$pairs/" \
+  draining.json > full.json
+
+code=0
+"$PROGRAM" --log full.json F0 F1 F2 F3 > log || code=$?
+test "$code" = 1
+test "$(awk '/^T/ { print $1 }' log | sort -u | wc -l)" -eq 20000
+
+# Rerouted bags arrive where they were sent, which is never a draining lane. Of a pair, only the bag
+# that comes out first is out of order.
+awk '$4 == "rerouted" { sent[$2] = $7; count++; if (substr($7, 2) + 0 < 100) { print; bad = 1 } }
+  $3 == "reaches" && ($2 in sent) && $5 != sent[$2] { print; bad = 1 }
+  $6 == "out" { diverted[substr($5, 2) + 0] }
+  END {
+    for (bag in diverted) if ((bag + 10011) in diverted) { print "T" bag; bad = 1 }
+    exit bad || count == 0
+  }' log
