@@ -111,7 +111,8 @@ of 5 + 30 s and `"inspection": {"desks": 1, "seconds": 60}`, `--log` shows:
   on arrival, but not by waiting out an inspection begun now. It's known by its scanned tag or, if
   that's unreadable, by the current record.
 - **No desk is held for a bag that's still in a lane,** so a bag with hours to spare can still cost
-  that one its flight. Nor is one held for two bags that could each wait, but not both.
+  that one its flight. Each riding bag is judged alone, so two that could each wait out one
+  inspection hold no desk, though the second may then be too late.
 - The gate releases the inspected bag that closes soonest, of those that can make their flights. A
   wave's bag that can't stays at inspection.
 - Failing that, it sends a bag that isn't in the wave to a working lane that has room and isn't
@@ -199,7 +200,7 @@ in time* if it's in the wave, and could make its flight if its gate had the loop
   time, and otherwise for a working lane with room.
 - No working lane that has room and isn't draining would put that bag behind fewer bags that leave
   later. That counts the bags on their way there, and not those that are due to come out: the ones
-  that are reserved, in time or in front of one that's in time.
+  that are being released, in time or in front of one that's in time.
 - A draining lane is booked no bag but its own, and that only if no working lane that isn't draining
   has room at that moment.
 - If a release is reserved for a bag that the record no longer has at its lane's front, the first
@@ -243,6 +244,6 @@ planner. It checks every reservation, rebooking, release, rerouting, arrival, in
 lane against those, and each line of the report. test/large.sh runs 20,000 bags, with desks and
 without, with a quarter of the lanes draining, and with full lanes and 3,000 bags misplaced.
 
-Each move looks at every stored bag, so the time grows with the square of the store's size. With a
-tenth of the bags called from random places, 20,000 take about 1 s and 90,000 take 30 to 40 s. A bag
-that comes back from inspection makes two moves.
+Each move can look at every stored bag, so the time grows with the square of the store's size. With
+a tenth of the bags called from random places, 20,000 take about 1 s and 90,000 take 20 to 30 s. A
+bag that comes back from inspection makes two moves.

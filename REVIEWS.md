@@ -1,4 +1,6 @@
 # Reviews
+Each review describes the commit that it names. Since then, gaps 1 and 2 of the first and gap 3 of
+the second have been mended, and README.md now describes the second's gaps 1 and 2.
 
 ## 2027-01-09, of 064c079
 **No bug was found.**
