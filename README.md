@@ -77,7 +77,7 @@ releases bags.
   described below.
 - In a tie it takes the lane with the latest-leaving bag in front of it, and then the one that's
   listed first. A lane with no bag in front comes last. That's the closest fit if none of those bags
-  leaves later than it does, but **the furthest if every lane has one that does.**
+  leaves later than it does, but **the furthest if each of the tied lanes has one that does.**
 - A stuck lane gives back its reservation, and the others carry on until it's cleared.
 - When a correction changes the front bag of a lane whose release is reserved, that release is
   *rebooked* for the bag now on record. It keeps its time and its place on the loop, and gives back
