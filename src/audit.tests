@@ -52,7 +52,7 @@ fn random_store(edit rng: Rng, has_time: Bool) -> Scenario {
       closes: rng.below(120) / step * step + if has_time { 10_000 } else { 0 },
       is_in_wave: rng.chance(0.5),
     }),
-    lane_names: List.filled_by(lanes.size, id => "L{id}"),
+    lane_names: List.filled_by(lanes.size, id => "L{id + 1}"),
     tags: List.filled_by(bag_count, id => "T{id}"),
   }
 
@@ -578,9 +578,9 @@ fn Auditor.entries(self) -> List<Entry> {
 
 fn Auditor.stuck_lane_lines(self) -> List<Text> {
   @found_stuck.map((lane, since) => if @works_again(lane, since) is none {
-    "lane L{lane} is still stuck\n"
+    "lane L{lane + 1} is still stuck\n"
   } else {
-    "lane L{lane} was stuck, and has been cleared\n"
+    "lane L{lane + 1} was stuck, and has been cleared\n"
   })
 }
 
@@ -590,8 +590,8 @@ fn Auditor.draining_lane_lines(self) -> List<Text> {
   for id, bags in @lanes {
     if not @is_draining(id) { continue }
     lines.push(match bags.size {
-      0 => "lane L{id} is drained\n"
-      else => "lane L{id} is draining: {bags.size} left\n"
+      0 => "lane L{id + 1} is drained\n"
+      else => "lane L{id + 1} is draining: {bags.size} left\n"
     })
   }
 
@@ -606,8 +606,8 @@ fn expected_line(site: Site, entry: Entry) -> Text {
     :flight => "delivered at its flight"
     :inspection(:unreadable) => "diverted at inspection: unreadable tag"
     :inspection(:out_of_order) => "diverted at inspection: out of order"
-    :lane(id, depth, _) if flight.is_in_wave => "missed {in_lane} L{id}, position {depth + 1}"
-    :lane(id, depth, _) => "stored {in_lane} L{id}, position {depth + 1}"
+    :lane(id, depth, _) if flight.is_in_wave => "missed {in_lane} L{id + 1}, position {depth + 1}"
+    :lane(id, depth, _) => "stored {in_lane} L{id + 1}, position {depth + 1}"
   }
 
   ending = if entry.has_left_inspection { ", after inspection" } else { "" }

@@ -10,11 +10,11 @@ fn with_store(store: Str, scene: fn()) {
 test "a wave is delivered, and the other bags are stored" with scenarios {
   store = store_json(["d1 A1 e1", "B1", "c1 ."])
   stdout = """
-    d1  d  stored     in lane L2, position 2
+    d1  d  stored     in lane L3, position 2
     A1  A  delivered  at its flight
-    e1  e  stored     in lane L0, position 1
+    e1  e  stored     in lane L1, position 1
     B1  B  delivered  at its flight
-    c1  c  stored     in lane L2, position 1
+    c1  c  stored     in lane L3, position 1
     2 delivered, 3 stored, 0 diverted, 0 missed
 
     """
@@ -73,7 +73,7 @@ test "without its desk, the example store's diverted bags stay at inspection" wi
 test "a bag that can't make its flight is missed" with scenarios {
   stdout = """
     A1  A  delivered  at its flight
-    A2  A  missed     in lane L0, position 1
+    A2  A  missed     in lane L1, position 1
     1 delivered, 0 stored, 0 diverted, 1 missed
 
     """
@@ -186,7 +186,7 @@ test "no place is held for a bag that can't make its flight" with scenarios {
 test "an unreadable tag is found only if its bag is released" with scenarios {
   stdout = """
     A1  A  diverted  at inspection: unreadable tag
-    c1  c  stored    in lane L0, position 1
+    c1  c  stored    in lane L1, position 1
     0 delivered, 1 stored, 1 diverted, 0 missed
 
     """
@@ -196,12 +196,12 @@ test "an unreadable tag is found only if its bag is released" with scenarios {
   })
 }
 
-// c1 is really in L1 and d1 in L2. Finding c2 in c1's place only shows that c1 isn't there.
+// c1 is really in L2 and d1 in L3. Finding c2 in c1's place only shows that c1 isn't there.
 test "a misplaced bag that's never released is reported where the record has it" with scenarios {
   stdout = """
-    c1  c  stored     probably in lane L2, position 1
+    c1  c  stored     probably in lane L3, position 1
     A1  A  delivered  at its flight
-    d1  d  stored     in lane L1, position 1
+    d1  d  stored     in lane L2, position 1
     c2  c  diverted   at inspection: out of order
     1 delivered, 2 stored, 1 diverted, 0 missed
 
@@ -327,15 +327,15 @@ test "any other bag that a correction puts at a busy gate is stored again" with 
 
 test "the bags in a lane that stays stuck are missed, and the lane is named" with scenarios {
   stdout = """
-    A1  A  missed     in lane L0, position 1
+    A1  A  missed     in lane L1, position 1
     A2  A  delivered  at its flight
     1 delivered, 0 stored, 0 diverted, 1 missed
-    lane L0 is still stuck
-    lane L1 was stuck, and has been cleared
+    lane L1 is still stuck
+    lane L2 was stuck, and has been cleared
 
     """
 
-  faults = `"stuck":[{"lane":"L0"},{"lane":"L1","until":60}]`
+  faults = `"stuck":[{"lane":"L1"},{"lane":"L2","until":60}]`
   with_store(store_json(["A1", "A2"], faults: faults), () => {
     expect run_command("store.json A") == CommandResult { exit_code: 1, stdout }
   })
@@ -343,17 +343,17 @@ test "the bags in a lane that stays stuck are missed, and the lane is named" wit
 
 test "a lane isn't called cleared while a second fault keeps it stuck" with scenarios {
   stdout = """
-        5s  lane L0 is stuck
-    A1  A  missed  in lane L0, position 1
+        5s  lane L1 is stuck
+    A1  A  missed  in lane L1, position 1
     0 delivered, 0 stored, 0 diverted, 1 missed
-    lane L0 is still stuck
+    lane L1 is still stuck
 
     """
 
   faults = each(
-    `"stuck":[{"lane":"L0","until":580},{"lane":"L0"}]`,
-    `"stuck":[{"lane":"L0"},{"lane":"L0","until":580}]`,
-    `"stuck":[{"lane":"L0","from":580},{"lane":"L0","until":580}]`,
+    `"stuck":[{"lane":"L1","until":580},{"lane":"L1"}]`,
+    `"stuck":[{"lane":"L1"},{"lane":"L1","until":580}]`,
+    `"stuck":[{"lane":"L1","from":580},{"lane":"L1","until":580}]`,
   )
   with_store(store_json(["A1"], faults: faults), () => {
     expect run_command("--log store.json A") == CommandResult { exit_code: 1, stdout }
@@ -362,26 +362,26 @@ test "a lane isn't called cleared while a second fault keeps it stuck" with scen
 
 test "--log lists every movement before the report" with scenarios {
   stdout = """
-        5s  lane L0 releases c1, for lane L2
-        5s  lane L1 is stuck
-       10s  lane L0 releases a bag with an unreadable tag, for inspection
-       20s  lane L1 is cleared
-       25s  lane L1 releases d1 out of order, for inspection
-       35s  c1 reaches lane L2
+        5s  lane L1 releases c1, for lane L3
+        5s  lane L2 is stuck
+       10s  lane L1 releases a bag with an unreadable tag, for inspection
+       20s  lane L2 is cleared
+       25s  lane L2 releases d1 out of order, for inspection
+       35s  c1 reaches lane L3
        40s  A1 reaches inspection
        55s  d1 reaches inspection
-       60s  lane L0 releases B1, for flight B
+       60s  lane L1 releases B1, for flight B
        90s  B1 reaches flight B
-    c1  c  stored     in lane L2, position 1
+    c1  c  stored     in lane L3, position 1
     A1  A  diverted   at inspection: unreadable tag
     d1  d  diverted   at inspection: out of order
     B1  B  delivered  at its flight
     1 delivered, 1 stored, 2 diverted, 0 missed
-    lane L1 was stuck, and has been cleared
+    lane L2 was stuck, and has been cleared
 
     """
 
-  faults = `"unreadable":["A1"],"swapped":[["d1","B1"]],"stuck":[{"lane":"L1","until":20}]`
+  faults = `"unreadable":["A1"],"swapped":[["d1","B1"]],"stuck":[{"lane":"L2","until":20}]`
   with_store(store_json(["c1 A1 d1", "B1", "."], faults: faults), () => {
     expect run_command("--log store.json A B") == CommandResult { exit_code: 1, stdout }
   })

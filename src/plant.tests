@@ -6,7 +6,7 @@ fn Conveyors.release_front(edit self, lane: LaneId) {
   _ = @release(:lane(lane), copy @lanes[lane].bags[0], 5)
 }
 
-// Releases the front bag of lane 0, and unloads it at `to`.
+// Releases the front bag of the first lane, and unloads it at `to`.
 fn unloading(lanes: [Str], to: Destination, now: Time) -> Text {
   outcome_of(() => {
     var conveyors = Conveyors(sample(lanes, a_closes: 600))

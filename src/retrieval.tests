@@ -8,7 +8,7 @@ fn arrivals(start: Scenario) -> List<Text> {
     :arrived(ride) = event.change else return none
     place = match ride.to {
       :flight(_) => "flight"
-      :lane(id) => "L{id}"
+      :lane(id) => start.site.lane_names[id]
       :inspection(diversion) => diversion.name
     }
 
@@ -27,54 +27,54 @@ test "lanes wait for room on the loop, and the flight that closes first goes fir
 }
 
 test "bags in the way are stored again, and those behind the last wanted bag stay put" {
-  expect arrivals(sample(["d1 c1 A1 e1", "c2 .", "."])) == ["35 d1 L1", "40 c1 L2", "45 A1 flight"]
+  expect arrivals(sample(["d1 c1 A1 e1", "c2 .", "."])) == ["35 d1 L2", "40 c1 L3", "45 A1 flight"]
 }
 
 test "two lanes that want the last free place don't both get it" {
   expect simulate(only: [], () => arrivals(sample(["d1 A1 e1", "d2 A2 e2", "c1 ."])))
-    == ["35 d1 L2", "35 d2 L1", "40 A1 flight", "40 A2 flight"]
+    == ["35 d1 L3", "35 d2 L2", "40 A1 flight", "40 A2 flight"]
 }
 
 test "a full store with room for one bag on the loop is still dug out" {
   expect arrivals(sample(["c1 d1 A1", "e1"], loop_capacity: 1))
-    == ["35 c1 L0", "70 d1 L0", "105 A1 flight"]
+    == ["35 c1 L1", "70 d1 L1", "105 A1 flight"]
 }
 
 test "a draining lane takes its own bag back if no other lane can, so the wave isn't held up" {
   other = each("d1", "~d1 .", "~.")
-  expect arrivals(sample(["~c1 A1", other], a_closes: 40)) == ["35 c1 L0", "40 A1 flight"]
+  expect arrivals(sample(["~c1 A1", other], a_closes: 40)) == ["35 c1 L1", "40 A1 flight"]
 }
 
 test "a draining lane takes its own bag back once the only lane with room is found stuck" {
-  expect arrivals(sample(["~c1 c2 A1", "A2 . ."], faults: `"stuck":[{"lane":"L1"}]`))
-    == ["35 c1 L1", "40 c2 L0", "45 A1 flight"]
+  expect arrivals(sample(["~c1 c2 A1", "A2 . ."], faults: `"stuck":[{"lane":"L2"}]`))
+    == ["35 c1 L2", "40 c2 L1", "45 A1 flight"]
 }
 
 test "two draining lanes that want the last free place don't both get it, and neither waits" {
   expect simulate(only: [], () => arrivals(sample(["~d1 A1", "~d2 A2", "c1 ."])))
-    == ["35 d1 L2", "35 d2 L1", "40 A1 flight", "40 A2 flight"]
+    == ["35 d1 L3", "35 d2 L2", "40 A1 flight", "40 A2 flight"]
 }
 
-// L1 has no room until its bag comes out, 5 s after it's cleared.
+// L2 has no room until its bag comes out, 5 s after it's cleared.
 test "a bag is rerouted until the second before it arrives" {
   cleared = each(29, 30)
-  faults = "\"stuck\":[\{\"lane\":\"L1\",\"until\":{cleared}}]"
+  faults = "\"stuck\":[\{\"lane\":\"L2\",\"until\":{cleared}}]"
   expect arrivals(sample(["~c1 A1", "A2"], faults: faults))[0]
-    == if cleared == 29 { "35 c1 L1" } else { "35 c1 L0" }
+    == if cleared == 29 { "35 c1 L2" } else { "35 c1 L1" }
 }
 
-// c2 and c1 both come out at 10 s, c2 first as its lane's deadline is sooner. L2 has room from 25
+// c2 and c1 both come out at 10 s, c2 first as its lane's deadline is sooner. L3 has room from 25
 // s.
 test "of two bags released in one second, the one whose lane is listed first is rerouted" {
-  start = sample(["~B1 c1 B2", "~A1 c2 A2", "A3"], 9, faults: `"stuck":[{"lane":"L2","until":20}]`)
+  start = sample(["~B1 c1 B2", "~A1 c2 A2", "A3"], 9, faults: `"stuck":[{"lane":"L3","until":20}]`)
   expect simulate(only: [], () => arrivals(start)).filter(line => line.contains(" c"))
-    == ["40 c2 L1", "40 c1 L2"]
+    == ["40 c2 L2", "40 c1 L3"]
 }
 
-// L1's only place comes free at 5 s, when L2's next bag would fit there too.
+// L2's only place comes free at 5 s, when L3's next bag would fit there too.
 test "a riding bag gets a free place before a new release does" {
   expect arrivals(sample(["~c1 A1", "A2", "~A3 c2 A4"], 9)).filter(line => line.contains(" c"))
-    == ["35 c1 L1", "40 c2 L2"]
+    == ["35 c1 L2", "40 c2 L3"]
 }
 
 test "a bag stays in its lane if its flight closes while it waits for the loop" {
@@ -83,7 +83,7 @@ test "a bag stays in its lane if its flight closes while it waits for the loop" 
 }
 
 test "a bag is delivered in the second that its flight closes, but no later" {
-  expect arrivals(sample(["c1 A1 A2"], a_closes: 40)) == ["35 c1 L0", "40 A1 flight"]
+  expect arrivals(sample(["c1 A1 A2"], a_closes: 40)) == ["35 c1 L1", "40 A1 flight"]
 }
 
 // The tags of a flight's bags that end up in a lane.
@@ -140,7 +140,7 @@ test "a bag with an unreadable tag goes to inspection, whether or not it's wante
 
 test "the place that a diverted bag had reserved goes to the next one" {
   expect arrivals(sample(["d1 d2 A1 e1", "c1 ."], faults: `"unreadable":["d1"]`))
-    == ["35 d1 unreadable", "40 d2 L1", "45 A1 flight"]
+    == ["35 d1 unreadable", "40 d2 L2", "45 A1 flight"]
 }
 
 test "two neighbors in each other's places both go to inspection" {
@@ -150,7 +150,7 @@ test "two neighbors in each other's places both go to inspection" {
 
 test "a wanted bag is fetched from another lane once inspection shows that it's there" {
   expect arrivals(sample(["A1", "c1 c2"], faults: `"swapped":[["A1","c2"]]`))
-    == ["35 c2 out_of_order", "70 c1 L0", "75 A1 flight"]
+    == ["35 c2 out_of_order", "70 c1 L1", "75 A1 flight"]
 }
 
 test "a misplaced bag is followed through a chain of wrong records" {
@@ -171,64 +171,64 @@ test "a correction in the very second that a bag comes out is too late for it" {
     == ["35 B1 out_of_order", "65 A1 out_of_order"]
 }
 
-// L1's release runs from 32 s to 37 s. At 35 s a correction shows that it's really A1's.
+// L2's release runs from 32 s to 37 s. At 35 s a correction shows that it's really A1's.
 test "a rebooked bag flies if the release that has already begun is in time" {
-  faults = `"swapped":[["A1","c1"]],"stuck":[{"lane":"L1","until":32}]`
+  faults = `"swapped":[["A1","c1"]],"stuck":[{"lane":"L2","until":32}]`
   expect arrivals(sample(["A1", "c1 B1"], a_closes: 67, faults: faults))
     == ["35 c1 out_of_order", "67 A1 flight", "72 B1 flight"]
   expect arrivals(sample(["A1", "c1 B1"], a_closes: 66, faults: faults))
-    == ["35 c1 out_of_order", "67 A1 L0", "72 B1 flight"]
+    == ["35 c1 out_of_order", "67 A1 L1", "72 B1 flight"]
 }
 
-// At 35 s, a correction puts d1 at the front of L1. That leaves L1 empty, and c2 is a closer fit.
+// At 35 s, a correction puts d1 at the front of L2. That leaves L2 empty, and c2 is a closer fit.
 test "a rebooked bag isn't ranked as if it were in front of itself" {
-  faults = `"swapped":[["d1","A2"]],"stuck":[{"lane":"L1","until":32}]`
+  faults = `"swapped":[["d1","A2"]],"stuck":[{"lane":"L2","until":32}]`
   expect arrivals(sample(["d1 A1 e1", "A2", "c2 ."], faults: faults))
-    == ["35 A2 out_of_order", "40 A1 flight", "67 d1 L2"]
+    == ["35 A2 out_of_order", "40 A1 flight", "67 d1 L3"]
 }
 
-// At 35 s, corrections put c1 at the front of L3, and then c2 at that of L2. L4 has one place.
+// At 35 s, corrections put c1 at the front of L4, and then c2 at that of L3. L5 has one place.
 test "two releases that are rebooked in one second go in the lanes' order" {
   faults = `"swapped":[["c1","A4"],["c2","A3"]],`
-    + `"stuck":[{"lane":"L2","until":33},{"lane":"L3","until":32}]`
+    + `"stuck":[{"lane":"L3","until":33},{"lane":"L4","until":32}]`
   start = sample(["~c1 A1", "~c2 A2", "~A3", "~A4", "."], 9, faults: faults)
-  expect simulate(only: [], () => arrivals(start)).last_items(2) == ["67 c1 L3", "68 c2 L4"]
+  expect simulate(only: [], () => arrivals(start)).last_items(2) == ["67 c1 L4", "68 c2 L5"]
 }
 
 test "a stuck lane gives its place on the loop to another" {
-  expect arrivals(sample(["A1", "B1"], loop_capacity: 1, faults: `"stuck":[{"lane":"L0"}]`))
+  expect arrivals(sample(["A1", "B1"], loop_capacity: 1, faults: `"stuck":[{"lane":"L1"}]`))
     == ["40 B1 flight"]
 }
 
 test "a lane carries on once it's cleared, even if it sticks again" {
   faults = each(
-    `"stuck":[{"lane":"L0","from":10,"until":100},{"lane":"L0","from":50,"until":200}]`,
-    `"stuck":[{"lane":"L0","from":10,"until":100},{"lane":"L0","from":103,"until":200}]`,
+    `"stuck":[{"lane":"L1","from":10,"until":100},{"lane":"L1","from":50,"until":200}]`,
+    `"stuck":[{"lane":"L1","from":10,"until":100},{"lane":"L1","from":103,"until":200}]`,
   )
   expect arrivals(sample(["A1 A2"], faults: faults)) == ["35 A1 flight", "235 A2 flight"]
 }
 
-// L0 has the closest fit for d1, but its gate is stuck from the start and for good.
+// L1 has the closest fit for d1, but its gate is stuck from the start and for good.
 test "no bag is sent to a stuck lane when one of its two faults ends" {
-  faults = `"stuck":[{"lane":"L0","until":20},{"lane":"L0","from":10}]`
+  faults = `"stuck":[{"lane":"L1","until":20},{"lane":"L1","from":10}]`
   start = sample(["A1 c1 .", "e1 e2 e3 e4 d1 B1 e5", "."], 9, a_closes: 50, faults: faults)
-  expect arrivals(start).last_items(2) == ["55 d1 L2", "60 B1 flight"]
+  expect arrivals(start).last_items(2) == ["55 d1 L3", "60 B1 flight"]
 }
 
 test "a lane that's cleared too late for one flight still serves the next" {
-  expect arrivals(sample(["A1 B1"], faults: `"stuck":[{"lane":"L0","until":566}]`))
-    == ["601 A1 L0", "606 B1 flight"]
+  expect arrivals(sample(["A1 B1"], faults: `"stuck":[{"lane":"L1","until":566}]`))
+    == ["601 A1 L1", "606 B1 flight"]
 }
 
 test "a bag that's already on its way to a lane is stored there, though the gate has stuck" {
-  expect arrivals(sample(["d1 A1 e1", "A2 c1 ."], faults: `"stuck":[{"lane":"L1"}]`))
-    == ["35 d1 L1", "40 A1 flight"]
+  expect arrivals(sample(["d1 A1 e1", "A2 c1 ."], faults: `"stuck":[{"lane":"L2"}]`))
+    == ["35 d1 L2", "40 A1 flight"]
 }
 
 test "a huge loop, and a lane that's cleared a century later, take no longer to simulate" {
-  faults = `"stuck":[{"lane":"L0","until":3999999960}]`
+  faults = `"stuck":[{"lane":"L1","until":3999999960}]`
   start = sample(["c1 A1"], loop_capacity: 1 << 55, a_closes: 4_000_000_000, faults: faults)
-  expect arrivals(start) == ["3999999995 c1 L0", "4000000000 A1 flight"]
+  expect arrivals(start) == ["3999999995 c1 L1", "4000000000 A1 flight"]
 }
 
 test "a bag that doesn't arrive when it's due stops the run" {
@@ -295,7 +295,7 @@ test "a desk is held for each bag that needs one, and the rest are used" {
     == ["95 c1", "100 A1", "100 A2", "155 c2"]
 }
 
-// The second bag out is really c2. The desk waits for it as A1, which is still in L1.
+// The second bag out is really c2. The desk waits for it as A1, which is still in L2.
 test "an unreadable bag holds a desk as the one that the record takes it for" {
   var start = all_unreadable(["c1 A1", "c2"], 1, 60, a_closes: 150)
   start.faults.swapped = [(1, 2)]
@@ -350,14 +350,14 @@ test "a bag that's going back to storage can take the place that one at a desk w
   closes = each(139, 140)
   start = sample(["c1 A1"], 1, closes, `"unreadable":["c1","A1"]`, Desks { count: 1, seconds: 20 })
   expect inspections(start) == ["55 c1", "90 A1"]
-  expect arrivals(start).has("105 c1 L0")
+  expect arrivals(start).has("105 c1 L1")
   expect arrivals(start).has("140 A1 flight") == (closes == 140)
 }
 
-// Nothing leaves L1 until it's cleared at 300 s, and L0 is empty long before that.
+// Nothing leaves L2 until it's cleared at 300 s, and L1 is empty long before that.
 test "an inspected bag waits for room in a lane that isn't draining, and holds up no other" {
-  faults = `"unreadable":["c1","A1"],"stuck":[{"lane":"L1","until":300}]`
+  faults = `"unreadable":["c1","A1"],"stuck":[{"lane":"L2","until":300}]`
   start = sample(["~c1 A1", "B1"], faults: faults, desks: Desks { count: 1, seconds: 20 })
   expect arrivals(start)
-    == ["35 c1 unreadable", "40 A1 unreadable", "110 A1 flight", "335 B1 flight", "340 c1 L1"]
+    == ["35 c1 unreadable", "40 A1 unreadable", "110 A1 flight", "335 B1 flight", "340 c1 L2"]
 }

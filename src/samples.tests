@@ -1,6 +1,6 @@
 // Small stores for tests. A lane is written as its bags' tags from front to back, with a dot for
 // each free place, as in "c1 A1 .". A tag's first letter is its flight. A draining lane begins with
-// a tilde, as in "~c1 A1 .".
+// a tilde, as in "~c1 A1 .". The lanes are named L1, L2 and so on.
 import ./inspection { Desks }
 import ./scenario { Scenario }
 
@@ -10,14 +10,13 @@ pub data Store {
   ride_seconds: Int = 30,
   closings: List<(Text, Int)>,  // Each flight, and when it closes.
   lanes: List<Text>,
-  first_lane: Int = 1,  // The number in the first lane's name.
   desks: Desks? = none,
   faults: Text = "",
 }
 
 pub fn Store.json(self) -> Text {
   flights = @closings.map(((name, closes)) => "\{\"name\":\"{name}\",\"closes\":{closes}}")
-  entries = List.filled_by(@lanes.size, id => lane_json("L{@first_lane + id}", @lanes[id]))
+  entries = List.filled_by(@lanes.size, id => lane_json("L{id + 1}", @lanes[id]))
   inspection =
     @desks.map(each => "\"inspection\":\{\"desks\":{each.count},\"seconds\":{each.seconds}},")
   """
@@ -39,7 +38,6 @@ pub fn store_json(
     loop_capacity,
     closings: [("A", a_closes), ("B", 900), ("c", 3000), ("d", 4000), ("e", 5000)],
     lanes: lanes.map(lane => "{lane}"),
-    first_lane: 0,
     desks,
     faults,
   }.json()
