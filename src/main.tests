@@ -1,14 +1,14 @@
 // These tests run the real main on a simulated machine.
 import server/scenarios { CommandResult, run_command, start_command }
 import ./inspection { Desks }
-import ./samples { Store, store_json }
+import ./samples { Store }
 
 fn with_store(store: Str, scene: fn()) {
   scenarios.run(main, autostart: false, files: [("store.json", store)], scene)
 }
 
 test "a wave is delivered, and the other bags are stored" with scenarios {
-  store = store_json(["d1 A1 e1", "B1", "c1 ."])
+  store = Store { lanes: ["d1 A1 e1", "B1", "c1 ."] }
   stdout = """
     d1  d  stored     in lane L3, position 2
     A1  A  delivered  at its flight
@@ -19,9 +19,9 @@ test "a wave is delivered, and the other bags are stored" with scenarios {
 
     """
 
-  with_store(store, () => {
+  with_store(store.json(), () => {
     expect run_command("store.json A B") == CommandResult { stdout }
-    expect run_command("- B A", input: store) == CommandResult { stdout }
+    expect run_command("- B A", input: store.json()) == CommandResult { stdout }
   })
 }
 
@@ -71,6 +71,7 @@ test "without its desk, the example store's diverted bags stay at inspection" wi
 }
 
 test "a bag that can't make its flight is missed" with scenarios {
+  store = Store { lanes: ["A1 A2"], closings: [("A", 39)] }
   stdout = """
     A1  A  delivered  at its flight
     A2  A  missed     in lane L1, position 1
@@ -78,7 +79,7 @@ test "a bag that can't make its flight is missed" with scenarios {
 
     """
 
-  with_store(store_json(["A1 A2"], a_closes: 39), () => {
+  with_store(store.json(), () => {
     expect run_command("store.json A") == CommandResult { exit_code: 1, stdout }
   })
 }
@@ -94,9 +95,9 @@ fn expect_all_delivered(store: Store, wave: Str) {
 
 test "calling a later flight doesn't make a sooner one's bag miss it" with scenarios {
   store = Store {
+    lanes: ["B1 B2 A1", "B3 B4", "B5 B6"],
     loop_capacity: 3,
     closings: [("A", 60), ("B", 7200)],
-    lanes: ["B1 B2 A1", "B3 B4", "B5 B6"],
   }
 
   expect_all_delivered(store, "A B")
@@ -104,9 +105,8 @@ test "calling a later flight doesn't make a sooner one's bag miss it" with scena
 
 test "places are held for each of the flights that close sooner" with scenarios {
   store = Store {
-    loop_capacity: 4,
-    closings: [("A", 45), ("B", 80), ("C", 7200)],
     lanes: ["C1 C2", "C3 C4 C5 B1", "C6 C7 A1", "C8 C9"],
+    closings: [("A", 45), ("B", 80), ("C", 7200)],
   }
 
   expect_all_delivered(store, "C B A")
@@ -114,9 +114,9 @@ test "places are held for each of the flights that close sooner" with scenarios 
 
 test "a later flight has the places that a sooner one doesn't need" with scenarios {
   store = Store {
+    lanes: ["B1 B2 A1", "B3 B4 B5"],
     loop_capacity: 6,
     closings: [("A", 45), ("B", 46)],
-    lanes: ["B1 B2 A1", "B3 B4 B5"],
   }
 
   expect_all_delivered(store, "A B")
@@ -124,11 +124,11 @@ test "a later flight has the places that a sooner one doesn't need" with scenari
 
 test "a lane is held no more places than its gate can start in one trip" with scenarios {
   store = Store {
+    lanes: ["A1 A2 A3 A4 A5 A6 A7 A8", "B1 B2 B3 B4 B5 B6 B7 B8"],
     loop_capacity: 6,
     release_seconds: 10,
     ride_seconds: 10,
     closings: [("A", 90), ("B", 91)],
-    lanes: ["A1 A2 A3 A4 A5 A6 A7 A8", "B1 B2 B3 B4 B5 B6 B7 B8"],
   }
 
   expect_all_delivered(store, "A B")
@@ -136,9 +136,9 @@ test "a lane is held no more places than its gate can start in one trip" with sc
 
 test "no place is held for a lane that's known to be stuck" with scenarios {
   store = Store {
+    lanes: ["A1 A2 A3", "B1 B2 B3 B4"],
     loop_capacity: 2,
     closings: [("A", 100), ("B", 101)],
-    lanes: ["A1 A2 A3", "B1 B2 B3 B4"],
     faults: `"stuck":[{"lane":"L1"}]`,
   }
 
@@ -162,9 +162,9 @@ test "no place is held for a lane that's known to be stuck" with scenarios {
 
 test "no place is held for a bag that can't make its flight" with scenarios {
   store = Store {
+    lanes: ["A1 X1 X2 A2", "B1 B2"],
     loop_capacity: 3,
     closings: [("A", 40), ("B", 45), ("X", 7200)],
-    lanes: ["A1 X1 X2 A2", "B1 B2"],
   }
 
   stdout = """
@@ -184,6 +184,7 @@ test "no place is held for a bag that can't make its flight" with scenarios {
 }
 
 test "an unreadable tag is found only if its bag is released" with scenarios {
+  store = Store { lanes: ["A1 c1"], faults: `"unreadable":["A1","c1"]` }
   stdout = """
     A1  A  diverted  at inspection: unreadable tag
     c1  c  stored    in lane L1, position 1
@@ -191,13 +192,14 @@ test "an unreadable tag is found only if its bag is released" with scenarios {
 
     """
 
-  with_store(store_json(["A1 c1"], faults: `"unreadable":["A1","c1"]`), () => {
+  with_store(store.json(), () => {
     expect run_command("store.json A") == CommandResult { exit_code: 1, stdout }
   })
 }
 
 // c1 is really in L2 and d1 in L3. Finding c2 in c1's place only shows that c1 isn't there.
 test "a misplaced bag that's never released is reported where the record has it" with scenarios {
+  store = Store { lanes: ["c1 A1", "d1", "c2"], faults: `"swapped":[["c1","c2"],["c1","d1"]]` }
   stdout = """
     c1  c  stored     probably in lane L3, position 1
     A1  A  delivered  at its flight
@@ -207,8 +209,7 @@ test "a misplaced bag that's never released is reported where the record has it"
 
     """
 
-  faults = `"swapped":[["c1","c2"],["c1","d1"]]`
-  with_store(store_json(["c1 A1", "d1", "c2"], faults: faults), () => {
+  with_store(store.json(), () => {
     expect run_command("store.json A") == CommandResult { stdout }
   })
 }
@@ -216,9 +217,9 @@ test "a misplaced bag that's never released is reported where the record has it"
 // A1 is really in L3. Finding X1 in its place only suggests that it's in X1's.
 test "a missed bag that a correction has moved is only probably there" with scenarios {
   store = Store {
+    lanes: ["A1", "X1", "X2"],
     loop_capacity: 3,
     closings: [("A", 40), ("X", 7200)],
-    lanes: ["A1", "X1", "X2"],
     faults: `"swapped":[["A1","X1"],["A1","X2"]]`,
   }
 
@@ -238,9 +239,9 @@ test "a missed bag that a correction has moved is only probably there" with scen
 // Corrections move both X1 and X3 to where they really are, but only X1 is then scanned.
 test "even a right guess is only probable until the bag is scanned as expected" with scenarios {
   store = Store {
+    lanes: ["X1 A1 Z1", "X2 A2", "X3 A3 Z2", "X4"],
     loop_capacity: 1,
     closings: [("A", 1000), ("X", 5000), ("Z", 9000)],
-    lanes: ["X1 A1 Z1", "X2 A2", "X3 A3 Z2", "X4"],
     faults: `"swapped":[["X1","X2"],["X3","X4"]]`,
   }
 
@@ -264,16 +265,13 @@ test "even a right guess is only probable until the bag is scanned as expected" 
 }
 
 // L2's second release is reserved at 32 s, and a correction changes its front bag at 35 s.
-fn corrected_store(lanes: List<Text>, swapped: Str) -> Text {
-  Store {
-    loop_capacity: 4,
-    closings: [("A", 7200), ("c", 20000)],
-    lanes,
-    faults: "\"swapped\":[[{swapped}]],\"stuck\":[\{\"lane\":\"L2\",\"until\":27}]",
-  }.json()
-}
-
 test "a wave's bag that a correction puts at a busy gate goes to its flight" with scenarios {
+  store = Store {
+    lanes: ["A1", "c1 c2 A2"],
+    closings: [("A", 7200), ("c", 20000)],
+    faults: `"swapped":[["A1","c2"]],"stuck":[{"lane":"L2","until":27}]`,
+  }
+
   stdout = """
         5s  lane L1 releases c2 out of order, for inspection
         5s  lane L2 is stuck
@@ -294,12 +292,18 @@ test "a wave's bag that a correction puts at a busy gate goes to its flight" wit
 
     """
 
-  with_store(corrected_store(["A1", "c1 c2 A2"], `"A1","c2"`), () => {
+  with_store(store.json(), () => {
     expect run_command("--log store.json A") == CommandResult { stdout }
   })
 }
 
 test "any other bag that a correction puts at a busy gate is stored again" with scenarios {
+  store = Store {
+    lanes: ["c1 A2", "c2 A1"],
+    closings: [("A", 7200), ("c", 20000)],
+    faults: `"swapped":[["c1","A1"]],"stuck":[{"lane":"L2","until":27}]`,
+  }
+
   stdout = """
         5s  lane L1 releases A1 out of order, for inspection
         5s  lane L2 is stuck
@@ -320,12 +324,13 @@ test "any other bag that a correction puts at a busy gate is stored again" with 
 
     """
 
-  with_store(corrected_store(["c1 A2", "c2 A1"], `"c1","A1"`), () => {
+  with_store(store.json(), () => {
     expect run_command("--log store.json A") == CommandResult { exit_code: 1, stdout }
   })
 }
 
 test "the bags in a lane that stays stuck are missed, and the lane is named" with scenarios {
+  store = Store { lanes: ["A1", "A2"], faults: `"stuck":[{"lane":"L1"},{"lane":"L2","until":60}]` }
   stdout = """
     A1  A  missed     in lane L1, position 1
     A2  A  delivered  at its flight
@@ -335,13 +340,18 @@ test "the bags in a lane that stays stuck are missed, and the lane is named" wit
 
     """
 
-  faults = `"stuck":[{"lane":"L1"},{"lane":"L2","until":60}]`
-  with_store(store_json(["A1", "A2"], faults: faults), () => {
+  with_store(store.json(), () => {
     expect run_command("store.json A") == CommandResult { exit_code: 1, stdout }
   })
 }
 
 test "a lane isn't called cleared while a second fault keeps it stuck" with scenarios {
+  faults = each(
+    `"stuck":[{"lane":"L1","until":580},{"lane":"L1"}]`,
+    `"stuck":[{"lane":"L1"},{"lane":"L1","until":580}]`,
+    `"stuck":[{"lane":"L1","from":580},{"lane":"L1","until":580}]`,
+  )
+  store = Store { lanes: ["A1"], faults }
   stdout = """
         5s  lane L1 is stuck
     A1  A  missed  in lane L1, position 1
@@ -350,17 +360,17 @@ test "a lane isn't called cleared while a second fault keeps it stuck" with scen
 
     """
 
-  faults = each(
-    `"stuck":[{"lane":"L1","until":580},{"lane":"L1"}]`,
-    `"stuck":[{"lane":"L1"},{"lane":"L1","until":580}]`,
-    `"stuck":[{"lane":"L1","from":580},{"lane":"L1","until":580}]`,
-  )
-  with_store(store_json(["A1"], faults: faults), () => {
+  with_store(store.json(), () => {
     expect run_command("--log store.json A") == CommandResult { exit_code: 1, stdout }
   })
 }
 
 test "--log lists every movement before the report" with scenarios {
+  store = Store {
+    lanes: ["c1 A1 d1", "B1", "."],
+    faults: `"unreadable":["A1"],"swapped":[["d1","B1"]],"stuck":[{"lane":"L2","until":20}]`,
+  }
+
   stdout = """
         5s  lane L1 releases c1, for lane L3
         5s  lane L2 is stuck
@@ -381,17 +391,16 @@ test "--log lists every movement before the report" with scenarios {
 
     """
 
-  faults = `"unreadable":["A1"],"swapped":[["d1","B1"]],"stuck":[{"lane":"L2","until":20}]`
-  with_store(store_json(["c1 A1 d1", "B1", "."], faults: faults), () => {
+  with_store(store.json(), () => {
     expect run_command("--log store.json A B") == CommandResult { exit_code: 1, stdout }
   })
 }
 
 test "a bag is inspected, and comes back just in time for its flight" with scenarios {
   store = Store {
+    lanes: ["A1"],
     loop_capacity: 2,
     closings: [("A", 130)],
-    lanes: ["A1"],
     desks: Desks { count: 1, seconds: 60 },
     faults: `"unreadable":["A1"]`,
   }
@@ -419,9 +428,9 @@ test "a bag is inspected, and comes back just in time for its flight" with scena
 
 test "a place is held for an inspected bag while inspection's gate is busy" with scenarios {
   store = Store {
+    lanes: ["A1", "A2", "B1 B2", "B3 B4"],
     loop_capacity: 2,
     closings: [("A", 110), ("B", 7200)],
-    lanes: ["A1", "A2", "B1 B2", "B3 B4"],
     desks: Desks { count: 2, seconds: 35 },
     faults: `"unreadable":["A1","A2"]`,
   }
@@ -444,9 +453,9 @@ test "a place is held for an inspected bag while inspection's gate is busy" with
 
 test "a desk passes over a bag that's too late, and the others are stored again" with scenarios {
   store = Store {
+    lanes: ["c1 c2 D1 A1 B1"],
     loop_capacity: 6,
     closings: [("A", 189), ("B", 190), ("D", 900), ("c", 9000)],
-    lanes: ["c1 c2 D1 A1 B1"],
     desks: Desks { count: 1, seconds: 60 },
     faults: `"unreadable":["c1","c2","D1","A1","B1"]`,
   }
@@ -489,17 +498,14 @@ test "a desk passes over a bag that's too late, and the others are stored again"
 }
 
 // A1 reaches the only desk 5 s after c1.
-fn one_desk_store(a_closes: Int) -> Text {
-  Store {
-    loop_capacity: 4,
-    closings: [("A", a_closes), ("c", 20000)],
+test "a desk is held for a riding bag that can't wait out another's inspection" with scenarios {
+  store = Store {
     lanes: ["c1 A1"],
+    closings: [("A", each(135, 150, 189)), ("c", 20000)],
     desks: Desks { count: 1, seconds: 60 },
     faults: `"unreadable":["c1","A1"]`,
-  }.json()
-}
+  }
 
-test "a desk is held for a riding bag that can't wait out another's inspection" with scenarios {
   stdout = """
         5s  lane L1 releases a bag with an unreadable tag, for inspection
        10s  lane L1 releases a bag with an unreadable tag, for inspection
@@ -517,12 +523,19 @@ test "a desk is held for a riding bag that can't wait out another's inspection" 
 
     """
 
-  with_store(one_desk_store(each(135, 150, 189)), () => {
+  with_store(store.json(), () => {
     expect run_command("--log store.json A") == CommandResult { stdout }
   })
 }
 
 test "no desk is held for a bag that can wait" with scenarios {
+  store = Store {
+    lanes: ["c1 A1"],
+    closings: [("A", 190), ("c", 20000)],
+    desks: Desks { count: 1, seconds: 60 },
+    faults: `"unreadable":["c1","A1"]`,
+  }
+
   stdout = """
         5s  lane L1 releases a bag with an unreadable tag, for inspection
        10s  lane L1 releases a bag with an unreadable tag, for inspection
@@ -540,7 +553,7 @@ test "no desk is held for a bag that can wait" with scenarios {
 
     """
 
-  with_store(one_desk_store(190), () => {
+  with_store(store.json(), () => {
     expect run_command("--log store.json A") == CommandResult { stdout }
   })
 }
@@ -548,9 +561,9 @@ test "no desk is held for a bag that can wait" with scenarios {
 // The record takes A1 for c3 until it arrives.
 test "one of two desks is held for a bag that's known only by its scan" with scenarios {
   store = Store {
+    lanes: ["c1 c2 c3 A2", "A1"],
     loop_capacity: 6,
     closings: [("A", 150), ("c", 20000)],
-    lanes: ["c1 c2 c3 A2", "A1"],
     desks: Desks { count: 2, seconds: 60 },
     faults: `"unreadable":["c1","c2"],"swapped":[["c3","A1"]],"stuck":[{"lane":"L2"}]`,
   }
@@ -590,17 +603,15 @@ test "one of two desks is held for a bag that's known only by its scan" with sce
 }
 
 // The only lane sticks once c1 and A1 have left it for inspection.
-fn sticking_store(fault: Str) -> Text {
-  Store {
-    loop_capacity: 3,
-    closings: [("A", 600), ("c", 9000)],
-    lanes: ["c1 A1 A2"],
-    desks: Desks { count: 1, seconds: 20 },
-    faults: "\"unreadable\":[\"c1\",\"A1\"],\"stuck\":[{fault}]",
-  }.json()
-}
-
 test "a bag with no working lane stays at inspection, and holds up no other" with scenarios {
+  store = Store {
+    lanes: ["c1 A1 A2"],
+    loop_capacity: 3,
+    closings: [("c", 9000)],
+    desks: Desks { count: 1, seconds: 20 },
+    faults: `"unreadable":["c1","A1"],"stuck":[{"lane":"L1","from":12}]`,
+  }
+
   stdout = """
     c1  c  diverted   at inspection: unreadable tag
     A1  A  delivered  at its flight, after inspection
@@ -610,12 +621,20 @@ test "a bag with no working lane stays at inspection, and holds up no other" wit
 
     """
 
-  with_store(sticking_store(`{"lane":"L1","from":12}`), () => {
+  with_store(store.json(), () => {
     expect run_command("store.json A") == CommandResult { exit_code: 1, stdout }
   })
 }
 
 test "an inspected bag is stored once a lane is cleared" with scenarios {
+  store = Store {
+    lanes: ["c1 A1 A2"],
+    loop_capacity: 3,
+    closings: [("c", 9000)],
+    desks: Desks { count: 1, seconds: 20 },
+    faults: `"unreadable":["c1","A1"],"stuck":[{"lane":"L1","from":12,"until":300}]`,
+  }
+
   stdout = """
     c1  c  stored     in lane L1, position 1, after inspection
     A1  A  delivered  at its flight, after inspection
@@ -625,17 +644,17 @@ test "an inspected bag is stored once a lane is cleared" with scenarios {
 
     """
 
-  with_store(sticking_store(`{"lane":"L1","from":12,"until":300}`), () => {
+  with_store(store.json(), () => {
     expect run_command("store.json A") == CommandResult { stdout }
   })
 }
 
 test "a bag that's going back to storage takes no place that a flight needs" with scenarios {
   store = Store {
+    lanes: ["c1 A1 A2 A3 A4"],
     loop_capacity: 3,
     ride_seconds: 9,
     closings: [("A", 34), ("c", 9000)],
-    lanes: ["c1 A1 A2 A3 A4"],
     desks: Desks { count: 1, seconds: 2 },
     faults: `"unreadable":["c1"]`,
   }
@@ -655,18 +674,13 @@ test "a bag that's going back to storage takes no place that a flight needs" wit
   })
 }
 
-// A store for calling flight A, in which `lanes` may be draining.
-fn draining_store(
-  lanes: List<Text>,
-  loop_capacity: Int,
-  faults: Str = "",
-  desks: Desks? = none,
-) -> Text {
-  closings: List<(Text, Int)> = [("A", 600), ("c", 5000), ("d", 9000)]
-  Store { loop_capacity, closings, lanes, desks, faults }.json()
-}
-
 test "a draining lane is dug only as far as the wave's last bag" with scenarios {
+  store = Store {
+    lanes: ["~c1 A1 d1 c2", ". . ."],
+    loop_capacity: 2,
+    closings: [("c", 5000), ("d", 9000)],
+  }
+
   stdout = """
     c1  c  stored     in lane L2, position 1
     A1  A  delivered  at its flight
@@ -677,12 +691,18 @@ test "a draining lane is dug only as far as the wave's last bag" with scenarios 
 
     """
 
-  with_store(draining_store(["~c1 A1 d1 c2", ". . ."], 2), () => {
+  with_store(store.json(), () => {
     expect run_command("store.json A") == CommandResult { stdout }
   })
 }
 
 test "a lane that began empty is drained, and one that isn't draining has no line" with scenarios {
+  store = Store {
+    lanes: ["d1 A1", "c1 .", "~. ."],
+    loop_capacity: 1,
+    closings: [("c", 5000), ("d", 9000)],
+  }
+
   stdout = """
     d1  d  stored     in lane L2, position 2
     A1  A  delivered  at its flight
@@ -692,14 +712,20 @@ test "a lane that began empty is drained, and one that isn't draining has no lin
 
     """
 
-  store = draining_store(["d1 A1", "c1 .", "~. ."], 1).replace(`"L2",`, `"L2","draining":false,`)
-  with_store(store, () => {
+  with_store(store.json().replace(`"L2",`, `"L2","draining":false,`), () => {
     expect run_command("store.json A") == CommandResult { stdout }
   })
 }
 
 test "the lines on draining lanes follow those on stuck ones, and a lane can have both"
     with scenarios {
+  store = Store {
+    lanes: ["~A1", "~A2 c1", "A3 ."],
+    loop_capacity: 2,
+    closings: [("c", 5000), ("d", 9000)],
+    faults: `"stuck":[{"lane":"L2"},{"lane":"L3","until":50}]`,
+  }
+
   stdout = """
     A1  A  delivered  at its flight
     A2  A  missed     in lane L2, position 1
@@ -713,13 +739,18 @@ test "the lines on draining lanes follow those on stuck ones, and a lane can hav
 
     """
 
-  faults = `"stuck":[{"lane":"L2"},{"lane":"L3","until":50}]`
-  with_store(draining_store(["~A1", "~A2 c1", "A3 ."], 2, faults), () => {
+  with_store(store.json(), () => {
     expect run_command("store.json A") == CommandResult { exit_code: 1, stdout }
   })
 }
 
 test "a bag in the way leaves a draining lane, though that would be its best fit" with scenarios {
+  store = Store {
+    lanes: ["~c1 A1 .", "d1 ."],
+    loop_capacity: 1,
+    closings: [("c", 5000), ("d", 9000)],
+  }
+
   stdout = """
         5s  lane L1 releases c1, for lane L2
        35s  c1 reaches lane L2
@@ -733,16 +764,15 @@ test "a bag in the way leaves a draining lane, though that would be its best fit
 
     """
 
-  with_store(draining_store(["~c1 A1 .", "d1 ."], 1), () => {
+  with_store(store.json(), () => {
     expect run_command("--log store.json A") == CommandResult { stdout }
   })
 }
 
 test "when every lane has a bag that leaves later, a tie goes to the latest" with scenarios {
   store = Store {
-    loop_capacity: 4,
-    closings: [("A", 7200), ("c", 8000), ("d", 8001), ("e", 20000)],
     lanes: ["~c1 A1", "d1 .", "e1 ."],
+    closings: [("A", 7200), ("c", 8000), ("d", 8001), ("e", 20000)],
   }
 
   stdout = """
@@ -761,6 +791,12 @@ test "when every lane has a bag that leaves later, a tie goes to the latest" wit
 }
 
 test "draining lanes are passed over for another lane's bag" with scenarios {
+  store = Store {
+    lanes: ["d1 A1", "~c1 .", "~. ."],
+    loop_capacity: 1,
+    closings: [("c", 5000), ("d", 9000)],
+  }
+
   stdout = """
     d1  d  stored     in lane L1, position 1
     A1  A  delivered  at its flight
@@ -771,12 +807,20 @@ test "draining lanes are passed over for another lane's bag" with scenarios {
 
     """
 
-  with_store(draining_store(["d1 A1", "~c1 .", "~. ."], 1), () => {
+  with_store(store.json(), () => {
     expect run_command("store.json A") == CommandResult { stdout }
   })
 }
 
 test "a bag from inspection doesn't go back to the draining lane that it left" with scenarios {
+  store = Store {
+    lanes: ["~c1 A1", "d1 ."],
+    loop_capacity: 2,
+    closings: [("c", 5000), ("d", 9000)],
+    desks: Desks { count: 1, seconds: 60 },
+    faults: `"unreadable":["c1"]`,
+  }
+
   stdout = """
         5s  lane L1 releases a bag with an unreadable tag, for inspection
        10s  lane L1 releases A1, for flight A
@@ -793,13 +837,20 @@ test "a bag from inspection doesn't go back to the draining lane that it left" w
 
     """
 
-  desks = Desks { count: 1, seconds: 60 }
-  with_store(draining_store(["~c1 A1", "d1 ."], 2, `"unreadable":["c1"]`, desks), () => {
+  with_store(store.json(), () => {
     expect run_command("--log store.json A") == CommandResult { stdout }
   })
 }
 
 test "a bag stays at inspection while only a draining lane has room" with scenarios {
+  store = Store {
+    lanes: ["~A1 A2 .", "d1"],
+    loop_capacity: 2,
+    closings: [("c", 5000), ("d", 9000)],
+    desks: Desks { count: 1, seconds: 60 },
+    faults: `"swapped":[["A2","d1"]],"stuck":[{"lane":"L2"}]`,
+  }
+
   stdout = """
     A1  A  delivered  at its flight
     A2  A  missed     probably in lane L2, position 1
@@ -810,14 +861,14 @@ test "a bag stays at inspection while only a draining lane has room" with scenar
 
     """
 
-  faults = `"swapped":[["A2","d1"]],"stuck":[{"lane":"L2"}]`
-  with_store(draining_store(["~A1 A2 .", "d1"], 2, faults, Desks { count: 1, seconds: 60 }), () => {
+  with_store(store.json(), () => {
     expect run_command("store.json A") == CommandResult { exit_code: 1, stdout }
   })
 }
 
 test "a bag that's riding back to a draining lane is rerouted once another has room"
     with scenarios {
+  store = Store { lanes: ["~c1 A1", "A2"], closings: [("c", 5000), ("d", 9000)] }
   stdout = """
         5s  lane L1 releases c1, for lane L1
         5s  lane L2 releases A2, for flight A
@@ -834,12 +885,18 @@ test "a bag that's riding back to a draining lane is rerouted once another has r
 
     """
 
-  with_store(draining_store(["~c1 A1", "A2"], 4), () => {
+  with_store(store.json(), () => {
     expect run_command("--log store.json A") == CommandResult { stdout }
   })
 }
 
 test "the bag that was released first is rerouted, and only to a working lane" with scenarios {
+  store = Store {
+    lanes: ["~c1 c2 A1", "A2"],
+    closings: [("c", 5000), ("d", 9000)],
+    faults: `"stuck":[{"lane":"L2","until":22}]`,
+  }
+
   stdout = """
         5s  lane L1 releases c1, for lane L1
         5s  lane L2 is stuck
@@ -862,13 +919,14 @@ test "the bag that was released first is rerouted, and only to a working lane" w
 
     """
 
-  with_store(draining_store(["~c1 c2 A1", "A2"], 4, `"stuck":[{"lane":"L2","until":22}]`), () => {
+  with_store(store.json(), () => {
     expect run_command("--log store.json A") == CommandResult { stdout }
   })
 }
 
 test "a draining field that's neither true nor false is bad input" with scenarios {
-  with_store(draining_store(["~A1"], 1).replace("true", `"yes"`), () => {
+  store = Store { lanes: ["~A1"], loop_capacity: 1, closings: [("c", 5000), ("d", 9000)] }
+  with_store(store.json().replace("true", `"yes"`), () => {
     expect run_command("store.json A") == CommandResult {
       exit_code: 2,
       stderr: "early-bags: \"lanes[0].draining\": must be true or false\n",
@@ -877,14 +935,16 @@ test "a draining field that's neither true nor false is bad input" with scenario
 }
 
 test "an empty store has only totals" with scenarios {
-  with_store(store_json([]), () => {
+  store = Store { lanes: [] }
+  with_store(store.json(), () => {
     expect run_command("store.json A")
       == CommandResult { stdout: "0 delivered, 0 stored, 0 diverted, 0 missed\n" }
   })
 }
 
 test "bad input is refused before anything moves" with scenarios {
-  with_store(store_json(["A1"]), () => {
+  store = Store { lanes: ["A1"] }
+  with_store(store.json(), () => {
     expect run_command("store.json X")
       == CommandResult { exit_code: 2, stderr: "early-bags: there's no flight named X\n" }
     expect run_command("x A")
@@ -895,7 +955,8 @@ test "bad input is refused before anything moves" with scenarios {
 }
 
 test "a reader that goes away ends the tool with 141" with scenarios {
-  with_store(store_json(["A1"]), () => {
+  store = Store { lanes: ["A1"] }
+  with_store(store.json(), () => {
     process = start_command("store.json A")
     process.close_output()
     expect process.wait_for_exit(1m) == 141

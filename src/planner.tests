@@ -1,11 +1,11 @@
-import ./samples { sample }
-import ./scenario { Scenario }
+import ./samples { Store }
 
 // A move in the store's own names.
 data NamedMove { from: Text, tag: Text, to: Text }
 
 // Plans and reserves as many moves as can start at once.
-fn opening_moves(take start: Scenario, stuck: [Text] = []) -> List<NamedMove> {
+fn opening_moves(store: Store, stuck: [Text] = []) -> List<NamedMove> {
+  var start = store.scenario()
   site = start.site
   stuck_ids =
     Set.of(stuck.map(name => LaneId(site.lane_names.find(name) else panic("no such lane"))))
@@ -25,33 +25,33 @@ fn opening_moves(take start: Scenario, stuck: [Text] = []) -> List<NamedMove> {
   moves
 }
 
-fn first_move(start: Scenario) -> NamedMove? { copy opening_moves(start).first() }
+fn first_move(store: Store) -> NamedMove? { copy opening_moves(store).first() }
 
-fn opening_lanes(start: Scenario) -> List<Text> { opening_moves(start).map(move => move.from) }
+fn opening_lanes(store: Store) -> List<Text> { opening_moves(store).map(move => move.from) }
 
-fn stored_in(lanes: [Str]) -> Text { opening_moves(sample(lanes))[0].to }
+fn stored_in(lanes: List<Text>) -> Text { opening_moves(Store { lanes })[0].to }
 
 test "lanes start in order of closing time and then depth, until the loop is full" {
-  lanes: [Str] = ["B1", "c1 A1", "c2", "A2 A3"]
-  expect opening_lanes(sample(lanes, loop_capacity: 5)) == ["L4", "L2", "L1"]
-  expect opening_lanes(sample(lanes, loop_capacity: 2)) == ["L4", "L2"]
+  lanes: List<Text> = ["B1", "c1 A1", "c2", "A2 A3"]
+  expect opening_lanes(Store { lanes, loop_capacity: 5 }) == ["L4", "L2", "L1"]
+  expect opening_lanes(Store { lanes, loop_capacity: 2 }) == ["L4", "L2"]
 }
 
 test "a later flight's lane starts only if that leaves the places that sooner ones need" {
-  lanes: [Str] = ["B1", "c1 A1", "c2", "A2 A3"]
-  expect opening_lanes(sample(lanes, loop_capacity: 4)) == ["L4", "L2"]
+  lanes: List<Text> = ["B1", "c1 A1", "c2", "A2 A3"]
+  expect opening_lanes(Store { lanes, loop_capacity: 4 }) == ["L4", "L2"]
 }
 
 test "no place is held from a flight that closes in the same second" {
-  lanes: [Str] = ["A1 A2", "c1 B1"]
-  expect opening_moves(sample(lanes, loop_capacity: 2, a_closes: 899)).size == 1
-  expect opening_moves(sample(lanes, loop_capacity: 2, a_closes: 900)).size == 2
+  lanes: List<Text> = ["A1 A2", "c1 B1"]
+  expect opening_moves(Store { lanes, loop_capacity: 2, closings: [("A", 899)] }).size == 1
+  expect opening_moves(Store { lanes, loop_capacity: 2, closings: [("A", 900)] }).size == 2
 }
 
 test "a bag behind a busy gate is judged from the second that the release ends" {
-  lanes: [Str] = ["A1 A2", "B1"]
-  expect opening_moves(sample(lanes, loop_capacity: 2, a_closes: 40)).size == 1
-  expect opening_moves(sample(lanes, loop_capacity: 2, a_closes: 39)).size == 2
+  lanes: List<Text> = ["A1 A2", "B1"]
+  expect opening_moves(Store { lanes, loop_capacity: 2, closings: [("A", 40)] }).size == 1
+  expect opening_moves(Store { lanes, loop_capacity: 2, closings: [("A", 39)] }).size == 2
 }
 
 test "a bag in the way is stored behind the bags that leave just before it" {
@@ -78,26 +78,30 @@ test "draining lanes are passed over, and the others are ranked as usual" {
 }
 
 test "bags that are on their way to a lane take its places and count as in front" {
-  expect opening_moves(sample(["d1 A1", "d2 A2", "c1 ."])).map(move => move.to) == ["L3", "L2"]
-  expect opening_moves(sample(["e1 A1", "d2 A2", "c1 . ."])).map(move => move.to) == ["L3", "L2"]
+  expect opening_moves(Store { lanes: ["d1 A1", "d2 A2", "c1 ."] }).map(move => move.to)
+    == ["L3", "L2"]
+  expect opening_moves(Store { lanes: ["e1 A1", "d2 A2", "c1 . ."] }).map(move => move.to)
+    == ["L3", "L2"]
 }
 
 test "a lane is dug out only while its bag can still make the flight" {
-  expect first_move(sample(["A1"], a_closes: 35))
+  expect first_move(Store { lanes: ["A1"], closings: [("A", 35)] })
     == NamedMove { from: "L1", tag: "A1", to: "flight A" }
-  expect first_move(sample(["A1"], a_closes: 34)) is none
-  expect first_move(sample(["c1 c2 A1"], a_closes: 45)) is not none
-  expect first_move(sample(["c1 c2 A1"], a_closes: 44)) is none
-  expect first_move(sample(["c1 c2 A1"], loop_capacity: 2, a_closes: 70)) is not none
-  expect first_move(sample(["c1 c2 A1"], loop_capacity: 2, a_closes: 69)) is none
+  expect first_move(Store { lanes: ["A1"], closings: [("A", 34)] }) is none
+  expect first_move(Store { lanes: ["c1 c2 A1"], closings: [("A", 45)] }) is not none
+  expect first_move(Store { lanes: ["c1 c2 A1"], closings: [("A", 44)] }) is none
+  expect first_move(Store { lanes: ["c1 c2 A1"], loop_capacity: 2, closings: [("A", 70)] })
+    is not none
+  expect first_move(Store { lanes: ["c1 c2 A1"], loop_capacity: 2, closings: [("A", 69)] }) is none
 }
 
 test "a bag that's too late for its flight is stored again if it's in another's way" {
-  expect first_move(sample(["A1 B1"], a_closes: 0)) == NamedMove { from: "L1", tag: "A1", to: "L1" }
+  expect first_move(Store { lanes: ["A1 B1"], closings: [("A", 0)] })
+    == NamedMove { from: "L1", tag: "A1", to: "L1" }
 }
 
 test "a stuck lane is neither dug out nor given bags" {
-  start = sample(["A1", "d1 B1 e1", "c1 ."])
-  expect opening_moves(start, stuck: ["L1", "L3"])
+  store = Store { lanes: ["A1", "d1 B1 e1", "c1 ."] }
+  expect opening_moves(store, stuck: ["L1", "L3"])
     == [NamedMove { from: "L2", tag: "d1", to: "L2" }]
 }

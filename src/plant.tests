@@ -1,15 +1,15 @@
 // These tests misuse the conveyors on purpose, to show that a faulty controller would be stopped.
 import ./panics { outcome_of }
-import ./samples { sample }
+import ./samples { Store }
 
 fn Conveyors.release_front(edit self, lane: LaneId) {
   _ = @release(:lane(lane), copy @lanes[lane].bags[0], 5)
 }
 
 // Releases the front bag of the first lane, and unloads it at `to`.
-fn unloading(lanes: [Str], to: Destination, now: Time) -> Text {
+fn unloading(lanes: List<Text>, to: Destination, now: Time) -> Text {
   outcome_of(() => {
-    var conveyors = Conveyors(sample(lanes, a_closes: 600))
+    var conveyors = Conveyors(Store { lanes, closings: [("A", 600)] }.scenario())
     conveyors.release_front(0)
     _ = conveyors.unload(to, now)
   })
@@ -29,7 +29,7 @@ test "a full lane takes no bag" {
 
 fn releasing_two(loop_capacity: Int) -> Text {
   outcome_of(() => {
-    var conveyors = Conveyors(sample(["A1", "A2"], loop_capacity))
+    var conveyors = Conveyors(Store { lanes: ["A1", "A2"], loop_capacity }.scenario())
     for lane in 0..2 { conveyors.release_front(lane) }
   })
 }
@@ -41,7 +41,9 @@ test "a full loop takes no bag" {
 
 // Takes A1 and A2 to inspection at 35 s, where there's one desk that takes 60 s.
 fn two_at_inspection() -> Conveyors {
-  var conveyors = Conveyors(sample(["A1", "A2", "A3"], desks: Desks { count: 1, seconds: 60 }))
+  var conveyors = Conveyors(
+    Store { lanes: ["A1", "A2", "A3"], desks: Desks { count: 1, seconds: 60 } }.scenario()
+  )
   for lane in 0..2 {
     conveyors.release_front(lane)
     _ = conveyors.unload(:inspection(:out_of_order), 35)

@@ -4,18 +4,32 @@
 import ./inspection { Desks }
 import ./scenario { Scenario }
 
+// These flights are in every store, with the second that each closes.
+const usual_closings: List<(Text, Int)> = [
+  ("A", 600),
+  ("B", 900),
+  ("c", 3000),
+  ("d", 4000),
+  ("e", 5000),
+]
+
 pub data Store {
-  loop_capacity: Int,
+  lanes: List<Text>,
+  loop_capacity: Int = 4,
   release_seconds: Int = 5,
   ride_seconds: Int = 30,
-  closings: List<(Text, Int)>,  // Each flight, and when it closes.
-  lanes: List<Text>,
+  closings: List<(Text, Int)> = [],  // Other flights, and other times for the usual ones.
   desks: Desks? = none,
   faults: Text = "",
 }
 
+pub fn Store.scenario(self, wave: [Text] = ["A", "B"]) -> Scenario { scenario.parse(@json(), wave) }
+
 pub fn Store.json(self) -> Text {
-  flights = @closings.map(((name, closes)) => "\{\"name\":\"{name}\",\"closes\":{closes}}")
+  var closings = Map.of_pairs(usual_closings)
+  for (name, closes) in @closings { closings[name] = closes }
+
+  flights = closings.map((name, closes) => "\{\"name\":\"{name}\",\"closes\":{closes}}")
   entries = List.filled_by(@lanes.size, id => lane_json("L{id + 1}", @lanes[id]))
   inspection =
     @desks.map(each => "\"inspection\":\{\"desks\":{each.count},\"seconds\":{each.seconds}},")
@@ -26,37 +40,10 @@ pub fn Store.json(self) -> Text {
     """
 }
 
-// The flights with capital letters are the wave. A bag's trip takes 5 + 30 seconds.
-pub fn store_json(
-  lanes: [Str],
-  loop_capacity: Int = 4,
-  a_closes: Int = 600,
-  faults: Str = "",
-  desks: Desks? = none,
-) -> Text {
-  Store {
-    loop_capacity,
-    closings: [("A", a_closes), ("B", 900), ("c", 3000), ("d", 4000), ("e", 5000)],
-    lanes: lanes.map(lane => "{lane}"),
-    desks,
-    faults,
-  }.json()
-}
-
 fn lane_json(name: Str, lane: Str) -> Text {
   places = lane.trim_prefix("~").words().list()
   bags =
     places.filter(tag => tag != ".").map(tag => "\{\"tag\":\"{tag}\",\"flight\":\"{tag[..1]}\"}")
   draining = if lane.starts_with("~") { `"draining":true,` } else { "" }
   "\{\"name\":\"{name}\",{draining}\"capacity\":{places.size},\"bags\":[{bags.join(",")}]}"
-}
-
-pub fn sample(
-  lanes: [Str],
-  loop_capacity: Int = 4,
-  a_closes: Int = 600,
-  faults: Str = "",
-  desks: Desks? = none,
-) -> Scenario {
-  scenario.parse(store_json(lanes, loop_capacity, a_closes, faults, desks), ["A", "B"])
 }
