@@ -1,7 +1,7 @@
 // These tests run the real main on a simulated machine.
 import server/scenarios { CommandResult, run_command, start_command }
 import ./inspection { Desks }
-import ./samples { Store }
+import ./samples { Store, Stuck }
 
 fn with_store(store: Str, scene: fn()) {
   scenarios.run(main, autostart: false, files: [("store.json", store)], scene)
@@ -139,7 +139,7 @@ test "no place is held for a lane that's known to be stuck" with scenarios {
     lanes: ["A1 A2 A3", "B1 B2 B3 B4"],
     loop_capacity: 2,
     closings: [("A", 100), ("B", 101)],
-    faults: `"stuck":[{"lane":"L1"}]`,
+    stuck: [Stuck { lane: "L1" }],
   }
 
   stdout = """
@@ -184,7 +184,7 @@ test "no place is held for a bag that can't make its flight" with scenarios {
 }
 
 test "an unreadable tag is found only if its bag is released" with scenarios {
-  store = Store { lanes: ["A1 c1"], faults: `"unreadable":["A1","c1"]` }
+  store = Store { lanes: ["A1 c1"], unreadable: ["A1", "c1"] }
   stdout = """
     A1  A  diverted  at inspection: unreadable tag
     c1  c  stored    in lane L1, position 1
@@ -199,7 +199,7 @@ test "an unreadable tag is found only if its bag is released" with scenarios {
 
 // c1 is really in L2 and d1 in L3. Finding c2 in c1's place only shows that c1 isn't there.
 test "a misplaced bag that's never released is reported where the record has it" with scenarios {
-  store = Store { lanes: ["c1 A1", "d1", "c2"], faults: `"swapped":[["c1","c2"],["c1","d1"]]` }
+  store = Store { lanes: ["c1 A1", "d1", "c2"], swapped: [("c1", "c2"), ("c1", "d1")] }
   stdout = """
     c1  c  stored     probably in lane L3, position 1
     A1  A  delivered  at its flight
@@ -220,7 +220,7 @@ test "a missed bag that a correction has moved is only probably there" with scen
     lanes: ["A1", "X1", "X2"],
     loop_capacity: 3,
     closings: [("A", 40), ("X", 7200)],
-    faults: `"swapped":[["A1","X1"],["A1","X2"]]`,
+    swapped: [("A1", "X1"), ("A1", "X2")],
   }
 
   stdout = """
@@ -242,7 +242,7 @@ test "even a right guess is only probable until the bag is scanned as expected" 
     lanes: ["X1 A1 Z1", "X2 A2", "X3 A3 Z2", "X4"],
     loop_capacity: 1,
     closings: [("A", 1000), ("X", 5000), ("Z", 9000)],
-    faults: `"swapped":[["X1","X2"],["X3","X4"]]`,
+    swapped: [("X1", "X2"), ("X3", "X4")],
   }
 
   stdout = """
@@ -269,7 +269,8 @@ test "a wave's bag that a correction puts at a busy gate goes to its flight" wit
   store = Store {
     lanes: ["A1", "c1 c2 A2"],
     closings: [("A", 7200), ("c", 20000)],
-    faults: `"swapped":[["A1","c2"]],"stuck":[{"lane":"L2","until":27}]`,
+    swapped: [("A1", "c2")],
+    stuck: [Stuck { lane: "L2", until: 27 }],
   }
 
   stdout = """
@@ -301,7 +302,8 @@ test "any other bag that a correction puts at a busy gate is stored again" with 
   store = Store {
     lanes: ["c1 A2", "c2 A1"],
     closings: [("A", 7200), ("c", 20000)],
-    faults: `"swapped":[["c1","A1"]],"stuck":[{"lane":"L2","until":27}]`,
+    swapped: [("c1", "A1")],
+    stuck: [Stuck { lane: "L2", until: 27 }],
   }
 
   stdout = """
@@ -330,7 +332,11 @@ test "any other bag that a correction puts at a busy gate is stored again" with 
 }
 
 test "the bags in a lane that stays stuck are missed, and the lane is named" with scenarios {
-  store = Store { lanes: ["A1", "A2"], faults: `"stuck":[{"lane":"L1"},{"lane":"L2","until":60}]` }
+  store = Store {
+    lanes: ["A1", "A2"],
+    stuck: [Stuck { lane: "L1" }, Stuck { lane: "L2", until: 60 }],
+  }
+
   stdout = """
     A1  A  missed     in lane L1, position 1
     A2  A  delivered  at its flight
@@ -346,12 +352,12 @@ test "the bags in a lane that stays stuck are missed, and the lane is named" wit
 }
 
 test "a lane isn't called cleared while a second fault keeps it stuck" with scenarios {
-  faults = each(
-    `"stuck":[{"lane":"L1","until":580},{"lane":"L1"}]`,
-    `"stuck":[{"lane":"L1"},{"lane":"L1","until":580}]`,
-    `"stuck":[{"lane":"L1","from":580},{"lane":"L1","until":580}]`,
+  stuck: List<Stuck> = each(
+    [Stuck { lane: "L1", until: 580 }, Stuck { lane: "L1" }],
+    [Stuck { lane: "L1" }, Stuck { lane: "L1", until: 580 }],
+    [Stuck { lane: "L1", from: 580 }, Stuck { lane: "L1", until: 580 }],
   )
-  store = Store { lanes: ["A1"], faults }
+  store = Store { lanes: ["A1"], stuck }
   stdout = """
         5s  lane L1 is stuck
     A1  A  missed  in lane L1, position 1
@@ -368,7 +374,9 @@ test "a lane isn't called cleared while a second fault keeps it stuck" with scen
 test "--log lists every movement before the report" with scenarios {
   store = Store {
     lanes: ["c1 A1 d1", "B1", "."],
-    faults: `"unreadable":["A1"],"swapped":[["d1","B1"]],"stuck":[{"lane":"L2","until":20}]`,
+    unreadable: ["A1"],
+    swapped: [("d1", "B1")],
+    stuck: [Stuck { lane: "L2", until: 20 }],
   }
 
   stdout = """
@@ -402,7 +410,7 @@ test "a bag is inspected, and comes back just in time for its flight" with scena
     loop_capacity: 2,
     closings: [("A", 130)],
     desks: Desks { count: 1, seconds: 60 },
-    faults: `"unreadable":["A1"]`,
+    unreadable: ["A1"],
   }
 
   stdout = """
@@ -432,7 +440,7 @@ test "a place is held for an inspected bag while inspection's gate is busy" with
     loop_capacity: 2,
     closings: [("A", 110), ("B", 7200)],
     desks: Desks { count: 2, seconds: 35 },
-    faults: `"unreadable":["A1","A2"]`,
+    unreadable: ["A1", "A2"],
   }
 
   stdout = """
@@ -457,7 +465,7 @@ test "a desk passes over a bag that's too late, and the others are stored again"
     loop_capacity: 6,
     closings: [("A", 189), ("B", 190), ("D", 900), ("c", 9000)],
     desks: Desks { count: 1, seconds: 60 },
-    faults: `"unreadable":["c1","c2","D1","A1","B1"]`,
+    unreadable: ["c1", "c2", "D1", "A1", "B1"],
   }
 
   stdout = """
@@ -503,7 +511,7 @@ test "a desk is held for a riding bag that can't wait out another's inspection" 
     lanes: ["c1 A1"],
     closings: [("A", each(135, 150, 189)), ("c", 20000)],
     desks: Desks { count: 1, seconds: 60 },
-    faults: `"unreadable":["c1","A1"]`,
+    unreadable: ["c1", "A1"],
   }
 
   stdout = """
@@ -533,7 +541,7 @@ test "no desk is held for a bag that can wait" with scenarios {
     lanes: ["c1 A1"],
     closings: [("A", 190), ("c", 20000)],
     desks: Desks { count: 1, seconds: 60 },
-    faults: `"unreadable":["c1","A1"]`,
+    unreadable: ["c1", "A1"],
   }
 
   stdout = """
@@ -565,7 +573,9 @@ test "one of two desks is held for a bag that's known only by its scan" with sce
     loop_capacity: 6,
     closings: [("A", 150), ("c", 20000)],
     desks: Desks { count: 2, seconds: 60 },
-    faults: `"unreadable":["c1","c2"],"swapped":[["c3","A1"]],"stuck":[{"lane":"L2"}]`,
+    unreadable: ["c1", "c2"],
+    swapped: [("c3", "A1")],
+    stuck: [Stuck { lane: "L2" }],
   }
 
   stdout = """
@@ -609,7 +619,8 @@ test "a bag with no working lane stays at inspection, and holds up no other" wit
     loop_capacity: 3,
     closings: [("c", 9000)],
     desks: Desks { count: 1, seconds: 20 },
-    faults: `"unreadable":["c1","A1"],"stuck":[{"lane":"L1","from":12}]`,
+    unreadable: ["c1", "A1"],
+    stuck: [Stuck { lane: "L1", from: 12 }],
   }
 
   stdout = """
@@ -632,7 +643,8 @@ test "an inspected bag is stored once a lane is cleared" with scenarios {
     loop_capacity: 3,
     closings: [("c", 9000)],
     desks: Desks { count: 1, seconds: 20 },
-    faults: `"unreadable":["c1","A1"],"stuck":[{"lane":"L1","from":12,"until":300}]`,
+    unreadable: ["c1", "A1"],
+    stuck: [Stuck { lane: "L1", from: 12, until: 300 }],
   }
 
   stdout = """
@@ -656,7 +668,7 @@ test "a bag that's going back to storage takes no place that a flight needs" wit
     ride_seconds: 9,
     closings: [("A", 34), ("c", 9000)],
     desks: Desks { count: 1, seconds: 2 },
-    faults: `"unreadable":["c1"]`,
+    unreadable: ["c1"],
   }
 
   stdout = """
@@ -723,7 +735,7 @@ test "the lines on draining lanes follow those on stuck ones, and a lane can hav
     lanes: ["~A1", "~A2 c1", "A3 ."],
     loop_capacity: 2,
     closings: [("c", 5000), ("d", 9000)],
-    faults: `"stuck":[{"lane":"L2"},{"lane":"L3","until":50}]`,
+    stuck: [Stuck { lane: "L2" }, Stuck { lane: "L3", until: 50 }],
   }
 
   stdout = """
@@ -818,7 +830,7 @@ test "a bag from inspection doesn't go back to the draining lane that it left" w
     loop_capacity: 2,
     closings: [("c", 5000), ("d", 9000)],
     desks: Desks { count: 1, seconds: 60 },
-    faults: `"unreadable":["c1"]`,
+    unreadable: ["c1"],
   }
 
   stdout = """
@@ -848,7 +860,8 @@ test "a bag stays at inspection while only a draining lane has room" with scenar
     loop_capacity: 2,
     closings: [("c", 5000), ("d", 9000)],
     desks: Desks { count: 1, seconds: 60 },
-    faults: `"swapped":[["A2","d1"]],"stuck":[{"lane":"L2"}]`,
+    swapped: [("A2", "d1")],
+    stuck: [Stuck { lane: "L2" }],
   }
 
   stdout = """
@@ -894,7 +907,7 @@ test "the bag that was released first is rerouted, and only to a working lane" w
   store = Store {
     lanes: ["~c1 c2 A1", "A2"],
     closings: [("c", 5000), ("d", 9000)],
-    faults: `"stuck":[{"lane":"L2","until":22}]`,
+    stuck: [Stuck { lane: "L2", until: 22 }],
   }
 
   stdout = """

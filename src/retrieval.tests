@@ -1,6 +1,6 @@
 import ./inspection { Desks }
 import ./panics { outcome_of }
-import ./samples { Store }
+import ./samples { Store, Stuck }
 
 // Each arrival as "SECOND TAG PLACE".
 fn arrivals(store: Store) -> List<Text> {
@@ -49,7 +49,7 @@ test "a draining lane takes its own bag back if no other lane can, so the wave i
 }
 
 test "a draining lane takes its own bag back once the only lane with room is found stuck" {
-  expect arrivals(Store { lanes: ["~c1 c2 A1", "A2 . ."], faults: `"stuck":[{"lane":"L2"}]` })
+  expect arrivals(Store { lanes: ["~c1 c2 A1", "A2 . ."], stuck: [Stuck { lane: "L2" }] })
     == ["35 c1 L2", "40 c2 L1", "45 A1 flight"]
 }
 
@@ -61,9 +61,8 @@ test "two draining lanes that want the last free place don't both get it, and ne
 // L2 has no room until its bag comes out, 5 s after it's cleared.
 test "a bag is rerouted until the second before it arrives" {
   cleared = each(29, 30)
-  faults = "\"stuck\":[\{\"lane\":\"L2\",\"until\":{cleared}}]"
-  expect arrivals(Store { lanes: ["~c1 A1", "A2"], faults })[0]
-    == if cleared == 29 { "35 c1 L2" } else { "35 c1 L1" }
+  store = Store { lanes: ["~c1 A1", "A2"], stuck: [Stuck { lane: "L2", until: cleared }] }
+  expect arrivals(store)[0] == if cleared == 29 { "35 c1 L2" } else { "35 c1 L1" }
 }
 
 // c2 and c1 both come out at 10 s, c2 first as its lane's deadline is sooner. L3 has room from
@@ -72,7 +71,7 @@ test "of two bags released in one second, the one whose lane is listed first is 
   store = Store {
     lanes: ["~B1 c1 B2", "~A1 c2 A2", "A3"],
     loop_capacity: 9,
-    faults: `"stuck":[{"lane":"L3","until":20}]`,
+    stuck: [Stuck { lane: "L3", until: 20 }],
   }
 
   expect simulate(only: [], () => arrivals(store)).filter(line => line.contains(" c"))
@@ -140,44 +139,40 @@ test "a store with no lanes or no wanted bags has nothing to do" {
 }
 
 test "a bag with an unreadable tag goes to inspection, whether or not it's wanted" {
-  expect arrivals(Store { lanes: ["c1 A1 A2"], faults: `"unreadable":["c1","A1"]` })
+  expect arrivals(Store { lanes: ["c1 A1 A2"], unreadable: ["c1", "A1"] })
     == ["35 c1 unreadable", "40 A1 unreadable", "45 A2 flight"]
 }
 
 test "the place that a diverted bag had reserved goes to the next one" {
-  expect arrivals(Store { lanes: ["d1 d2 A1 e1", "c1 ."], faults: `"unreadable":["d1"]` })
+  expect arrivals(Store { lanes: ["d1 d2 A1 e1", "c1 ."], unreadable: ["d1"] })
     == ["35 d1 unreadable", "40 d2 L2", "45 A1 flight"]
 }
 
 test "two neighbors in each other's places both go to inspection" {
-  expect arrivals(Store { lanes: ["c1 A1 A2"], faults: `"swapped":[["c1","A1"]]` })
+  expect arrivals(Store { lanes: ["c1 A1 A2"], swapped: [("c1", "A1")] })
     == ["35 A1 out_of_order", "40 c1 out_of_order", "45 A2 flight"]
 }
 
 test "a wanted bag is fetched from another lane once inspection shows that it's there" {
-  expect arrivals(Store { lanes: ["A1", "c1 c2"], faults: `"swapped":[["A1","c2"]]` })
+  expect arrivals(Store { lanes: ["A1", "c1 c2"], swapped: [("A1", "c2")] })
     == ["35 c2 out_of_order", "70 c1 L1", "75 A1 flight"]
 }
 
 test "a misplaced bag is followed through a chain of wrong records" {
-  store = Store { lanes: ["A1", "c1", "c2"], faults: `"swapped":[["A1","c1"],["A1","c2"]]` }
+  store = Store { lanes: ["A1", "c1", "c2"], swapped: [("A1", "c1"), ("A1", "c2")] }
 
   expect arrivals(store) == ["35 c1 out_of_order", "70 c2 out_of_order", "105 A1 flight"]
 }
 
 test "a misplaced bag with an unreadable tag isn't mistaken for the expected one" {
-  store = Store { lanes: ["A1", "c1"], faults: `"swapped":[["A1","c1"]],"unreadable":["c1"]` }
+  store = Store { lanes: ["A1", "c1"], unreadable: ["c1"], swapped: [("A1", "c1")] }
 
   expect arrivals(store) == ["35 c1 unreadable", "70 A1 flight"]
 }
 
 // B1 is identified at 35 s, when a place on flight B is reserved for what's really A1.
 test "a correction in the very second that a bag comes out is too late for it" {
-  store = Store {
-    lanes: ["A1", "c1 c2 c3 c4 c5 c6 B1"],
-    loop_capacity: 9,
-    faults: `"swapped":[["A1","B1"]]`,
-  }
+  store = Store { lanes: ["A1", "c1 c2 c3 c4 c5 c6 B1"], loop_capacity: 9, swapped: [("A1", "B1")] }
 
   expect arrivals(store).filter(line => not line.contains(" c"))
     == ["35 B1 out_of_order", "65 A1 out_of_order"]
@@ -185,72 +180,83 @@ test "a correction in the very second that a bag comes out is too late for it" {
 
 // L2's release runs from 32 s to 37 s. At 35 s a correction shows that it's really A1's.
 test "a rebooked bag flies if the release that has already begun is in time" {
-  faults = `"swapped":[["A1","c1"]],"stuck":[{"lane":"L2","until":32}]`
-  expect arrivals(Store { lanes: ["A1", "c1 B1"], closings: [("A", 67)], faults })
+  store = Store {
+    lanes: ["A1", "c1 B1"],
+    swapped: [("A1", "c1")],
+    stuck: [Stuck { lane: "L2", until: 32 }],
+  }
+
+  expect arrivals(Store { ..store, closings: [("A", 67)] })
     == ["35 c1 out_of_order", "67 A1 flight", "72 B1 flight"]
-  expect arrivals(Store { lanes: ["A1", "c1 B1"], closings: [("A", 66)], faults })
+  expect arrivals(Store { ..store, closings: [("A", 66)] })
     == ["35 c1 out_of_order", "67 A1 L1", "72 B1 flight"]
 }
 
 // At 35 s, a correction puts d1 at the front of L2. That leaves L2 empty, and c2 is a closer fit.
 test "a rebooked bag isn't ranked as if it were in front of itself" {
-  faults = `"swapped":[["d1","A2"]],"stuck":[{"lane":"L2","until":32}]`
-  expect arrivals(Store { lanes: ["d1 A1 e1", "A2", "c2 ."], faults })
-    == ["35 A2 out_of_order", "40 A1 flight", "67 d1 L3"]
+  store = Store {
+    lanes: ["d1 A1 e1", "A2", "c2 ."],
+    swapped: [("d1", "A2")],
+    stuck: [Stuck { lane: "L2", until: 32 }],
+  }
+
+  expect arrivals(store) == ["35 A2 out_of_order", "40 A1 flight", "67 d1 L3"]
 }
 
 // At 35 s, corrections put c1 at the front of L4, and then c2 at that of L3. L5 has one place.
 test "two releases that are rebooked in one second go in the lanes' order" {
-  faults = `"swapped":[["c1","A4"],["c2","A3"]],`
-    + `"stuck":[{"lane":"L3","until":33},{"lane":"L4","until":32}]`
-  store = Store { lanes: ["~c1 A1", "~c2 A2", "~A3", "~A4", "."], loop_capacity: 9, faults }
+  store = Store {
+    lanes: ["~c1 A1", "~c2 A2", "~A3", "~A4", "."],
+    loop_capacity: 9,
+    swapped: [("c1", "A4"), ("c2", "A3")],
+    stuck: [Stuck { lane: "L3", until: 33 }, Stuck { lane: "L4", until: 32 }],
+  }
+
   expect simulate(only: [], () => arrivals(store)).last_items(2) == ["67 c1 L4", "68 c2 L5"]
 }
 
 test "a stuck lane gives its place on the loop to another" {
-  store = Store { lanes: ["A1", "B1"], loop_capacity: 1, faults: `"stuck":[{"lane":"L1"}]` }
+  store = Store { lanes: ["A1", "B1"], loop_capacity: 1, stuck: [Stuck { lane: "L1" }] }
 
   expect arrivals(store) == ["40 B1 flight"]
 }
 
 test "a lane carries on once it's cleared, even if it sticks again" {
-  faults = each(
-    `"stuck":[{"lane":"L1","from":10,"until":100},{"lane":"L1","from":50,"until":200}]`,
-    `"stuck":[{"lane":"L1","from":10,"until":100},{"lane":"L1","from":103,"until":200}]`,
+  stuck: List<Stuck> = each(
+    [Stuck { lane: "L1", from: 10, until: 100 }, Stuck { lane: "L1", from: 50, until: 200 }],
+    [Stuck { lane: "L1", from: 10, until: 100 }, Stuck { lane: "L1", from: 103, until: 200 }],
   )
-  expect arrivals(Store { lanes: ["A1 A2"], faults }) == ["35 A1 flight", "235 A2 flight"]
+  expect arrivals(Store { lanes: ["A1 A2"], stuck }) == ["35 A1 flight", "235 A2 flight"]
 }
 
 // L1 has the closest fit for d1, but its gate is stuck from the start and for good.
 test "no bag is sent to a stuck lane when one of its two faults ends" {
-  faults = `"stuck":[{"lane":"L1","until":20},{"lane":"L1","from":10}]`
   store = Store {
     lanes: ["A1 c1 .", "e1 e2 e3 e4 d1 B1 e5", "."],
     loop_capacity: 9,
     closings: [("A", 50)],
-    faults,
+    stuck: [Stuck { lane: "L1", until: 20 }, Stuck { lane: "L1", from: 10 }],
   }
 
   expect arrivals(store).last_items(2) == ["55 d1 L3", "60 B1 flight"]
 }
 
 test "a lane that's cleared too late for one flight still serves the next" {
-  expect arrivals(Store { lanes: ["A1 B1"], faults: `"stuck":[{"lane":"L1","until":566}]` })
+  expect arrivals(Store { lanes: ["A1 B1"], stuck: [Stuck { lane: "L1", until: 566 }] })
     == ["601 A1 L1", "606 B1 flight"]
 }
 
 test "a bag that's already on its way to a lane is stored there, though the gate has stuck" {
-  expect arrivals(Store { lanes: ["d1 A1 e1", "A2 c1 ."], faults: `"stuck":[{"lane":"L2"}]` })
+  expect arrivals(Store { lanes: ["d1 A1 e1", "A2 c1 ."], stuck: [Stuck { lane: "L2" }] })
     == ["35 d1 L2", "40 A1 flight"]
 }
 
 test "a huge loop, and a lane that's cleared a century later, take no longer to simulate" {
-  faults = `"stuck":[{"lane":"L1","until":3999999960}]`
   store = Store {
     lanes: ["c1 A1"],
     loop_capacity: 1 << 55,
     closings: [("A", 4_000_000_000)],
-    faults,
+    stuck: [Stuck { lane: "L1", until: 3999999960 }],
   }
 
   expect arrivals(store) == ["3999999995 c1 L1", "4000000000 A1 flight"]
@@ -282,7 +288,7 @@ test "a desk takes the wave's bags by closing time, then the others, and ties by
     lanes: ["e1 d1 c1 B1 A2 A1"],
     loop_capacity: 9,
     desks: Desks { count: 1, seconds: 60 },
-    faults: `"unreadable":["e1","d1","c1","B1","A2","A1"]`,
+    unreadable: ["e1", "d1", "c1", "B1", "A2", "A1"],
   }
 
   expect inspections(store) == ["95 e1", "155 A2", "215 A1", "275 B1", "335 d1", "395 c1"]
@@ -292,7 +298,7 @@ test "several desks work at once, however many there are" {
   store = Store {
     lanes: ["A1", "A2", "A3"],
     desks: Desks { count: 2, seconds: 60 },
-    faults: `"unreadable":["A1","A2","A3"]`,
+    unreadable: ["A1", "A2", "A3"],
   }
 
   expect simulate(only: [], () => inspections(store)) == ["95 A1", "95 A2", "155 A3"]
@@ -305,7 +311,7 @@ test "a wave's bag is inspected only if it could then make its flight" {
     lanes: ["A1"],
     closings: [("A", 130)],
     desks: Desks { count: 1, seconds: 60 },
-    faults: `"unreadable":["A1"]`,
+    unreadable: ["A1"],
   }
 
   expect inspections(store) == ["95 A1"]
@@ -316,7 +322,7 @@ test "a desk that finishes as a bag arrives can choose that bag" {
   store = Store {
     lanes: ["c1 c2 A1"],
     desks: Desks { count: 1, seconds: 10 },
-    faults: `"unreadable":["c1","c2","A1"]`,
+    unreadable: ["c1", "c2", "A1"],
   }
 
   expect inspections(store) == ["45 c1", "55 A1", "65 c2"]
@@ -328,7 +334,7 @@ test "a desk is held from a wave's bag only for one that closes strictly sooner"
     lanes: ["B1 A1"],
     closings: [("A", 899)],
     desks: Desks { count: 1, seconds: 500 },
-    faults: `"unreadable":["B1","A1"]`,
+    unreadable: ["B1", "A1"],
   }
 
   expect inspections(store) == ["540 A1"]
@@ -340,7 +346,7 @@ test "no desk is held for a bag that would be too late even with one" {
     lanes: ["c1 A1"],
     closings: [("A", 134)],
     desks: Desks { count: 1, seconds: 60 },
-    faults: `"unreadable":["c1","A1"]`,
+    unreadable: ["c1", "A1"],
   }
 
   expect inspections(store) == ["95 c1"]
@@ -351,7 +357,7 @@ test "a desk is held for each bag that needs one, and the rest are used" {
     lanes: ["c1 A1", "c2 A2"],
     closings: [("A", 150)],
     desks: Desks { count: 3, seconds: 60 },
-    faults: `"unreadable":["c1","A1","c2","A2"]`,
+    unreadable: ["c1", "A1", "c2", "A2"],
   }
 
   expect simulate(only: [], () => inspections(store)) == ["95 c1", "100 A1", "100 A2", "155 c2"]
@@ -363,7 +369,8 @@ test "an unreadable bag holds a desk as the one that the record takes it for" {
     lanes: ["c1 A1", "c2"],
     closings: [("A", 150)],
     desks: Desks { count: 1, seconds: 60 },
-    faults: `"unreadable":["c1","A1","c2"],"swapped":[["A1","c2"]]`,
+    unreadable: ["c1", "A1", "c2"],
+    swapped: [("A1", "c2")],
   }
 
   expect inspections(store) == ["100 c1", "160 c2"]
@@ -374,7 +381,8 @@ test "a correction changes which unreadable bag a desk is held for" {
   store = Store {
     lanes: ["A1 c1 B1"],
     desks: Desks { count: 1, seconds: 500 },
-    faults: `"unreadable":["A1","c1","B1"],"swapped":[["A1","B1"]]`,
+    unreadable: ["A1", "c1", "B1"],
+    swapped: [("A1", "B1")],
   }
 
   expect inspections(store).first() == "545 A1"
@@ -387,7 +395,7 @@ test "no desk is held for a bag that's still in a lane" {
     loop_capacity: 1,
     closings: [("A", 170)],
     desks: Desks { count: 1, seconds: 60 },
-    faults: `"unreadable":["c1","A1"]`,
+    unreadable: ["c1", "A1"],
   }
 
   expect inspections(store) == ["95 c1"]
@@ -397,7 +405,7 @@ test "a run waits for the last desk, even if that takes centuries" {
   store = Store {
     lanes: ["c1 c2 A1"],
     desks: Desks { count: 1, seconds: 4_000_000_000 },
-    faults: `"unreadable":["c1","c2","A1"]`,
+    unreadable: ["c1", "c2", "A1"],
   }
 
   expect inspections(store) == ["4000000035 c1", "8000000035 c2"]
@@ -413,7 +421,7 @@ test "in a tie, inspection goes after a bag at the front of a lane, and before a
     lanes: ["A1", "A2", "A3"],
     loop_capacity: 1,
     desks: Desks { count: 1, seconds: 35 },
-    faults: `"unreadable":["A1"]`,
+    unreadable: ["A1"],
   }
 
   expect deliveries(store) == ["70 A2 flight", "105 A3 flight", "140 A1 flight"]
@@ -427,7 +435,7 @@ test "an inspected bag stays at inspection if its flight closes while it waits f
     loop_capacity: 1,
     closings: [("A", 139)],
     desks: Desks { count: 1, seconds: 35 },
-    faults: `"unreadable":["A1"]`,
+    unreadable: ["A1"],
   }
 
   expect deliveries(store) == ["70 A2 flight", "105 A3 flight"]
@@ -441,7 +449,7 @@ test "a bag that's going back to storage can take the place that one at a desk w
     loop_capacity: 1,
     closings: [("A", closes)],
     desks: Desks { count: 1, seconds: 20 },
-    faults: `"unreadable":["c1","A1"]`,
+    unreadable: ["c1", "A1"],
   }
 
   expect inspections(store) == ["55 c1", "90 A1"]
@@ -451,8 +459,13 @@ test "a bag that's going back to storage can take the place that one at a desk w
 
 // Nothing leaves L2 until it's cleared at 300 s, and L1 is empty long before that.
 test "an inspected bag waits for room in a lane that isn't draining, and holds up no other" {
-  faults = `"unreadable":["c1","A1"],"stuck":[{"lane":"L2","until":300}]`
-  store = Store { lanes: ["~c1 A1", "B1"], desks: Desks { count: 1, seconds: 20 }, faults }
+  store = Store {
+    lanes: ["~c1 A1", "B1"],
+    desks: Desks { count: 1, seconds: 20 },
+    unreadable: ["c1", "A1"],
+    stuck: [Stuck { lane: "L2", until: 300 }],
+  }
+
   expect arrivals(store)
     == ["35 c1 unreadable", "40 A1 unreadable", "110 A1 flight", "335 B1 flight", "340 c1 L2"]
 }

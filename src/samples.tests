@@ -1,6 +1,7 @@
-// Small stores for tests. A lane is written as its bags' tags from front to back, with a dot for
+// How the tests write a small store. A lane is its bags' tags from front to back, with a dot for
 // each free place, as in "c1 A1 .". A tag's first letter is its flight. A draining lane begins with
 // a tilde, as in "~c1 A1 .". The lanes are named L1, L2 and so on.
+import json { Json }
 import ./inspection { Desks }
 import ./scenario { Scenario }
 
@@ -20,30 +21,56 @@ pub data Store {
   ride_seconds: Int = 30,
   closings: List<(Text, Int)> = [],  // Other flights, and other times for the usual ones.
   desks: Desks? = none,
-  faults: Text = "",
+  unreadable: List<Text> = [],
+  swapped: List<(Text, Text)> = [],
+  stuck: List<Stuck> = [],
 }
 
+// Unless it says otherwise, a lane is stuck from the start and for good.
+pub data Stuck { lane: Text, from: Int? = none, until: Int? = none }
+
 pub fn Store.scenario(self, wave: [Text] = ["A", "B"]) -> Scenario { scenario.parse(@json(), wave) }
+
+// These aren't the parser's types, so a field that's renamed there fails the tests.
+data StoreJson {
+  loop_capacity: Int,
+  release_seconds: Int,
+  ride_seconds: Int,
+  flights: List<FlightJson>,
+  lanes: List<LaneJson>,
+  inspection: InspectionJson?,
+  faults: FaultsJson,
+}
+
+StoreJson is Json
+
+data FlightJson { name: Text, closes: Int }
+data LaneJson { name: Text, draining: Bool?, capacity: Int, bags: List<BagJson> }
+data BagJson { tag: Text, flight: Text }
+data InspectionJson { desks: Int, seconds: Int }
+data FaultsJson { unreadable: List<Text>, swapped: List<(Text, Text)>, stuck: List<Stuck> }
 
 pub fn Store.json(self) -> Text {
   var closings = Map.of_pairs(usual_closings)
   for (name, closes) in @closings { closings[name] = closes }
 
-  flights = closings.map((name, closes) => "\{\"name\":\"{name}\",\"closes\":{closes}}")
-  entries = List.filled_by(@lanes.size, id => lane_json("L{id + 1}", @lanes[id]))
-  inspection =
-    @desks.map(each => "\"inspection\":\{\"desks\":{each.count},\"seconds\":{each.seconds}},")
-  """
-    \{"loop_capacity":{@loop_capacity},{inspection else ""}
-    "release_seconds":{@release_seconds},"ride_seconds":{@ride_seconds},
-    "flights":[{flights.join(",")}],"lanes":[{entries.join(",")}],"faults":\{{@faults}}}
-    """
+  json.encode(StoreJson {
+    loop_capacity: @loop_capacity,
+    release_seconds: @release_seconds,
+    ride_seconds: @ride_seconds,
+    flights: closings.map((name, closes) => FlightJson { name, closes }),
+    lanes: List.filled_by(@lanes.size, id => lane_json("L{id + 1}", @lanes[id])),
+    inspection: @desks.map(each => InspectionJson { desks: each.count, seconds: each.seconds }),
+    faults: FaultsJson { unreadable: @unreadable, swapped: @swapped, stuck: @stuck },
+  })
 }
 
-fn lane_json(name: Str, lane: Str) -> Text {
+fn lane_json(name: Str, lane: Str) -> LaneJson {
   places = lane.trim_prefix("~").words().list()
-  bags =
-    places.filter(tag => tag != ".").map(tag => "\{\"tag\":\"{tag}\",\"flight\":\"{tag[..1]}\"}")
-  draining = if lane.starts_with("~") { `"draining":true,` } else { "" }
-  "\{\"name\":\"{name}\",{draining}\"capacity\":{places.size},\"bags\":[{bags.join(",")}]}"
+  LaneJson {
+    name,
+    draining: if lane.starts_with("~") { true } else { none },
+    capacity: places.size,
+    bags: places.filter(tag => tag != ".").map(tag => BagJson { tag, flight: tag[..1] }),
+  }
 }
