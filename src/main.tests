@@ -87,6 +87,20 @@ test "a bag that can't make its flight is missed" with scenarios {
   expect run_with(store.json(), "store.json A") == CommandResult { exit_code: 1, stdout }
 }
 
+test "a flight that's named twice is called once" with scenarios {
+  store = Store { lanes: ["A1 B1"], loop_capacity: 2, closings: [("A", 34)] }
+  stdout = """
+    A1  A  missed     in lane L1, position 1
+    B1  B  delivered  at its flight
+    1 delivered, 0 stored, 0 diverted, 1 missed
+
+    """
+
+  with_store(store.json(), () => {
+    expect run_command("- B A B", input: store.json()) == CommandResult { exit_code: 1, stdout }
+  })
+}
+
 test "an empty store has only totals" with scenarios {
   store = Store { lanes: [] }
   expect run_with(store.json(), "store.json A")
@@ -129,6 +143,8 @@ test "bad input is refused before anything moves" with scenarios {
   with_store(store.json(), () => {
     expect run_command("store.json X")
       == CommandResult { exit_code: 2, stderr: "early-bags: there's no flight named X\n" }
+    expect run_command("store.json A XY9")
+      == CommandResult { exit_code: 2, stderr: "early-bags: there's no flight named XY9\n" }
     expect run_command("x A")
       == CommandResult { exit_code: 2, stderr: "early-bags: \"x\": no such file or folder\n" }
     expect run_command("- A", input: "[").exit_code == 2

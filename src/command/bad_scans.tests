@@ -138,3 +138,59 @@ test "any other bag that a correction puts at a busy gate is stored again" with 
 
   expect run_with(store.json(), "--log store.json A") == CommandResult { exit_code: 1, stdout }
 }
+
+test "a correction is too late for that second's bag, though it's logged first" with scenarios {
+  store = Store {
+    lanes: ["A1", "c1 A2"],
+    closings: [("A", 7200), ("c", 20000)],
+    swapped: [("A1", "c1")],
+    stuck: [Stuck { lane: "L2", until: 30 }],
+  }
+
+  stdout = """
+        5s  lane L1 releases c1 out of order, for inspection
+        5s  lane L2 is stuck
+       30s  lane L2 is cleared
+       35s  c1 reaches inspection
+       35s  lane L2 releases A1 out of order, for inspection
+       40s  lane L2 releases A2, for flight A
+       65s  A1 reaches inspection
+       70s  A2 reaches flight A
+    A1  A  diverted   at inspection: out of order
+    c1  c  diverted   at inspection: out of order
+    A2  A  delivered  at its flight
+    1 delivered, 0 stored, 2 diverted, 0 missed
+    lane L2 was stuck, and has been cleared
+
+    """
+
+  expect run_with(store.json(), "--log store.json A") == CommandResult { exit_code: 1, stdout }
+}
+
+test "a rebooked bag that's a second too late for its flight is stored again" with scenarios {
+  store = Store {
+    lanes: ["A1", "c1 B1"],
+    closings: [("A", 66), ("c", 20000)],
+    swapped: [("A1", "c1")],
+    stuck: [Stuck { lane: "L2", until: 32 }],
+  }
+
+  stdout = """
+        5s  lane L1 releases c1 out of order, for inspection
+        5s  lane L2 is stuck
+       32s  lane L2 is cleared
+       35s  c1 reaches inspection
+       37s  lane L2 releases A1, for lane L1
+       42s  lane L2 releases B1, for flight B
+       67s  A1 reaches lane L1
+       72s  B1 reaches flight B
+    A1  A  missed     in lane L1, position 1
+    c1  c  diverted   at inspection: out of order
+    B1  B  delivered  at its flight
+    1 delivered, 0 stored, 1 diverted, 1 missed
+    lane L2 was stuck, and has been cleared
+
+    """
+
+  expect run_with(store.json(), "--log store.json A B") == CommandResult { exit_code: 1, stdout }
+}

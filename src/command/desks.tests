@@ -151,6 +151,32 @@ test "no desk is held for a bag that can wait" with scenarios {
   expect run_with(store.json(), "--log store.json A") == CommandResult { stdout }
 }
 
+test "a wave's bag that's still in a lane can lose the desk to one that's staying" with scenarios {
+  store = Store {
+    lanes: ["c1 A1"],
+    loop_capacity: 1,
+    closings: [("A", 170)],
+    desks: Desks { count: 1, seconds: 60 },
+    unreadable: ["c1", "A1"],
+  }
+
+  stdout = """
+        5s  lane L1 releases a bag with an unreadable tag, for inspection
+       35s  c1 reaches inspection
+       40s  lane L1 releases a bag with an unreadable tag, for inspection
+       70s  A1 reaches inspection
+       95s  c1 is inspected
+      100s  inspection releases c1, for lane L1
+      130s  c1 reaches lane L1
+    c1  c  stored    in lane L1, position 1, after inspection
+    A1  A  diverted  at inspection: unreadable tag
+    0 delivered, 1 stored, 1 diverted, 0 missed
+
+    """
+
+  expect run_with(store.json(), "--log store.json A") == CommandResult { exit_code: 1, stdout }
+}
+
 // The record takes A1 for c3 until it arrives.
 test "one of two desks is held for a bag that's known only by its scan" with scenarios {
   store = Store {

@@ -235,3 +235,64 @@ test "the bag that was released first is rerouted, and only to a working lane" w
 
   expect run_with(store.json(), "--log store.json A") == CommandResult { stdout }
 }
+
+test "of two bags released in one second, the first lane's is rerouted" with scenarios {
+  store = Store {
+    lanes: ["~B1 c1 B2", "~A1 c2 A2", "A3"],
+    loop_capacity: 9,
+    stuck: [Stuck { lane: "L3", until: 20 }],
+  }
+
+  stdout = """
+        5s  lane L1 releases B1, for flight B
+        5s  lane L2 releases A1, for flight A
+        5s  lane L3 is stuck
+       10s  lane L2 releases c2, for lane L2
+       10s  lane L1 releases c1, for lane L1
+       15s  lane L2 releases A2, for flight A
+       15s  lane L1 releases B2, for flight B
+       20s  lane L3 is cleared
+       25s  lane L3 releases A3, for flight A
+       25s  c1 is rerouted to lane L3
+       35s  B1 reaches flight B
+       35s  A1 reaches flight A
+       40s  c2 reaches lane L2
+       40s  c1 reaches lane L3
+       45s  A2 reaches flight A
+       45s  B2 reaches flight B
+       55s  A3 reaches flight A
+    B1  B  delivered  at its flight
+    c1  c  stored     in lane L3, position 1
+    B2  B  delivered  at its flight
+    A1  A  delivered  at its flight
+    c2  c  stored     in lane L2, position 1
+    A2  A  delivered  at its flight
+    A3  A  delivered  at its flight
+    5 delivered, 2 stored, 0 diverted, 0 missed
+    lane L3 was stuck, and has been cleared
+    lane L1 is drained
+    lane L2 is draining: 1 left
+
+    """
+
+  expect run_with(store.json(), "--log store.json A B") == CommandResult { stdout }
+}
+
+test "with desks, draining can cost a bag its flight" with scenarios {
+  store = Store {
+    lanes: ["A1 .", "e1 e2 C1 C2", "D1 A2", "D2 A3"],
+    loop_capacity: 12,
+    release_seconds: 2,
+    ride_seconds: 2,
+    closings: [("A", 38), ("C", 23), ("D", 18)],
+    desks: Desks { count: 3, seconds: 5 },
+    unreadable: ["A1", "e1", "C1", "C2", "A2", "D2", "A3"],
+  }
+
+  expect run_with(store.json(), "store.json A C D").exit_code == 0
+
+  draining = Store { ..store, lanes: store.lanes.map(lane => "~{lane}") }
+  outcome = run_with(draining.json(), "store.json A C D")
+  expect outcome.exit_code == 1
+  expect outcome.stdout.contains("C2  C  diverted   at inspection: unreadable tag\n")
+}

@@ -95,3 +95,24 @@ test "no place is held for a bag that can't make its flight" with scenarios {
 
   expect run_with(store.json(), "store.json A B") == CommandResult { exit_code: 1, stdout }
 }
+
+test "two lanes that share the loop for one flight can both miss it" with scenarios {
+  store = Store {
+    lanes: ["c1 c2 A1", "c3 c4 A2"],
+    loop_capacity: 3,
+    closings: [("A", 45), ("c", 20000)],
+  }
+
+  stdout = """
+    c1  c  stored  in lane L1, position 2
+    c2  c  stored  in lane L1, position 3
+    A1  A  missed  in lane L1, position 1
+    c3  c  stored  in lane L2, position 3
+    c4  c  stored  in lane L2, position 1
+    A2  A  missed  in lane L2, position 2
+    0 delivered, 4 stored, 0 diverted, 2 missed
+
+    """
+
+  expect run_with(store.json(), "store.json A") == CommandResult { exit_code: 1, stdout }
+}
