@@ -1,140 +1,11 @@
-// Runs random stores with every kind of fault. An auditor replays each run's events on its own copy
-// of the real bags, and calls nothing of the account, the planner or the conveyors.
-import random { Rng }
-import ./account { Account, Bag, Destination, Gate, Lane, LaneId, Ride }
-import ./inspection { Desks }
-import ./report { Entry, Place }
-import ./retrieval
-import ./scenario { Faults, Flight, Jam, Scenario, Site, Time }
-
-const flight_count = 5
-const stores_per_seed = 10
-
-fn random_lanes(edit rng: Rng) -> List<Lane> {
-  var lanes = List<Lane>(), next_id = 0
-  for _ in 0..rng.between(1, 6) {
-    size = if rng.chance(0.2) { 0 } else { rng.between(1, 7) }
-    bags = List.filled_by(size, i => Bag { id: next_id + i, flight: rng.below(flight_count) })
-    lanes.push(Lane { capacity: size + rng.below(3), bags })
-    next_id += size
-  }
-
-  lanes
-}
-
-fn random_faults(edit rng: Rng, lane_count: Size, bag_count: Size, has_time: Bool) -> Faults {
-  jams = List.filled_by(rng.below(5), _ => {
-    from = rng.below(40)
-    until: Time? = if has_time or rng.chance(0.5) { from + rng.between(1, 60) } else { none }
-    Jam { lane: rng.below(lane_count), from, until }
-  })
-
-  if bag_count == 0 { return Faults { unreadable: Set(), swapped: [], jams } }
-
-  Faults {
-    unreadable: Set.of(List.filled_by(rng.below(3), _ => Size(rng.below(bag_count)))),
-    swapped: List.filled_by(rng.below(6), _ => (rng.below(bag_count), rng.below(bag_count))),
-    jams,
-  }
-}
-
-// With `has_time`, flights close long after the work is done, and every stuck lane is cleared.
-// Flights often close in the same second, so that ties have to be broken.
-fn random_store(edit rng: Rng, has_time: Bool) -> Scenario {
-  lanes = random_lanes(edit rng)
-  bag_count = lanes.sum(lane => lane.bags.size)
-  step = if rng.chance(0.25) { 30 } else { 1 }
-  site = Site {
-    release_seconds: rng.between(1, 4),
-    ride_seconds: rng.between(1, 12),
-    flights: List.filled_by(flight_count, id => Flight {
-      name: "F{id}",
-      closes: rng.below(120) / step * step + if has_time { 10_000 } else { 0 },
-      is_in_wave: rng.chance(0.5),
-    }),
-    lane_names: List.filled_by(lanes.size, id => "L{id + 1}"),
-    tags: List.filled_by(bag_count, id => "T{id}"),
-  }
-
-  Scenario {
-    site,
-    account: Account.open(lanes, rng.between(1, if rng.chance(0.25) { 16 } else { 6 }))
-      else panic("it's valid"),
-    faults: random_faults(edit rng, lanes.size, bag_count, has_time),
-  }
-}
-
-// Up to all of its tags are unreadable, so that there are often lines for the desks and their gate.
-fn random_store_with_desks(edit rng: Rng, has_time: Bool) -> Scenario {
-  var start = random_store(edit rng, has_time)
-  desks = Desks {
-    count: rng.between(1, 4),
-    seconds: rng.between(1, if rng.chance(0.5) { 4 } else { 25 }),
-  }
-
-  start.account =
-    Account.open(start.account.lanes, start.account.loop_capacity, desks) else panic("it's valid")
-  share = rng.float()
-  for bag in start.account.bags {
-    if rng.chance(share) { start.faults.unreadable.add(bag.id) }
-  }
-
-  start
-}
-
-// Its flights leave time for only an inspection or two, and many bags ride at once.
-fn random_store_with_slow_desks(edit rng: Rng) -> Scenario {
-  var start = random_store_with_desks(edit rng, has_time: false)
-  desks = Desks { count: rng.between(1, 3), seconds: rng.between(20, 40) }
-  start.account = Account.open(start.account.lanes, 16, desks) else panic("it's valid")
-  start.site.ride_seconds = rng.between(8, 20)
-  for edit flight in start.site.flights { flight.closes = 60 + flight.closes / 2 }
-  start
-}
-
-// The same store, with anything from none of its lanes to all of them draining.
-fn with_draining_lanes(edit rng: Rng, start: Scenario) -> Scenario {
-  share = rng.float()
-  lanes = start.account.lanes
-  draining = Set.of(List.filled_by(lanes.size, id => LaneId(id)).filter(_ => rng.chance(share)))
-  account = Account.open(
-    lanes, start.account.loop_capacity, start.account.inspection.desks, draining,
-  ) else panic("it's valid")
-  Scenario { ..start, account }
-}
-
-fn random_draining_store(edit rng: Rng, has_time: Bool) -> Scenario {
-  start = if rng.chance(0.5) {
-    random_store_with_desks(edit rng, has_time)
-  } else {
-    random_store(edit rng, has_time)
-  }
-
-  with_draining_lanes(edit rng, start)
-}
-
-// Its lanes begin full, so that draining ones have to book their own bags back.
-fn random_full_store(edit rng: Rng) -> Scenario {
-  var start = random_store_with_desks(edit rng, has_time: rng.chance(0.75))
-  lanes = start.account.lanes.map(lane => Lane { ..lane, capacity: lane.bags.size })
-  start.account = Account.open(lanes, 16, start.account.inspection.desks) else panic("it's valid")
-  start.faults.unreadable.retain(_ => rng.chance(0.25))
-  with_draining_lanes(edit rng, start)
-}
-
-// Its gates are slow and seldom idle, and its bags have changed places in pairs. So corrections
-// often reach busy gates, and several in one second.
-fn random_shuffled_store(edit rng: Rng) -> Scenario {
-  var start = random_store_with_desks(edit rng, has_time: rng.chance(0.5))
-  start.account =
-    Account.open(start.account.lanes, 16, start.account.inspection.desks) else panic("it's valid")
-  start.site.release_seconds = rng.between(4, 8)
-  var ids: List<Size> = start.account.bags.map(bag => bag.id)
-  rng.shuffle(edit ids)
-  start.faults.swapped = List.filled_by(ids.size / 2, at => (ids[2 * at], ids[2 * at + 1]))
-  start.faults.unreadable.retain(_ => rng.chance(0.25))
-  with_draining_lanes(edit rng, start)
-}
+// The auditor replays a run's events on its own copy of the real bags and of the record, beside a
+// slow model of the planner. It calls nothing of the account, the planner or the conveyors, so that
+// one slip can't change both it and them.
+import ../account { Bag, Destination, Gate, LaneId, Ride }
+import ../inspection { Desks }
+import ../report { Entry, Place }
+import ../retrieval
+import ../scenario { Jam, Scenario, Site, Time }
 
 // The places that are held for a gate's next bag, until it `opens`.
 data Hold { expected: Bag, to: Destination, opens: Time }
@@ -628,7 +499,7 @@ fn check_wording(site: Site, entries: [Entry]) {
 }
 
 // Audits a run, and returns its report's entries.
-fn audit(start: Scenario) -> List<Entry> {
+pub fn audit(start: Scenario) -> List<Entry> {
   end = retrieval.run(start)
   var auditor = Auditor(start), now: Time = 0
   for event in end.events {
@@ -672,153 +543,4 @@ fn audit(start: Scenario) -> List<Entry> {
   }
 
   entries
-}
-
-test "whatever goes wrong, every move is safe and the report is true" (seed: u64) {
-  var rng = random.new(seed)
-  for _ in 0..stores_per_seed { _ = audit(random_store(edit rng, has_time: false)) }
-}
-
-test "with desks too, every move is safe and the report is true" (seed: u64) {
-  var rng = random.new(seed)
-  for _ in 0..stores_per_seed {
-    _ = audit(random_store_with_desks(edit rng, has_time: false))
-  }
-}
-
-test "with too few desks, every move is safe and the report is true" (seed: u64) {
-  var rng = random.new(seed)
-  for _ in 0..stores_per_seed { _ = audit(random_store_with_slow_desks(edit rng)) }
-}
-
-test "with draining lanes too, every move is safe and the report is true" (seed: u64) {
-  var rng = random.new(seed)
-  for _ in 0..stores_per_seed {
-    _ = audit(random_draining_store(edit rng, has_time: rng.chance(0.5)))
-  }
-}
-
-test "with full lanes draining, every move is safe and the report is true" (seed: u64) {
-  var rng = random.new(seed)
-  for _ in 0..stores_per_seed { _ = audit(random_full_store(edit rng)) }
-}
-
-test "with many bags misplaced, every move is safe and the report is true" (seed: u64) {
-  var rng = random.new(seed)
-  for _ in 0..stores_per_seed { _ = audit(random_shuffled_store(edit rng)) }
-}
-
-test "given time, no bag of the wave is left in a lane" (seed: u64) {
-  var rng = random.new(seed)
-  for _ in 0..stores_per_seed {
-    start = random_store(edit rng, has_time: true)
-    for entry in audit(start) {
-      expect not (entry.place is :lane(_, _, _) and start.site.flights[entry.bag.flight].is_in_wave)
-    }
-  }
-}
-
-// This goes by the harm, and knows nothing of how the desks or their gate choose.
-test "given time and a desk, the whole wave is delivered and every other bag is stored" (
-  seed: u64,
-) {
-  var rng = random.new(seed)
-  for _ in 0..stores_per_seed {
-    start = random_store_with_desks(edit rng, has_time: true)
-    for entry in audit(start) {
-      expect entry.place is not :inspection(_)
-      expect (entry.place is :flight) == start.site.flights[entry.bag.flight].is_in_wave
-    }
-  }
-}
-
-// This goes by the harm, and knows nothing of how desks are held. No bag is misplaced, since the
-// desks can't be blamed for one that they take for another.
-test "once a bag is on the loop, it never loses its last chance of a desk to later bags alone" (
-  seed: u64,
-) {
-  var rng = random.new(seed)
-  for _ in 0..stores_per_seed {
-    var start = random_store_with_slow_desks(edit rng)
-    start.faults.swapped = []
-    site = start.site
-    desks = start.account.inspection.desks else panic("it has desks")
-    events = retrieval.run(start).events
-    taken = events.filter_map(event => if event.change is :taken_to_desk(bag) {
-      (event.time, bag)
-    } else {
-      none
-    })
-
-    for event in events {
-      :arrived(Ride { bag, to: :inspection(_), .. }) = event.change else continue
-      own = site.flights[bag.flight]
-      last_chance = own.closes - site.ride_seconds - site.release_seconds - desks.seconds
-      if not own.is_in_wave or event.time > last_chance { continue }
-      if taken.any(((_, other)) => other == bag) { continue }
-
-      rivals = taken
-        .filter(((time, _)) => event.time - site.ride_seconds <= time <= last_chance)
-        .map(((_, other)) => site.flights[other.flight])
-      expect rivals.is_empty() or rivals.any(each => each.is_in_wave and each.closes <= own.closes)
-    }
-  }
-}
-
-// This goes by the harm, and knows nothing of how lanes are chosen.
-test "with no desks, draining lanes make no bag miss its flight, or reach it later" (seed: u64) {
-  var rng = random.new(seed)
-  for _ in 0..stores_per_seed {
-    start = random_store(edit rng, has_time: rng.chance(0.5))
-    expect retrieval.run(with_draining_lanes(edit rng, start)).account.delivered
-      == retrieval.run(start).account.delivered
-  }
-}
-
-// When each bag reaches its flight, for the flights that close at `closes`.
-fn delivery_times(start: Scenario, closes: Time) -> Map<Bag, Time> {
-  rides = retrieval.run(start).account.delivered
-    .filter(ride => ride.to is :flight(id) and start.site.flights[id].closes == closes)
-  Map.of(rides, ride => (ride.bag, ride.due))
-}
-
-// This goes by the harm, and knows nothing of how places are held.
-test "with no faults, later flights don't delay a first flight that loses no bag alone" (
-  seed: u64,
-) {
-  var rng = random.new(seed)
-  for _ in 0..stores_per_seed {
-    var wave = random_store(edit rng, has_time: rng.chance(0.5))
-    wave.faults = Faults { unreadable: Set(), swapped: [], jams: [] }
-    first = wave.site.flights.filter(flight => flight.is_in_wave).map(flight => flight.closes).min()
-      else continue
-
-    var alone = copy wave
-    for edit flight in alone.site.flights {
-      if flight.closes > first { flight.is_in_wave = false }
-    }
-
-    times = delivery_times(alone, first)
-    if times.size == alone.account.bags.count(bag => alone.site.flights[bag.flight].is_in_wave) {
-      expect delivery_times(wave, first) == times
-    }
-  }
-}
-
-test "a run is the same however its tasks are scheduled" (seed: u64) {
-  var rng = random.new(seed)
-  start = random_store(edit rng, has_time: false)
-  expect simulate(only: [], () => retrieval.run(start)) == retrieval.run(start)
-}
-
-test "a run with desks is the same however its tasks are scheduled" (seed: u64) {
-  var rng = random.new(seed)
-  start = random_store_with_desks(edit rng, has_time: false)
-  expect simulate(only: [], () => retrieval.run(start)) == retrieval.run(start)
-}
-
-test "a run with draining lanes is the same however its tasks are scheduled" (seed: u64) {
-  var rng = random.new(seed)
-  start = random_draining_store(edit rng, has_time: false)
-  expect simulate(only: [], () => retrieval.run(start)) == retrieval.run(start)
 }
