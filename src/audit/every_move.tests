@@ -1,62 +1,45 @@
-// Audits the runs of random stores, and tries their tasks in other orders.
-import random
+// Audits the runs of each kind of random store, and tries their tasks in other orders.
+import random { Rng }
 import ../retrieval
 import ./auditor { audit }
-import ./random_stores {
-  random_draining_store, random_full_store, random_shuffled_store, random_store,
-  random_store_with_desks, random_store_with_slow_desks,
+import ./random_stores { Draft }
+
+const stores_per_seed = 25
+
+// `share_with_time` is how often the audit gives such a store all the time that it needs.
+table Kind   | share_with_time: F64 {
+  plain      | 0.0
+  desks      | 0.0
+  slow_desks | 0.0
+  draining   | 0.5
+  full       | 0.75
+  shuffled   | 0.5
 }
 
-const stores_per_seed = 10
+fn Kind.draw(self, edit rng: Rng, has_time: Bool) -> Draft {
+  match self {
+    :plain => random_stores.random_store(edit rng, has_time)
+    :desks => random_stores.random_store_with_desks(edit rng, has_time)
+    :slow_desks => random_stores.random_store_with_slow_desks(edit rng)
+    :draining => random_stores.random_draining_store(edit rng, has_time)
+    :full => random_stores.random_full_store(edit rng, has_time)
+    :shuffled => random_stores.random_shuffled_store(edit rng, has_time)
+  }
+}
 
 test "whatever goes wrong, every move is safe and the report is true" (seed: u64) {
-  var rng = random.new(seed)
-  for _ in 0..stores_per_seed { _ = audit(random_store(edit rng, has_time: false)) }
-}
-
-test "with desks too, every move is safe and the report is true" (seed: u64) {
+  kind = each(Kind.all)
   var rng = random.new(seed)
   for _ in 0..stores_per_seed {
-    _ = audit(random_store_with_desks(edit rng, has_time: false))
+    has_time = rng.chance(kind.share_with_time)
+    _ = audit(kind.draw(edit rng, has_time).scenario())
   }
-}
-
-test "with too few desks, every move is safe and the report is true" (seed: u64) {
-  var rng = random.new(seed)
-  for _ in 0..stores_per_seed { _ = audit(random_store_with_slow_desks(edit rng)) }
-}
-
-test "with draining lanes too, every move is safe and the report is true" (seed: u64) {
-  var rng = random.new(seed)
-  for _ in 0..stores_per_seed {
-    _ = audit(random_draining_store(edit rng, has_time: rng.chance(0.5)))
-  }
-}
-
-test "with full lanes draining, every move is safe and the report is true" (seed: u64) {
-  var rng = random.new(seed)
-  for _ in 0..stores_per_seed { _ = audit(random_full_store(edit rng)) }
-}
-
-test "with many bags misplaced, every move is safe and the report is true" (seed: u64) {
-  var rng = random.new(seed)
-  for _ in 0..stores_per_seed { _ = audit(random_shuffled_store(edit rng)) }
 }
 
 test "a run is the same however its tasks are scheduled" (seed: u64) {
+  kind = each(Kind.all)
   var rng = random.new(seed)
-  start = random_store(edit rng, has_time: false)
-  expect simulate(only: [], () => retrieval.run(start)) == retrieval.run(start)
-}
-
-test "a run with desks is the same however its tasks are scheduled" (seed: u64) {
-  var rng = random.new(seed)
-  start = random_store_with_desks(edit rng, has_time: false)
-  expect simulate(only: [], () => retrieval.run(start)) == retrieval.run(start)
-}
-
-test "a run with draining lanes is the same however its tasks are scheduled" (seed: u64) {
-  var rng = random.new(seed)
-  start = random_draining_store(edit rng, has_time: false)
-  expect simulate(only: [], () => retrieval.run(start)) == retrieval.run(start)
+  starts = List.filled_by(stores_per_seed, _ => kind.draw(edit rng, has_time: false).scenario())
+  expect simulate(only: [], () => starts.map(start => retrieval.run(start)))
+    == starts.map(start => retrieval.run(start))
 }

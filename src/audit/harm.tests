@@ -14,7 +14,7 @@ const stores_per_seed = 10
 test "given time, no bag of the wave is left in a lane" (seed: u64) {
   var rng = random.new(seed)
   for _ in 0..stores_per_seed {
-    start = random_store(edit rng, has_time: true)
+    start = random_store(edit rng, has_time: true).scenario()
     for entry in audit(start) {
       expect not (entry.place is :lane(_, _, _) and start.site.flights[entry.bag.flight].is_in_wave)
     }
@@ -26,7 +26,7 @@ test "given time and a desk, the whole wave is delivered and every other bag is 
 ) {
   var rng = random.new(seed)
   for _ in 0..stores_per_seed {
-    start = random_store_with_desks(edit rng, has_time: true)
+    start = random_store_with_desks(edit rng, has_time: true).scenario()
     for entry in audit(start) {
       expect entry.place is not :inspection(_)
       expect (entry.place is :flight) == start.site.flights[entry.bag.flight].is_in_wave
@@ -40,7 +40,7 @@ test "once a bag is on the loop, it never loses its last chance of a desk to lat
 ) {
   var rng = random.new(seed)
   for _ in 0..stores_per_seed {
-    var start = random_store_with_slow_desks(edit rng)
+    var start = random_store_with_slow_desks(edit rng).scenario()
     start.faults.swapped = []
     site = start.site
     desks = start.account.inspection.desks else panic("it has desks")
@@ -69,9 +69,9 @@ test "once a bag is on the loop, it never loses its last chance of a desk to lat
 test "with no desks, draining lanes make no bag miss its flight, or reach it later" (seed: u64) {
   var rng = random.new(seed)
   for _ in 0..stores_per_seed {
-    start = random_store(edit rng, has_time: rng.chance(0.5))
-    expect retrieval.run(with_draining_lanes(edit rng, start)).account.delivered
-      == retrieval.run(start).account.delivered
+    store = random_store(edit rng, has_time: rng.chance(0.5))
+    expect retrieval.run(with_draining_lanes(edit rng, store).scenario()).account.delivered
+      == retrieval.run(store.scenario()).account.delivered
   }
 }
 
@@ -87,7 +87,7 @@ test "with no faults, later flights don't delay a first flight that loses no bag
 ) {
   var rng = random.new(seed)
   for _ in 0..stores_per_seed {
-    var wave = random_store(edit rng, has_time: rng.chance(0.5))
+    var wave = random_store(edit rng, has_time: rng.chance(0.5)).scenario()
     wave.faults = Faults { unreadable: Set(), swapped: [], jams: [] }
     first = wave.site.flights.filter(flight => flight.is_in_wave).map(flight => flight.closes).min()
       else continue
