@@ -123,24 +123,16 @@ fn Auditor.next_for_desk(self, now: Time) -> Bag? {
   if desks.count - @at_desks.size - 1 >= sooner { choice } else { none }
 }
 
-// Whether all of this second's bags have arrived, and its inspections have ended.
-fn Auditor.is_up_to_date(self, now: Time) -> Bool {
-  @trips.all(trip => trip.arrives > now) and @at_desks.all((_, until) => until > now)
-}
-
 fn Auditor.take_to_desk(edit self, bag: Bag, now: Time) {
   desks = @start.account.inspection.desks else panic("there are no desks")
-  expect @is_up_to_date(now) and @next_for_desk(now) == bag
+  expect @step(now) == :fill_desks and @next_for_desk(now) == bag
   @at_desks[bag] = now + desks.seconds
 }
 
 fn Auditor.finish_inspection(edit self, bag: Bag, now: Time) {
+  expect @step(now) == :end_inspections
   expect @at_desks.swap_remove(bag) == now
   expect @inspected.add(bag)
-
-  // The log has this after the second's arrivals, releases and rerouting.
-  expect @are_bookings_sound()
-  expect @trips.all(trip => trip.arrives > now) and @holds.all((_, hold) => hold.opens > now)
 }
 
 // A bag that can still make its flight, and how many releases that aren't yet reserved it takes.
@@ -230,14 +222,30 @@ fn Auditor.stale_lane(self) -> LaneId? {
   none
 }
 
-// Whether no booking is stale, and no bag rides toward a draining lane while another has room.
-fn Auditor.are_bookings_sound(self) -> Bool {
-  @stale_lane() is none
-    and not (@trips.any(trip => trip.to is :lane(id) and @is_draining(id)) and @has_storage())
+// What happens within a second, in order. No step begins until the one before it is over.
+type Step = move_and_clear | rebook | reroute | end_inspections | fill_desks | start_releases
+
+// The first step of this second that still has something to do, or else the last.
+fn Auditor.step(self, now: Time) -> Step {
+  if @trips.any(trip => trip.arrives <= now)
+      or @holds.any((_, hold) => hold.opens <= now)
+      or @stuck.any(lane => @works_again(lane, @found_stuck[lane]) == now) {
+    return :move_and_clear
+  }
+
+  if @stale_lane() is not none { return :rebook }
+  if @trips.any(trip => trip.to is :lane(id) and @is_draining(id)) and @has_storage() {
+    return :reroute
+  }
+
+  if @at_desks.any((_, until) => until <= now) { return :end_inspections }
+  if @next_for_desk(now) is not none { return :fill_desks }
+
+  :start_releases
 }
 
 fn Auditor.is_at_rest(self, now: Time) -> Bool {
-  @are_bookings_sound() and @next_gate(now) is none and @next_for_desk(now) is none
+  @step(now) == :start_releases and @next_gate(now) is none
 }
 
 // When each bag leaves that would still be in front of one that's sent to this lane now.
@@ -275,7 +283,7 @@ fn Auditor.check_storage(self, bag: Bag, from: Gate, chosen: LaneId, now: Time) 
 }
 
 fn Auditor.reserve(edit self, from: Gate, expected: Bag, to: Destination, now: Time) {
-  expect @is_up_to_date(now) and @are_bookings_sound() and @next_for_desk(now) is none
+  expect @step(now) == :start_releases
   expect not @holds.has(from)
   expect @holds.size + @trips.size < @start.account.loop_capacity
   if to is :lane(id) {
@@ -293,15 +301,8 @@ fn Auditor.reserve(edit self, from: Gate, expected: Bag, to: Destination, now: T
   @holds[from] = Hold { expected, to, opens: now + @start.site.release_seconds }
 }
 
-// Whether all of this second's bags have come out and arrived, and its lanes have been cleared.
-fn Auditor.has_settled(self, now: Time) -> Bool {
-  @trips.all(trip => trip.arrives > now)
-    and @holds.all((_, hold) => hold.opens > now)
-    and @stuck.all(lane => @works_again(lane, @found_stuck[lane]) != now)
-}
-
 fn Auditor.rebook(edit self, lane: LaneId, expected: Bag, to: Destination, now: Time) {
-  expect @has_settled(now) and @stale_lane() == lane and expected == @recorded_lane(lane)[0]
+  expect @step(now) == :rebook and @stale_lane() == lane and expected == @recorded_lane(lane)[0]
 
   // The release stays reserved while its bag has nowhere to go.
   from: Gate = :lane(lane)
@@ -318,7 +319,7 @@ fn Auditor.rebook(edit self, lane: LaneId, expected: Bag, to: Destination, now: 
 }
 
 fn Auditor.reroute(edit self, bag: Bag, to: LaneId, now: Time) {
-  expect @has_settled(now) and @stale_lane() is none
+  expect @step(now) == :reroute
 
   ranked = @trips.filter_map(trip => if trip.to is :lane(id) and @is_draining(id) {
     (trip.arrives, id, trip.bag)
