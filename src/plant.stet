@@ -3,7 +3,7 @@
 // can't take it.
 import ./account { Bag, BagId, Destination, Gate, Lane, LaneId, Scan }
 import ./inspection { Desks }
-import ./scenario { Flight, Jam, Scenario, Seconds, Time }
+import ./scenario { Flight, Stoppage, Scenario, Seconds, Time }
 
 pub shared port Plant = Conveyors {
   release,
@@ -25,15 +25,15 @@ pub type Conveyors {
   ride_seconds: Seconds,
   flights: List<Flight>,
   unreadable: Set<BagId>,
-  jams: List<Jam>,
+  stoppages: List<Stoppage>,
   desks: Desks?,
   riders: Deque<Rider> = Deque(),
   waiting: Set<Bag> = Set(),
   at_desks: Deque<(Bag, Time)> = Deque(),  // Each bag, and when its desk will finish.
   inspected: Set<Bag> = Set(),
 }
-  claim every later in 0..@jams.size {
-    every earlier in 0..later { @jams[earlier].from <= @jams[later].from }
+  claim every later in 0..@stoppages.size {
+    every earlier in 0..later { @stoppages[earlier].from <= @stoppages[later].from }
   }
 
 // Returns the lanes as they really are, which is as recorded but for the swaps.
@@ -62,37 +62,43 @@ pub fn Conveyors.new(start: Scenario) -> Conveyors {
     ride_seconds: start.site.ride_seconds,
     flights: start.site.flights,
     unreadable: start.faults.unreadable,
-    jams: start.faults.jams.sorted_by(jam => jam.from),
+    stoppages: start.faults.stoppages.sorted_by(stoppage => stoppage.from),
     desks: start.account.inspection.desks,
   }
 }
 
-fn covers(jam: Jam, now: Time) -> Bool {
-  jam.from <= now and not (jam.until is some(end) and end <= now)
+fn covers(stoppage: Stoppage, now: Time) -> Bool {
+  stoppage.from <= now and not (stoppage.until is some(end) and end <= now)
 }
 
-spec fn is_stuck(jams: [Jam], gate: Gate, time: Time) -> Bool {
-  jams.any(jam => gate == :lane(jam.lane) and jam.from <= time < (jam.until else time + 1))
+spec fn is_stuck(stoppages: [Stoppage], gate: Gate, time: Time) -> Bool {
+  stoppages.any(
+    stoppage => gate == :lane(stoppage.lane)
+      and stoppage.from <= time < (stoppage.until else time + 1)
+  )
 }
 
 // Moves a bag past the scanner and onto the loop. Inspection's gate fetches the `expected` one, but
 // a lane's takes whichever is at the front.
 fn Conveyors.release(edit self, gate: Gate, expected: Bag, now: Time) -> GateResult {
-  claim (result is :stuck(_)) == is_stuck(@jams, gate, now)
+  claim (result is :stuck(_)) == is_stuck(@stoppages, gate, now)
 
   // **Really cleared.** A stuck gate signals the first second at which it works again, if any.
-  claim if result is :stuck(some(cleared)) { now < cleared and not is_stuck(@jams, gate, cleared) }
+  claim if result is :stuck(some(cleared)) {
+    now < cleared and not is_stuck(@stoppages, gate, cleared)
+  }
+
   claim if result is :stuck(cleared) {
     every time: Time {
-      if now <= time < (cleared else time + 1) { is_stuck(@jams, gate, time) }
+      if now <= time < (cleared else time + 1) { is_stuck(@stoppages, gate, time) }
     }
   }
 
-  // One jam may begin before another has ended. They're in order, so one pass follows them all.
+  // One stoppage may begin before another ends. They're in order, so one pass follows them all.
   var works_at = now
-  for jam in @jams {
-    if gate == :lane(jam.lane) and covers(jam, works_at) {
-      works_at = jam.until else return :stuck(none)
+  for stoppage in @stoppages {
+    if gate == :lane(stoppage.lane) and covers(stoppage, works_at) {
+      works_at = stoppage.until else return :stuck(none)
     }
   }
 

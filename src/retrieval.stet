@@ -398,13 +398,13 @@ fn release_bag(site: Site, gate: Gate, expected: Bag) {
     }
     :stuck(cleared_at) => {
       :lane(lane) = gate else panic("inspection's gate never sticks")
-      sit_out_jam(lane, cleared_at)
+      wait_until_cleared(lane, cleared_at)
     }
   }
 }
 
 // The reservation is given back at once, so that a stuck lane doesn't hold up the others.
-fn sit_out_jam(lane: LaneId, cleared_at: Time?) {
+fn wait_until_cleared(lane: LaneId, cleared_at: Time?) {
   Control.record_stuck(lane, timeline.now())
   timeline.wake(dispatcher_task)
 

@@ -44,10 +44,10 @@ data InspectionInput { desks: DeskCount, seconds: Seconds }
 data FaultsInput {
   unreadable: List<Name> = [],
   swapped: List<(Name, Name)> = [],
-  stuck: List<JamInput> = [],
+  stuck: List<StoppageInput> = [],
 }
 
-data JamInput { lane: Name, from: InputTime = 0, until: InputTime? }
+data StoppageInput { lane: Name, from: InputTime = 0, until: InputTime? }
   where until is none or (until is some(end) and from < end), "must end after it begins"
 
 // A bag may reach the flight up to and including the second when it `closes`.
@@ -63,13 +63,13 @@ pub data Site {
 }
 
 // A lane's gate is stuck from one second up to another, or for good if `until` is none.
-pub data Jam { lane: LaneId, from: Time, until: Time? }
+pub data Stoppage { lane: LaneId, from: Time, until: Time? }
 
 // What will go wrong. Only the simulated conveyors are told, so the controller has to find out.
 pub data Faults {
   unreadable: Set<BagId>,
   swapped: List<(BagId, BagId)>,  // Each pair changed places before the run, in this order.
-  jams: List<Jam>,
+  stoppages: List<Stoppage>,
 }
 
 pub data Scenario { site: Site, account: Account, faults: Faults }
@@ -116,7 +116,11 @@ fn FaultsInput.resolve(self, bags: Directory, lanes: Directory) -> Faults {
   Faults {
     unreadable: Set.of(@unreadable.map(tag => bags.id(tag))),
     swapped: @swapped.map(((first, second)) => (bags.id(first), bags.id(second))),
-    jams: @stuck.map(jam => Jam { lane: lanes.id(jam.lane), from: jam.from, until: jam.until }),
+    stoppages: @stuck.map(stoppage => Stoppage {
+      lane: lanes.id(stoppage.lane),
+      from: stoppage.from,
+      until: stoppage.until,
+    }),
   }
 }
 

@@ -5,7 +5,7 @@ import ../account { Bag, Destination, Gate, LaneId, Ride }
 import ../inspection { Desks }
 import ../report { Entry, Place }
 import ../retrieval
-import ../scenario { Jam, Scenario, Site, Time }
+import ../scenario { Stoppage, Scenario, Site, Time }
 
 // The places that are held for a gate's next bag, until it `opens`.
 data Hold { expected: Bag, to: Destination, opens: Time }
@@ -62,15 +62,17 @@ fn Auditor.room_in(self, id: LaneId) -> Int {
 
 fn Auditor.is_draining(self, id: LaneId) -> Bool { @start.account.draining.has(id) }
 
-fn Auditor.jams_at(self, lane: LaneId, now: Time) -> List<Jam> {
-  @start.faults.jams.filter(jam => jam.lane == lane and jam.from <= now < (jam.until else now + 1))
+fn Auditor.stoppages_at(self, lane: LaneId, now: Time) -> List<Stoppage> {
+  @start.faults.stoppages.filter(
+    stoppage => stoppage.lane == lane and stoppage.from <= now < (stoppage.until else now + 1)
+  )
 }
 
 // Tries the gate every second until it works, or until no fault is left that will end.
 fn Auditor.works_again(self, lane: LaneId, since: Time) -> Time? {
-  last_end = @start.faults.jams.filter_map(jam => jam.until).max() else return none
+  last_end = @start.faults.stoppages.filter_map(stoppage => stoppage.until).max() else return none
   for now in since..=last_end {
-    if @jams_at(lane, now).is_empty() { return now }
+    if @stoppages_at(lane, now).is_empty() { return now }
   }
 
   none
@@ -343,7 +345,7 @@ fn Auditor.use_hold(edit self, gate: Gate, now: Time) -> Hold {
 
 fn Auditor.find_stuck(edit self, lane: LaneId, now: Time) {
   _ = @use_hold(:lane(lane), now)
-  expect not @jams_at(lane, now).is_empty()
+  expect not @stoppages_at(lane, now).is_empty()
   @stuck.add(lane)
   @found_stuck[lane] = now
 }
@@ -356,7 +358,7 @@ fn Auditor.clear(edit self, lane: LaneId, now: Time) {
 fn Auditor.leave_lane(edit self, id: LaneId, now: Time) -> Bag {
   bag = @lanes[id].remove(0)
   expect @released.add(bag)  // No bag comes out of a lane twice.
-  expect @jams_at(id, now).is_empty()
+  expect @stoppages_at(id, now).is_empty()
   bag
 }
 

@@ -88,7 +88,7 @@ test "with no faults, later flights don't delay a first flight that loses no bag
   var rng = random.new(seed)
   for _ in 0..stores_per_seed {
     var wave = random_store(edit rng, has_time: rng.chance(0.5)).scenario()
-    wave.faults = Faults { unreadable: Set(), swapped: [], jams: [] }
+    wave.faults = Faults { unreadable: Set(), swapped: [], stoppages: [] }
     first = wave.site.flights.filter(flight => flight.is_in_wave).map(flight => flight.closes).min()
       else continue
 

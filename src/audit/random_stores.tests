@@ -2,7 +2,7 @@
 import random { Rng }
 import ../account { Account, Bag, BagId, Lane, LaneId }
 import ../inspection { Desks }
-import ../scenario { Faults, Flight, Jam, Scenario, Site, Time }
+import ../scenario { Faults, Flight, Stoppage, Scenario, Site, Time }
 
 const flight_count = 5
 
@@ -36,18 +36,18 @@ fn random_lanes(edit rng: Rng) -> List<Lane> {
 }
 
 fn random_faults(edit rng: Rng, lane_count: Size, bag_count: Size, has_time: Bool) -> Faults {
-  jams = List.filled_by(rng.below(5), _ => {
+  stoppages = List.filled_by(rng.below(5), _ => {
     from = rng.below(40)
     until: Time? = if has_time or rng.chance(0.5) { from + rng.between(1, 60) } else { none }
-    Jam { lane: rng.below(lane_count), from, until }
+    Stoppage { lane: rng.below(lane_count), from, until }
   })
 
-  if bag_count == 0 { return Faults { unreadable: Set(), swapped: [], jams } }
+  if bag_count == 0 { return Faults { unreadable: Set(), swapped: [], stoppages } }
 
   Faults {
     unreadable: Set.of(List.filled_by(rng.below(3), _ => Size(rng.below(bag_count)))),
     swapped: List.filled_by(rng.below(6), _ => (rng.below(bag_count), rng.below(bag_count))),
-    jams,
+    stoppages,
   }
 }
 
