@@ -76,7 +76,9 @@ pub fn Inspection.start(edit self, bag: Bag, now: Time) {
 
   until = @would_finish(now) else panic("no desk is free")
   at = @waiting.find_where(each => each.bag == bag) else panic("that bag isn't waiting")
-  if not @taken.add(bag) { panic("a bag that has come back is never in the way again") }
+
+  // A bag comes back with a readable tag, and is never in the way again, so this shouldn't happen.
+  if not @taken.add(bag) { panic("that bag has already been inspected") }
   @at_desks.push(AtDesk { diverted: @waiting.remove(at), until })
 }
 

@@ -37,5 +37,5 @@ test "a second inspection of a bag stops the run" {
     here.start(red.bag, 70)
   })
 
-  expect outcome == "a bag that has come back is never in the way again"
+  expect outcome == "that bag has already been inspected"
 }
