@@ -1,7 +1,7 @@
 // The account of where every bag is, and of which places are reserved. The planner only proposes
 // moves. This module decides whether they're safe, in whatever order the lanes and the loop act.
 import ./inspection { Desks, Diverted, Inspection }
-import ./scenario { Time }
+import ./site { Time }
 
 // Bags, flights and lanes are numbered from 0, in the order of the input.
 pub type BagId = Size

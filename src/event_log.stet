@@ -1,7 +1,7 @@
 // Tells the story of a run, one line for each movement, inspection and stuck or cleared lane.
 import ./account { Destination, Gate, Ride }
 import ./retrieval { Change, Event }
-import ./scenario { Site }
+import ./site { Site }
 
 fn gate_name(site: Site, gate: Gate) -> Text {
   match gate {

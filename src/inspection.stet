@@ -1,7 +1,9 @@
 // The part of the account that has the bags at inspection. A bag waits for a desk, is inspected
 // there, and is then ready to come back.
 import ./account { Bag, Diversion }
-import ./scenario { DeskCount, Seconds, Time }
+import ./site { Seconds, Time }
+
+pub type DeskCount = Int where it >= 1, "must be at least 1"
 
 // The desks are all alike, and each takes `seconds` over a bag.
 pub data Desks { count: DeskCount, seconds: Seconds }

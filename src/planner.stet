@@ -2,7 +2,7 @@
 import ./account { Account, Bag, Destination, Gate, LaneId, Reservation, Ride }
 import ./inspection { Diverted }
 import ./policy { Situation, can_make_flight, closing_time, stored_blockers, will_block }
-import ./scenario { Site, Time, after_every_flight }
+import ./site { Site, Time, after_every_flight }
 
 pub data Move { from: Gate, bag: Bag, to: Destination }
 

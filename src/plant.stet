@@ -3,7 +3,8 @@
 // can't take it.
 import ./account { Bag, BagId, Destination, Gate, Lane, LaneId, Scan }
 import ./inspection { Desks }
-import ./scenario { Flight, Stoppage, Scenario, Seconds, Time }
+import ./scenario { Scenario, Stoppage }
+import ./site { Flight, Seconds, Time }
 
 pub shared port Plant = Conveyors {
   release,

@@ -2,7 +2,7 @@
 // it calls nothing of the planner.
 import ./account { Account, Bag, Destination, Gate, LaneId, Reservation, Ride }
 import ./inspection { Diverted }
-import ./scenario { Site, Time, after_every_flight }
+import ./site { Site, Time, after_every_flight }
 
 // How long a lane that has the loop to itself takes to release its first `count` bags. Each one
 // waits for the gate, and for the bag that's a whole loop ahead of it to get off.

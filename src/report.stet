@@ -3,7 +3,7 @@ import unicode
 import ./account { Account, Bag, Diversion, Lane, LaneId, copies_in, rides_of }
 import ./inspection { Diverted }
 import ./retrieval { Progress }
-import ./scenario { Site }
+import ./site { Site }
 
 pub type Status = delivered | stored | diverted | missed
 

@@ -3,7 +3,8 @@
 import ./account { Account, Bag, Destination, Gate, LaneId, Ride, Scan }
 import ./planner
 import ./plant { Conveyors, Plant }
-import ./scenario { Scenario, Site, Time }
+import ./scenario { Scenario }
+import ./site { Site, Time }
 import ./timeline { Schedule, TaskId, Turns }
 
 pub type Change =

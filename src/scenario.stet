@@ -1,23 +1,10 @@
 // Reads the description of a store, checks it, and turns its names into numbers.
 import json { Json }
 import ./account { Account, Bag, BagId, FlightId, Lane, LaneId }
-import ./inspection { Desks }
+import ./inspection { DeskCount, Desks }
+import ./site { Flight, InputTime, Seconds, Site, Time }
 
-// A time is a number of seconds from the start of the run.
-pub type Time = Int
-
-const max_seconds = 4_000_000_000  // This is over a century, and keeps sums of times in range.
-
-// The deadline of a bag that's going back to storage from inspection.
-pub const after_every_flight = max_seconds + 1
-
-claim every flight: Flight { flight.closes < after_every_flight }
-
-pub type InputTime = Time where 0 <= it <= max_seconds
-pub type Seconds = Int where 1 <= it <= max_seconds
 type LoopCapacity = Size where it >= 1, "must be at least 1"
-pub type DeskCount = Int where it >= 1, "must be at least 1"
-
 type Name = Text where is_word(it), "must be one word"
 
 data StoreInput {
@@ -49,18 +36,6 @@ data FaultsInput {
 
 data StoppageInput { lane: Name, from: InputTime = 0, until: InputTime? }
   where until is none or (until is some(end) and from < end), "must end after it begins"
-
-// A bag may reach the flight up to and including the second when it `closes`.
-pub data Flight { name: Text, closes: InputTime, is_in_wave: Bool }
-
-// What the controller knows that doesn't change during a run. Each list is indexed by id.
-pub data Site {
-  release_seconds: Seconds,  // How long a gate takes to move one bag onto the loop.
-  ride_seconds: Seconds,     // How long a bag is on the loop after that.
-  flights: List<Flight>,
-  lane_names: List<Text>,
-  tags: List<Text>,
-}
 
 // A lane's gate is stuck from one second up to another, or for good if `until` is none.
 pub data Stoppage { lane: LaneId, from: Time, until: Time? }

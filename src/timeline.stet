@@ -2,7 +2,7 @@
 // that are due in the same second go in the order that they asked. So an hour's work takes no real
 // waiting, and its result doesn't depend on how busy the computer is.
 import tasks
-import ./scenario { Time }
+import ./site { Time }
 
 pub type TaskId = Size
 

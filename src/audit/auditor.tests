@@ -5,7 +5,8 @@ import ../account { Bag, Destination, Gate, LaneId, Ride }
 import ../inspection { Desks }
 import ../report { Entry, Place }
 import ../retrieval
-import ../scenario { Stoppage, Scenario, Site, Time }
+import ../scenario { Scenario, Stoppage }
+import ../site { Site, Time }
 
 // The places that are held for a gate's next bag, until it `opens`.
 data Hold { expected: Bag, to: Destination, opens: Time }

@@ -3,7 +3,8 @@
 import random
 import ../account { Bag, Ride }
 import ../retrieval
-import ../scenario { Faults, Scenario, Time }
+import ../scenario { Faults, Scenario }
+import ../site { Time }
 import ./auditor { audit }
 import ./random_stores {
   random_store, random_store_with_desks, random_store_with_slow_desks, with_draining_lanes,

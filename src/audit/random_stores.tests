@@ -2,7 +2,8 @@
 import random { Rng }
 import ../account { Account, Bag, BagId, Lane, LaneId }
 import ../inspection { Desks }
-import ../scenario { Faults, Flight, Stoppage, Scenario, Site, Time }
+import ../scenario { Faults, Scenario, Stoppage }
+import ../site { Flight, Site, Time }
 
 const flight_count = 5
 
