@@ -1,7 +1,7 @@
 // Chooses which gate releases next, where its bag goes, and which bag a desk inspects.
 import ./account { Account, Bag, Destination, Gate, LaneId, Reservation, Ride }
 import ./inspection { Diverted }
-import ./policy { Situation, can_make_flight, closing_time, stored_blockers, will_block }
+import ./policy { Situation, closing_time, stored_blockers, will_block }
 import ./site { Site, Time, after_every_flight }
 
 pub data Move { from: Gate, bag: Bag, to: Destination }
@@ -13,7 +13,7 @@ pub data Reroute { at: Size, to: LaneId }
 pub fn next_move(site: Site, account: Account, stuck: Set<LaneId>, now: Time) -> Move? {
   spec situation = Situation { site, account, stuck, now }
 
-  // **In time.** A bag is only sent to a departing flight that will be open when it gets there.
+  // **Still open.** A bag is only sent to a departing flight that will be open when it gets there.
   claim if result is some(Move { to: :flight(id), .. }) {
     site.flights[id].is_in_wave
       and now + site.release_seconds + site.ride_seconds <= site.flights[id].closes
@@ -66,7 +66,7 @@ pub fn next_move(site: Site, account: Account, stuck: Set<LaneId>, now: Time) ->
 
   // A bag is stored again only if it can't make its flight, and none is sent to inspection.
   claim if result is some(move) {
-    if can_make_flight(site, account, move.bag, 0, now) {
+    if policy.can_make_flight(site, account, move.bag, 0, now) {
       move.to == :flight(move.bag.flight)
     } else {
       move.to is :lane(_)
@@ -113,7 +113,7 @@ pub fn destination(
   now: Time,
 ) -> Destination? {
   spec situation = Situation { site, account, stuck, now }
-  claim if can_make_flight(site, account, bag, 0, began) {
+  claim if policy.can_make_flight(site, account, bag, 0, began) {
     result == :flight(bag.flight)
   } else if situation.has_storage(from) {
     result is some(:lane(id))
@@ -125,7 +125,7 @@ pub fn destination(
     result is none
   }
 
-  if is_wanted(site, account, bag, 0, began) { return :flight(bag.flight) }
+  if can_make_flight(site, account, bag, 0, began) { return :flight(bag.flight) }
   if best_lane(site, account, stuck, from, bag, now) is some(id) { return :lane(id) }
 
   // A bag at inspection can wait for a lane. It holds up no other, as its deadline is the last. One
@@ -232,7 +232,7 @@ fn needs_desk(
 
   bag = if ride.scan is :read_as(scanned) { scanned } else { ride.bag }
   is_sooner(site, account, bag, 0, ride.due + seconds, deadline)
-    and not is_wanted(site, account, bag, 0, now + 2 * seconds)
+    and not can_make_flight(site, account, bag, 0, now + 2 * seconds)
 }
 
 // Of some bags that could each start to leave inspection at `leaves`, returns the one with the
@@ -251,7 +251,7 @@ fn first_in_line(site: Site, account: Account, line: [Diverted], leaves: Time) -
     flight = site.flights[each.bag.flight]
     deadline: Time = if flight.is_in_wave { flight.closes } else { after_every_flight }
     if best is some((_, soonest)) and soonest <= deadline { continue }
-    if not flight.is_in_wave or is_wanted(site, account, each.bag, 0, leaves) {
+    if not flight.is_in_wave or can_make_flight(site, account, each.bag, 0, leaves) {
       best = (each.bag, deadline)
     }
   }
@@ -280,9 +280,10 @@ fn fastest_retrieval(site: Site, loop_capacity: Size, depth: Size) -> Int {
   depth / loop_capacity * lap + depth % loop_capacity * site.release_seconds + trip
 }
 
-// A bag is wanted if it can still make a departing flight, with `depth` bags in front of it.
-fn is_wanted(site: Site, account: Account, bag: Bag, depth: Size, now: Time) -> Bool {
-  claim result == can_make_flight(site, account, bag, depth, now)
+// Whether a bag is in the wave, and would reach its flight before that closes if its gate had the
+// loop to itself. It has `depth` bags in front of it.
+fn can_make_flight(site: Site, account: Account, bag: Bag, depth: Size, now: Time) -> Bool {
+  claim result == policy.can_make_flight(site, account, bag, depth, now)
 
   flight = site.flights[bag.flight]
   flight.is_in_wave and now + fastest_retrieval(site, account.loop_capacity, depth) <= flight.closes
@@ -319,9 +320,9 @@ fn most_urgent_gate(
   (:lane(id), account.lanes[id].bags[0], soonest)
 }
 
-// Among the lanes whose gates are free, finds the wanted bag that closes first, and returns when
-// that is, its depth and its lane. In a tie it's the bag nearest the front, which saves the most
-// bags when the loop can't carry them all.
+// Of the bags that can make their flights from lanes with free gates, finds the one that closes
+// first, and returns when that is, its depth and its lane. In a tie it's the bag nearest the front,
+// which saves the most bags when the loop can't carry them all.
 fn most_urgent_lane(
   site: Site,
   account: Account,
@@ -376,7 +377,7 @@ fn most_urgent_lane(
       flight = site.flights[bag.flight]
       rank = (flight.closes, depth, id)
       if not flight.is_in_wave or (best is some(leader) and leader < rank) { continue }
-      if is_wanted(site, account, bag, depth, now) { best = rank }
+      if can_make_flight(site, account, bag, depth, now) { best = rank }
     }
   }
 
@@ -436,11 +437,11 @@ fn is_sooner(
   now: Time,
   deadline: Time,
 ) -> Bool {
-  site.flights[bag.flight].closes < deadline and is_wanted(site, account, bag, depth, now)
+  site.flights[bag.flight].closes < deadline and can_make_flight(site, account, bag, depth, now)
 }
 
-// A lane needs a place for each release after the one that's `held`, up to its last wanted bag that
-// closes before `deadline`.
+// A lane needs a place for each release after the one that's `held`, up to its last bag that can
+// make a flight that closes before `deadline`.
 fn places_needed(
   site: Site,
   account: Account,
@@ -477,8 +478,8 @@ fn Prospect.queue_behind(edit self, ahead: Time, own: Time) {
   @latest = max(@latest, ahead)
 }
 
-// A lane's last wanted bag and all those in front of it are leaving, so they block nothing. Nor
-// does a front bag that's being released.
+// A bag that can make its flight is leaving, as are all those in front of it, so they block
+// nothing. Nor does a front bag that's being released.
 fn Prospect.queue_behind_stored(
   edit self,
   site: Site,
@@ -497,9 +498,11 @@ fn Prospect.queue_behind_stored(
   leaving = if is_reserved or from == :lane(id) { 1 } else { 0 }
   for depth in reverse leaving..bags.size {
     invariant @blockers == old @blockers + stored_blockers(site, account, from, id, depth, own, now)
-    invariant every at in depth..bags.size { not can_make_flight(site, account, bags[at], at, now) }
+    invariant every at in depth..bags.size {
+      not policy.can_make_flight(site, account, bags[at], at, now)
+    }
 
-    if is_wanted(site, account, bags[depth], depth, now) {
+    if can_make_flight(site, account, bags[depth], depth, now) {
       proof policy.leaving_bags_block_nothing(site, account, from, id, depth + 1, own, now)
       return
     }

@@ -200,13 +200,13 @@ pub spec fn Situation.has_work(self) -> Bool {
 // before `deadline`. Behind a busy gate, it's judged from the second that the release ends.
 pub spec fn Situation.is_sooner(self, id: Int, depth: Int, deadline: Int) -> Bool {
   bag = @account.lanes.get(id)?.bags.get(depth) else return false
-  is_in_time = if @account.reservations.first_where(held => held.from.is_lane(id)) is some(held) {
+  can_make_it = if @account.reservations.first_where(held => held.from.is_lane(id)) is some(held) {
     depth > 0 and can_make_flight(@site, @account, bag, depth - 1, held.due - @site.ride_seconds)
   } else {
     can_make_flight(@site, @account, bag, depth, @now)
   }
 
-  is_in_time and closing_time(@site, bag) < deadline
+  can_make_it and closing_time(@site, bag) < deadline
 }
 
 // How many releases that aren't yet reserved it takes to get every such bag out of a lane's first

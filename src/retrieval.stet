@@ -27,7 +27,7 @@ pub type Progress {
   pub readonly stuck: Set<LaneId> = Set(),
   pub readonly events: List<Event> = [],
 }
-  // **In time.** A bag is bound for a flight only if it's departing, and open when the bag is due.
+  // **Still open.** A bag is bound only for a departing flight that's open when the bag is due.
   claim every held in @account.reservations { takes_bags(@site, held.to, held.due) }
   claim every ride in @account.on_loop { takes_bags(@site, ride.to, ride.due) }
   claim every ride in @account.delivered { takes_bags(@site, ride.to, ride.due) }
@@ -47,7 +47,7 @@ pub type Progress {
 
   claim every each in @account.inspection.ready { was_inspected(@events, @account, each.bag) }
   claim every desk in @account.inspection.at_desks {
-    began_in_time(@events, @account, desk.diverted.bag, desk.until)
+    had_full_time(@events, @account, desk.diverted.bag, desk.until)
   }
 
   claim every method { @site == old @site and @account.bags == old @account.bags }
@@ -73,7 +73,7 @@ spec fn takes_bags(site: Site, to: Destination, time: Time) -> Bool {
 }
 
 // Whether a desk took this bag a full inspection before `end`.
-spec fn began_in_time(events: [Event], account: Account, bag: Bag, end: Time) -> Bool {
+spec fn had_full_time(events: [Event], account: Account, bag: Bag, end: Time) -> Bool {
   desks = account.inspection.desks else return false
   any event in events {
     event.change == :taken_to_desk(bag) and event.time + desks.seconds == end
@@ -82,7 +82,7 @@ spec fn began_in_time(events: [Event], account: Account, bag: Bag, end: Time) ->
 
 spec fn was_inspected(events: [Event], account: Account, bag: Bag) -> Bool {
   any event in events {
-    event.change == :inspected(bag) and began_in_time(events, account, bag, event.time)
+    event.change == :inspected(bag) and had_full_time(events, account, bag, event.time)
   }
 }
 
@@ -154,7 +154,7 @@ fn Progress.rebook_next(edit self, now: Time) -> LaneId? {
   claim if result is none { @account == old @account }
 
   // **Rebooked.** The release keeps its time and its place on the loop, and nothing else changes.
-  // Its bag is booked for its flight if this release is in time, and otherwise for a working lane.
+  // Its bag is booked for its flight if it can make it, and otherwise for a working lane.
   claim if result is some(lane) {
     @account.reservations.last() is some(held)
       and held.from == :lane(lane)

@@ -27,7 +27,7 @@ test "lanes wait for room on the loop, and the flight that closes first goes fir
     == ["35 A1 flight", "70 A2 flight", "105 B1 flight"]
 }
 
-test "bags in the way are stored again, and those behind the last wanted bag stay put" {
+test "bags in the way are stored again, and those behind the wave's last bag stay put" {
   expect arrivals(Store { lanes: ["d1 c1 A1 e1", "c2 .", "."] })
     == ["35 d1 L2", "40 c1 L3", "45 A1 flight"]
 }
@@ -114,7 +114,7 @@ test "a third flight can take a place that's spare at first, and that the second
   expect left_behind(store, ["A", "B", "C"], "B") == ["B6"]
 }
 
-test "digging for a later flight can make a lost bag look in time, and cost another its place" {
+test "digging for a later flight can revive a hopeless bag, and cost another its place" {
   store = Store { lanes: ["B1 B2 B3 B4 A1", "B5 B6 A2"], closings: [("A", 60), ("B", 7200)] }
 
   expect left_behind(store, ["A"], "A") == ["A1"]
@@ -133,12 +133,12 @@ test "one flight's bags can cost each other the flight, though either could make
   expect left_behind(Store { ..store, lanes: ["c1 c2 A1", "c3 c4 c5"] }, ["A"], "A").is_empty()
 }
 
-test "a store with no lanes or no wanted bags has nothing to do" {
+test "a store with no lanes or none of the wave's bags has nothing to do" {
   expect arrivals(Store { lanes: [] }).is_empty()
   expect arrivals(Store { lanes: ["", "c1 ."] }).is_empty()
 }
 
-test "a bag with an unreadable tag goes to inspection, whether or not it's wanted" {
+test "a bag with an unreadable tag goes to inspection, whether or not it's in the wave" {
   expect arrivals(Store { lanes: ["c1 A1 A2"], unreadable: ["c1", "A1"] })
     == ["35 c1 unreadable", "40 A1 unreadable", "45 A2 flight"]
 }
@@ -153,7 +153,7 @@ test "two neighbors in each other's places both go to inspection" {
     == ["35 A1 out_of_order", "40 c1 out_of_order", "45 A2 flight"]
 }
 
-test "a wanted bag is fetched from another lane once inspection shows that it's there" {
+test "a wave's bag is fetched from another lane once inspection shows that it's there" {
   expect arrivals(Store { lanes: ["A1", "c1 c2"], swapped: [("A1", "c2")] })
     == ["35 c2 out_of_order", "70 c1 L1", "75 A1 flight"]
 }
@@ -179,7 +179,7 @@ test "a correction in the very second that a bag comes out is too late for it" {
 }
 
 // L2's release runs from 32 s to 37 s. At 35 s a correction shows that it's really A1's.
-test "a rebooked bag flies if the release that has already begun is in time" {
+test "a rebooked bag flies if it can make its flight by the release that has already begun" {
   store = Store {
     lanes: ["A1", "c1 B1"],
     swapped: [("A1", "c1")],

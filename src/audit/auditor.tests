@@ -139,10 +139,10 @@ fn Auditor.finish_inspection(edit self, bag: Bag, now: Time) {
 }
 
 // A bag that can still make its flight, and how many releases that aren't yet reserved it takes.
-data Wanted { closes: Time, releases: Size }
+data Demand { closes: Time, releases: Size }
 
-fn Auditor.wanted_in(self, id: LaneId, now: Time) -> List<Wanted> {
-  var bags = @recorded_lane(id), gate_free = now, wanted = List<Wanted>()
+fn Auditor.demands_in(self, id: LaneId, now: Time) -> List<Demand> {
+  var bags = @recorded_lane(id), gate_free = now, demands = List<Demand>()
   if @holds.get(:lane(id)) is some(hold) {
     _ = bags.remove(0)
     gate_free = hold.opens
@@ -150,28 +150,28 @@ fn Auditor.wanted_in(self, id: LaneId, now: Time) -> List<Wanted> {
 
   for depth, bag in bags {
     if @can_make_flight(bag, depth, gate_free) {
-      wanted.push(Wanted { closes: @closes(bag), releases: depth + 1 })
+      demands.push(Demand { closes: @closes(bag), releases: depth + 1 })
     }
   }
 
-  wanted
+  demands
 }
 
-// How many places a lane needs for those of its `wanted` bags that close before `deadline`.
-fn places_needed(site: Site, wanted: [Wanted], deadline: Time) -> Int {
-  last = wanted.last_where(bag => bag.closes < deadline) else return 0
+// How many places a lane needs for those of its bags that close before `deadline`.
+fn places_needed(site: Site, demands: [Demand], deadline: Time) -> Int {
+  last = demands.last_where(bag => bag.closes < deadline) else return 0
   starts = List.filled_by(last.releases, earlier => earlier * site.release_seconds)
   starts.count(second => second < site.release_seconds + site.ride_seconds)
 }
 
 // Each of inspection's bags is judged as if it went next, and they go in order of closing time.
-fn Auditor.wanted_at_inspection(self, now: Time) -> List<Wanted> {
+fn Auditor.demands_at_inspection(self, now: Time) -> List<Demand> {
   hold = @holds.get(:inspection)
   closings = @ready()
     .filter(bag => hold?.expected != bag and @can_make_flight(bag, 0, hold?.opens else now))
     .map(bag => @closes(bag))
     .sorted()
-  List.filled_by(closings.size, at => Wanted { closes: closings[at], releases: at + 1 })
+  List.filled_by(closings.size, at => Demand { closes: closings[at], releases: at + 1 })
 }
 
 // Whether a working lane that isn't draining has room.
@@ -184,27 +184,27 @@ fn Auditor.has_storage(self) -> Bool {
 }
 
 // A bag that's going back to storage from inspection is less urgent than any other.
-fn Auditor.bag_to_store(self, gate: Gate) -> Wanted? {
+fn Auditor.bag_to_store(self, gate: Gate) -> Demand? {
   if gate is not :inspection or @ready().all(bag => @start.site.flights[bag.flight].is_in_wave) {
     return none
   }
 
-  if @has_storage() { Wanted { closes: Int.max_value(), releases: 1 } } else { none }
+  if @has_storage() { Demand { closes: Int.max_value(), releases: 1 } } else { none }
 }
 
 // The gate that should get the next place on the loop, if any should. Every gate is tried.
 fn Auditor.next_gate(self, now: Time) -> Gate? {
   free_places = @start.account.loop_capacity - @holds.size - @trips.size
-  var wanted = Map<Gate, List<Wanted>>(), allowed = List<(Wanted, Gate)>()
+  var demands = Map<Gate, List<Demand>>(), allowed = List<(Demand, Gate)>()
   for id in 0..@lanes.size {
-    if not @stuck.has(id) { wanted[:lane(id)] = @wanted_in(id, now) }
+    if not @stuck.has(id) { demands[:lane(id)] = @demands_in(id, now) }
   }
 
-  wanted[:inspection] = @wanted_at_inspection(now)
-  for gate, own in wanted {
+  demands[:inspection] = @demands_at_inspection(now)
+  for gate, own in demands {
     if @holds.has(gate) { continue }
     first = own.min_by(bag => bag.closes) else @bag_to_store(gate) else continue
-    others = wanted.filter_map((other, bags) => if other != gate {
+    others = demands.filter_map((other, bags) => if other != gate {
       places_needed(@start.site, bags, first.closes)
     } else {
       none
