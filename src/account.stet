@@ -67,10 +67,10 @@ pub type Account {
   }
 
   // **One at a time.** A gate holds at most one reservation.
-  claim every gate: Gate { @reservations.count(held => held.from == gate) <= 1 }
+  claim every gate: Gate { @reservations.count(each => each.from == gate) <= 1 }
 
   // **Own flight.** No bag is sent to another bag's flight.
-  claim every held in @reservations { suits(held.bag, held.to) }
+  claim every reservation in @reservations { suits(reservation.bag, reservation.to) }
   claim every ride in @on_loop { suits(ride.bag, ride.to) }
   claim every ride in @delivered { ride.to == :flight(ride.bag.flight) }
 
@@ -99,7 +99,7 @@ pub spec fn rides_of(rides: [Ride], bag: Bag) -> Int { rides.count(ride => ride.
 
 // A bag that's going back into its own lane needs no more room there until it has left.
 spec fn promised(reservations: [Reservation], on_loop: [Ride], id: Int) -> Int {
-  reservations.count(held => held.to is :lane(to) and to == id and not held.from.is_lane(id))
+  reservations.count(each => each.to is :lane(to) and to == id and not each.from.is_lane(id))
     + on_loop.count(ride => ride.to is :lane(to) and to == id)
 }
 
@@ -167,10 +167,12 @@ pub fn Account.loop_has_room(self) -> Bool {
 }
 
 pub fn Account.reservation(self, from: Gate) -> Reservation? {
-  claim (result is not none) == @reservations.any(held => held.from == from)
-  claim if result is some(held) { held.from == from and @reservations.has(held) }
+  claim (result is not none) == @reservations.any(each => each.from == from)
+  claim if result is some(reservation) {
+    reservation.from == from and @reservations.has(reservation)
+  }
 
-  copy @reservations.first_where(held => held.from == from)
+  copy @reservations.first_where(each => each.from == from)
 }
 
 fn Account.lane_has_room(self, id: LaneId) -> Bool {
@@ -178,7 +180,7 @@ fn Account.lane_has_room(self, id: LaneId) -> Bool {
     == (@lanes[id].bags.size + promised(@reservations, @on_loop, id) < @lanes[id].capacity)
 
   reserved =
-    @reservations.count(held => held.to is :lane(to) and to == id and held.from != :lane(id))
+    @reservations.count(each => each.to is :lane(to) and to == id and each.from != :lane(id))
   riding = @on_loop.count(ride => ride.to is :lane(to) and to == id)
   @lanes[id].bags.size + reserved + riding < @lanes[id].capacity
 }
@@ -203,15 +205,15 @@ pub spec fn Account.can_release(self, from: Gate, bag: Bag) -> Bool {
 }
 
 // Whether a lane's release is reserved for a bag that the record no longer has at its front.
-pub spec fn Account.is_stale(self, held: Reservation) -> Bool {
-  held.from is :lane(_) and not @can_release(held.from, held.bag)
+pub spec fn Account.is_stale(self, reservation: Reservation) -> Bool {
+  reservation.from is :lane(_) and not @can_release(reservation.from, reservation.bag)
 }
 
 // Whether `bag` may be given gate `from`, a place on the loop and a place at `to`.
 pub spec fn Account.allows(self, from: Gate, bag: Bag, to: Destination) -> Bool {
   @can_release(from, bag)
     and @on_loop.size + @reservations.size < @loop_capacity
-    and not @reservations.any(held => held.from == from)
+    and not @reservations.any(each => each.from == from)
     and suits(bag, to)
     and if to is :lane(id) {
       from == :lane(id) or (@room_in(id) > 0 and not @draining.has(id))
@@ -263,9 +265,9 @@ pub fn Account.reserve(edit self, from: Gate, bag: Bag, to: Destination, due: Ti
 pub fn Account.cancel(edit self, from: Gate) {
   claim @reservation(from) is none
   claim self
-    == Account { ..old self, reservations: old @reservations.filter(held => held.from != from) }
+    == Account { ..old self, reservations: old @reservations.filter(each => each.from != from) }
 
-  @reservations.retain(held => held.from != from)
+  @reservations.retain(each => each.from != from)
 }
 
 // Moves a gate's next bag onto the loop, and returns where its scan sends it.
@@ -294,35 +296,35 @@ pub fn Account.release(edit self, from: Gate, scan: Scan) -> Ride {
   // **Inspection.** A bag goes on to its reserved place only if it's read as the expected one.
   claim result.scan == scan
   claim if scan != :read_as(result.bag) { result.to is :inspection(_) }
-  claim if old @reservation(from) is some(held) {
-    result.due == held.due
+  claim if old @reservation(from) is some(reservation) {
+    result.due == reservation.due
       and result.to == match scan {
         :unreadable => :inspection(:unreadable)
-        :read_as(bag) if bag == held.bag and bag == result.bag => held.to
+        :read_as(bag) if bag == reservation.bag and bag == result.bag => reservation.to
         :read_as(_) => :inspection(:out_of_order)
       }
   }
 
-  at = @reservations.find_where(held => held.from == from) else panic("nothing is reserved")
-  held = @reservations.remove(at)
+  at = @reservations.find_where(each => each.from == from) else panic("nothing is reserved")
+  reservation = @reservations.remove(at)
   prove @reservations.count(other => other.from == from) == 0
   prove every other in @reservations { other.from != from }
   bag = match from {
     :lane(id) => @lanes[id].bags.remove(0)
     :inspection => {
-      @inspection.release(held.bag)
-      held.bag
+      @inspection.release(reservation.bag)
+      reservation.bag
     }
   }
 
   @guessed.swap_remove(bag)  // Either the scan confirms it, or it goes to inspection.
   to: Destination = match scan {
-    :read_as(scanned) if scanned == held.bag and scanned == bag => held.to
+    :read_as(scanned) if scanned == reservation.bag and scanned == bag => reservation.to
     :read_as(_) => :inspection(:out_of_order)
     :unreadable => :inspection(:unreadable)
   }
 
-  ride = Ride { bag, scan, to, due: held.due }
+  ride = Ride { bag, scan, to, due: reservation.due }
   @on_loop.push(ride)
   ride
 }

@@ -88,16 +88,16 @@ pub fn next_move(site: Site, account: Account, stuck: Set<LaneId>, now: Time) ->
   // If the most urgent gate has to wait, so do the rest, since at least as much is held from them.
   (from, bag, deadline) = try most_urgent_gate(site, account, stuck, now)
   free_places = account.loop_capacity - account.on_loop.size - account.reservations.size
-  held =
+  places_held =
     held_for_lanes(site, account, stuck, deadline) + held_for_inspection(site, account, deadline)
   prove every gate: Gate, own: Time {
-    if situation.is_deadline(gate, own) { situation.needed_by_others(gate, own) >= held }
+    if situation.is_deadline(gate, own) { situation.needed_by_others(gate, own) >= places_held }
   } by {
     policy.only_busy_lanes_need_places(situation, gate, account.lanes.size, deadline, own)
   }
 
   proof policy.only_busy_lanes_need_places(situation, from, account.lanes.size, deadline, deadline)
-  if free_places <= held { return none }
+  if free_places <= places_held { return none }
 
   Move { from, bag, to: try destination(site, account, stuck, from, bag, began: now, now: now) }
 }
@@ -136,17 +136,19 @@ pub fn destination(
 // Returns the first lane whose release is reserved for a bag that a correction has since replaced.
 pub fn next_to_rebook(account: Account) -> LaneId? {
   claim if result is some(id) {
-    account.reservations.any(held => held.from == :lane(id) and account.is_stale(held))
+    account.reservations.any(each => each.from == :lane(id) and account.is_stale(each))
   }
 
-  claim every held in account.reservations {
-    if held.from is :lane(id) and account.is_stale(held) { result is some(first) and first <= id }
+  claim every reservation in account.reservations {
+    if reservation.from is :lane(id) and account.is_stale(reservation) {
+      result is some(first) and first <= id
+    }
   }
 
   account.reservations
-    .filter_map(held => {
-      :lane(id) = held.from else return none
-      if account.lanes[id].bags[0] != held.bag { id } else { none }
+    .filter_map(reservation => {
+      :lane(id) = reservation.from else return none
+      if account.lanes[id].bags[0] != reservation.bag { id } else { none }
     })
     .min()
 }
@@ -212,8 +214,9 @@ pub fn next_to_inspect(site: Site, account: Account, now: Time) -> Bag? {
 
   finish = try account.inspection.would_finish(now)
   (bag, deadline) = try first_in_line(site, account, account.inspection.waiting, finish)
-  held = account.on_loop.count(ride => needs_desk(site, account, ride, finish - now, deadline, now))
-  if account.inspection.free_desks() > held { bag } else { none }
+  desks_held =
+    account.on_loop.count(ride => needs_desk(site, account, ride, finish - now, deadline, now))
+  if account.inspection.free_desks() > desks_held { bag } else { none }
 }
 
 // Whether a riding bag that closes before `deadline` has time for its own inspection, which takes
@@ -336,12 +339,12 @@ fn most_urgent_lane(
   }
 
   var is_free = List.filled(account.lanes.size, true)
-  for at, held in account.reservations {
+  for at, reservation in account.reservations {
     invariant every id in 0..is_free.size {
       is_free[id] == not account.reservations[..at].any(done => done.from.is_lane(id))
     }
 
-    if held.from is :lane(id) { is_free[id] = false }
+    if reservation.from is :lane(id) { is_free[id] = false }
   }
 
   for id in stuck { is_free[id] = false }
@@ -394,9 +397,9 @@ fn held_for_lanes(site: Site, account: Account, stuck: Set<LaneId>, deadline: Ti
   }
 
   var total = 0
-  for held in account.reservations {
-    if held.from is :lane(id) and not stuck.has(id) {
-      total += places_needed(site, account, id, held, deadline)
+  for reservation in account.reservations {
+    if reservation.from is :lane(id) and not stuck.has(id) {
+      total += places_needed(site, account, id, reservation, deadline)
     }
   }
 
@@ -416,10 +419,11 @@ fn held_for_inspection(site: Site, account: Account, deadline: Time) -> Int {
       }
   }
 
-  held = account.reservation(:inspection) else return 0
-  gate_free = held.due - site.ride_seconds
+  reservation = account.reservation(:inspection) else return 0
+  gate_free = reservation.due - site.ride_seconds
   sooner = account.inspection.ready.count(
-    each => each.bag != held.bag and is_sooner(site, account, each.bag, 0, gate_free, deadline)
+    each => each.bag != reservation.bag
+      and is_sooner(site, account, each.bag, 0, gate_free, deadline)
   )
   min(sooner, starts_in_a_trip(site))
 }
@@ -440,23 +444,23 @@ fn is_sooner(
   site.flights[bag.flight].closes < deadline and can_make_flight(site, account, bag, depth, now)
 }
 
-// A lane needs a place for each release after the one that's `held`, up to its last bag that can
+// A lane needs a place for each release after its `reservation`, up to its last bag that can
 // make a flight that closes before `deadline`.
 fn places_needed(
   site: Site,
   account: Account,
   id: LaneId,
-  held: Reservation,
+  reservation: Reservation,
   deadline: Time,
 ) -> Int {
-  proved require account.reservations.first_where(each => each.from.is_lane(id)) == held
+  proved require account.reservations.first_where(each => each.from.is_lane(id)) == reservation
   claim id < account.lanes.size
   claim every stuck: Set<LaneId>, now: Time {
     stuck.has(id) or result == Situation { site, account, stuck, now }.places_needed(id, deadline)
   }
 
   bags = account.lanes[id].bags
-  gate_free = held.due - site.ride_seconds
+  gate_free = reservation.due - site.ride_seconds
   for depth in reverse 1..bags.size {
     if is_sooner(site, account, bags[depth], depth - 1, gate_free, deadline) {
       return min(depth, starts_in_a_trip(site))
@@ -490,7 +494,7 @@ fn Prospect.queue_behind_stored(
   own: Time,
   now: Time,
 ) {
-  proved require is_reserved == account.reservations.any(held => held.from.is_lane(id))
+  proved require is_reserved == account.reservations.any(each => each.from.is_lane(id))
   claim @blockers == old @blockers + stored_blockers(site, account, from, id, 0, own, now)
   claim @free_places == old @free_places
 
@@ -574,15 +578,15 @@ fn prospects_for(site: Site, account: Account, from: Gate, closes: Time) -> List
     account.lanes.map(lane => Prospect { free_places: lane.capacity - lane.bags.size })
   if from is :lane(id) { prospects[id].free_places += 1 }  // This is the place that the bag leaves.
 
-  for at, held in account.reservations {
+  for at, reservation in account.reservations {
     invariant every id, prospect in prospects {
       prospect.blockers
         == account.reservations[..at].count(done => will_block(site, done.bag, done.to, id, closes))
     }
 
-    :lane(id) = held.to else continue
-    if held.from != :lane(id) { prospects[id].free_places -= 1 }
-    prospects[id].queue_behind(site.flights[held.bag.flight].closes, closes)
+    :lane(id) = reservation.to else continue
+    if reservation.from != :lane(id) { prospects[id].free_places -= 1 }
+    prospects[id].queue_behind(site.flights[reservation.bag.flight].closes, closes)
   }
 
   for ride in account.on_loop {
@@ -614,12 +618,12 @@ fn add_stored_bags(
   }
 
   var is_reserved = List.filled(account.lanes.size, false)
-  for at, held in account.reservations {
+  for at, reservation in account.reservations {
     invariant every id in 0..is_reserved.size {
       is_reserved[id] == account.reservations[..at].any(done => done.from.is_lane(id))
     }
 
-    if held.from is :lane(id) { is_reserved[id] = true }
+    if reservation.from is :lane(id) { is_reserved[id] = true }
   }
 
   for id in 0..prospects.size {

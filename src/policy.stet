@@ -92,7 +92,7 @@ pub spec fn can_spare_desk(site: Site, account: Account, bag: Bag, now: Time) ->
 
 // Whether a lane's front bag is reserved, or is the one that gate `from` is being booked for.
 pub spec fn is_releasing(account: Account, from: Gate, id: LaneId) -> Bool {
-  from.is_lane(id) or account.reservations.any(held => held.from.is_lane(id))
+  from.is_lane(id) or account.reservations.any(each => each.from.is_lane(id))
 }
 
 // A bag stays in its lane unless it's being released, can make its flight or is in front of one
@@ -134,7 +134,7 @@ pub spec fn will_block(site: Site, bag: Bag, to: Destination, id: LaneId, closes
 
 // How many of the bags that are reserved for a lane, or riding to it, leave after `closes`.
 pub spec fn booked_blockers(site: Site, account: Account, id: LaneId, closes: Int) -> Int {
-  account.reservations.count(held => will_block(site, held.bag, held.to, id, closes))
+  account.reservations.count(each => will_block(site, each.bag, each.to, id, closes))
     + account.on_loop.count(ride => will_block(site, ride.bag, ride.to, id, closes))
 }
 
@@ -177,11 +177,11 @@ pub spec data Situation { site: Site, account: Account, stuck: Set<LaneId>, now:
 pub spec fn Situation.has_free_gate(self, id: Int) -> Bool {
   0 <= id < @account.lanes.size
     and not @stuck.has(id)
-    and not @account.reservations.any(held => held.from.is_lane(id))
+    and not @account.reservations.any(each => each.from.is_lane(id))
 }
 
 pub spec fn Situation.is_inspection_gate_free(self) -> Bool {
-  not @account.reservations.any(held => held.from is :inspection)
+  not @account.reservations.any(each => each.from is :inspection)
 }
 
 // Whether this place holds a bag that can make its flight, in a lane whose gate is free.
@@ -200,8 +200,10 @@ pub spec fn Situation.has_work(self) -> Bool {
 // before `deadline`. Behind a busy gate, it's judged from the second that the release ends.
 pub spec fn Situation.is_sooner(self, id: Int, depth: Int, deadline: Int) -> Bool {
   bag = @account.lanes.get(id)?.bags.get(depth) else return false
-  can_make_it = if @account.reservations.first_where(held => held.from.is_lane(id)) is some(held) {
-    depth > 0 and can_make_flight(@site, @account, bag, depth - 1, held.due - @site.ride_seconds)
+  can_make_it = if @account.reservations.first_where(each => each.from.is_lane(id))
+      is some(reservation) {
+    depth > 0
+      and can_make_flight(@site, @account, bag, depth - 1, reservation.due - @site.ride_seconds)
   } else {
     can_make_flight(@site, @account, bag, depth, @now)
   }
@@ -214,7 +216,7 @@ pub spec fn Situation.is_sooner(self, id: Int, depth: Int, deadline: Int) -> Boo
 pub spec fn Situation.releases_needed(self, id: Int, count: Int, deadline: Int) -> Int {
   decreases count
 
-  spec reserved = Int(@account.reservations.any(held => held.from.is_lane(id)))
+  spec reserved = Int(@account.reservations.any(each => each.from.is_lane(id)))
   claim result == 0
     or (0 < result <= count - reserved and @is_sooner(id, result + reserved - 1, deadline))
   claim every depth in 0..count {
@@ -224,7 +226,7 @@ pub spec fn Situation.releases_needed(self, id: Int, count: Int, deadline: Int) 
   if count <= 0 { return 0 }
   if not @is_sooner(id, count - 1, deadline) { return @releases_needed(id, count - 1, deadline) }
 
-  count - Int(@account.reservations.any(held => held.from.is_lane(id)))
+  count - Int(@account.reservations.any(each => each.from.is_lane(id)))
 }
 
 pub spec fn starts_in_a_trip(site: Site) -> Int {
@@ -242,10 +244,10 @@ pub spec fn Situation.places_needed(self, id: Int, deadline: Int) -> Int {
 // How many places inspection's gate needs for flights that close before `deadline`. That's one for
 // each inspected bag that isn't reserved, and could make its flight if it went next.
 pub spec fn Situation.needed_by_inspection(self, deadline: Int) -> Int {
-  held = @account.reservations.first_where(each => each.from is :inspection)
-  gate_free = if held is some(busy) { busy.due - @site.ride_seconds } else { @now }
+  reservation = @account.reservations.first_where(each => each.from is :inspection)
+  gate_free = if reservation is some(busy) { busy.due - @site.ride_seconds } else { @now }
   sooner = @account.inspection.ready.count(
-    each => held?.bag != each.bag
+    each => reservation?.bag != each.bag
       and can_make_flight(@site, @account, each.bag, 0, gate_free)
       and closing_time(@site, each.bag) < deadline
   )
@@ -318,7 +320,7 @@ pub spec fn Situation.needed_by_busy(
   count: Int,
   deadline: Int,
 ) -> Int {
-  reservations.sum(held => if held.from is :lane(id) and id < count {
+  reservations.sum(reservation => if reservation.from is :lane(id) and id < count {
     @places_needed(id, deadline)
   } else {
     0
@@ -358,11 +360,11 @@ proof fn busy_lane_counts_once(
   id: Int,
   deadline: Int,
 ) {
-  require reservations.count(held => held.from.is_lane(id)) <= 1
+  require reservations.count(each => each.from.is_lane(id)) <= 1
   decreases reservations.size
   claim situation.needed_by_busy(reservations, id + 1, deadline)
     == situation.needed_by_busy(reservations, id, deadline)
-      + if reservations.any(held => held.from.is_lane(id)) {
+      + if reservations.any(each => each.from.is_lane(id)) {
         situation.places_needed(id, deadline)
       } else {
         0

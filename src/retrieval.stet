@@ -28,7 +28,9 @@ pub type Progress {
   pub readonly events: List<Event> = [],
 }
   // **Still open.** A bag is bound only for a departing flight that's open when the bag is due.
-  claim every held in @account.reservations { takes_bags(@site, held.to, held.due) }
+  claim every reservation in @account.reservations {
+    takes_bags(@site, reservation.to, reservation.due)
+  }
   claim every ride in @account.on_loop { takes_bags(@site, ride.to, ride.due) }
   claim every ride in @account.delivered { takes_bags(@site, ride.to, ride.due) }
 
@@ -57,14 +59,14 @@ pub type Progress {
 
   claim every method except [record_stuck, record_cleared] { @stuck == old @stuck }
 
-  claim every held in @account.reservations {
-    if held.from is :lane(id) { not @stuck.has(id) }
+  claim every reservation in @account.reservations {
+    if reservation.from is :lane(id) { not @stuck.has(id) }
   }
 
   // **Still reserved.** A reservation lasts until its own gate has tried to use it. `rebook_next`
   // changes only what a stale one is for.
   claim every method except [record_release, record_stuck, rebook_next] {
-    every held in old @account.reservations { @account.reservations.has(held) }
+    every reservation in old @account.reservations { @account.reservations.has(reservation) }
   }
 
 spec fn takes_bags(site: Site, to: Destination, time: Time) -> Bool {
@@ -87,7 +89,9 @@ spec fn was_inspected(events: [Event], account: Account, bag: Bag) -> Bool {
 }
 
 spec fn keeps_other_reservations(account: Account, earlier: Account, gate: Gate) -> Bool {
-  every held in earlier.reservations { held.from == gate or account.reservations.has(held) }
+  every reservation in earlier.reservations {
+    reservation.from == gate or account.reservations.has(reservation)
+  }
 }
 
 fn Progress.new(start: Scenario) -> Progress {
@@ -123,16 +127,20 @@ fn Progress.reserve_next(edit self, now: Time) -> Gate? {
   spec planned = old planner.next_move(@site, @account, @stuck, now)
   claim result == planned?.from
   claim if planned is some(move) {
-    @account.reservations.last() is some(held) and held.bag == move.bag and held.to == move.to
+    @account.reservations.last() is some(reservation)
+      and reservation.bag == move.bag
+      and reservation.to == move.to
   }
 
   // **Not stuck.** No reservation is made for a lane that's known to be stuck, or for a place in
   // one.
   claim if result is some(gate) {
-    @account.reservations.last() is some(held)
-      and @account.reservations == old @account.reservations + [held]
-      and held.from == gate
-      and every id in @stuck { held.from != :lane(id) and held.to != :lane(id) }
+    @account.reservations.last() is some(reservation)
+      and @account.reservations == old @account.reservations + [reservation]
+      and reservation.from == gate
+      and every id in @stuck {
+        reservation.from != :lane(id) and reservation.to != :lane(id)
+      }
   } else {
     @account == old @account
   }
@@ -156,16 +164,16 @@ fn Progress.rebook_next(edit self, now: Time) -> LaneId? {
   // **Rebooked.** The release keeps its time and its place on the loop, and nothing else changes.
   // Its bag is booked for its flight if it can make it, and otherwise for a working lane.
   claim if result is some(lane) {
-    @account.reservations.last() is some(held)
-      and held.from == :lane(lane)
-      and not @account.is_stale(held)
-      and held.due == (old @account.reservation(:lane(lane)))?.due
+    @account.reservations.last() is some(reservation)
+      and reservation.from == :lane(lane)
+      and not @account.is_stale(reservation)
+      and reservation.due == (old @account.reservation(:lane(lane)))?.due
       and @account.reservations
-        == old @account.reservations.filter(other => other.from != :lane(lane)) + [held]
-      and if takes_bags(@site, :flight(held.bag.flight), held.due) {
-        held.to == :flight(held.bag.flight)
+        == old @account.reservations.filter(other => other.from != :lane(lane)) + [reservation]
+      and if takes_bags(@site, :flight(reservation.bag.flight), reservation.due) {
+        reservation.to == :flight(reservation.bag.flight)
       } else {
-        held.to is :lane(id) and not @stuck.has(id)
+        reservation.to is :lane(id) and not @stuck.has(id)
       }
   }
 
@@ -213,9 +221,9 @@ fn Progress.reroute_next(edit self, now: Time) -> Bag? {
 }
 
 fn Progress.reserved_bag(self, gate: Gate) -> Bag? {
-  claim (result is not none) == @account.reservations.any(held => held.from == gate)
+  claim (result is not none) == @account.reservations.any(each => each.from == gate)
   claim if result is some(bag) {
-    @account.reservations.any(held => held.from == gate and held.bag == bag)
+    @account.reservations.any(each => each.from == gate and each.bag == bag)
   }
 
   @account.reservation(gate)?.bag
