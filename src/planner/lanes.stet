@@ -1,0 +1,207 @@
+// Chooses where a bag goes, which is its flight if it can make it, and otherwise the best lane.
+part of planner
+
+// Chooses where a gate's next bag goes, if its release `began` at that second.
+pub fn destination(
+  site: Site,
+  account: Account,
+  stuck: Set<LaneId>,
+  from: Gate,
+  bag: Bag,
+  began: Time,
+  now: Time,
+) -> Destination? {
+  spec situation = Situation { site, account, stuck, now }
+  claim if policy.can_make_flight(site, account, bag, 0, began) {
+    result == :flight(bag.flight)
+  } else if situation.has_storage(from) {
+    result is some(:lane(id))
+      and situation.can_store(from, id)
+      and situation.is_best_lane(from, bag, id)
+  } else if from is :lane(own) {
+    result == :lane(own)
+  } else {
+    result is none
+  }
+
+  if can_make_flight(site, account, bag, 0, began) { return :flight(bag.flight) }
+  if best_lane(site, account, stuck, from, bag, now) is some(id) { return :lane(id) }
+
+  // A bag at inspection can wait for a lane. It holds up no other, as its deadline is the last. One
+  // in a draining lane would hold up the wave's, so it goes round to the back of that lane.
+  if from is :lane(own) { :lane(own) } else { none }
+}
+
+// Chooses where to store a bag, if a working lane that isn't draining has room. The best lane has
+// the fewest bags that leave later. In a tie it's the one whose last bag to leave is the latest,
+// which saves the other lanes for bags that can follow no other.
+fn best_lane(
+  site: Site,
+  account: Account,
+  stuck: Set<LaneId>,
+  from: Gate,
+  bag: Bag,
+  now: Time,
+) -> LaneId? {
+  spec situation = Situation { site, account, stuck, now }
+  claim (result is not none) == situation.has_storage(from)
+  claim if result is some(id) {
+    situation.can_store(from, id) and situation.is_best_lane(from, bag, id)
+  }
+
+  closes = site.flights[bag.flight].closes
+  var prospects = prospects_for(site, account, from, closes)
+  pass_over(edit prospects, stuck)  // A bag that went there might never come out.
+  pass_over(edit prospects, account.draining)
+  add_stored_bags(edit prospects, site, account, from, closes, now)
+
+  best = try prospects.find_min_by(lane => (lane.free_places == 0, lane.blockers, -lane.latest))
+  if prospects[best].free_places > 0 { best } else { none }
+}
+
+// What a bag would find at the back of a lane.
+type Prospect {
+  free_places: Size,
+  blockers: Size = 0,  // How many bags would be in front of it and leave later.
+  latest: Time = -1,   // When the last of the bags in front of it leaves.
+}
+
+fn Prospect.queue_behind(edit self, ahead: Time, own: Time) {
+  if ahead > own { @blockers += 1 }
+  @latest = max(@latest, ahead)
+}
+
+// Each lane's room, and the bags that are on their way to it, for a bag that leaves at `closes`.
+fn prospects_for(site: Site, account: Account, from: Gate, closes: Time) -> List<Prospect> {
+  claim result.size == account.lanes.size
+  claim every id, prospect in result {
+    prospect.free_places == account.room_in(id) + if from.is_lane(id) { 1 } else { 0 }
+  }
+
+  claim every id, prospect in result {
+    prospect.blockers == policy.booked_blockers(site, account, id, closes)
+  }
+
+  var prospects =
+    account.lanes.map(lane => Prospect { free_places: lane.capacity - lane.bags.size })
+  if from is :lane(id) { prospects[id].free_places += 1 }  // This is the place that the bag leaves.
+
+  for at, reservation in account.reservations {
+    invariant every id, prospect in prospects {
+      prospect.blockers
+        == account.reservations[..at].count(done => will_block(site, done.bag, done.to, id, closes))
+    }
+
+    :lane(id) = reservation.to else continue
+    if reservation.from != :lane(id) { prospects[id].free_places -= 1 }
+    prospects[id].queue_behind(site.flights[reservation.bag.flight].closes, closes)
+  }
+
+  for ride in account.on_loop {
+    :lane(id) = ride.to else continue
+    prospects[id].free_places -= 1
+    prospects[id].queue_behind(site.flights[ride.bag.flight].closes, closes)
+  }
+
+  prospects
+}
+
+// Counts these lanes as full.
+fn pass_over(edit prospects: List<Prospect>, lanes: Set<LaneId>) {
+  claim prospects.size == old prospects.size
+  claim every at, was in old prospects {
+    prospects[at] == if lanes.has(at) { Prospect { ..was, free_places: 0 } } else { was }
+  }
+
+  for id in lanes {
+    invariant every at, was in old prospects {
+      prospects[at]
+        == if lanes.has(at) and not _rest.has(at) {
+          Prospect { ..was, free_places: 0 }
+        } else {
+          was
+        }
+    }
+
+    prospects[id].free_places = 0
+  }
+}
+
+// Adds the bags that are already in each lane. This is the slow part, so it skips the full ones.
+fn add_stored_bags(
+  edit prospects: List<Prospect>,
+  site: Site,
+  account: Account,
+  from: Gate,
+  closes: Time,
+  now: Time,
+) {
+  require prospects.size == account.lanes.size
+  claim prospects.size == old prospects.size
+  claim every id, was in old prospects {
+    prospects[id].free_places == was.free_places
+      and if was.free_places > 0 {
+        prospects[id].blockers
+          == was.blockers + stored_blockers(site, account, from, id, 0, closes, now)
+      }
+  }
+
+  var is_reserved = List.filled(account.lanes.size, false)
+  for at, reservation in account.reservations {
+    invariant every id in 0..is_reserved.size {
+      is_reserved[id] == account.reservations[..at].any(done => done.from.is_lane(id))
+    }
+
+    if reservation.from is :lane(id) { is_reserved[id] = true }
+  }
+
+  for id in 0..prospects.size {
+    invariant every at, was in old prospects {
+      prospects[at].free_places == was.free_places
+        and prospects[at].blockers
+          == was.blockers
+            + if at < id and was.free_places > 0 {
+              stored_blockers(site, account, from, at, 0, closes, now)
+            } else {
+              0
+            }
+    }
+
+    if prospects[id].free_places > 0 {
+      prospects[id].queue_behind_stored(site, account, from, id, is_reserved[id], closes, now)
+    }
+  }
+}
+
+// A bag that can make its flight is leaving, as are all those in front of it, so they block
+// nothing. Nor does a front bag that's being released.
+fn Prospect.queue_behind_stored(
+  edit self,
+  site: Site,
+  account: Account,
+  from: Gate,
+  id: LaneId,
+  is_reserved: Bool,
+  own: Time,
+  now: Time,
+) {
+  proved require is_reserved == account.reservations.any(each => each.from.is_lane(id))
+  claim @blockers == old @blockers + stored_blockers(site, account, from, id, 0, own, now)
+  claim @free_places == old @free_places
+
+  bags = account.lanes[id].bags
+  leaving = if is_reserved or from == :lane(id) { 1 } else { 0 }
+  for depth in reverse leaving..bags.size {
+    invariant @blockers == old @blockers + stored_blockers(site, account, from, id, depth, own, now)
+    invariant every at in depth..bags.size {
+      not policy.can_make_flight(site, account, bags[at], at, now)
+    }
+
+    if can_make_flight(site, account, bags[depth], depth, now) {
+      proof policy.leaving_bags_block_nothing(site, account, from, id, depth + 1, own, now)
+      return
+    }
+
+    @queue_behind(site.flights[bags[depth].flight].closes, own)
+  }
+}
