@@ -72,3 +72,22 @@ fn first_in_line(site: Site, account: Account, line: [Diverted], leaves: Time) -
 
   best
 }
+
+// For each lane, whether its gate has a reservation.
+fn busy_gates(account: Account) -> List<Bool> {
+  claim result.size == account.lanes.size
+  claim every id, is_busy in result {
+    is_busy == account.reservations.any(each => each.from.is_lane(id))
+  }
+
+  var is_busy = List.filled(account.lanes.size, false)
+  for at, reservation in account.reservations {
+    invariant every id in 0..is_busy.size {
+      is_busy[id] == account.reservations[..at].any(done => done.from.is_lane(id))
+    }
+
+    if reservation.from is :lane(id) { is_busy[id] = true }
+  }
+
+  is_busy
+}

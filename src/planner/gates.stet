@@ -142,18 +142,10 @@ fn most_urgent_lane(
     situation.is_lane_deadline(id, deadline) and situation.is_soonest_in_lanes(deadline)
   }
 
-  var is_free = List.filled(account.lanes.size, true)
-  for at, reservation in account.reservations {
-    invariant every id in 0..is_free.size {
-      is_free[id] == not account.reservations[..at].any(done => done.from.is_lane(id))
-    }
+  var is_unavailable = busy_gates(account)
+  for id in stuck { is_unavailable[id] = true }
 
-    if reservation.from is :lane(id) { is_free[id] = false }
-  }
-
-  for id in stuck { is_free[id] = false }
-
-  prove every id in 0..is_free.size { is_free[id] == situation.has_free_gate(id) }
+  prove every id in 0..is_unavailable.size { is_unavailable[id] != situation.has_free_gate(id) }
 
   var best: (Time, Size, LaneId)? = none
   for id, lane in account.lanes {
@@ -165,7 +157,7 @@ fn most_urgent_lane(
       }
     }
 
-    if not is_free[id] { continue }
+    if is_unavailable[id] { continue }
     spec earlier = best
     for depth, bag in lane.bags {
       invariant if best is some((closes, found, at)) {

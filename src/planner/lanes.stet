@@ -146,15 +146,7 @@ fn add_stored_bags(
       }
   }
 
-  var is_reserved = List.filled(account.lanes.size, false)
-  for at, reservation in account.reservations {
-    invariant every id in 0..is_reserved.size {
-      is_reserved[id] == account.reservations[..at].any(done => done.from.is_lane(id))
-    }
-
-    if reservation.from is :lane(id) { is_reserved[id] = true }
-  }
-
+  is_busy = busy_gates(account)
   for id in 0..prospects.size {
     invariant every at, was in old prospects {
       prospects[at].free_places == was.free_places
@@ -168,7 +160,7 @@ fn add_stored_bags(
     }
 
     if prospects[id].free_places > 0 {
-      prospects[id].queue_behind_stored(site, account, from, id, is_reserved[id], closes, now)
+      prospects[id].queue_behind_stored(site, account, from, id, is_busy[id], closes, now)
     }
   }
 }
@@ -181,16 +173,16 @@ fn Prospect.queue_behind_stored(
   account: Account,
   from: Gate,
   id: LaneId,
-  is_reserved: Bool,
+  is_busy: Bool,
   own: Time,
   now: Time,
 ) {
-  proved require is_reserved == account.reservations.any(each => each.from.is_lane(id))
+  proved require is_busy == account.reservations.any(each => each.from.is_lane(id))
   claim @blockers == old @blockers + stored_blockers(site, account, from, id, 0, own, now)
   claim @free_places == old @free_places
 
   bags = account.lanes[id].bags
-  leaving = if is_reserved or from == :lane(id) { 1 } else { 0 }
+  leaving = if is_busy or from == :lane(id) { 1 } else { 0 }
   for depth in reverse leaving..bags.size {
     invariant @blockers == old @blockers + stored_blockers(site, account, from, id, depth, own, now)
     invariant every at in depth..bags.size {
