@@ -89,6 +89,13 @@ pub type Account {
       and every id in 0..@lanes.size { @lanes[id].capacity == (old @lanes)[id].capacity }
   }
 
+// The lane that a gate's bags come out of. Inspection's gate has none.
+pub fn Gate.own_lane(self) -> LaneId? {
+  claim every id: LaneId { (result == id) == (self == :lane(id)) }
+
+  if self is :lane(id) { id } else { none }
+}
+
 pub spec fn Gate.is_lane(self, id: Int) -> Bool { self is :lane(own) and own == id }
 
 pub spec fn copies_in(lanes: [Lane], bag: Bag) -> Int {

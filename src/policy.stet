@@ -90,9 +90,10 @@ pub spec fn can_spare_desk(site: Site, account: Account, bag: Bag, now: Time) ->
     >= account.on_loop.count(ride => needs_desk(site, desks.seconds, ride, deadline, now))
 }
 
-// Whether a lane's front bag is reserved, or is the one that gate `from` is being booked for.
-pub spec fn is_releasing(account: Account, from: Gate, id: LaneId) -> Bool {
-  from.is_lane(id) or account.reservations.any(each => each.from.is_lane(id))
+// Whether a lane's front bag is reserved, or is the one that's being booked. Here and below,
+// that bag is at the front of `own_lane`, which is none if it's riding or at inspection.
+pub spec fn is_releasing(account: Account, own_lane: LaneId?, id: LaneId) -> Bool {
+  own_lane == id or account.reservations.any(each => each.from.is_lane(id))
 }
 
 // A bag stays in its lane unless it's being released, can make its flight or is in front of one
@@ -100,13 +101,13 @@ pub spec fn is_releasing(account: Account, from: Gate, id: LaneId) -> Bool {
 pub spec fn stays(
   site: Site,
   account: Account,
-  from: Gate,
+  own_lane: LaneId?,
   id: LaneId,
   depth: Int,
   now: Time,
 ) -> Bool {
   lane = account.lanes.get(id) else return false
-  not (depth == 0 and is_releasing(account, from, id)) and every at, bag in lane.bags {
+  not (depth == 0 and is_releasing(account, own_lane, id)) and every at, bag in lane.bags {
     at < depth or not can_make_flight(site, account, bag, at, now)
   }
 }
@@ -115,7 +116,7 @@ pub spec fn stays(
 pub spec fn stored_blockers(
   site: Site,
   account: Account,
-  from: Gate,
+  own_lane: LaneId?,
   id: LaneId,
   depth: Int,
   closes: Int,
@@ -124,8 +125,8 @@ pub spec fn stored_blockers(
   decreases (account.lanes.get(id)?.bags.size else 0) - depth
 
   bag = account.lanes.get(id)?.bags.get(depth) else return 0
-  Int(stays(site, account, from, id, depth, now) and closing_time(site, bag) > closes)
-    + stored_blockers(site, account, from, id, depth + 1, closes, now)
+  Int(stays(site, account, own_lane, id, depth, now) and closing_time(site, bag) > closes)
+    + stored_blockers(site, account, own_lane, id, depth + 1, closes, now)
 }
 
 pub spec fn will_block(site: Site, bag: Bag, to: Destination, id: LaneId, closes: Int) -> Bool {
@@ -142,32 +143,32 @@ pub spec fn booked_blockers(site: Site, account: Account, id: LaneId, closes: In
 pub spec fn blockers(
   site: Site,
   account: Account,
-  from: Gate,
+  own_lane: LaneId?,
   id: LaneId,
   closes: Int,
   now: Time,
 ) -> Int {
-  stored_blockers(site, account, from, id, 0, closes, now)
+  stored_blockers(site, account, own_lane, id, 0, closes, now)
     + booked_blockers(site, account, id, closes)
 }
 
 pub proof fn leaving_bags_block_nothing(
   site: Site,
   account: Account,
-  from: Gate,
+  own_lane: LaneId?,
   id: LaneId,
   depth: Int,
   closes: Int,
   now: Time,
 ) {
   require id < account.lanes.size, 0 <= depth <= account.lanes[id].bags.size
-  require depth == 0 or not stays(site, account, from, id, depth - 1, now)
+  require depth == 0 or not stays(site, account, own_lane, id, depth - 1, now)
   decreases depth
-  claim stored_blockers(site, account, from, id, 0, closes, now)
-    == stored_blockers(site, account, from, id, depth, closes, now)
+  claim stored_blockers(site, account, own_lane, id, 0, closes, now)
+    == stored_blockers(site, account, own_lane, id, depth, closes, now)
 
   if depth > 0 {
-    leaving_bags_block_nothing(site, account, from, id, depth - 1, closes, now)
+    leaving_bags_block_nothing(site, account, own_lane, id, depth - 1, closes, now)
   }
 }
 
@@ -375,24 +376,24 @@ proof fn busy_lane_counts_once(
   }
 }
 
-// Whether this is a working lane that isn't draining, with room for a bag from gate `from`.
-pub spec fn Situation.can_store(self, from: Gate, id: LaneId) -> Bool {
+// Whether this is a working lane that isn't draining, with room for a bag from `own_lane`.
+pub spec fn Situation.can_store(self, own_lane: LaneId?, id: LaneId) -> Bool {
   not @stuck.has(id)
     and not @account.draining.has(id)
-    and (from == :lane(id) or @account.room_in(id) > 0)
+    and (own_lane == id or @account.room_in(id) > 0)
 }
 
-pub spec fn Situation.has_storage(self, from: Gate) -> Bool {
-  any id in 0..@account.lanes.size { @can_store(from, id) }
+pub spec fn Situation.has_storage(self, own_lane: LaneId?) -> Bool {
+  any id in 0..@account.lanes.size { @can_store(own_lane, id) }
 }
 
 // Whether no lane that can store `bag` would put it behind fewer that leave later.
-pub spec fn Situation.is_best_lane(self, from: Gate, bag: Bag, chosen: LaneId) -> Bool {
+pub spec fn Situation.is_best_lane(self, own_lane: LaneId?, bag: Bag, chosen: LaneId) -> Bool {
   closes = closing_time(@site, bag)
   every id in 0..@account.lanes.size {
-    if @can_store(from, id) {
-      blockers(@site, @account, from, chosen, closes, @now)
-        <= blockers(@site, @account, from, id, closes, @now)
+    if @can_store(own_lane, id) {
+      blockers(@site, @account, own_lane, chosen, closes, @now)
+        <= blockers(@site, @account, own_lane, id, closes, @now)
     }
   }
 }

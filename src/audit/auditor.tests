@@ -273,16 +273,16 @@ fn Auditor.queue_in(self, id: LaneId, now: Time) -> List<Time> {
 // Working lanes with room are ranked by the fewest bags that leave later, then the latest bag, and
 // then their order. Draining lanes are passed over, and if that leaves none, the bag goes back into
 // its own.
-fn Auditor.check_storage(self, bag: Bag, from: Gate, chosen: LaneId, now: Time) {
+fn Auditor.check_storage(self, bag: Bag, own_lane: LaneId?, chosen: LaneId, now: Time) {
   var ranks = Map<LaneId, (Int, Time, LaneId)>()
   for id in 0..@lanes.size {
-    if @stuck.has(id) or @is_draining(id) or (from != :lane(id) and @room_in(id) == 0) { continue }
+    if @stuck.has(id) or @is_draining(id) or (own_lane != id and @room_in(id) == 0) { continue }
     queue = @queue_in(id, now)
     ranks[id] = (queue.count(closes => closes > @closes(bag)), -(queue.max() else -1), id)
   }
 
   expect ranks.get(chosen) == ranks.values().min()
-  if ranks.is_empty() { expect from == :lane(chosen) }
+  if ranks.is_empty() { expect own_lane == chosen }
 }
 
 fn Auditor.reserve(edit self, from: Gate, expected: Bag, to: Destination, now: Time) {
@@ -300,7 +300,8 @@ fn Auditor.reserve(edit self, from: Gate, expected: Bag, to: Destination, now: T
 
   expect @next_gate(now) == from
   expect (to == :flight(expected.flight)) == @can_make_flight(expected, 0, now)
-  if to is :lane(id) { @check_storage(expected, from, id, now) }
+  own_lane: LaneId? = if from is :lane(id) { id } else { none }
+  if to is :lane(id) { @check_storage(expected, own_lane, id, now) }
   @holds[from] = Hold { expected, to, opens: now + @start.site.release_seconds }
 }
 
@@ -315,7 +316,7 @@ fn Auditor.rebook(edit self, lane: LaneId, expected: Bag, to: Destination, now: 
     expect to == :flight(expected.flight)
   } else {
     :lane(id) = to else panic("a bag in the way is booked for {to}")
-    @check_storage(expected, from, id, now)
+    @check_storage(expected, lane, id, now)
   }
 
   @holds[from].to = to
@@ -331,7 +332,7 @@ fn Auditor.reroute(edit self, bag: Bag, to: LaneId, now: Time) {
   })
 
   expect ranked.min_by(((arrives, id, _)) => (arrives, id))?.2 == bag
-  @check_storage(bag, :inspection, to, now)
+  @check_storage(bag, none, to, now)
   for edit trip in @trips {
     if trip.bag == bag { trip.to = :lane(to) }
   }

@@ -32,18 +32,18 @@ pub fn next_reroute(site: Site, account: Account, stuck: Set<LaneId>, now: Time)
   // **Rerouted.** No bag is left to ride there while a working lane that isn't draining has room.
   claim (result is not none)
     == (account.on_loop.any(ride => account.is_bound_for_draining(ride))
-      and situation.has_storage(:inspection))
+      and situation.has_storage(none))
 
-  // The lane is chosen as for a bag from inspection.
+  // The lane is chosen as for any bag that has none of its own.
   claim if result is some(Reroute { at, to }) {
     account.on_loop.get(at) is some(ride)
       and account.is_bound_for_draining(ride)
-      and situation.can_store(:inspection, to)
-      and situation.is_best_lane(:inspection, ride.bag, to)
+      and situation.can_store(none, to)
+      and situation.is_best_lane(none, ride.bag, to)
   }
 
   at = try first_bound_for_draining(account)
-  Reroute { at, to: try best_lane(site, account, stuck, :inspection, account.on_loop[at].bag, now) }
+  Reroute { at, to: try best_lane(site, account, stuck, none, account.on_loop[at].bag, now) }
 }
 
 // Of the bags that are riding to draining lanes, returns the position of the one that was released

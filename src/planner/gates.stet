@@ -22,7 +22,7 @@ pub fn next_move(site: Site, account: Account, stuck: Set<LaneId>, now: Time) ->
 
   // **Passed over.** A draining lane gets no bag but its own, and only if no other can store it.
   claim if result is some(Move { from, to: :lane(id), .. }) and account.draining.has(id) {
-    from == :lane(id) and not situation.has_storage(from)
+    from == :lane(id) and not situation.has_storage(id)
   }
 
   // **Held for sooner flights.** A gate never takes a place on the loop that the others need for
@@ -42,7 +42,7 @@ pub fn next_move(site: Site, account: Account, stuck: Set<LaneId>, now: Time) ->
         not situation.leaves_enough(gate, deadline)
           or (gate is :inspection
             and deadline == after_every_flight
-            and not situation.has_storage(gate))
+            and not situation.has_storage(none))
       }
     }
   }
@@ -74,7 +74,7 @@ pub fn next_move(site: Site, account: Account, stuck: Set<LaneId>, now: Time) ->
 
   // **Behind sooner bags.** A bag that's stored goes where the fewest in front of it leave later.
   claim if result is some(Move { from, bag, to: :lane(id) }) {
-    situation.is_best_lane(from, bag, id)
+    situation.is_best_lane(from.own_lane(), bag, id)
   }
 
   if not account.loop_has_room() { return none }

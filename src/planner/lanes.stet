@@ -14,10 +14,10 @@ pub fn destination(
   spec situation = Situation { site, account, stuck, now }
   claim if policy.can_make_flight(site, account, bag, 0, began) {
     result == :flight(bag.flight)
-  } else if situation.has_storage(from) {
+  } else if situation.has_storage(from.own_lane()) {
     result is some(:lane(id))
-      and situation.can_store(from, id)
-      and situation.is_best_lane(from, bag, id)
+      and situation.can_store(from.own_lane(), id)
+      and situation.is_best_lane(from.own_lane(), bag, id)
   } else if from is :lane(own) {
     result == :lane(own)
   } else {
@@ -25,7 +25,7 @@ pub fn destination(
   }
 
   if can_make_flight(site, account, bag, 0, began) { return :flight(bag.flight) }
-  if best_lane(site, account, stuck, from, bag, now) is some(id) { return :lane(id) }
+  if best_lane(site, account, stuck, from.own_lane(), bag, now) is some(id) { return :lane(id) }
 
   // A bag at inspection can wait for a lane. It holds up no other, as its deadline is the last. One
   // in a draining lane would hold up the wave's, so it goes round to the back of that lane.
@@ -34,26 +34,27 @@ pub fn destination(
 
 // Chooses where to store a bag, if a working lane that isn't draining has room. The best lane has
 // the fewest bags that leave later. In a tie it's the one whose last bag to leave is the latest,
-// which saves the other lanes for bags that can follow no other.
+// which saves the other lanes for bags that can follow no other. A bag that's at the front of its
+// `own_lane` leaves a place there. One that's riding or at inspection has no such lane.
 fn best_lane(
   site: Site,
   account: Account,
   stuck: Set<LaneId>,
-  from: Gate,
+  own_lane: LaneId?,
   bag: Bag,
   now: Time,
 ) -> LaneId? {
   spec situation = Situation { site, account, stuck, now }
-  claim (result is not none) == situation.has_storage(from)
+  claim (result is not none) == situation.has_storage(own_lane)
   claim if result is some(id) {
-    situation.can_store(from, id) and situation.is_best_lane(from, bag, id)
+    situation.can_store(own_lane, id) and situation.is_best_lane(own_lane, bag, id)
   }
 
   closes = site.flights[bag.flight].closes
-  var prospects = prospects_for(site, account, from, closes)
+  var prospects = prospects_for(site, account, own_lane, closes)
   pass_over(edit prospects, stuck)  // A bag that went there might never come out.
   pass_over(edit prospects, account.draining)
-  add_stored_bags(edit prospects, site, account, from, closes, now)
+  add_stored_bags(edit prospects, site, account, own_lane, closes, now)
 
   best = try prospects.find_min_by(lane => (lane.free_places == 0, lane.blockers, -lane.latest))
   if prospects[best].free_places > 0 { best } else { none }
@@ -66,16 +67,16 @@ type Prospect {
   latest: Time = -1,   // When the last of the bags in front of it leaves.
 }
 
-fn Prospect.queue_behind(edit self, ahead: Time, own: Time) {
-  if ahead > own { @blockers += 1 }
+fn Prospect.queue_behind(edit self, ahead: Time, closes: Time) {
+  if ahead > closes { @blockers += 1 }
   @latest = max(@latest, ahead)
 }
 
 // Each lane's room, and the bags that are on their way to it, for a bag that leaves at `closes`.
-fn prospects_for(site: Site, account: Account, from: Gate, closes: Time) -> List<Prospect> {
+fn prospects_for(site: Site, account: Account, own_lane: LaneId?, closes: Time) -> List<Prospect> {
   claim result.size == account.lanes.size
   claim every id, prospect in result {
-    prospect.free_places == account.room_in(id) + if from.is_lane(id) { 1 } else { 0 }
+    prospect.free_places == account.room_in(id) + if own_lane == id { 1 } else { 0 }
   }
 
   claim every id, prospect in result {
@@ -84,7 +85,9 @@ fn prospects_for(site: Site, account: Account, from: Gate, closes: Time) -> List
 
   var prospects =
     account.lanes.map(lane => Prospect { free_places: lane.capacity - lane.bags.size })
-  if from is :lane(id) { prospects[id].free_places += 1 }  // This is the place that the bag leaves.
+
+  // This is the place that the bag leaves.
+  if own_lane is some(id) { prospects[id].free_places += 1 }
 
   for at, reservation in account.reservations {
     invariant every id, prospect in prospects {
@@ -132,7 +135,7 @@ fn add_stored_bags(
   edit prospects: List<Prospect>,
   site: Site,
   account: Account,
-  from: Gate,
+  own_lane: LaneId?,
   closes: Time,
   now: Time,
 ) {
@@ -142,7 +145,7 @@ fn add_stored_bags(
     prospects[id].free_places == was.free_places
       and if was.free_places > 0 {
         prospects[id].blockers
-          == was.blockers + stored_blockers(site, account, from, id, 0, closes, now)
+          == was.blockers + stored_blockers(site, account, own_lane, id, 0, closes, now)
       }
   }
 
@@ -153,14 +156,14 @@ fn add_stored_bags(
         and prospects[at].blockers
           == was.blockers
             + if at < id and was.free_places > 0 {
-              stored_blockers(site, account, from, at, 0, closes, now)
+              stored_blockers(site, account, own_lane, at, 0, closes, now)
             } else {
               0
             }
     }
 
     if prospects[id].free_places > 0 {
-      prospects[id].queue_behind_stored(site, account, from, id, is_busy[id], closes, now)
+      prospects[id].queue_behind_stored(site, account, own_lane, id, is_busy[id], closes, now)
     }
   }
 }
@@ -171,29 +174,30 @@ fn Prospect.queue_behind_stored(
   edit self,
   site: Site,
   account: Account,
-  from: Gate,
+  own_lane: LaneId?,
   id: LaneId,
   is_busy: Bool,
-  own: Time,
+  closes: Time,
   now: Time,
 ) {
   proved require is_busy == account.reservations.any(each => each.from.is_lane(id))
-  claim @blockers == old @blockers + stored_blockers(site, account, from, id, 0, own, now)
+  claim @blockers == old @blockers + stored_blockers(site, account, own_lane, id, 0, closes, now)
   claim @free_places == old @free_places
 
   bags = account.lanes[id].bags
-  leaving = if is_busy or from == :lane(id) { 1 } else { 0 }
+  leaving = if is_busy or own_lane == id { 1 } else { 0 }
   for depth in reverse leaving..bags.size {
-    invariant @blockers == old @blockers + stored_blockers(site, account, from, id, depth, own, now)
+    invariant @blockers
+      == old @blockers + stored_blockers(site, account, own_lane, id, depth, closes, now)
     invariant every at in depth..bags.size {
       not policy.can_make_flight(site, account, bags[at], at, now)
     }
 
     if can_make_flight(site, account, bags[depth], depth, now) {
-      proof policy.leaving_bags_block_nothing(site, account, from, id, depth + 1, own, now)
+      proof policy.leaving_bags_block_nothing(site, account, own_lane, id, depth + 1, closes, now)
       return
     }
 
-    @queue_behind(site.flights[bags[depth].flight].closes, own)
+    @queue_behind(site.flights[bags[depth].flight].closes, closes)
   }
 }
