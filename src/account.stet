@@ -1,7 +1,7 @@
 // The account of where every bag is, and of which places are reserved. The planner only proposes
 // moves. This module decides whether they're safe, in whatever order the lanes and the loop act.
 import ./inspection { Desks, Diverted, Inspection }
-import ./site { Time }
+import ./site { Time, Timing }
 
 // Bags, flights and lanes are numbered from 0, in the order of the input.
 pub type BagId = Size
@@ -21,8 +21,8 @@ pub type Diversion = unreadable | out_of_order
 pub type Destination = flight(FlightId) | lane(LaneId) | inspection(Diversion)
 
 // A place on the loop and a place at `to`, which are held for the next bag through gate `from`.
-// It's `due` off the loop at that second, wherever its scan sends it.
-pub data Reservation { bag: Bag, from: Gate, to: Destination, due: Time }
+// Its `timing` is the same wherever its scan sends it.
+pub data Reservation { bag: Bag, from: Gate, to: Destination, timing: Timing }
 
 // `bag` is what the record has here, which a correction may change. `scan` is what the gate saw.
 pub data Ride { bag: Bag, scan: Scan, to: Destination, due: Time }
@@ -230,7 +230,7 @@ pub spec fn Account.allows(self, from: Gate, bag: Bag, to: Destination) -> Bool 
 }
 
 // Reserves the loop and `to` for a gate's next bag. Returns false if that isn't safe.
-pub fn Account.reserve(edit self, from: Gate, bag: Bag, to: Destination, due: Time) -> Bool {
+pub fn Account.reserve(edit self, from: Gate, bag: Bag, to: Destination, timing: Timing) -> Bool {
   claim result == old @allows(from, bag, to)
 
   // A bag can always go back into its own lane, so full lanes can't bring the store to a halt.
@@ -242,7 +242,7 @@ pub fn Account.reserve(edit self, from: Gate, bag: Bag, to: Destination, due: Ti
   }
 
   claim if result {
-    @reservations == old @reservations + [Reservation { bag, from, to, due }]
+    @reservations == old @reservations + [Reservation { bag, from, to, timing }]
   } else {
     @reservations == old @reservations
   }
@@ -264,7 +264,7 @@ pub fn Account.reserve(edit self, from: Gate, bag: Bag, to: Destination, due: Ti
     return false
   }
 
-  @reservations.push(Reservation { bag, from, to, due })
+  @reservations.push(Reservation { bag, from, to, timing })
   true
 }
 
@@ -304,7 +304,7 @@ pub fn Account.release(edit self, from: Gate, scan: Scan) -> Ride {
   claim result.scan == scan
   claim if scan != :read_as(result.bag) { result.to is :inspection(_) }
   claim if old @reservation(from) is some(reservation) {
-    result.due == reservation.due
+    result.due == reservation.timing.due
       and result.to == match scan {
         :unreadable => :inspection(:unreadable)
         :read_as(bag) if bag == reservation.bag and bag == result.bag => reservation.to
@@ -331,7 +331,7 @@ pub fn Account.release(edit self, from: Gate, scan: Scan) -> Ride {
     :unreadable => :inspection(:unreadable)
   }
 
-  ride = Ride { bag, scan, to, due: reservation.due }
+  ride = Ride { bag, scan, to, due: reservation.timing.due }
   @on_loop.push(ride)
   ride
 }

@@ -11,7 +11,7 @@ fn opening_moves(store: Store, stuck: [Text] = []) -> List<NamedMove> {
     Set.of(stuck.map(name => LaneId(site.lane_names.find(name) else panic("no such lane"))))
   var moves = List<NamedMove>()
   while next_move(site, start.account, stuck_ids, 0) is some(move) {
-    expect start.account.reserve(move.from, move.bag, move.to, 35)
+    expect start.account.reserve(move.from, move.bag, move.to, site.timing(0))
     :lane(from) = move.from else panic("nothing is at inspection")
     to = match move.to {
       :flight(id) => "flight {site.flights[id].name}"

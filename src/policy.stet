@@ -201,10 +201,9 @@ pub spec fn Situation.has_work(self) -> Bool {
 // before `deadline`. Behind a busy gate, it's judged from the second that the release ends.
 pub spec fn Situation.is_sooner(self, id: Int, depth: Int, deadline: Int) -> Bool {
   bag = @account.lanes.get(id)?.bags.get(depth) else return false
-  can_make_it = if @account.reservations.first_where(each => each.from.is_lane(id))
-      is some(reservation) {
-    depth > 0
-      and can_make_flight(@site, @account, bag, depth - 1, reservation.due - @site.ride_seconds)
+  reservation = @account.reservations.first_where(each => each.from.is_lane(id))
+  can_make_it = if reservation is some(Reservation { timing, .. }) {
+    depth > 0 and can_make_flight(@site, @account, bag, depth - 1, timing.ends)
   } else {
     can_make_flight(@site, @account, bag, depth, @now)
   }
@@ -246,7 +245,7 @@ pub spec fn Situation.places_needed(self, id: Int, deadline: Int) -> Int {
 // each inspected bag that isn't reserved, and could make its flight if it went next.
 pub spec fn Situation.needed_by_inspection(self, deadline: Int) -> Int {
   reservation = @account.reservations.first_where(each => each.from is :inspection)
-  gate_free = if reservation is some(busy) { busy.due - @site.ride_seconds } else { @now }
+  gate_free = reservation?.timing.ends else @now
   sooner = @account.inspection.ready.count(
     each => reservation?.bag != each.bag
       and can_make_flight(@site, @account, each.bag, 0, gate_free)

@@ -27,9 +27,15 @@ pub type Progress {
   pub readonly stuck: Set<LaneId> = Set(),
   pub readonly events: List<Event> = [],
 }
+  // **One trip.** Each reservation allows a full release and then a full ride.
+  claim every reservation in @account.reservations {
+    reservation.timing.ends == reservation.timing.begins + @site.release_seconds
+      and reservation.timing.due == reservation.timing.ends + @site.ride_seconds
+  }
+
   // **Still open.** A bag is bound only for a departing flight that's open when the bag is due.
   claim every reservation in @account.reservations {
-    takes_bags(@site, reservation.to, reservation.due)
+    takes_bags(@site, reservation.to, reservation.timing.due)
   }
   claim every ride in @account.on_loop { takes_bags(@site, ride.to, ride.due) }
   claim every ride in @account.delivered { takes_bags(@site, ride.to, ride.due) }
@@ -138,6 +144,7 @@ fn Progress.reserve_next(edit self, now: Time) -> Gate? {
     @account.reservations.last() is some(reservation)
       and @account.reservations == old @account.reservations + [reservation]
       and reservation.from == gate
+      and reservation.timing.begins == now
       and every id in @stuck {
         reservation.from != :lane(id) and reservation.to != :lane(id)
       }
@@ -146,8 +153,7 @@ fn Progress.reserve_next(edit self, now: Time) -> Gate? {
   }
 
   move = try planner.next_move(@site, @account, @stuck, now)
-  due = now + @site.release_seconds + @site.ride_seconds
-  if not @account.reserve(move.from, move.bag, move.to, due) {
+  if not @account.reserve(move.from, move.bag, move.to, @site.timing(now)) {
     panic("the planner proposed an unsafe move")
   }
 
@@ -167,10 +173,10 @@ fn Progress.rebook_next(edit self, now: Time) -> LaneId? {
     @account.reservations.last() is some(reservation)
       and reservation.from == :lane(lane)
       and not @account.is_stale(reservation)
-      and reservation.due == (old @account.reservation(:lane(lane)))?.due
+      and reservation.timing == (old @account.reservation(:lane(lane)))?.timing
       and @account.reservations
         == old @account.reservations.filter(other => other.from != :lane(lane)) + [reservation]
-      and if takes_bags(@site, :flight(reservation.bag.flight), reservation.due) {
+      and if takes_bags(@site, :flight(reservation.bag.flight), reservation.timing.due) {
         reservation.to == :flight(reservation.bag.flight)
       } else {
         reservation.to is :lane(id) and not @stuck.has(id)
@@ -187,14 +193,13 @@ fn Progress.rebook_next(edit self, now: Time) -> LaneId? {
 
   lane = try planner.next_to_rebook(@account)
   from: Gate = :lane(lane)
-  due = @account.reservation(from)?.due else panic("that lane's release is reserved")
-  began = due - @site.ride_seconds - @site.release_seconds
+  timing = @account.reservation(from)?.timing else panic("that lane's release is reserved")
   bag = @account.lanes[lane].bags[0]
 
   @account.cancel(from)
-  to = planner.destination(@site, @account, @stuck, from, bag, began, now)
+  to = planner.destination(@site, @account, @stuck, from, bag, timing.begins, now)
     else panic("a bag can always go back into its own lane")
-  if not @account.reserve(from, bag, to, due) { panic("the planner proposed an unsafe move") }
+  if not @account.reserve(from, bag, to, timing) { panic("the planner proposed an unsafe move") }
 
   @events.push(Event { time: now, change: :rebooked(lane, bag, to) })
   lane

@@ -24,3 +24,11 @@ pub data Site {
   lane_names: List<Text>,
   tags: List<Text>,
 }
+
+// When a release begins, when it ends with the bag on the loop, and when that bag is due off it.
+pub data Timing { begins: Time, ends: Time, due: Time }
+
+pub fn Site.timing(self, begins: Time) -> Timing {
+  ends = begins + @release_seconds
+  Timing { begins, ends, due: ends + @ride_seconds }
+}

@@ -218,7 +218,7 @@ fn places_needed(
   }
 
   bags = account.lanes[id].bags
-  gate_free = reservation.due - site.ride_seconds
+  gate_free = reservation.timing.ends
   for depth in reverse 1..bags.size {
     if is_sooner(site, account, bags[depth], depth - 1, gate_free, deadline) {
       return min(depth, starts_in_a_trip(site))
@@ -242,7 +242,7 @@ fn held_for_inspection(site: Site, account: Account, deadline: Time) -> Int {
   }
 
   reservation = account.reservation(:inspection) else return 0
-  gate_free = reservation.due - site.ride_seconds
+  gate_free = reservation.timing.ends
   sooner = account.inspection.ready.count(
     each => each.bag != reservation.bag
       and is_sooner(site, account, each.bag, 0, gate_free, deadline)
