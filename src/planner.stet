@@ -3,7 +3,7 @@
 // has what they share. Their claims are in the terms of policy.stet.
 import ./account { Account, Bag, Destination, Gate, LaneId, Reservation, Ride }
 import ./inspection { Diverted }
-import ./policy { Situation, closing_time, stored_blockers, will_block }
+import ./policy { Situation, closing_time, is_given_back, stored_blockers, will_block }
 import ./site { Site, Time, after_every_flight }
 
 part planner/gates, planner/lanes, planner/desks, planner/bookings

@@ -133,10 +133,30 @@ pub spec fn will_block(site: Site, bag: Bag, to: Destination, id: LaneId, closes
   to == :lane(id) and closing_time(site, bag) > closes
 }
 
-// How many of the bags that are reserved for a lane, or riding to it, leave after `closes`.
-pub spec fn booked_blockers(site: Site, account: Account, id: LaneId, closes: Int) -> Int {
-  account.reservations.count(each => will_block(site, each.bag, each.to, id, closes))
-    + account.on_loop.count(ride => will_block(site, ride.bag, ride.to, id, closes))
+// Whether this is the reservation that's being rebooked, which gives back its old destination.
+pub spec fn is_given_back(reservation: Reservation, own_lane: LaneId?) -> Bool {
+  reservation.from is :lane(id) and own_lane == id
+}
+
+// How many of a lane's places are free for the bag that's being booked.
+pub spec fn room_for(account: Account, own_lane: LaneId?, id: LaneId) -> Int {
+  if own_lane == id { return account.room_in(id) + 1 }
+
+  account.room_in(id)
+    + account.reservations.count(each => is_given_back(each, own_lane) and each.to == :lane(id))
+}
+
+// How many of the other bags that are reserved for a lane, or riding to it, leave after `closes`.
+pub spec fn booked_blockers(
+  site: Site,
+  account: Account,
+  own_lane: LaneId?,
+  id: LaneId,
+  closes: Int,
+) -> Int {
+  account.reservations.count(
+    each => not is_given_back(each, own_lane) and will_block(site, each.bag, each.to, id, closes)
+  ) + account.on_loop.count(ride => will_block(site, ride.bag, ride.to, id, closes))
 }
 
 // How many bags would be in front of one that's sent to this lane now, and leave after `closes`.
@@ -149,7 +169,7 @@ pub spec fn blockers(
   now: Time,
 ) -> Int {
   stored_blockers(site, account, own_lane, id, 0, closes, now)
-    + booked_blockers(site, account, id, closes)
+    + booked_blockers(site, account, own_lane, id, closes)
 }
 
 pub proof fn leaving_bags_block_nothing(
@@ -379,7 +399,7 @@ proof fn busy_lane_counts_once(
 pub spec fn Situation.can_store(self, own_lane: LaneId?, id: LaneId) -> Bool {
   not @stuck.has(id)
     and not @account.draining.has(id)
-    and (own_lane == id or @account.room_in(id) > 0)
+    and (own_lane == id or room_for(@account, own_lane, id) > 0)
 }
 
 pub spec fn Situation.has_storage(self, own_lane: LaneId?) -> Bool {

@@ -1,7 +1,7 @@
 // Runs a wave. Each gate is a task, as are the loop, the dispatcher and the desks' timer.
 // They share the account through `Control`, whose methods each run without interruption.
 import ./account { Account, Bag, Destination, Gate, LaneId, Ride, Scan }
-import ./planner
+import ./planner { Rebooking }
 import ./plant { Conveyors, Plant }
 import ./scenario { Scenario }
 import ./site { Site, Time }
@@ -161,11 +161,20 @@ fn Progress.reserve_next(edit self, now: Time) -> Gate? {
   move.from
 }
 
-// Books the first stale release for the bag that's now on record, and returns its lane.
+// Rebooks the release that the planner chooses, if there is one, and returns its lane.
 fn Progress.rebook_next(edit self, now: Time) -> LaneId? {
   claim Account.reserve never returned false
-  claim result == old planner.next_to_rebook(@account)
-  claim if result is none { @account == old @account }
+
+  // **As planned.** What's rebooked is the planner's choice for the store as it is now.
+  spec planned = old planner.next_rebooking(@site, @account, @stuck, now)
+  claim result == planned?.lane
+  claim if planned is some(rebooking) {
+    @account.reservations.last() is some(reservation)
+      and reservation.bag == rebooking.bag
+      and reservation.to == rebooking.to
+  } else {
+    @account == old @account
+  }
 
   // **Rebooked.** The release keeps its time and its place on the loop, and nothing else changes.
   // Its bag is booked for its flight if it can make it, and otherwise for a working lane.
@@ -185,20 +194,10 @@ fn Progress.rebook_next(edit self, now: Time) -> LaneId? {
 
   claim @account.lanes == old @account.lanes and @account.on_loop == old @account.on_loop
 
-  // **As planned.** That lane is the planner's choice, once the old place has been given back.
-  claim before planner.destination(_, _, _, from, _, _, _) { Account.cancel(_, from) called }
-  claim before Account.reserve(_, from, bag, to, _) {
-    last planner.destination(from: from, bag: bag) returned some(planned) and planned == to
-  }
-
-  lane = try planner.next_to_rebook(@account)
+  Rebooking { lane, bag, to } = try planner.next_rebooking(@site, @account, @stuck, now)
   from: Gate = :lane(lane)
   timing = @account.reservation(from)?.timing else panic("that lane's release is reserved")
-  bag = @account.lanes[lane].bags[0]
-
   @account.cancel(from)
-  to = planner.destination(@site, @account, @stuck, from, bag, timing.begins, now)
-    else panic("a bag can always go back into its own lane")
   if not @account.reserve(from, bag, to, timing) { panic("the planner proposed an unsafe move") }
 
   @events.push(Event { time: now, change: :rebooked(lane, bag, to) })

@@ -2,8 +2,48 @@
 // riding back to a draining lane is rerouted when another lane has room.
 part of planner
 
+// The bag that a lane's release is now for, and where it goes.
+pub data Rebooking { lane: LaneId, bag: Bag, to: Destination }
+
+// Books the first stale release for the bag that's now on record, if any release is stale.
+pub fn next_rebooking(site: Site, account: Account, stuck: Set<LaneId>, now: Time) -> Rebooking? {
+  spec situation = Situation { site, account, stuck, now }
+
+  // **Rebooked in order.** It's the first lane with a stale release, for the bag at its front.
+  claim every reservation in account.reservations {
+    if reservation.from is :lane(id) and account.is_stale(reservation) {
+      result is some(first) and first.lane <= id
+    }
+  }
+
+  claim if result is some(Rebooking { lane, bag, .. }) {
+    account.reservations.any(each => each.from == :lane(lane) and account.is_stale(each))
+      and account.can_release(:lane(lane), bag)
+  }
+
+  // The bag goes to its flight if it can make it by the release that has already begun. Otherwise
+  // it's stored like any bag in the way, and may take the place that the release gives back.
+  claim if result is some(Rebooking { lane, bag, to }) {
+    account.reservation(:lane(lane)) is some(stale)
+      and if policy.can_make_flight(site, account, bag, 0, stale.timing.begins) {
+        to == :flight(bag.flight)
+      } else if situation.has_storage(lane) {
+        to is :lane(id) and situation.can_store(lane, id) and situation.is_best_lane(lane, bag, id)
+      } else {
+        to == :lane(lane)
+      }
+  }
+
+  lane = try first_stale_lane(account)
+  stale = account.reservation(:lane(lane)) else panic("that lane's release is reserved")
+  bag = account.lanes[lane].bags[0]
+  to = destination(site, account, stuck, stale.from, bag, stale.timing.begins, now)
+    else panic("a bag can always go back into its own lane")
+  Rebooking { lane, bag, to }
+}
+
 // Returns the first lane whose release is reserved for a bag that a correction has since replaced.
-pub fn next_to_rebook(account: Account) -> LaneId? {
+fn first_stale_lane(account: Account) -> LaneId? {
   claim if result is some(id) {
     account.reservations.any(each => each.from == :lane(id) and account.is_stale(each))
   }

@@ -2,7 +2,7 @@
 part of planner
 
 // Chooses where a gate's next bag goes, if its release `began` at that second.
-pub fn destination(
+fn destination(
   site: Site,
   account: Account,
   stuck: Set<LaneId>,
@@ -76,11 +76,11 @@ fn Prospect.queue_behind(edit self, ahead: Time, closes: Time) {
 fn prospects_for(site: Site, account: Account, own_lane: LaneId?, closes: Time) -> List<Prospect> {
   claim result.size == account.lanes.size
   claim every id, prospect in result {
-    prospect.free_places == account.room_in(id) + if own_lane == id { 1 } else { 0 }
+    prospect.free_places == policy.room_for(account, own_lane, id)
   }
 
   claim every id, prospect in result {
-    prospect.blockers == policy.booked_blockers(site, account, id, closes)
+    prospect.blockers == policy.booked_blockers(site, account, own_lane, id, closes)
   }
 
   var prospects =
@@ -91,11 +91,14 @@ fn prospects_for(site: Site, account: Account, own_lane: LaneId?, closes: Time) 
 
   for at, reservation in account.reservations {
     invariant every id, prospect in prospects {
-      prospect.blockers
-        == account.reservations[..at].count(done => will_block(site, done.bag, done.to, id, closes))
+      prospect.blockers == account.reservations[..at].count(
+        done => not is_given_back(done, own_lane)
+          and will_block(site, done.bag, done.to, id, closes)
+      )
     }
 
     :lane(id) = reservation.to else continue
+    if reservation.from is :lane(from) and own_lane == from { continue }  // It's being rebooked.
     if reservation.from != :lane(id) { prospects[id].free_places -= 1 }
     prospects[id].queue_behind(site.flights[reservation.bag.flight].closes, closes)
   }
