@@ -3,6 +3,7 @@
 import ./account { Account, Bag, Destination, Gate, LaneId, Ride, Scan }
 import ./planner { Rebooking }
 import ./plant { Conveyors, Plant }
+import ./policy
 import ./scenario { Scenario }
 import ./site { Site, Time }
 import ./timeline { Schedule, TaskId, Turns }
@@ -197,7 +198,19 @@ fn Progress.rebook_next(edit self, now: Time) -> LaneId? {
   Rebooking { lane, bag, to } = try planner.next_rebooking(@site, @account, @stuck, now)
   from: Gate = :lane(lane)
   timing = @account.reservation(from)?.timing else panic("that lane's release is reserved")
+  spec earlier = @account
   @account.cancel(from)
+  prove @account.can_release(from, bag)
+  prove @account.loop_has_room()
+  prove if to is :lane(id) { id < @account.lanes.size }
+  prove if to is :lane(id) and id != lane {
+    policy.room_for(earlier, lane, id) > 0 and not @account.draining.has(id)
+  }
+
+  prove if to is :lane(id) and id != lane {
+    @account.room_in(id) == policy.room_for(earlier, lane, id)
+  }
+
   if not @account.reserve(from, bag, to, timing) { panic("the planner proposed an unsafe move") }
 
   @events.push(Event { time: now, change: :rebooked(lane, bag, to) })
