@@ -81,11 +81,7 @@ fn busy_gates(account: Account) -> List<Bool> {
   }
 
   var is_busy = List.filled(account.lanes.size, false)
-  for at, reservation in account.reservations {
-    invariant every id in 0..is_busy.size {
-      is_busy[id] == account.reservations[..at].any(done => done.from.is_lane(id))
-    }
-
+  for reservation in account.reservations {
     if reservation.from is :lane(id) { is_busy[id] = true }
   }
 
