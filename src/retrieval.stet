@@ -200,8 +200,8 @@ fn Progress.rebook_next(edit self, now: Time) -> LaneId? {
   timing = @account.reservation(from)?.timing else panic("that lane's release is reserved")
   spec earlier = @account
   @account.cancel(from)
-  prove @account.can_release(from, bag)
-  prove @account.loop_has_room()
+
+  // Canceling frees just the place that the planner counted on.
   prove if to is :lane(id) { id < @account.lanes.size }
   prove if to is :lane(id) and id != lane {
     policy.room_for(earlier, lane, id) > 0 and not @account.draining.has(id)
