@@ -1,6 +1,6 @@
 // Tells the story of a run, one line for each movement, inspection and stuck or cleared lane.
 import ./account { Destination, Gate, Ride }
-import ./retrieval { Change, Event }
+import ./events { Change, Event }
 import ./site { Site }
 
 fn gate_name(site: Site, gate: Gate) -> Text {

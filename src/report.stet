@@ -1,8 +1,8 @@
 // Says what became of each bag, and of the stuck and draining lanes.
 import unicode
 import ./account { Account, Bag, Diversion, Lane, LaneId, copies_in, rides_of }
+import ./controller { Progress }
 import ./inspection { Diverted }
-import ./retrieval { Progress }
 import ./site { Site }
 
 pub type Status = delivered | stored | diverted | missed

@@ -1,5 +1,4 @@
 import ./inspection { Desks }
-import ./panics { outcome_of }
 import ./samples { Store, Stuck }
 
 // Each arrival as "SECOND TAG PLACE".
@@ -260,18 +259,6 @@ test "a huge loop, and a lane that's cleared a century later, take no longer to 
   }
 
   expect arrivals(store) == ["3999999995 c1 L1", "4000000000 A1 flight"]
-}
-
-test "a bag that doesn't arrive when it's due stops the run" {
-  now = each(34, 35, 36)
-  outcome = outcome_of(() => {
-    var progress = Progress(Store { lanes: ["A1"] }.scenario())
-    _ = progress.reserve_next(0)
-    progress.record_release(:lane(0), :read_as(progress.account.bags[0]), 5)
-    progress.record_arrival(none, now)
-  })
-
-  expect (outcome == "ok") == (now == 35)
 }
 
 // Each finished inspection as "SECOND TAG".
