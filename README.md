@@ -1,12 +1,19 @@
 # Call Out the Early Bags
 
-`early-bags` retrieves a wave of flights' luggage from simulated first-in, first-out storage lanes.
-Several lanes release at once onto one shared loop. Bags in the way ride the loop and are stored
-again. Those with a bad scan go to inspection, and come back if it has desks. At the end every bag
-is reported as delivered, stored, diverted or missed.
+Bags that are checked in early wait at an airport in conveyor lanes, which release only from the
+front. `early-bags` simulates fetching the bags for a *wave*, which is a set of departing flights.
+Several lanes release at once onto one shared loop, which must never be overfilled. Bags in the way
+ride the loop and are stored again. At the end, the program reports what became of every bag.
 
-## Running it
-Build it with `stet build`, which writes tmp/main. Give it a store and the departing flights:
+The program starts from *the record*, which is its list of the bags in each lane. The record can be
+wrong, so each bag is scanned as it comes out. If its tag can't be read, or it isn't the bag that
+was expected, it goes to inspection, where someone identifies it. If it turns out to be another bag,
+the two change places in the record, which is called a *correction*. If inspection has desks, the
+bag can then get a new tag and come back.
+
+## Running a wave
+Build the program with `stet build`, which writes tmp/main. Then give it a file that describes the
+store, and the departing flights:
 
     $ tmp/main examples/store.json BA117 LH903
     1001  EK002   stored     in lane L4, position 1
@@ -21,20 +28,42 @@ Build it with `stet build`, which writes tmp/main. Give it a store and the depar
     lane L3 is still stuck
     lane L1 is drained
 
-A bag that has left inspection has the status of where it ends. One that's still there, inspected or
-not, is diverted, "at inspection: unreadable tag" or "at inspection: out of order". That's how 1004
-and 1008 end if the store has no `inspection`.
+Each bag's line has its tag, its flight, its status and where it ends. Position 1 is a lane's front.
 
-When a bag is identified at inspection, the one that it was taken for is guessed to be in its place.
-If that's in a lane, the line ends like "probably in lane L2, position 1", until the bag has been
-released and scanned as expected. **A misplaced bag that no correction touched is still reported
-plainly,** where the record has it.
+| Status | Where the bag ends |
+|-|-|
+| `delivered` | It has reached its flight. |
+| `stored` | It's in a lane, and its flight isn't in the wave. |
+| `missed` | It's in a lane, though its flight is in the wave. |
+| `diverted` | It's at inspection, whether or not it was inspected or is in the wave. |
 
-`--log` lists every movement first, and a store of `-` is read from standard input. Time is
-simulated, so nothing waits, and the same input always gives the same report.
+A diverted bag's line says why, with "at inspection: unreadable tag" or "at inspection: out of
+order". That's how 1004 and 1008 end if the store has no desks. A correction is only a guess about
+the bag that was expected. If it puts that bag in a lane, the line ends like "probably in lane L2,
+position 1", unless the bag has been released since.
 
-It exits with 0 if all of the wave's bags were delivered, 1 if any was missed or diverted, 2 for bad
-input, and 3 if the report couldn't be written, or 141 if that was because its pipe had closed.
+With `--log`, the program lists every movement before the report. A store of `-` is read from
+standard input. Here the only bag can't be read, and comes back from a desk just as its flight
+closes:
+
+    $ echo '{"loop_capacity": 2, "release_seconds": 5, "ride_seconds": 30,
+        "flights": [{"name": "A", "closes": 130}],
+        "lanes": [{"name": "L1", "capacity": 1, "bags": [{"tag": "A1", "flight": "A"}]}],
+        "inspection": {"desks": 1, "seconds": 60},
+        "faults": {"unreadable": ["A1"]}}' | tmp/main --log - A
+        5s  lane L1 releases a bag with an unreadable tag, for inspection
+       35s  A1 reaches inspection
+       95s  A1 is inspected
+      100s  inspection releases A1, for flight A
+      130s  A1 reaches flight A
+    A1  A  delivered  at its flight, after inspection
+    1 delivered, 0 stored, 0 diverted, 0 missed
+
+Time is simulated, so nothing waits, and the same input always gives the same report.
+
+The program exits with 0 if all of the wave's bags were delivered, and with 1 if any of them was
+missed or diverted. It exits with 2 for bad input. If the report couldn't be written, it exits with
+3, or with 141 if that was because its pipe had closed.
 
 ## The store
 [examples/store.json](examples/store.json) has every field. Times are whole seconds from the start
@@ -53,13 +82,67 @@ of the run, up to 4,000,000,000. Names and tags are single words, and none is li
 | `faults.swapped` | Pairs of bags that have changed places, unknown to the record |
 | `faults.stuck` | A `lane` whose gate is stuck `from` one second (default 0) `until` another (default never) |
 
-`inspection` and `faults` are optional. The controller isn't told of the faults, and finds out as it
-releases bags.
+`inspection` and `faults` are optional. Only the simulated conveyors are told of the faults, and the
+rest of the program finds out as it releases bags. A release and a ride together are a *trip*.
+
+## Warnings
+In these examples, a lane is written from front to back, and a bag's letter is its flight. Lanes are
+full, and a trip takes 5 + 30 s, unless the example says otherwise. The rules behind them are under
+"How it decides".
+
+**The report can be wrong about what was never seen.**
+- A misplaced bag that no correction touched is reported plainly, where the record has it. That can
+  be a missed bag.
+- The report knows only of lanes that were found stuck, as they were last seen. So a lane that's
+  called cleared may be stuck again. If "A1" is stuck until 50 s, and for good from 60 s, its bag
+  comes out at 55 s and the lane is called cleared. A stuck lane that's never tried isn't named at
+  all, and other lanes' bags may be stored in it.
+
+**A bag that could have made its flight may still miss it.**
+- One flight's bags can cost each other the flight, even with no faults, since each lane is judged
+  as if it had the loop to itself. Take a loop of 3 and lanes "c1 c2 A1" and "c3 c4 A2", where A
+  closes at 45 s. Either bag could fly, but both are missed. It can happen even when another order
+  would deliver them all. Flights that close in the same second count as one, and can cost each
+  other bags too.
+- Calling a later flight can cost a sooner one a bag, since a bag with no hope can seem able to make
+  its flight once its lane is dug for the later one. It then competes for places on the loop. Take a
+  loop of 4 and lanes "B1 B2 B3 B4 A1" and "B5 B6 A2", where A closes at 60 s. Called alone, A gets
+  A2. Called with B, it gets neither.
+- Calling a third flight can cost the second a bag. A lane's own bags on the loop don't count
+  against its need, so a long lane has a trip's worth of places in use, and as many again held idle.
+  The second flight is then held back, and can lack a place that the third took while it was spare.
+  Take a loop of 9, a trip of 5 + 10 s, and a lane of six bags each for flights that close at 40 and
+  41 s. All are delivered, but call one bag for a flight two hours off as well, and the second
+  flight loses one.
+- A correction in the very second that a bag comes out is too late for it, and the bag is diverted.
+  That's so even if the log lists the arrival at inspection first.
+- No desk is held for a bag that's still in a lane, so a bag with hours to spare can take the desk
+  and cost that one its flight.
+- Each bag that's riding to inspection is judged alone. So two that could each wait out one
+  inspection hold no desk, though the second may then be too late.
+- No place on the loop is held for a bag that isn't yet inspected, so a bag that's going back to
+  storage can cost one at a desk its flight.
+- With desks, draining a lane can, rarely, cost a bag its flight. A search of 120,000 random stores
+  once found one such store, which is in src/command/draining.tests.
+
+**A bag may be stored where you wouldn't expect.**
+- A draining lane can take its own bag back. That happens if no other lane can store the bag before
+  the second that it arrives.
+- When lanes tie for a bag, and each of them has a bag that leaves later than it does, it goes
+  behind the latest of those bags. That's the furthest fit, and not the closest.
+
+**A very large store is slow.** Each move can look at every stored bag, so the time grows with the
+square of the store's size. With a tenth of the bags called from random places, 20,000 take about
+1 s and 90,000 take 20 to 30 s. A bag that comes back from inspection makes two moves.
 
 ## How it decides
-- A lane is dug out only for a bag that could make its flight if the loop were empty and left to
-  that lane. It may still be missed. Behind a busy gate, that's judged from the second that the
-  release ends. The lane's *deadline* is the soonest closing time among such bags.
+Each lane has a *gate* onto the loop. Before a release starts, it's given a *reservation*, which is
+a place on the loop and a place to go. A bag *can make its flight* if it's in the wave, and would
+get there by closing time if the loop were empty and left to its gate. Behind a busy gate, that's
+judged from the second that the release ends.
+
+- A lane is dug out only for a bag that can make its flight. The lane's *deadline* is the soonest
+  closing time among such bags.
 - Places on the loop are held for sooner flights. A lane gets one only if that leaves as many free
   as the other lanes need for such bags that close strictly before its deadline.
 - A lane needs a place for each release that isn't yet reserved, up to its last such bag. But it
@@ -67,41 +150,34 @@ releases bags.
   by release seconds and rounded up. A lane that's known to be stuck needs none.
 - Whenever that allows a release, it starts, and the free gate with the soonest deadline goes first.
 - With no faults, a flight that closes before all the others in the wave, and loses no bag alone,
-  loses none in the wave. Otherwise **calling later flights can still cost a sooner one a bag**, and
-  NOTES.md shows two ways.
-- **One flight's bags can cost each other the flight,** even with no faults, since each lane is
-  judged as if it had the loop to itself. Take a loop of 3, a trip of 5 + 30 s, and lanes "c1 c2 A1"
-  and "c3 c4 A2", where A closes at 45 s. Either bag could fly, but both are missed.
+  loses none in the wave.
 - A bag in the way goes to the lane where the fewest bags in front of it leave later. It can always
   go to the back of its own lane, so a full store keeps moving. Draining lanes are passed over, as
   described below.
 - In a tie it takes the lane with the latest-leaving bag in front of it, and then the one that's
   listed first. A lane with no bag in front comes last. That's the closest fit if none of those bags
-  leaves later than it does, but **the furthest if each of the tied lanes has one that does.**
+  leaves later than it does.
 - A stuck lane gives back its reservation, and the others carry on until it's cleared.
+- The record is corrected when a diverted bag reaches inspection, and not when it's scanned. If a
+  later scan agrees with the corrected record, that bag goes on as usual.
 - When a correction changes the front bag of a lane whose release is reserved, that release is
   *rebooked* for the bag now on record. It keeps its time and its place on the loop, and gives back
-  its old destination. A wave's bag is booked for its flight if this release is in time, and any
-  other as a bag in the way. The log has no line for this. **A correction in the very second that
-  the bag comes out is too late,** and the bag is diverted.
-- Within a second, bags come out, lanes are cleared and bags arrive. Then releases are rebooked, in
-  the lanes' order, and bags are rerouted from draining lanes. Then inspections end and desks
-  choose, and last, new releases start.
+  its old destination. The bag is booked for its flight if it can make it by this release, and
+  otherwise as a bag in the way. The log has no line for this.
 
-Each gate is a task, as are the loop, the dispatcher and the desks' timer (src/retrieval.stet).
-src/planner.stet proposes each move, and src/account.stet decides whether it's safe.
-[NOTES.md](NOTES.md) has the rules, and what was decided where the spec is silent.
+Each second has these steps, in order:
+1. The releases, rides and stoppages that end in that second all end. The log can list these in any
+   mix, so a bag's arrival may come before or after another's release.
+2. Releases are rebooked, in the lanes' order.
+3. Bags are rerouted from draining lanes.
+4. Inspections end, and then the desks choose their next bags.
+5. New releases start.
 
-## Coming back from inspection
+[NOTES.md](NOTES.md) has the rules that must always hold, and the finer points.
+
+### Coming back from inspection
 Any number of bags can wait for a desk, which inspects one at a time and gives it a readable tag.
-Inspection has one gate onto the loop, which takes `release_seconds` and never sticks. With a trip
-of 5 + 30 s and `"inspection": {"desks": 1, "seconds": 60}`, `--log` shows:
-
-        5s  lane L1 releases a bag with an unreadable tag, for inspection
-       35s  A1 reaches inspection
-       95s  A1 is inspected
-      100s  inspection releases A1, for flight A
-      130s  A1 reaches flight A
+Inspection has one gate onto the loop, which takes `release_seconds` and never sticks.
 
 - A free desk takes the wave's bag that closes soonest, of those that could make their flights after
   inspection, a release and a ride. Failing that, it takes a bag that isn't in the wave.
@@ -110,9 +186,6 @@ of 5 + 30 s and `"inspection": {"desks": 1, "seconds": 60}`, `--log` shows:
 - A wave's bag that's riding to inspection needs a desk if it could make its flight by getting one
   on arrival, but not by waiting out an inspection begun now. It's known by its scanned tag or, if
   that's unreadable, by the current record.
-- **No desk is held for a bag that's still in a lane,** so a bag with hours to spare can still cost
-  that one its flight. Each riding bag is judged alone, so two that could each wait out one
-  inspection hold no desk, though the second may then be too late.
 - The gate releases the inspected bag that closes soonest, of those that can make their flights. A
   wave's bag that can't stays at inspection.
 - Failing that, it sends a bag that isn't in the wave to a working lane that has room and isn't
@@ -123,11 +196,10 @@ of 5 + 30 s and `"inspection": {"desks": 1, "seconds": 60}`, `--log` shows:
   needs a place for each inspected, unreserved bag that can make a sooner flight, up to one trip's
   worth. While it's busy, each is judged from the second that the release ends.
 - A bag that's going back to storage needs no place held, and its deadline is later than every
-  flight's. But none is held for a bag that isn't yet inspected either, so **a bag that's going back
-  to storage can cost one at a desk its flight.**
+  flight's.
 - The run ends once no desk is working and nothing more can move.
 
-## Draining a lane
+### Draining a lane
 A lane has to be empty before it's serviced. Mark it, or any number of lanes, like this:
 
     {"name": "L1", "capacity": 4, "draining": true, "bags": [{"tag": "1001", "flight": "EK002"}]}
@@ -141,16 +213,17 @@ A lane has to be empty before it's serviced. Mark it, or any number of lanes, li
 - While that bag rides, it's *rerouted* as soon as a working lane that isn't draining has room. The
   lane is chosen as for a bag from inspection, and the arrival time stays. The log says "c1 is
   rerouted to lane L2". The bag released earliest goes first, and in a tie the one whose lane is
-  listed first. **If no lane has room before the second that it arrives, it goes back in.**
+  listed first.
 
 The report ends with a line for each draining lane, in the order of the input, after any on stuck
 lanes. It's "lane L1 is drained" if the lane ends empty, and otherwise like "lane L1 is draining: 3
 left".
 
 ## What's proved, and what's tested
-The *account* is the controller's record of where each bag is, and the *planner* chooses its moves.
-The proofs are about those two, in whatever order the gates, the desks and the loop act. They don't
-say that a bag really is where the account has it, that a run ends, or that a bag that had time gets
+The *account* is the record of the lanes, together with the reservations and the bags that are
+anywhere else. The *planner* chooses each move, and a task called the *dispatcher* asks it for them.
+The proofs are about those, in whatever order the gates, the desks and the loop act. They don't say
+that a bag really is where the account has it, that a run ends, or that a bag that had time gets
 delivered.
 
 **Proved of every move:**
@@ -182,25 +255,24 @@ and printing the report, are only tested.
 - Each draining lane gets one line, which says "drained" exactly when the account has no bag in that
   lane. The number in "3 left" is only tested.
 
-**Proved of the planner,** each time that it's asked (src/policy.stet has the terms). Here a bag *is
-in time* if it's in the wave, and could make its flight if its gate had the loop to itself.
+**Proved of the planner,** each time that it's asked:
 - The account accepts and reserves every move that the planner proposes.
 - A lane that's known to be stuck gets no new release, and no place is reserved in it.
 - No gate gets a place on the loop that the others need for flights that close before its deadline,
   as counted under "How it decides". That covers inspection's gate too.
-- If a place is free beyond those, a free, working gate starts whenever it has a bag that's in time.
-  The gate whose bag closes soonest goes first. Failing that, inspection releases an inspected bag
-  that isn't in the wave, if a working lane that isn't draining has room.
+- If a place is free beyond those, a free, working gate starts whenever it has a bag that can make
+  its flight. The gate whose bag closes soonest goes first. Failing that, inspection releases an
+  inspected bag that isn't in the wave, if a working lane that isn't draining has room.
 - No desk is taken that a riding bag needs for a sooner flight, as counted under "Coming back from
   inspection".
-- Any other free desk takes the bag that closes soonest, of those that would be in time once
+- Any other free desk takes the bag that closes soonest, of those that could make their flights once
   inspected. Failing that, it takes one that isn't in the wave, and failing that, none.
 - Inspection's gate chooses in the same order. A wave's bag leaves inspection only for its flight.
-- When a release is reserved or rebooked, its bag is booked for its flight if that release is in
-  time, and otherwise for a working lane with room.
+- When a release is reserved or rebooked, its bag is booked for its flight if it can make it by
+  that release, and otherwise for a working lane with room.
 - No working lane that has room and isn't draining would put that bag behind fewer bags that leave
   later. That counts the bags on their way there, and not those that are due to come out: the ones
-  that are being released, in time or in front of one that's in time.
+  that are being released, can make their flights or are in front of one that can.
 - A draining lane is booked no bag but its own, and that only if no working lane that isn't draining
   has room at that moment.
 - If a release is reserved for a bag that the record no longer has at its lane's front, the first
@@ -225,25 +297,43 @@ in time* if it's in the wave, and could make its flight if its gate had the loop
 - Each bag really is where the report says, unless it was misplaced and never released.
 - A readable bag is never diverted if the record put it at that lane's front before the second it
   came out.
-- With no bag misplaced, one that reaches inspection in time never loses out only to later bags that
-  the desks took after its release.
+- With no bag misplaced, one that reaches inspection with time to make its flight never loses out
+  only to later bags that the desks took after its release.
 - Given time, no bag of the wave is left in a lane, unless a lane is stuck for good. If there are
   also desks and no draining lanes, no bag is left at inspection.
-- With no desks, draining lanes delay no delivery. With desks they can, though rarely, even cost a
-  bag its flight, as [REVIEWS.md](REVIEWS.md) shows.
+- With no desks, draining lanes delay no delivery.
 - With no faults, later flights don't delay a first flight that loses no bag alone. Flights that
-  close in the same second count as one, and can cost each other bags.
-- Reading the store, the log, the exit code, and each bag's status and wording in the report.
-- How the planner breaks ties, the simulated clock, and the order of things within a second.
+  close in the same second count as one.
+- The store is read correctly, and the log, the exit code, and each bag's status and wording in the
+  report are right.
+- The planner breaks ties as described, the simulated clock keeps time, and a second's steps go in
+  order.
 - Each gate has one task, the tasks wake each other and ask the planner when they should, and a
   stuck lane waits for its gate's signal.
 
-src/audit.tests replays random stores with every kind of fault, some with empty lanes, desks or
-draining lanes. It keeps its own copy of the real bags and of the record, and a slow model of the
-planner. It checks every reservation, rebooking, release, rerouting, arrival, inspection and cleared
-lane against those, and each line of the report. test/large.sh runs 20,000 bags, with desks and
-without, with a quarter of the lanes draining, and with full lanes and 3,000 bags misplaced.
+The audit replays random stores with every kind of fault, some with empty lanes, desks or draining
+lanes. It keeps its own copy of the real bags and of the record, and a slow model of the planner. It
+checks every reservation, rebooking, release, rerouting, arrival, inspection and cleared lane
+against those, and each line of the report. test/large.sh runs 20,000 bags, with desks and without,
+with a quarter of the lanes draining, and with full lanes and 3,000 bags misplaced.
 
-Each move can look at every stored bag, so the time grows with the square of the store's size. With
-a tenth of the bags called from random places, 20,000 take about 1 s and 90,000 take 20 to 30 s. A
-bag that comes back from inspection makes two moves.
+To check all of this, run `stet prove --thorough` and then `stet test --thorough --scripts`.
+
+## Finding your way in the code
+| In src/ | What it does |
+|-|-|
+| main.stet | It's the command, which reads the store, runs the wave and prints the report. |
+| scenario.stet, site.stet | The first reads and checks a store. The second has its flights and times. |
+| account.stet, inspection.stet | They say where each bag is, and decide whether a move is safe. |
+| planner.stet, planner/ | They choose gates, lanes and bags for desks, and mend bookings. |
+| policy.stet | It defines the terms of the planner's claims, and is never run. |
+| controller.stet, events.stet | They enter the planner's moves in the account, and list what happened. |
+| retrieval.stet, retrieval/ | They run the tasks: the gates, the loop, the dispatcher and the desks' timer. |
+| plant.stet, timeline.stet | They simulate the conveyors and the clock. |
+| report.stet, event_log.stet | They write the report and the log. |
+| samples.tests | It has `Store`, which is how a test writes a store. |
+| command/ | These tests run the whole command, with a file for each subject. |
+| audit/ | It has the random stores, the auditor and the tests that use them. |
+
+policy.stet, the other spec functions, the auditor and the simulated conveyors look like copies of
+the code that they check. Keep them apart from it, so that one slip can't change both.

@@ -100,7 +100,7 @@ fn left_behind(store: Store, wave: [Text], flight: Str) -> List<Text> {
   tags.filter(tag => tag.starts_with(flight)).sorted()
 }
 
-// This test and the next are the examples of the last two rules in NOTES.md.
+// This test and the next are README.md's warnings about calling later flights.
 test "a third flight can take a place that's spare at first, and that the second later lacks" {
   store = Store {
     lanes: ["A1 A2 A3 A4 A5 A6", "B1 B2 B3 B4 B5 B6", "C1"],

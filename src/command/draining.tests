@@ -278,6 +278,7 @@ test "of two bags released in one second, the first lane's is rerouted" with sce
   expect run_with(store.json(), "--log store.json A B") == CommandResult { stdout }
 }
 
+// This is README.md's warning.
 test "with desks, draining can cost a bag its flight" with scenarios {
   store = Store {
     lanes: ["A1 .", "e1 e2 C1 C2", "D1 A2", "D2 A3"],

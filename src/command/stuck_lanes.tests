@@ -39,6 +39,7 @@ test "a lane isn't called cleared while a second fault keeps it stuck" with scen
   expect run_with(store.json(), "--log store.json A") == CommandResult { exit_code: 1, stdout }
 }
 
+// This is README.md's warning.
 test "a lane that sticks again after its last release is still called cleared" with scenarios {
   store = Store {
     lanes: ["A1"],
